@@ -1,0 +1,147 @@
+// The fixed layout of a network: sections of line, the devices that join them, and the customers
+// on them. How it's switched at the moment is in grid.stet.
+
+pub table Kind {
+  breaker
+  switch
+  fuse
+}
+
+// A network as its owner describes it. A section exists once a substation or a device names it.
+pub data Plan {
+  substations: List<Text> = [],
+  devices: List<PlannedDevice> = [],
+  customers: List<PlannedCustomer> = [],
+}
+
+// The ends can be in either order, since switching decides which of them is upstream.
+pub data PlannedDevice {
+  kind: Kind,
+  name: Text,
+  ends: (Text, Text),
+  is_normally_open: Bool = false,
+}
+
+pub data PlannedCustomer { name: Text, section: Text }
+
+pub type PlanError =
+  | repeated_device(Text)
+  | repeated_customer(Text)
+  | same_ends(device: Text)
+  | unknown_section(Text)
+  | unsupplied_section(Text)
+
+pub PlanError is Shown {
+  fn text(self) -> Text {
+    match self {
+      :repeated_device(name) => "there are two devices named {name}"
+      :repeated_customer(name) => "there are two customers named {name}"
+      :same_ends(name) => "both ends of {name} are on the same section"
+      :unknown_section(name) => "section {name} has customers, but no device leads to it"
+      :unsupplied_section(name) => "no substation supplies section {name} through closed devices"
+    }
+  }
+}
+
+pub type SectionId = index of Network.sections
+pub type DeviceId = index of Network.devices
+pub type CustomerId = index of Network.customers
+
+pub data Section {
+  name: Text,
+  is_substation: Bool = false,
+  devices: List<DeviceId> = [],
+  customers: List<CustomerId> = [],
+}
+
+pub data Device { kind: Kind, name: Text, ends: (SectionId, SectionId), is_normally_open: Bool }
+pub data Customer { name: Text, section: SectionId }
+
+pub type Network {
+  pub readonly sections: List<Section> = [],
+  pub readonly devices: List<Device> = [],
+  pub readonly customers: List<Customer> = [],
+  section_ids: Map<Text, SectionId> = Map(),
+  device_ids: Map<Text, DeviceId> = Map(),
+  customer_ids: Map<Text, CustomerId> = Map(),
+}
+
+pub fn Network.new(plan: Plan) -> Network fails PlanError {
+  var network = Network {}
+  for name in plan.substations {
+    section = network.find_or_add_section(name)
+    network.sections[section].is_substation = true
+  }
+
+  for device in plan.devices { network.add_device(device) }
+  for customer in plan.customers { network.add_customer(customer) }
+
+  // A section that began dark would be an outage with no start. It's usually a misspelled name.
+  feeds = network.normal_feeds()
+  for id: SectionId, section in network.sections {
+    if not section.is_substation and feeds[id] is none { fail :unsupplied_section(section.name) }
+  }
+
+  network
+}
+
+pub fn Network.find_device(self, name: Str) -> DeviceId? { try @device_ids.get(name) }
+pub fn Network.find_customer(self, name: Str) -> CustomerId? { try @customer_ids.get(name) }
+
+// Returns the section on the other side of a device.
+pub fn Network.across(self, device: DeviceId, from: SectionId) -> SectionId {
+  (first, second) = @devices[device].ends
+  if from == first { second } else { first }
+}
+
+// Finds the device that supplies each section while every device is in its normal position.
+pub fn Network.normal_feeds(self) -> SideTable<SectionId, DeviceId?> {
+  var feeds = SideTable<SectionId, DeviceId?>.filled(@sections, none)
+  var waiting = Deque<SectionId>()
+  for id: SectionId, section in @sections {
+    if section.is_substation { waiting.push_back(id) }
+  }
+
+  while waiting.pop_front() is some(section) {
+    for device in @sections[section].devices {
+      next = @across(device, section)
+      is_supplied = @sections[next].is_substation or feeds[next] is not none
+      if is_supplied or @devices[device].is_normally_open { continue }
+      feeds[next] = device
+      waiting.push_back(next)
+    }
+  }
+
+  feeds
+}
+
+fn Network.find_or_add_section(edit self, name: Str) -> SectionId {
+  if @section_ids.get(name) is some(known) { return known }
+  id = SectionId(@sections.size)
+  @sections.push(Section { name })
+  @section_ids[name] = id
+  id
+}
+
+fn Network.add_device(edit self, planned: PlannedDevice) fails PlanError {
+  PlannedDevice { kind, name, ends, is_normally_open } = planned
+  if @device_ids.has(name) { fail :repeated_device(name) }
+  if ends.0 == ends.1 { fail :same_ends(name) }
+
+  id = DeviceId(@devices.size)
+  first = @find_or_add_section(ends.0)
+  second = @find_or_add_section(ends.1)
+  @devices.push(Device { kind, name, ends: (first, second), is_normally_open })
+  @device_ids[name] = id
+  for end in [first, second] { @sections[end].devices.push(id) }
+}
+
+fn Network.add_customer(edit self, planned: PlannedCustomer) fails PlanError {
+  if @customer_ids.has(planned.name) { fail :repeated_customer(planned.name) }
+  section = @section_ids.get(planned.section) else fail :unknown_section(planned.section)
+
+  id = CustomerId(@customers.size)
+  @customers.push(Customer { name: planned.name, section })
+  @customer_ids[planned.name] = id
+  @sections[section].customers.push(id)
+}
