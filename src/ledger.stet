@@ -1,0 +1,121 @@
+// Each customer's time without power. All minutes come from these accounts, and an incident has no
+// total of its own, so a split or a merge has nothing to copy or to lose.
+
+// An incident has the number of the report that opened it, which a late report can't change.
+pub type IncidentId = distinct Int
+
+// A time without power, which includes `from` and not `to`.
+pub data Span { from: Moment, to: Moment, incident: IncidentId } where from < to
+
+// Each end is rounded down, and not the length, so cutting a span in two loses nothing.
+pub fn Span.seconds(self) -> Int { @to.seconds() - @from.seconds() }
+
+pub type Account {
+  pub readonly spans: List<Span> = [],
+  pub readonly counted_to: Moment,
+  // The incident that the time from `counted_to` on belongs to, or none if the customer has power.
+  pub readonly incident: IncidentId? = none,
+}
+  claim is_in_order(@spans, @counted_to)
+
+pub fn Account.new(start: Moment) -> Account {
+  claim result.spans.is_empty() and result.counted_to == start and result.incident is none
+
+  Account { counted_to: start }
+}
+
+// Counts the time up to `now`, and gives the time after it to `next`.
+pub fn Account.hand_over(edit self, now: Moment, next: IncidentId?) {
+  require @counted_to <= now
+
+  claim @counted_to == now and @incident == next
+  claim every moment: Moment, id: IncidentId {
+    is_charged(@spans, moment, id)
+      == (is_charged(old @spans, moment, id)
+        or (old @incident == id and old @counted_to <= moment < now))
+  }
+
+  if @incident is some(incident) and @counted_to < now {
+    append(edit @spans, Span { from: @counted_to, to: now, incident })
+  }
+
+  @counted_to = now
+  @incident = next
+}
+
+// Adds a time in the past when the customer turns out to have had no power. Any part of it that's
+// already counted stays with the incident that has it.
+pub fn Account.backdate(edit self, outage: Span) {
+  require outage.to <= @counted_to
+
+  claim @counted_to == old @counted_to and @incident == old @incident
+  claim every moment: Moment, id: IncidentId {
+    is_charged(@spans, moment, id)
+      == if is_counted(old @spans, moment) {
+        is_charged(old @spans, moment, id)
+      } else {
+        id == outage.incident and covers(outage, moment)
+      }
+  }
+
+  var filled = List<Span>(), from = outage.from
+  for at, span in @spans {
+    spec done_to = if at == 0 { outage.from } else { @spans[at - 1].to }
+
+    invariant from == max(outage.from, done_to)
+    invariant if at == 0 { filled.is_empty() } else { is_in_order(filled, done_to) }
+    invariant every moment: Moment, id: IncidentId {
+      is_charged(filled, moment, id)
+        == if is_counted(@spans[..at], moment) {
+          is_charged(@spans[..at], moment, id)
+        } else {
+          id == outage.incident and covers(outage, moment) and moment < from
+        }
+    }
+
+    to = min(span.from, outage.to)
+    if from < to { append(edit filled, Span { ..outage, from, to }) }
+    append(edit filled, span)
+    from = max(from, span.to)
+  }
+
+  if from < outage.to { append(edit filled, Span { ..outage, from }) }
+  @spans = filled
+}
+
+// Adds a span at the end, or lengthens the last one if this carries straight on from it.
+fn append(edit spans: List<Span>, span: Span) {
+  proved require is_in_order(spans, span.from)
+
+  claim is_in_order(spans, span.to)
+  claim every moment: Moment, id: IncidentId {
+    is_charged(spans, moment, id)
+      == (is_charged(old spans, moment, id) or (id == span.incident and covers(span, moment)))
+  }
+
+  if spans.last() is some(last) and last.to == span.from and last.incident == span.incident {
+    spans[spans.size - 1] = Span { ..span, from: last.from }
+  } else {
+    spans.push(span)
+  }
+}
+
+pub proof fn no_moment_is_counted_twice(account: Account, moment: Moment) {
+  claim account.spans.count(span => covers(span, moment)) <= 1
+}
+
+// No span overlaps another, or goes on past `end`.
+spec fn is_in_order(spans: [Span], end: Moment) -> Bool {
+  (every span in spans { span.to <= end })
+    and every j in 0..spans.size, i in 0..j { spans[i].to <= spans[j].from }
+}
+
+spec fn covers(span: Span, moment: Moment) -> Bool { span.from <= moment < span.to }
+
+spec fn is_counted(spans: [Span], moment: Moment) -> Bool {
+  any span in spans { covers(span, moment) }
+}
+
+spec fn is_charged(spans: [Span], moment: Moment, id: IncidentId) -> Bool {
+  any span in spans { covers(span, moment) and span.incident == id }
+}
