@@ -1,0 +1,57 @@
+import ./town { town }
+
+fn Grid.device(self, name: Str) -> DeviceId { @network.find_device(name) else panic("no {name}") }
+
+fn Grid.names(self, area: Area) -> Text {
+  area.map(section => @network.sections[section].name).sorted().join(" ")
+}
+
+// Returns the sections that opening a device cuts off.
+fn Grid.cut(edit self, name: Str) -> Text { @names(@open(@device(name)) else []) }
+
+fn Grid.join(edit self, name: Str) -> Text {
+  match @close(@device(name)) {
+    :made_loop => "a loop"
+    :joined(area, upstream) => "{@names(area)} from {@names([upstream])}"
+  }
+}
+
+fn Grid.path_from(self, fuse: Str) -> Text {
+  section = @section_fed_by(@device(fuse)) else panic("{fuse} feeds nothing")
+  @upstream_of(section).map(device => @network.devices[device].name).join(" ")
+}
+
+test "opening a device cuts off all behind it, as far as the next open one" {
+  network = town()
+  var grid = Grid(network)
+  expect grid.cut("S2") == "c cedar"
+  expect grid.cut("B1") == "a ash b beech"
+  expect grid.join("S2") == "c cedar from b"
+  expect grid.join("B1") == "a ash b beech c cedar from north"
+}
+
+test "a tie feeds a dark area from its other end" {
+  network = town()
+  var grid = Grid(network)
+  expect grid.cut("S1") == "b beech c cedar"
+  expect grid.path_from("F2") == "F2 S1 B1"
+  expect grid.join("T1") == "b beech c cedar from d"
+  expect grid.path_from("F2") == "F2 S2 T1 B2"
+}
+
+test "opening a loop cuts nobody off" {
+  network = town()
+  var grid = Grid(network)
+  expect grid.join("T1") == "a loop"
+  expect grid.cut("S1") == ""
+  expect grid.path_from("F2") == "F2 S2 T1 B2"
+  expect grid.cut("T1") == "b beech c cedar"
+}
+
+test "of two dark areas that a tie joins, the one upstream keeps its feed" {
+  network = town()
+  var grid = Grid(network)
+  for name in ["B1", "S1", "S2"] { _ = grid.cut(name) }
+  expect grid.join("T2") == "c cedar from a"
+  expect grid.path_from("F3") == "F3 T2 B1"
+}
