@@ -83,6 +83,21 @@ pub fn Account.backdate(edit self, outage: Span) {
   @spans = filled
 }
 
+pub fn seconds_by_incident(accounts: [Account]) -> Map<IncidentId, Int> {
+  // The incidents' shares add up to the customers' time, and each has just what it's charged with.
+  claim result.values().sum() == accounts.sum(account => account.spans.sum(span => span.seconds()))
+  claim every id: IncidentId {
+    (result.get(id) else 0) == accounts.sum(account => share_of(account.spans, id))
+  }
+
+  var shares = Map<IncidentId, Int>()
+  for account in accounts {
+    for span in account.spans { shares.get_or_insert(span.incident, 0) += span.seconds() }
+  }
+
+  shares
+}
+
 // Adds a span at the end, or lengthens the last one if this carries straight on from it.
 fn append(edit spans: List<Span>, span: Span) {
   proved require is_in_order(spans, span.from)
@@ -118,4 +133,8 @@ spec fn is_counted(spans: [Span], moment: Moment) -> Bool {
 
 spec fn is_charged(spans: [Span], moment: Moment, id: IncidentId) -> Bool {
   any span in spans { covers(span, moment) and span.incident == id }
+}
+
+spec fn share_of(spans: [Span], id: IncidentId) -> Int {
+  spans.sum(span => if span.incident == id { span.seconds() } else { 0 })
 }

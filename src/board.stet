@@ -1,0 +1,112 @@
+// The dispatcher's board: which incidents there are, and who is in each. It's given the reports in
+// the order that things happened, so nothing here has to deal with a late one.
+import ./grid { Area, Grid }
+import ./incident { Cause, Change, Entry, Incident }
+import ./ledger { Account, IncidentId }
+import ./network { CustomerId, DeviceId, Network, SectionId }
+
+// When a report says that something happened. Its number orders those of the same moment.
+pub data Stamp { at: Moment, report: Int }
+
+pub Stamp is Ordered
+
+pub type Action = open(DeviceId) | close(DeviceId)
+
+// What a report did.
+pub type Outcome =
+  | incident(IncidentId)  // It began, joined, changed or ended this incident.
+  | made_loop
+  | opened_loop
+  | no_change
+
+pub type Board {
+  pub readonly grid: Grid,
+  pub readonly incidents: Map<IncidentId, Incident> = Map(),
+  pub readonly accounts: SideTable<CustomerId, Account>,
+  area_incidents: SideTable<SectionId, IncidentId?>,
+  now: Stamp,
+}
+
+pub fn Board.new(network: Network, start: Moment) -> Board {
+  Board {
+    grid: Grid(network),
+    accounts: SideTable.filled(network.customers, Account(start)),
+    area_incidents: SideTable.filled(network.sections, none),
+    now: Stamp { at: start, report: 0 },
+  }
+}
+
+pub fn Board.apply(edit self, stamp: Stamp, action: Action) -> Outcome {
+  require @now < stamp
+
+  @now = stamp
+  match action {
+    :open(device) => @open(device)
+    :close(device) => @close(device)
+  }
+}
+
+// Counts the time of everyone who is still out.
+pub fn Board.count_up_to(edit self, end: Moment) {
+  for edit account in @accounts.items { account.hand_over(end, account.incident) }
+}
+
+fn Board.open(edit self, device: DeviceId) -> Outcome {
+  if @grid.positions[device] is :open { return :no_change }
+  area = @grid.open(device) else return :opened_loop
+
+  name = @grid.network.devices[device].name
+  id = @begin(:opened(name))
+  if @area_incidents[area[0]] is some(parent) {
+    @note(parent, :split_off(id, name))
+    @note(id, :split_from(parent, name))
+  } else {
+    @note(id, :began(:opened(name)))
+  }
+
+  @assign(area, id)
+  :incident(id)
+}
+
+fn Board.close(edit self, device: DeviceId) -> Outcome {
+  if @grid.positions[device] is :closed { return :no_change }
+  :joined(area, upstream) = @grid.close(device) else return :made_loop
+
+  id = @area_incidents[area[0]] else panic("an area that was cut off has an incident")
+  survivor = @area_incidents[upstream]
+  if survivor is some(into) { @merge(id, into) } else { @restore(id) }
+  @assign(area, survivor)
+  :incident(id)
+}
+
+// No report begins more than one incident, so its number is free.
+fn Board.begin(edit self, take cause: Cause) -> IncidentId {
+  id = IncidentId(@now.report)
+  @incidents[id] = Incident { cause, since: @now.at }
+  id
+}
+
+fn Board.merge(edit self, id: IncidentId, into: IncidentId) {
+  @incidents[id].status = :merged(into)
+  @note(id, :merged_into(into))
+  @note(into, :absorbed(id))
+}
+
+fn Board.restore(edit self, id: IncidentId) {
+  @incidents[id].status = :restored
+  @note(id, :restored)
+}
+
+fn Board.note(edit self, id: IncidentId, take change: Change) {
+  @incidents[id].history.push(Entry { at: @now.at, change })
+}
+
+// Puts an area in an incident from now on, or with none, gives it power.
+fn Board.assign(edit self, area: Area, id: IncidentId?) {
+  for section in area {
+    @area_incidents[section] = id
+    for customer in @grid.network.sections[section].customers {
+      @accounts[customer].hand_over(@now.at, id)
+    }
+  }
+}

@@ -1,0 +1,33 @@
+// An incident, as the library's users see it.
+import ./ledger { IncidentId }
+
+pub type Cause =
+  | opened(device: Text)  // The device is known to be open.
+
+pub Cause is Shown {
+  fn text(self) -> Text {
+    match self {
+      :opened(device) => "{device} open"
+    }
+  }
+}
+
+pub type Status = active | restored | merged(into: IncidentId)
+
+pub type Change =
+  | began(Cause)
+  | split_from(IncidentId, device: Text)
+  | split_off(IncidentId, device: Text)
+  | absorbed(IncidentId)
+  | merged_into(IncidentId)
+  | restored
+
+pub data Entry { at: Moment, change: Change }
+
+// Either one dark area or one customer's service. Once it has ended, it stays as it was then.
+pub data Incident {
+  cause: Cause,
+  since: Moment,
+  status: Status = :active,
+  history: List<Entry> = [],
+}

@@ -1,0 +1,89 @@
+// The library's front door. Give a Tracker reports in any order, and ask it for a Summary.
+//
+// A summary is worked out afresh from the reports, in the order that things happened. So a late
+// report needs no correction, and can't be counted on top of what was known without it.
+import ./board { Action, Board, Outcome, Stamp }
+import ./incident { Incident }
+import ./ledger { IncidentId, Span }
+import ./network { DeviceId, Network }
+
+pub type Event = open(device: Text) | close(device: Text)
+
+pub type UnknownName = device(Text)
+
+pub UnknownName is Shown {
+  fn text(self) -> Text {
+    match self {
+      :device(name) => "there's no device named {name}"
+    }
+  }
+}
+
+// A customer who has been without power.
+pub data Interrupted {
+  spans: List<Span>,
+  incident: IncidentId?,  // This is none if they have power again.
+}
+
+pub data Summary {
+  as_of: Moment,
+  incidents: Map<IncidentId, Incident>,
+  customers: Map<Text, Interrupted>,
+  // Each incident's share of the customers' time. One that has none is left out.
+  incident_seconds: Map<IncidentId, Int>,
+  // What each report did, by its number.
+  outcomes: Map<Int, Outcome>,
+}
+
+type Report { stamp: Stamp, action: Action }
+
+pub type Tracker { network: Network, reports: List<Report> = [] }
+
+pub fn Tracker.new(take network: Network) -> Tracker { Tracker { network } }
+
+// Records that something happened at `at`, and returns the report's number, counting from 1.
+pub fn Tracker.report(edit self, at: Moment, event: Event) -> Int fails UnknownName {
+  claim if fails { identical(self, old self) }
+
+  action: Action = match event {
+    :open(name) => :open(@device(name))
+    :close(name) => :close(@device(name))
+  }
+
+  number = @reports.size + 1
+  @reports.push(Report { stamp: Stamp { at, report: number }, action })
+  number
+}
+
+// Returns how things stood at `as_of`, going by all that has been reported so far.
+pub fn Tracker.summary(self, as_of: Moment) -> Summary {
+  reports = @reports.filter(report => report.stamp.at <= as_of).sorted_by(report => report.stamp)
+  var board = Board(@network, reports.first()?.stamp.at else as_of)
+  var outcomes = Map<Int, Outcome>()
+  for report in reports {
+    outcomes[report.stamp.report] = board.apply(report.stamp, report.action)
+  }
+
+  board.count_up_to(as_of)
+
+  var customers = Map<Text, Interrupted>()
+  for at, account in board.accounts.items {
+    if account.spans.is_empty() and account.incident is none { continue }
+    customers[@network.customers[at].name] = Interrupted {
+      spans: account.spans,
+      incident: account.incident,
+    }
+  }
+
+  incident_seconds = ledger.seconds_by_incident(board.accounts.items)
+  Summary { as_of, incidents: board.incidents, customers, incident_seconds, outcomes }
+}
+
+fn Tracker.device(self, name: Str) -> DeviceId fails UnknownName {
+  @network.find_device(name) else fail :device(name)
+}
+
+pub fn Interrupted.seconds(self) -> Int { @spans.sum(span => span.seconds()) }
+
+// Returns the time without power of all the customers together.
+pub fn Summary.seconds(self) -> Int { @incident_seconds.values().sum() }

@@ -1,0 +1,82 @@
+import ./town { town }
+
+fn minute(n: Int) -> Moment { Moment.from_seconds(n * 60) }
+fn id(n: Int) -> IncidentId { IncidentId(n) }
+
+// Reports events in the town at the given minutes, and returns how things stand at minute 100.
+fn replay(events: [(Int, Event)]) -> Summary {
+  var tracker = Tracker(town())
+  for (at, event) in events { _ = tracker.report(minute(at), event) }
+  tracker.summary(minute(100))
+}
+
+// Lists the active incidents, each with its cause and how many customers it has out.
+fn Summary.active(self) -> List<Text> {
+  @incidents.filter_map((number, incident) => {
+    if incident.status is not :active { return none }
+    out = @customers.count((_, customer) => customer.incident == number)
+    "{Int(number)}: {incident.cause}, {out} out"
+  })
+}
+
+// Lists a customer's spans as (from, to, incident).
+fn Summary.spans(self, name: Str) -> List<(Int, Int, Int)> {
+  customer = @customers.get(name) else return []
+  customer.spans.map(span => (span.from.seconds() / 60, span.to.seconds() / 60, Int(span.incident)))
+}
+
+fn Summary.minutes(self, incident: Int) -> Int { (@incident_seconds.get(id(incident)) else 0) / 60 }
+
+fn Summary.changes(self, number: Int) -> List<incident.Change> {
+  @incidents[id(number)].history.map(entry => entry.change)
+}
+
+test "everyone behind an open device is out until it's closed" {
+  expect replay([(10, :open("S1"))]).active() == ["1: S1 open, 6 out"]
+
+  summary = replay([(10, :open("S1")), (30, :close("S1"))])
+  expect summary.active().is_empty() and summary.seconds() == 6 * 20 * 60
+  expect summary.changes(1) == [:began(:opened("S1")), :restored]
+}
+
+test "isolating a section splits an incident, and each part is restored by itself" {
+  summary = replay([
+    (0, :open("B1")),
+    (10, :open("S1")),
+    (15, :open("S2")),
+    (20, :close("B1")),
+    (25, :close("T1")),
+  ])
+  expect summary.active() == ["2: S1 open, 3 out"]
+  expect summary.spans("ash1") == [(0, 20, 1)]
+  expect summary.spans("beech1") == [(0, 10, 1), (10, 100, 2)]
+  expect summary.spans("cedar1") == [(0, 10, 1), (10, 15, 2), (15, 25, 3)]
+  expect [1, 2, 3].map(n => summary.minutes(n)) == [120, 285, 30]
+  expect summary.changes(2) == [:split_from(id(1), "S1"), :split_off(id(3), "S2")]
+}
+
+test "joining two dark areas merges their incidents, and both keep their minutes" {
+  summary = replay([(0, :open("S2")), (10, :open("B2")), (30, :close("T1"))])
+  expect summary.active() == ["1: S2 open, 6 out"]
+  expect summary.incidents[id(2)].status == :merged(id(1))
+  expect summary.minutes(1) == 3 * 100 + 3 * 70 and summary.minutes(2) == 3 * 20
+}
+
+test "a transfer through a loop interrupts nobody" {
+  summary = replay([(0, :close("T1")), (5, :open("S2")), (6, :open("S2")), (7, :close("B1"))])
+  expect summary.customers.is_empty()
+  expect summary.outcomes.values() == [:made_loop, :opened_loop, :no_change, :no_change]
+}
+
+test "a late report of switching takes effect at its own time" {
+  summary = replay([(10, :open("S2")), (50, :close("S2")), (5, :close("T1"))])
+  expect summary.incidents.is_empty() and summary.seconds() == 0
+}
+
+test "reports of the same moment keep their order, and later ones wait for their time" {
+  expect replay([(5, :open("F1")), (5, :close("F1"))]).active().is_empty()
+  expect replay([(5, :close("F1")), (5, :open("F1"))]).active() == ["2: F1 open, 3 out"]
+  expect replay([(100, :open("F1")), (101, :close("F1"))]).active() == ["1: F1 open, 3 out"]
+}
+
+test "an unknown name is refused" { expect replay([(0, :open("F9"))]) fails :device("F9") }
