@@ -10,7 +10,7 @@ pub data Stamp { at: Moment, report: Int }
 
 pub Stamp is Ordered
 
-pub type Action = open(DeviceId) | close(DeviceId)
+pub type Action = call(CustomerId) | repair(CustomerId) | open(DeviceId) | close(DeviceId)
 
 // What a report did.
 pub type Outcome =
@@ -23,7 +23,11 @@ pub type Board {
   pub readonly grid: Grid,
   pub readonly incidents: Map<IncidentId, Incident> = Map(),
   pub readonly accounts: SideTable<CustomerId, Account>,
+  // Each customer's first call since they last had power.
+  pub readonly calls: SideTable<CustomerId, Stamp?>,
   area_incidents: SideTable<SectionId, IncidentId?>,
+  // A customer who has one of these stays in it even while their area is dark too.
+  service_incidents: SideTable<CustomerId, IncidentId?>,
   now: Stamp,
 }
 
@@ -31,7 +35,9 @@ pub fn Board.new(network: Network, start: Moment) -> Board {
   Board {
     grid: Grid(network),
     accounts: SideTable.filled(network.customers, Account(start)),
+    calls: SideTable.filled(network.customers, none),
     area_incidents: SideTable.filled(network.sections, none),
+    service_incidents: SideTable.filled(network.customers, none),
     now: Stamp { at: start, report: 0 },
   }
 }
@@ -41,6 +47,8 @@ pub fn Board.apply(edit self, stamp: Stamp, action: Action) -> Outcome {
 
   @now = stamp
   match action {
+    :call(customer) => @call(customer)
+    :repair(customer) => @repair(customer)
     :open(device) => @open(device)
     :close(device) => @close(device)
   }
@@ -49,6 +57,30 @@ pub fn Board.apply(edit self, stamp: Stamp, action: Action) -> Outcome {
 // Counts the time of everyone who is still out.
 pub fn Board.count_up_to(edit self, end: Moment) {
   for edit account in @accounts.items { account.hand_over(end, account.incident) }
+}
+
+fn Board.call(edit self, customer: CustomerId) -> Outcome {
+  name = @grid.network.customers[customer].name
+  id = @accounts[customer].incident else @begin_service(customer, name)
+  @note(id, :called(name))
+  if @calls[customer] is none { @calls[customer] = @now }
+  :incident(id)
+}
+
+fn Board.begin_service(edit self, customer: CustomerId, name: Str) -> IncidentId {
+  id = @begin(:service(name))
+  @note(id, :began(:service(name)))
+  @service_incidents[customer] = id
+  @update_account(customer)
+  id
+}
+
+fn Board.repair(edit self, customer: CustomerId) -> Outcome {
+  id = @service_incidents[customer].take() else return :no_change
+  @calls[customer] = none  // The repair answers the call, even if the area is still dark.
+  @restore(id)
+  @update_account(customer)
+  :incident(id)
 }
 
 fn Board.open(edit self, device: DeviceId) -> Outcome {
@@ -105,8 +137,14 @@ fn Board.note(edit self, id: IncidentId, take change: Change) {
 fn Board.assign(edit self, area: Area, id: IncidentId?) {
   for section in area {
     @area_incidents[section] = id
-    for customer in @grid.network.sections[section].customers {
-      @accounts[customer].hand_over(@now.at, id)
-    }
+    for customer in @grid.network.sections[section].customers { @update_account(customer) }
   }
+}
+
+// Gives a customer's time from now on to the incident that's nearest to them.
+fn Board.update_account(edit self, customer: CustomerId) {
+  section = @grid.network.customers[customer].section
+  id = @service_incidents[customer] else @area_incidents[section]
+  @accounts[customer].hand_over(@now.at, id)
+  if id is none { @calls[customer] = none }
 }

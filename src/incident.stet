@@ -2,11 +2,13 @@
 import ./ledger { IncidentId }
 
 pub type Cause =
-  | opened(device: Text)  // The device is known to be open.
+  | service(customer: Text)  // One customer has called, and nothing upstream is blamed.
+  | opened(device: Text)     // The device is known to be open.
 
 pub Cause is Shown {
   fn text(self) -> Text {
     match self {
+      :service(customer) => "service to {customer}"
       :opened(device) => "{device} open"
     }
   }
@@ -16,6 +18,7 @@ pub type Status = active | restored | merged(into: IncidentId)
 
 pub type Change =
   | began(Cause)
+  | called(customer: Text)
   | split_from(IncidentId, device: Text)
   | split_off(IncidentId, device: Text)
   | absorbed(IncidentId)

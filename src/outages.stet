@@ -5,15 +5,20 @@
 import ./board { Action, Board, Outcome, Stamp }
 import ./incident { Incident }
 import ./ledger { IncidentId, Span }
-import ./network { DeviceId, Network }
+import ./network { CustomerId, DeviceId, Network }
 
-pub type Event = open(device: Text) | close(device: Text)
+pub type Event =
+  | call(customer: Text)    // The customer says that their lights are out.
+  | repair(customer: Text)  // A crew has mended the customer's own service, or found it sound.
+  | open(device: Text)      // A crew has opened the device, or found it tripped or blown.
+  | close(device: Text)     // A crew has closed or replaced the device, or found it sound.
 
-pub type UnknownName = device(Text)
+pub type UnknownName = customer(Text) | device(Text)
 
 pub UnknownName is Shown {
   fn text(self) -> Text {
     match self {
+      :customer(name) => "there's no customer named {name}"
       :device(name) => "there's no device named {name}"
     }
   }
@@ -23,6 +28,7 @@ pub UnknownName is Shown {
 pub data Interrupted {
   spans: List<Span>,
   incident: IncidentId?,  // This is none if they have power again.
+  has_called: Bool,       // They're out, and have said so themselves.
 }
 
 pub data Summary {
@@ -46,6 +52,8 @@ pub fn Tracker.report(edit self, at: Moment, event: Event) -> Int fails UnknownN
   claim if fails { identical(self, old self) }
 
   action: Action = match event {
+    :call(name) => :call(@customer(name))
+    :repair(name) => :repair(@customer(name))
     :open(name) => :open(@device(name))
     :close(name) => :close(@device(name))
   }
@@ -67,16 +75,22 @@ pub fn Tracker.summary(self, as_of: Moment) -> Summary {
   board.count_up_to(as_of)
 
   var customers = Map<Text, Interrupted>()
-  for at, account in board.accounts.items {
+  for id: CustomerId, customer in @network.customers {
+    account = board.accounts[id]
     if account.spans.is_empty() and account.incident is none { continue }
-    customers[@network.customers[at].name] = Interrupted {
+    customers[customer.name] = Interrupted {
       spans: account.spans,
       incident: account.incident,
+      has_called: board.calls[id] is not none,
     }
   }
 
   incident_seconds = ledger.seconds_by_incident(board.accounts.items)
   Summary { as_of, incidents: board.incidents, customers, incident_seconds, outcomes }
+}
+
+fn Tracker.customer(self, name: Str) -> CustomerId fails UnknownName {
+  @network.find_customer(name) else fail :customer(name)
 }
 
 fn Tracker.device(self, name: Str) -> DeviceId fails UnknownName {

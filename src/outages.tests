@@ -79,4 +79,33 @@ test "reports of the same moment keep their order, and later ones wait for their
   expect replay([(100, :open("F1")), (101, :close("F1"))]).active() == ["1: F1 open, 3 out"]
 }
 
-test "an unknown name is refused" { expect replay([(0, :open("F9"))]) fails :device("F9") }
+test "an unknown name is refused" {
+  expect replay([(0, :open("F9"))]) fails :device("F9")
+  expect replay([(0, :call("F1"))]) fails :customer("F1")
+}
+
+test "a lone caller is out alone, however often they call, until a repair" {
+  calls: List<(Int, Event)> = [(0, :call("ash1")), (1, :call("ash1")), (2, :call("ash1"))]
+  expect replay(calls).active() == ["1: service to ash1, 1 out"]
+
+  summary = replay(calls + [(40, :repair("ash1")), (41, :repair("ash1"))])
+  expect summary.active().is_empty() and summary.seconds() == 40 * 60
+  expect summary.outcomes[5] == :no_change
+}
+
+test "a call from a dark area joins its incident, even if it's reported after the restoration" {
+  summary = replay([(10, :open("F1")), (30, :close("F1")), (20, :call("ash1"))])
+  expect summary.incidents.size == 1 and summary.outcomes[3] == :incident(id(1))
+  expect summary.spans("ash1") == [(10, 30, 1)] and not summary.customers["ash1"].has_called
+}
+
+test "a caller who was out first is counted once, and isn't restored with the area" {
+  summary = replay([(0, :call("ash1")), (10, :open("B1")), (30, :close("B1"))])
+  expect summary.active() == ["1: service to ash1, 1 out"]
+  expect summary.spans("ash1") == [(0, 100, 1)] and summary.customers["ash1"].has_called
+}
+
+test "a repair in a dark area leaves the customer out with the area" {
+  summary = replay([(0, :call("ash1")), (10, :open("B1")), (20, :repair("ash1"))])
+  expect summary.spans("ash1") == [(0, 20, 1), (20, 100, 2)]
+}
