@@ -4,11 +4,7 @@ import ./grid { Area, Grid }
 import ./incident { Cause, Change, Entry, Incident }
 import ./ledger { Account, IncidentId }
 import ./network { CustomerId, DeviceId, Network, SectionId }
-
-// When a report says that something happened. Its number orders those of the same moment.
-pub data Stamp { at: Moment, report: Int }
-
-pub Stamp is Ordered
+import ./stamp { Stamp }
 
 pub type Action = call(CustomerId) | repair(CustomerId) | open(DeviceId) | close(DeviceId)
 

@@ -2,10 +2,11 @@
 //
 // A summary is worked out afresh from the reports, in the order that things happened. So a late
 // report needs no correction, and can't be counted on top of what was known without it.
-import ./board { Action, Board, Outcome, Stamp }
+import ./board { Action, Board, Outcome }
 import ./incident { Incident }
 import ./ledger { IncidentId, Span }
 import ./network { CustomerId, DeviceId, Network }
+import ./stamp { Stamp }
 
 pub type Event =
   | call(customer: Text)    // The customer says that their lights are out.
