@@ -1,7 +1,9 @@
 // The dispatcher's board: which incidents there are, and who is in each. It's given the reports in
 // the order that things happened, so nothing here has to deal with a late one.
+import ./evidence { Policy }
 import ./grid { Area, Grid }
 import ./incident { Cause, Change, Entry, Incident }
+import ./inference { Call, Guess, Suspect, Verdict }
 import ./ledger { Account, IncidentId }
 import ./network { CustomerId, DeviceId, Network, SectionId }
 import ./stamp { Stamp }
@@ -24,16 +26,18 @@ pub type Board {
   area_incidents: SideTable<SectionId, IncidentId?>,
   // A customer who has one of these stays in it even while their area is dark too.
   service_incidents: SideTable<CustomerId, IncidentId?>,
+  policy: Policy,
   now: Stamp,
 }
 
-pub fn Board.new(network: Network, start: Moment) -> Board {
+pub fn Board.new(network: Network, policy: Policy, start: Moment) -> Board {
   Board {
     grid: Grid(network),
     accounts: SideTable.filled(network.customers, Account(start)),
     calls: SideTable.filled(network.customers, none),
     area_incidents: SideTable.filled(network.sections, none),
     service_incidents: SideTable.filled(network.customers, none),
+    policy,
     now: Stamp { at: start, report: 0 },
   }
 }
@@ -59,8 +63,84 @@ fn Board.call(edit self, customer: CustomerId) -> Outcome {
   name = @grid.network.customers[customer].name
   id = @accounts[customer].incident else @begin_service(customer, name)
   @note(id, :called(name))
-  if @calls[customer] is none { @calls[customer] = @now }
+  if @calls[customer] is none {
+    @calls[customer] = @now
+    if @verdict_on(customer) is some(verdict) { @blame(verdict) }
+  }
+
   :incident(id)
+}
+
+// Looks for a device that a new caller's call tips the evidence against.
+fn Board.verdict_on(self, caller: CustomerId) -> Verdict? {
+  section = @grid.network.customers[caller].section
+  if not @is_recent_guess(try @accounts[caller].incident) { return none }
+
+  head = try @grid.upstream_of(section).last()
+  if @grid.positions[head] is not :closed { return none }
+  feeder = @grid.area_behind(head)
+  inference.infer(@grid, @policy, feeder, section, @recent_guesses(feeder), @now)
+}
+
+fn Board.is_recent_guess(self, id: IncidentId) -> Bool {
+  @incidents[id].cause is not :opened(_) and @now.at - @incidents[id].since <= @policy.window
+}
+
+// Returns the recent guesses that are in an area with power, or just behind its edge.
+fn Board.recent_guesses(self, feeder: Area) -> List<Guess> {
+  var guesses = List<Guess>()
+  for section in feeder {
+    for customer in @grid.network.sections[section].customers {
+      if @service_incidents[customer] is some(id) and @is_recent_guess(id) {
+        guesses.push(@guess(id, :service(customer), [customer]))
+      }
+    }
+
+    for device in @grid.network.sections[section].devices {
+      if @grid.positions[device] is not :suspected { continue }
+      area = @grid.area_behind(device)
+      id = @incident_of(area)
+      if not @is_recent_guess(id) { continue }
+      customers = area.flat_map(each => @grid.network.sections[each].customers)
+      guesses.push(@guess(id, :device(device), customers))
+    }
+  }
+
+  // A split can take all of a guess's callers away, and then it's evidence of nothing.
+  guesses.retain(guess => not guess.calls.is_empty())
+  guesses
+}
+
+fn Board.guess(self, id: IncidentId, suspect: Suspect, customers: [CustomerId]) -> Guess {
+  calls = customers.filter_map(customer => {
+    stamp = try @calls[customer]
+    if @accounts[customer].incident == id { Call { customer, stamp } } else { none }
+  })
+
+  Guess { incident: id, since: Stamp { at: @incidents[id].since, report: Int(id) }, suspect, calls }
+}
+
+// Moves the oldest guess upstream to the verdict's device, and merges the others into it.
+fn Board.blame(edit self, verdict: Verdict) {
+  id = verdict.guesses[0].incident
+  for guess in verdict.guesses {
+    match guess.suspect {
+      :service(customer) => @service_incidents[customer] = none
+      :device(device) => @grid.clear_suspicion(device)
+    }
+
+    if guess.incident != id { @merge(guess.incident, id) }
+  }
+
+  name = @grid.network.devices[verdict.device].name
+  calls = verdict.guesses.flat_map(guess => guess.calls).sorted_by(call => call.stamp).map(call => {
+    incident.Call { customer: @grid.network.customers[call.customer].name, at: call.stamp.at }
+  })
+
+  @incidents[id].cause = :suspected(name)
+  @note(id, :blamed(name, calls))
+  @grid.suspect(verdict.device)
+  @assign(@grid.area_behind(verdict.device), id)
 }
 
 fn Board.begin_service(edit self, customer: CustomerId, name: Str) -> IncidentId {
@@ -80,10 +160,18 @@ fn Board.repair(edit self, customer: CustomerId) -> Outcome {
 }
 
 fn Board.open(edit self, device: DeviceId) -> Outcome {
-  if @grid.positions[device] is :open { return :no_change }
-  area = @grid.open(device) else return :opened_loop
+  position = @grid.positions[device]
+  if position is :open { return :no_change }
+  area = @grid.open(device, @now) else return :opened_loop
 
   name = @grid.network.devices[device].name
+  if position is :suspected {
+    confirmed = @incident_of(area)
+    @incidents[confirmed].cause = :opened(name)
+    @note(confirmed, :confirmed(name))
+    return :incident(confirmed)
+  }
+
   id = @begin(:opened(name))
   if @area_incidents[area[0]] is some(parent) {
     @note(parent, :split_off(id, name))
@@ -98,13 +186,17 @@ fn Board.open(edit self, device: DeviceId) -> Outcome {
 
 fn Board.close(edit self, device: DeviceId) -> Outcome {
   if @grid.positions[device] is :closed { return :no_change }
-  :joined(area, upstream) = @grid.close(device) else return :made_loop
+  :joined(area, upstream) = @grid.close(device, @now) else return :made_loop
 
-  id = @area_incidents[area[0]] else panic("an area that was cut off has an incident")
+  id = @incident_of(area)
   survivor = @area_incidents[upstream]
   if survivor is some(into) { @merge(id, into) } else { @restore(id) }
   @assign(area, survivor)
   :incident(id)
+}
+
+fn Board.incident_of(self, dark: Area) -> IncidentId {
+  @area_incidents[dark[0]] else panic("an area that was cut off has an incident")
 }
 
 // No report begins more than one incident, so its number is free.

@@ -4,8 +4,11 @@
 // Switching may form a loop, as when a crew closes a tie before opening the old supply. The device
 // that closed it is then a spare: closed, but nobody's feed. It takes over if the loop is opened.
 import ./network { DeviceId, Network, SectionId }
+import ./stamp { Stamp }
+import ./supply { SwitchingLog }
 
-pub type Position = closed | open
+// A suspected device was last known to be closed, but is blamed for calls and so carries no power.
+pub type Position = closed | open | suspected
 
 // Sections that are joined by closed devices, each after the one that feeds it.
 pub type Area = List<SectionId>
@@ -17,6 +20,7 @@ pub type Grid {
   pub readonly network: read Network,
   pub readonly positions: SideTable<DeviceId, Position>,
   pub readonly feeds: SideTable<SectionId, DeviceId?>,
+  pub readonly log: SwitchingLog,
 }
 
 pub fn Grid.new(network: Network) -> Grid {
@@ -24,32 +28,49 @@ pub fn Grid.new(network: Network) -> Grid {
     if device.is_normally_open { :open } else { :closed }
   })
 
-  Grid { network, positions, feeds: network.normal_feeds() }
+  Grid { network, positions, feeds: network.normal_feeds(), log: SwitchingLog(network) }
 }
 
 // Opens a device, and returns the area that this cuts off, if there is one.
-pub fn Grid.open(edit self, device: DeviceId) -> Area? {
-  require @positions[device] is :closed
+pub fn Grid.open(edit self, device: DeviceId, now: Stamp) -> Area? {
+  require @positions[device] is not :open
 
-  @positions[device] = :open
+  @mark_open(device, now)
   area = @area_from(try @section_fed_by(device))
   (section, spare) = @spare_leaving(area) else return area
   @reroute(section, spare, device)
   none
 }
 
-pub fn Grid.close(edit self, device: DeviceId) -> Closing {
+pub fn Grid.close(edit self, device: DeviceId, now: Stamp) -> Closing {
   require @positions[device] is not :closed
 
+  if @positions[device] is :suspected { @mark_open(device, now) }
+  @positions[device] = :closed
+  @log.record_move(device, now)
   if @section_fed_by(device) is some(section) {
-    @positions[device] = :closed
     return :joined(@area_from(section), @network.across(device, section))
   }
 
-  @positions[device] = :closed
   (section, old_break) = @end_to_reroute(device) else return :made_loop
   @reroute(section, device, old_break)
+
+  // A crew that feeds around a suspected device is taking it to be open, so from here on it is.
+  if @positions[old_break] is :suspected { @mark_open(old_break, now) }
   :joined(@area_from(section), @network.across(device, section))
+}
+
+// The device mustn't be in a loop, or those behind it would still have power.
+pub fn Grid.suspect(edit self, device: DeviceId) {
+  require @positions[device] is :closed
+
+  @positions[device] = :suspected
+}
+
+pub fn Grid.clear_suspicion(edit self, device: DeviceId) {
+  require @positions[device] is :suspected
+
+  @positions[device] = :closed
 }
 
 // Returns the section just downstream of a device, or none if it's nobody's feed.
@@ -81,6 +102,32 @@ pub fn Grid.area_from(self, top: SectionId) -> Area {
   }
 
   area
+}
+
+// The device has to be a feed, as all that are upstream of something or suspected are.
+pub fn Grid.area_behind(self, device: DeviceId) -> Area {
+  @area_from(@section_fed_by(device) else panic("the device is a feed"))
+}
+
+// Returns the feeds of all the loops that pass through an area.
+pub fn Grid.looped_devices(self, area: Area) -> Set<DeviceId> {
+  var looped = Set<DeviceId>()
+  for section in area {
+    for device in @network.sections[section].devices {
+      if not @is_spare(device) { continue }
+      near = Set.of(@upstream_of(section))
+      far = Set.of(@upstream_of(@network.across(device, section)))
+      looped.add_all(near.difference(far))
+      looped.add_all(far.difference(near))
+    }
+  }
+
+  looped
+}
+
+fn Grid.mark_open(edit self, device: DeviceId, now: Stamp) {
+  @positions[device] = :open
+  @log.record_move(device, now)
 }
 
 fn Grid.is_spare(self, device: DeviceId) -> Bool {
@@ -119,7 +166,14 @@ fn Grid.end_to_reroute(self, tie: DeviceId) -> (SectionId, DeviceId)? {
 
       // An area can't be fed from one that's downstream of it.
       if @upstream_of(first).has(above_second) { return (first, above_first) }
-      (second, above_second)
+      if @upstream_of(second).has(above_first) { return (second, above_second) }
+
+      // A suspected device keeps the blame if it can, since it's the one that was left closed.
+      if @positions[above_second] is :suspected {
+        (first, above_first)
+      } else {
+        (second, above_second)
+      }
     }
   }
 }

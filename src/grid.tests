@@ -1,5 +1,8 @@
 import ./town { town }
 
+// These tests don't look at the log, so the time doesn't matter.
+const now = Stamp { at: Moment.epoch(), report: 1 }
+
 fn Grid.device(self, name: Str) -> DeviceId { @network.find_device(name) else panic("no {name}") }
 
 fn Grid.names(self, area: Area) -> Text {
@@ -7,10 +10,10 @@ fn Grid.names(self, area: Area) -> Text {
 }
 
 // Returns the sections that opening a device cuts off.
-fn Grid.cut(edit self, name: Str) -> Text { @names(@open(@device(name)) else []) }
+fn Grid.cut(edit self, name: Str) -> Text { @names(@open(@device(name), now) else []) }
 
 fn Grid.join(edit self, name: Str) -> Text {
-  match @close(@device(name)) {
+  match @close(@device(name), now) {
     :made_loop => "a loop"
     :joined(area, upstream) => "{@names(area)} from {@names([upstream])}"
   }

@@ -3,12 +3,14 @@ import ./ledger { IncidentId }
 
 pub type Cause =
   | service(customer: Text)  // One customer has called, and nothing upstream is blamed.
+  | suspected(device: Text)  // The device is blamed on the evidence of calls.
   | opened(device: Text)     // The device is known to be open.
 
 pub Cause is Shown {
   fn text(self) -> Text {
     match self {
       :service(customer) => "service to {customer}"
+      :suspected(device) => "{device} suspected"
       :opened(device) => "{device} open"
     }
   }
@@ -16,9 +18,13 @@ pub Cause is Shown {
 
 pub type Status = active | restored | merged(into: IncidentId)
 
+pub data Call { customer: Text, at: Moment }
+
 pub type Change =
   | began(Cause)
   | called(customer: Text)
+  | blamed(device: Text, calls: List<Call>)
+  | confirmed(device: Text)  // A crew has reported the suspected device open.
   | split_from(IncidentId, device: Text)
   | split_off(IncidentId, device: Text)
   | absorbed(IncidentId)

@@ -3,6 +3,7 @@
 // A summary is worked out afresh from the reports, in the order that things happened. So a late
 // report needs no correction, and can't be counted on top of what was known without it.
 import ./board { Action, Board, Outcome }
+import ./evidence { Policy }
 import ./incident { Incident }
 import ./ledger { IncidentId, Span }
 import ./network { CustomerId, DeviceId, Network }
@@ -44,9 +45,11 @@ pub data Summary {
 
 type Report { stamp: Stamp, action: Action }
 
-pub type Tracker { network: Network, reports: List<Report> = [] }
+pub type Tracker { network: Network, policy: Policy, reports: List<Report> = [] }
 
-pub fn Tracker.new(take network: Network) -> Tracker { Tracker { network } }
+pub fn Tracker.new(take network: Network, policy: Policy = Policy {}) -> Tracker {
+  Tracker { network, policy }
+}
 
 // Records that something happened at `at`, and returns the report's number, counting from 1.
 pub fn Tracker.report(edit self, at: Moment, event: Event) -> Int fails UnknownName {
@@ -67,7 +70,7 @@ pub fn Tracker.report(edit self, at: Moment, event: Event) -> Int fails UnknownN
 // Returns how things stood at `as_of`, going by all that has been reported so far.
 pub fn Tracker.summary(self, as_of: Moment) -> Summary {
   reports = @reports.filter(report => report.stamp.at <= as_of).sorted_by(report => report.stamp)
-  var board = Board(@network, reports.first()?.stamp.at else as_of)
+  var board = Board(@network, @policy, reports.first()?.stamp.at else as_of)
   var outcomes = Map<Int, Outcome>()
   for report in reports {
     outcomes[report.stamp.report] = board.apply(report.stamp, report.action)

@@ -85,10 +85,10 @@ test "an unknown name is refused" {
 }
 
 test "a lone caller is out alone, however often they call, until a repair" {
-  calls: List<(Int, Event)> = [(0, :call("ash1")), (1, :call("ash1")), (2, :call("ash1"))]
-  expect replay(calls).active() == ["1: service to ash1, 1 out"]
+  repeated = calls([(0, "ash1"), (1, "ash1"), (2, "ash1")])
+  expect replay(repeated).active() == ["1: service to ash1, 1 out"]
 
-  summary = replay(calls + [(40, :repair("ash1")), (41, :repair("ash1"))])
+  summary = replay(repeated + [(40, :repair("ash1")), (41, :repair("ash1"))])
   expect summary.active().is_empty() and summary.seconds() == 40 * 60
   expect summary.outcomes[5] == :no_change
 }
@@ -108,4 +108,83 @@ test "a caller who was out first is counted once, and isn't restored with the ar
 test "a repair in a dark area leaves the customer out with the area" {
   summary = replay([(0, :call("ash1")), (10, :open("B1")), (20, :repair("ash1"))])
   expect summary.spans("ash1") == [(0, 20, 1), (20, 100, 2)]
+}
+
+fn calls(callers: [(Int, Str)]) -> List<(Int, Event)> {
+  callers.map(((at, name)) => (at, Event.call(name)))
+}
+
+test "two callers behind a fuse put everyone behind it out" {
+  summary = replay(calls([(0, "ash1"), (5, "ash2")]))
+  expect summary.active() == ["1: F1 suspected, 3 out"]
+  expect summary.incidents[id(2)].status == :merged(id(1))
+}
+
+test "the blame moves upstream only as far as the calls spread" {
+  cedar = calls([(0, "cedar1"), (1, "cedar2"), (2, "cedar3")])
+  beech = calls([(3, "beech1"), (4, "beech2")])
+  ash = calls([(5, "ash1"), (6, "ash2")])
+  expect replay(cedar).active() == ["1: F3 suspected, 3 out"]
+  expect replay(cedar + beech).active() == ["1: S1 suspected, 6 out"]
+  expect replay(cedar + beech + ash).active() == ["1: B1 suspected, 9 out"]
+}
+
+test "one call from another lateral doesn't condemn the feeder" {
+  expect replay(calls([(0, "cedar1"), (1, "cedar2"), (2, "cedar3"), (3, "ash1"), (4, "ash1")]))
+      .active()
+    == ["1: F3 suspected, 3 out", "4: service to ash1, 1 out"]
+}
+
+test "a call in an area that's already suspected can tip the blame upstream" {
+  events = calls([(0, "ash1"), (1, "ash2"), (2, "cedar1"), (3, "cedar2")])
+  expect replay(events).active() == ["1: B1 suspected, 9 out"]
+}
+
+test "calls more than an hour apart are separate failures" {
+  expect replay(calls([(0, "ash1"), (60, "ash2")])).active() == ["1: F1 suspected, 3 out"]
+  expect replay(calls([(0, "ash1"), (61, "ash2"), (62, "ash3")])).active()
+    == ["1: service to ash1, 1 out", "2: F1 suspected, 2 out"]
+}
+
+test "calls are traced upstream as the network was switched when they were made" {
+  transfer: List<(Int, Event)> = [(10, :close("T1")), (11, :open("S2"))]
+  dale = calls([(20, "dale1"), (21, "dale2")])
+
+  // B2 supplied cedar after the transfer, but not before it.
+  expect replay(transfer + dale + calls([(12, "cedar1"), (13, "cedar2")])).active()
+    == ["5: B2 suspected, 6 out"]
+  expect replay(transfer + dale + calls([(8, "cedar1"), (9, "cedar2")])).active()
+    == ["5: F3 suspected, 3 out", "3: F4 suspected, 3 out"]
+
+  // F3 supplied it throughout.
+  expect replay(transfer + calls([(9, "cedar1"), (12, "cedar2")])).active()
+    == ["3: F3 suspected, 3 out"]
+}
+
+test "a device in a loop isn't blamed, but one above the loop can be" {
+  callers = calls([(1, "beech1"), (2, "beech2"), (3, "cedar1"), (4, "cedar2")])
+  expect replay(callers + [(0, :close("T2"))]).active() == ["1: B1 suspected, 9 out"]
+  expect replay(callers + [(0, :close("T1"))]).active()
+    == ["1: F2 suspected, 3 out", "3: F3 suspected, 3 out"]
+}
+
+test "a crew can confirm a suspected device, close it or feed around it" {
+  blamed = calls([(0, "beech1"), (1, "beech2"), (2, "cedar1"), (3, "cedar2")])
+  expect replay(blamed + [(10, :open("S1"))]).active() == ["1: S1 open, 6 out"]
+  expect replay(blamed + [(10, :close("S1"))]).active().is_empty()
+  expect replay(blamed + [(10, :close("T1"))]).active().is_empty()
+  expect replay(blamed + [(10, :close("T1")), (20, :open("T1"))]).active() == ["6: T1 open, 6 out"]
+}
+
+test "a fuse that's known to be open stays out when the feeder comes back" {
+  events = calls([(1, "ash1"), (2, "ash2"), (3, "cedar1"), (4, "cedar2")])
+    + [(0, :open("F2")), (30, :close("B1"))]
+  expect replay(events).active() == ["5: F2 open, 3 out"]
+}
+
+test "a crew's late report of what failed replaces the guess" {
+  events = calls([(1, "ash1"), (2, "ash2"), (3, "cedar1"), (4, "cedar2")])
+    + [(0, :open("F1")), (0, :open("F3"))]
+  expect replay(events).active() == ["5: F1 open, 3 out", "6: F3 open, 3 out"]
+  expect replay(events).spans("beech1").is_empty()
 }
