@@ -4,9 +4,10 @@ import ./evidence { Policy }
 import ./grid { Area, Grid }
 import ./incident { Cause, Change, Entry, Incident }
 import ./inference { Call, Guess, Suspect, Verdict }
-import ./ledger { Account, IncidentId }
+import ./ledger { Account, IncidentId, Span }
 import ./network { CustomerId, DeviceId, Network, SectionId }
 import ./stamp { Stamp }
+import ./supply { Period }
 
 pub type Action = call(CustomerId) | repair(CustomerId) | open(DeviceId) | close(DeviceId)
 
@@ -141,6 +142,20 @@ fn Board.blame(edit self, verdict: Verdict) {
   @note(id, :blamed(name, calls))
   @grid.suspect(verdict.device)
   @assign(@grid.area_behind(verdict.device), id)
+  for period in @grid.log.periods(verdict.device, verdict.guesses[0].since, @now) {
+    @backdate(period, id)
+  }
+}
+
+// A device that's blamed now had failed by the first call, so all it has supplied since were out.
+fn Board.backdate(edit self, period: Period, incident: IncidentId) {
+  if period.from.at == period.until.at { return }
+  for section in period.sections {
+    for customer in @grid.network.sections[section].customers {
+      @update_account(customer)
+      @accounts[customer].backdate(Span { from: period.from.at, to: period.until.at, incident })
+    }
+  }
 }
 
 fn Board.begin_service(edit self, customer: CustomerId, name: Str) -> IncidentId {

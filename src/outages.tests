@@ -188,3 +188,41 @@ test "a crew's late report of what failed replaces the guess" {
   expect replay(events).active() == ["5: F1 open, 3 out", "6: F3 open, 3 out"]
   expect replay(events).spans("beech1").is_empty()
 }
+
+test "everyone behind a blamed device is counted from the first call, and only once" {
+  summary = replay(calls([(10, "ash1"), (15, "cedar1"), (20, "cedar2"), (30, "ash2")]))
+  expect summary.seconds() == 9 * 90 * 60
+  expect summary.spans("beech1") == [(10, 100, 1)]
+  expect summary.spans("cedar3") == [(10, 15, 1), (15, 30, 2), (30, 100, 1)]
+}
+
+test "a late call moves the start of an outage that's already over" {
+  known = calls([(20, "ash1"), (25, "ash2")]) + [(50, :close("F1"))]
+  expect replay(known).seconds() == 3 * 30 * 60
+
+  summary = replay(known + [(5, :call("ash3"))])
+  expect summary.seconds() == 3 * 45 * 60 and summary.active().is_empty()
+  expect summary.outcomes[1] == :incident(id(1))
+  expect summary.incidents[id(1)].status == :merged(id(4))
+}
+
+test "backdating leaves out the time that another outage already counted" {
+  summary = replay(calls([(0, "ash1"), (30, "ash2")]) + [(10, :open("B1")), (20, :close("B1"))])
+  expect summary.spans("ash3") == [(0, 10, 1), (10, 20, 3), (20, 100, 1)]
+}
+
+test "a customer is backdated for just the time that the blamed device supplied them" {
+  moved: List<(Int, Event)> = [(10, :open("S2")), (12, :close("T1"))]
+  away = replay(moved + calls([(0, "ash1"), (1, "ash2"), (20, "beech1"), (21, "beech2")]))
+  expect away.active() == ["3: B1 suspected, 6 out"]
+  expect away.spans("cedar1") == [(0, 10, 3), (10, 12, 1)]
+
+  // Here cedar is moved onto the feeder that turns out to have failed.
+  onto = replay(calls([(0, "dale1"), (1, "dale2"), (20, "cedar1"), (21, "cedar2")]) + moved)
+  expect onto.spans("cedar3") == [(10, 12, 5), (12, 100, 1)]
+}
+
+test "calls from before a device was closed aren't held against it" {
+  events = calls([(0, "ash1"), (30, "ash2")]) + [(10, :open("F1")), (20, :close("F1"))]
+  expect replay(events).active() == ["1: service to ash1, 1 out", "2: service to ash2, 1 out"]
+}
