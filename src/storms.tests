@@ -1,0 +1,235 @@
+// Runs random storms on random networks, and checks the library after every report.
+import random
+import ./board
+import ./evidence { Policy }
+import ./incident { Cause }
+import ./model { Model, powered, reach, supplied_through }
+import ./network { Kind, Network, Plan, PlannedCustomer, PlannedDevice }
+import ./outages { Event, Summary, Tracker }
+
+data Storm { plan: Plan, policy: Policy, events: List<(Int, Event)> }
+
+fn minute(n: Int) -> Moment { Moment.from_seconds(n * 60) }
+
+// Makes one or two trees, with a few ties that may be normally closed.
+fn random_plan(edit rng: random.Rng) -> Plan {
+  var plan = Plan { substations: if rng.below(3) == 0 { ["s0"] } else { ["s0", "s1"] } }
+  sections = 4 + rng.below(8)
+  var links = List<(Int, Int, Bool)>()
+  for n in plan.substations.size..sections { links.push((n, n - 1 - rng.below(min(n, 3)), false)) }
+  for _ in 0..rng.below(4) {
+    links.push((rng.below(sections), rng.below(sections), rng.below(6) > 0))
+  }
+
+  for at, (from, to, is_normally_open) in links {
+    if from == to { continue }
+    ends = if rng.below(2) == 0 { ("s{from}", "s{to}") } else { ("s{to}", "s{from}") }
+    kind = Kind.all[rng.below(3)]
+    plan.devices.push(PlannedDevice { kind, name: "D{at}", ends, is_normally_open })
+  }
+
+  for n in 0..2 * sections {
+    plan.customers.push(PlannedCustomer { name: "c{n}", section: "s{rng.below(sections)}" })
+  }
+
+  plan
+}
+
+fn random_storm(seed: u64) -> Storm {
+  var rng = random.new(seed)
+  plan = random_plan(edit rng)
+  policy = Policy { window: 1m * (5 + rng.below(30)), customers_per_caller: 3 + rng.below(20) }
+  var events = List<(Int, Event)>(), now = 0
+  calmness = rng.below(12)
+  for _ in 0..40 {
+    now += rng.below(3)
+    device = plan.devices[rng.below(plan.devices.size)].name
+    customer = plan.customers[rng.below(plan.customers.size)].name
+    event: Event = match rng.below(8 + calmness) {
+      0 => :open(device)
+      1..=4 => :close(device)
+      5 => :repair(customer)
+      else => :call(customer)
+    }
+
+    events.push((now, event))
+  }
+
+  Storm { plan, policy, events }
+}
+
+fn active_causes(summary: Summary) -> List<Cause> {
+  summary.incidents.values().filter(each => each.status is :active).map(each => each.cause)
+}
+
+fn suspects(summary: Summary) -> Set<Text> {
+  Set.of(active_causes(summary)
+    .filter_map(cause => if cause is :suspected(name) { name } else { none }))
+}
+
+// Lists a minute once for each span that it's in.
+fn minutes_out(summary: Summary, name: Text) -> List<Int> {
+  customer = summary.customers.get(name) else return []
+  var minutes = List<Int>()
+  for span in customer.spans {
+    for each in span.from.seconds() / 60..span.to.seconds() / 60 { minutes.push(each) }
+  }
+
+  minutes
+}
+
+fn check_minutes(model: Model, summary: Summary) {
+  var total = 0
+  for customer in model.plan.customers {
+    expected = model.minutes_out(customer.name, summary.as_of.seconds() / 60)
+    expect minutes_out(summary, customer.name) == expected
+    total += expected.size
+  }
+
+  expect summary.seconds() == total * 60
+}
+
+// Everyone who is out is in an active incident, whose device is what keeps power from them.
+fn check_incidents(model: Model, summary: Summary) {
+  plan = model.plan
+  for customer in plan.customers {
+    id = summary.customers.get(customer.name)?.incident
+    expect (id is not none) == model.steps[model.steps.size - 1].out.has(customer.name)
+    incident = summary.incidents[id else continue]
+    expect incident.status == :active
+    match incident.cause {
+      :service(name) => expect name == customer.name and model.lone_callers.has(name)
+      :suspected(name) | :opened(name) => {
+        (first, second) =
+          (plan.devices.first_where(each => each.name == name) else panic("no {name}")).ends
+        area = reach(plan, [customer.section], model.breaks())
+        expect area.has(first) != area.has(second)
+        if powered(plan, model.open).has(customer.section) {
+          expect supplied_through(plan, model.open, name).has(customer.section)
+        }
+      }
+    }
+  }
+
+  // Closing the incidents' devices would give everyone power, and none of them could be left out.
+  blamed = Set<Text>.of(active_causes(summary).filter_map(cause => match cause {
+    :service(_) => none
+    :suspected(name) | :opened(name) => name
+  }))
+
+  breaks = model.breaks().difference(blamed)
+  expect powered(plan, breaks) == powered(plan, Set())
+  for name in blamed { expect not supplied_through(plan, breaks, name).is_empty() }
+}
+
+// Looks only at what the history says of each blame, and not at the model's reasons for it.
+fn check_blame(storm: Storm, model: Model, summary: Summary) {
+  for _, incident in summary.incidents {
+    for entry in incident.history {
+      :blamed(device, calls) = entry.change else continue
+      expect Set.of(calls.map(call => call.customer)).size >= 2
+      for call in calls {
+        steps = List.filled_by(storm.events.size, step => step).filter(step => {
+          (at, event) = storm.events[step]
+          minute(at) == call.at and event == :call(call.customer)
+        })
+
+        expect steps.any(step => {
+          supplied_through(storm.plan, model.steps[step].open, device)
+            .has(model.section_of(call.customer))
+        })
+      }
+    }
+  }
+}
+
+fn check_nothing_is_lost(before: Summary, after: Summary) {
+  for id, earlier in before.incidents {
+    later = after.incidents[id]
+    expect later.history.first_items(earlier.history.size) == earlier.history
+    expect earlier.status is :active or later == earlier
+    expect (after.incident_seconds.get(id) else 0) >= (before.incident_seconds.get(id) else 0)
+  }
+}
+
+fn check_storm(storm: Storm) -> Summary {
+  Storm { plan, policy, events } = storm
+  var tracker = Tracker(Network(plan), policy), before = tracker.summary(minute(0))
+  var model = Model {
+    plan,
+    window: policy.window / 1m,
+    customers_per_caller: policy.customers_per_caller,
+    open: Set.of(plan.devices.filter(each => each.is_normally_open).map(each => each.name)),
+  }
+
+  for (at, event) in events {
+    _ = tracker.report(minute(at), event)
+    after = tracker.summary(minute(at))
+    var fed_around: Text? = none
+    if event is :close(tie) {
+      fed_around =
+        suspects(before).difference(suspects(after)).keys().first_where(name => name != tie)
+      if fed_around is some(name) {
+        // It would otherwise be in a loop, or else it had no supply to pass on.
+        expect supplied_through(plan, model.open.difference(Set.of([tie])), name).is_empty()
+          or supplied_through(plan, model.open, name).is_empty()
+      }
+    }
+
+    model.apply(at, event, fed_around)
+    expect suspects(after) == Set.of(model.suspects.keys())
+    check_incidents(model, after)
+    check_nothing_is_lost(before, after)
+    before = after
+  }
+
+  summary = tracker.summary(minute(100))
+  check_minutes(model, summary)
+  check_blame(storm, model, summary)
+  summary
+}
+
+test "a storm agrees with the model" (seed: u64) { _ = check_storm(random_storm(seed)) }
+
+test "the same storms every time, which between them do everything" {
+  set_time_limit(120s)
+  var changes = List<incident.Change>(), outcomes = List<board.Outcome>()
+  for seed in 0..300 {
+    summary = check_storm(random_storm(u64(seed)))
+    for _, each in summary.incidents { changes.append(each.history.map(entry => entry.change)) }
+    outcomes.append(summary.outcomes.values())
+  }
+
+  expect changes.count(change => change is :blamed(_, _)) > 300
+  expect changes.count(change => change is :split_off(_, _)) > 100
+  expect changes.count(change => change is :confirmed(_)) > 20
+  expect outcomes.count(outcome => outcome is :opened_loop) > 100
+}
+
+test "the order that reports arrive in doesn't matter" (seed: u64, shuffle: u64) {
+  storm = random_storm(seed)
+  var on_time = Tracker(Network(storm.plan), storm.policy), late = copy on_time
+  for (at, event) in storm.events { _ = on_time.report(minute(at), event) }
+
+  // The reports of one minute stay in order, since that's all there is to order them by.
+  var rng = random.new(shuffle)
+  delays = List.filled_by(100, _ => rng.below(1000))
+  for (at, event) in storm.events.sorted_by(((at, _)) => delays[at]) {
+    _ = late.report(minute(at), event)
+  }
+
+  expect without_numbers(late.summary(minute(100))) == without_numbers(on_time.summary(minute(100)))
+}
+
+// Describes each incident, and each span of each customer, without the incidents' numbers.
+fn without_numbers(summary: Summary) -> List<Text> {
+  order = summary.incidents.keys()
+  var lines = summary.incidents.map((_, each) => "{each.cause} {each.since} {each.history.size}")
+  for name, customer in summary.customers {
+    for span in customer.spans {
+      lines.push("{name} {span.from} {span.to} {order.find(span.incident) else -1}")
+    }
+  }
+
+  lines
+}
