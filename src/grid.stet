@@ -168,14 +168,18 @@ fn Grid.end_to_reroute(self, tie: DeviceId) -> (SectionId, DeviceId)? {
       if @upstream_of(first).has(above_second) { return (first, above_first) }
       if @upstream_of(second).has(above_first) { return (second, above_second) }
 
-      // A suspected device keeps the blame if it can, since it's the one that was left closed.
-      if @positions[above_second] is :suspected {
-        (first, above_first)
-      } else {
-        (second, above_second)
-      }
+      if @rank_of_break(above_second) > @rank_of_break(above_first) { return (first, above_first) }
+      (second, above_second)
     }
   }
+}
+
+// When two dark areas are joined, the break that ranks higher keeps the blame. One that was left
+// closed beats one that's open, and one that's also switched through to a substation beats both.
+fn Grid.rank_of_break(self, device: DeviceId) -> Int {
+  if @positions[device] is :open { return 0 }
+  section = @section_fed_by(device) else panic("a break is a feed")
+  if @upstream_of(section).any(above => @positions[above] is :open) { 1 } else { 2 }
 }
 
 // Feeds `start` through `new_feed`, by turning around the feeds between it and `old_feed`.

@@ -58,3 +58,14 @@ test "of two dark areas that a tie joins, the one upstream keeps its feed" {
   expect grid.join("T2") == "c cedar from a"
   expect grid.path_from("F3") == "F3 T2 B1"
 }
+
+test "of two suspects that a tie joins, the one with a substation behind it keeps the blame" {
+  network = town()
+  var grid = Grid(network)
+  _ = grid.cut("S2")
+  _ = grid.join("T1")
+  for name in ["S1", "T1"] { grid.suspect(grid.device(name)) }
+  _ = grid.cut("B2")
+  expect grid.join("S2") == "c cedar from b"
+  expect grid.positions[grid.device("S1")] == :suspected
+}
