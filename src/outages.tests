@@ -108,6 +108,7 @@ test "a caller who was out first is counted once, and isn't restored with the ar
 test "a repair in a dark area leaves the customer out with the area" {
   summary = replay([(0, :call("ash1")), (10, :open("B1")), (20, :repair("ash1"))])
   expect summary.spans("ash1") == [(0, 20, 1), (20, 100, 2)]
+  expect not summary.customers["ash1"].has_called
 }
 
 fn calls(callers: [(Int, Str)]) -> List<(Int, Event)> {
@@ -154,6 +155,8 @@ test "calls are traced upstream as the network was switched when they were made"
   expect replay(transfer + dale + calls([(12, "cedar1"), (13, "cedar2")])).active()
     == ["5: B2 suspected, 6 out"]
   expect replay(transfer + dale + calls([(8, "cedar1"), (9, "cedar2")])).active()
+    == ["5: F3 suspected, 3 out", "3: F4 suspected, 3 out"]
+  expect replay(transfer + dale + calls([(9, "cedar1"), (12, "cedar2")])).active()
     == ["5: F3 suspected, 3 out", "3: F4 suspected, 3 out"]
 
   // F3 supplied it throughout.

@@ -96,6 +96,7 @@ fn check_incidents(model: Model, summary: Summary) {
     id = summary.customers.get(customer.name)?.incident
     expect (id is not none) == model.steps[model.steps.size - 1].out.has(customer.name)
     incident = summary.incidents[id else continue]
+    expect summary.customers[customer.name].has_called == model.calls.has(customer.name)
     expect incident.status == :active
     match incident.cause {
       :service(name) => expect name == customer.name and model.lone_callers.has(name)
