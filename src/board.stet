@@ -77,7 +77,12 @@ fn Board.verdict_on(self, caller: CustomerId) -> Verdict? {
   section = @grid.network.customers[caller].section
   if not @is_recent_guess(try @accounts[caller].incident) { return none }
 
-  head = try @grid.upstream_of(section).last()
+  // If something else cuts the caller off too, the call says nothing about what's beyond that.
+  path = @grid.upstream_of(section)
+  own_breaks = if @service_incidents[caller] is none { 1 } else { 0 }
+  if path.count(device => @grid.positions[device] is not :closed) > own_breaks { return none }
+
+  head = try path.last()
   if @grid.positions[head] is not :closed { return none }
   feeder = @grid.area_behind(head)
   inference.infer(@grid, @policy, feeder, section, @recent_guesses(feeder), @now)

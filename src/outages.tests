@@ -1,11 +1,13 @@
-import ./town { town }
+import ./network { Plan, PlannedCustomer }
+import ./town { device, town }
 
 fn minute(n: Int) -> Moment { Moment.from_seconds(n * 60) }
 fn id(n: Int) -> IncidentId { IncidentId(n) }
 
-// Reports events in the town at the given minutes, and returns how things stand at minute 100.
-fn replay(events: [(Int, Event)]) -> Summary {
-  var tracker = Tracker(town())
+fn replay(events: [(Int, Event)]) -> Summary { replay_in(Tracker(town()), events) }
+
+// Reports events at the given minutes, and returns how things stand at minute 100.
+fn replay_in(take tracker: Tracker, events: [(Int, Event)]) -> Summary {
   for (at, event) in events { _ = tracker.report(minute(at), event) }
   tracker.summary(minute(100))
 }
@@ -228,4 +230,29 @@ test "a customer is backdated for just the time that the blamed device supplied 
 test "calls from before a device was closed aren't held against it" {
   events = calls([(0, "ash1"), (30, "ash2")]) + [(10, :open("F1")), (20, :close("F1"))]
   expect replay(events).active() == ["1: service to ash1, 1 out", "2: service to ash2, 1 out"]
+}
+
+test "a call from behind an open switch doesn't tip the blame upstream of it" {
+  var plan = Plan {
+    substations: ["north"],
+    devices: [
+      device(:fuse, "F1", "north", "x"),
+      device(:switch, "S1", "x", "y"),
+      device(:fuse, "F2", "y", "z"),
+    ],
+  }
+
+  for (section, count) in [("x", 3), ("y", 6), ("z", 3)] {
+    for n in 1..=count {
+      plan.customers.push(PlannedCustomer { name: "{section}{n}", section })
+    }
+  }
+
+  events = calls([(0, "z1"), (1, "z2"), (2, "x1"), (3, "x2"), (5, "z3")]) + [(4, :open("S1"))]
+  expect replay_in(Tracker(Network(plan), Policy { customers_per_caller: 3 }), events).active() == [
+    "1: F2 suspected, 3 out",
+    "3: service to x1, 1 out",
+    "4: service to x2, 1 out",
+    "6: S1 open, 6 out",
+  ]
 }

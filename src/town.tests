@@ -30,6 +30,6 @@ pub fn town() -> Network {
   Network(plan) catch e { panic("{e}") }
 }
 
-fn device(kind: Kind, name: Str, from: Str, to: Str) -> PlannedDevice {
+pub fn device(kind: Kind, name: Str, from: Str, to: Str) -> PlannedDevice {
   PlannedDevice { kind, name, ends: (from, to) }
 }
