@@ -118,12 +118,19 @@ fn Board.recent_guesses(self, feeder: Area) -> List<Guess> {
 }
 
 fn Board.guess(self, id: IncidentId, suspect: Suspect, customers: [CustomerId]) -> Guess {
+  since = Stamp { at: @incidents[id].since, report: Int(id) }
+
+  // An earlier call was about some other outage, whose area has since been switched into this one.
   calls = customers.filter_map(customer => {
     stamp = try @calls[customer]
-    if @accounts[customer].incident == id { Call { customer, stamp } } else { none }
+    if @accounts[customer].incident == id and stamp >= since {
+      Call { customer, stamp }
+    } else {
+      none
+    }
   })
 
-  Guess { incident: id, since: Stamp { at: @incidents[id].since, report: Int(id) }, suspect, calls }
+  Guess { incident: id, since, suspect, calls }
 }
 
 // Moves the oldest guess upstream to the verdict's device, and merges the others into it.

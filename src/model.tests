@@ -104,7 +104,7 @@ fn Model.recent_guesses(self) -> List<Guess> {
     (first, second) = device.ends
     (section, beyond) = if live.has(first) { (first, second) } else { (second, first) }
     callers = @customers_in(reach(@plan, [beyond], @breaks()))
-      .filter(name => @calls.has(name) and not @lone_callers.has(name))
+      .filter(name => (@calls.get(name) else -1) >= since and not @lone_callers.has(name))
     guesses.push(Guess { since, device: device.name, section, callers })
   }
 

@@ -256,3 +256,10 @@ test "a call from behind an open switch doesn't tip the blame upstream of it" {
     "6: S1 open, 6 out",
   ]
 }
+
+test "a caller who is switched in from an earlier outage doesn't spoil a guess" {
+  events = calls([(10, "beech1"), (11, "beech2"), (12, "cedar1"), (13, "cedar2")])
+    + [(0, :open("B2")), (1, :call("dale1")), (20, :close("T1"))]
+    + calls([(30, "ash1"), (31, "ash2")])
+  expect replay(events).active() == ["1: B1 suspected, 12 out"]
+}
