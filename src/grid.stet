@@ -3,7 +3,7 @@
 //
 // Switching may form a loop, as when a crew closes a tie before opening the old supply. The device
 // that closed it is then a spare: closed, but nobody's feed. It takes over if the loop is opened.
-import ./network { DeviceId, Network, SectionId }
+import ./network { Device, DeviceId, Network, SectionId }
 import ./stamp { Stamp }
 import ./supply { SwitchingLog }
 
@@ -24,11 +24,21 @@ pub type Grid {
 }
 
 pub fn Grid.new(network: Network) -> Grid {
-  positions = SideTable<DeviceId, Position>.filled_by(network.devices, device => {
-    if device.is_normally_open { :open } else { :closed }
-  })
-
+  positions = SideTable<DeviceId, Position>.filled_by(network.devices, normal_position)
   Grid { network, positions, feeds: network.normal_feeds(), log: SwitchingLog(network) }
+}
+
+fn normal_position(device: Device) -> Position {
+  if device.is_normally_open { :open } else { :closed }
+}
+
+pub fn Grid.off_normal(self) -> Map<Text, Position> {
+  var moved = Map<Text, Position>()
+  for id: DeviceId, device in @network.devices {
+    if @positions[id] != normal_position(device) { moved[device.name] = @positions[id] }
+  }
+
+  moved
 }
 
 // Opens a device, and returns the area that this cuts off, if there is one.

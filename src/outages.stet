@@ -4,6 +4,7 @@
 // report needs no correction, and can't be counted on top of what was known without it.
 import ./board { Action, Board, Outcome }
 import ./evidence { Policy }
+import ./grid { Position }
 import ./incident { Incident }
 import ./ledger { IncidentId, Span }
 import ./network { CustomerId, DeviceId, Network }
@@ -39,6 +40,8 @@ pub data Summary {
   customers: Map<Text, Interrupted>,
   // Each incident's share of the customers' time. One that has none is left out.
   incident_seconds: Map<IncidentId, Int>,
+  // The devices that aren't in their normal position.
+  off_normal: Map<Text, Position>,
   // What each report did, by its number.
   outcomes: Map<Int, Outcome>,
 }
@@ -78,8 +81,19 @@ pub fn Tracker.summary(self, as_of: Moment) -> Summary {
 
   board.count_up_to(as_of)
 
+  Summary {
+    as_of,
+    incidents: board.incidents,
+    customers: interrupted_customers(board),
+    incident_seconds: ledger.seconds_by_incident(board.accounts.items),
+    off_normal: board.grid.off_normal(),
+    outcomes,
+  }
+}
+
+fn interrupted_customers(board: Board) -> Map<Text, Interrupted> {
   var customers = Map<Text, Interrupted>()
-  for id: CustomerId, customer in @network.customers {
+  for id: CustomerId, customer in board.grid.network.customers {
     account = board.accounts[id]
     if account.spans.is_empty() and account.incident is none { continue }
     customers[customer.name] = Interrupted {
@@ -89,8 +103,7 @@ pub fn Tracker.summary(self, as_of: Moment) -> Summary {
     }
   }
 
-  incident_seconds = ledger.seconds_by_incident(board.accounts.items)
-  Summary { as_of, incidents: board.incidents, customers, incident_seconds, outcomes }
+  customers
 }
 
 fn Tracker.customer(self, name: Str) -> CustomerId fails UnknownName {
