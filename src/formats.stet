@@ -1,0 +1,87 @@
+// Reads network files and event files. In both, a line is a list of words, and a word that begins
+// with # starts a comment.
+import time
+import ./network { Kind, Plan, PlannedCustomer, PlannedDevice }
+import ./outages { Event }
+
+pub table Mistake | expected: Str {
+  keyword         | "substation, breaker, switch, fuse or customers"
+  substation      | "substation NAME"
+  device          | "KIND NAME SECTION SECTION, and then open if it's normally open"
+  customers       | "customers SECTION NAME..."
+  time            | "a time such as 2027-01-06T08:30:00Z"
+  event           | "TIME, and then call CUSTOMER, repair CUSTOMER, open DEVICE or close DEVICE"
+}
+
+pub data BadLine { line: Int, mistake: Mistake }
+
+pub BadLine is Shown {
+  fn text(self) -> Text { "line {@line}: expected {@mistake.expected}" }
+}
+
+pub data EventLine { line: Int, at: Moment, event: Event }
+
+pub fn parse_plan(text: Str) -> Plan fails BadLine {
+  var plan = Plan {}
+  for (line, words) in numbered_lines(text) {
+    add_to_plan(edit plan, words) catch mistake { fail BadLine { line, mistake } }
+  }
+
+  plan
+}
+
+pub fn parse_events(text: Str) -> List<EventLine> fails BadLine {
+  numbered_lines(text).map(((line, words)) => {
+    at = time.parse(words[0]) else fail BadLine { line, mistake: :time }
+    event = parse_event(words[1..]) else fail BadLine { line, mistake: :event }
+    EventLine { line, at, event }
+  })
+}
+
+fn add_to_plan(edit plan: Plan, words: [Str]) fails Mistake {
+  match words {
+    ["substation", name] => plan.substations.push(name)
+    ["substation", ..] => fail :substation
+    ["customers", section, _, ..] => {
+      for name in words[2..] { plan.customers.push(PlannedCustomer { name, section }) }
+    }
+    ["customers", ..] => fail :customers
+    else => plan.devices.push(parse_device(words))
+  }
+}
+
+fn parse_device(words: [Str]) -> PlannedDevice fails Mistake {
+  kind = Kind.from_name(words[0]) else fail :keyword
+  match words {
+    [_, name, from, to] => PlannedDevice { kind, name, ends: (from, to) }
+    [_, name, from, to, "open"] => PlannedDevice {
+      kind,
+      name,
+      ends: (from, to),
+      is_normally_open: true,
+    }
+    else => fail :device
+  }
+}
+
+fn parse_event(words: [Str]) -> Event? {
+  match words {
+    ["call", customer] => :call(customer)
+    ["repair", customer] => :repair(customer)
+    ["open", device] => :open(device)
+    ["close", device] => :close(device)
+    else => none
+  }
+}
+
+// Returns the lines that have any words, each with its number.
+fn numbered_lines(text: Str) -> List<(Int, List<Str>)> {
+  var lines = List<(Int, List<Str>)>()
+  for index, line in text.trim_prefix("\u{feff}").lines() {
+    var words = line.words().list()
+    if words.find_where(word => word.starts_with("#")) is some(comment) { words.truncate(comment) }
+    if not words.is_empty() { lines.push((index + 1, words)) }
+  }
+
+  lines
+}

@@ -1,0 +1,50 @@
+test "a network file lists substations, devices and customers" {
+  text = "\u{feff}# A comment\r\nsubstation north\r\n\r\nfuse F#1 north ash\r\n"
+    + "switch\tT1 ash elm open  # a tie\ncustomers ash ann bo"
+  expect parse_plan(text) == Plan {
+    substations: ["north"],
+    devices: [
+      PlannedDevice { kind: :fuse, name: "F#1", ends: ("north", "ash") },
+      PlannedDevice { kind: :switch, name: "T1", ends: ("ash", "elm"), is_normally_open: true },
+    ],
+    customers: ["ann", "bo"].map(name => PlannedCustomer { name, section: "ash" }),
+  }
+}
+
+test "a mistake in a network file is refused, with its line" {
+  expect parse_plan("\npole P1 a b") fails BadLine { line: 2, mistake: :keyword }
+  expect parse_plan("substation") fails BadLine { line: 1, mistake: :substation }
+  expect parse_plan("customers ash") fails BadLine { line: 1, mistake: :customers }
+  expect parse_plan(each("fuse F1 a", "fuse F1 a b shut")) fails BadLine {
+    line: 1,
+    mistake: :device,
+  }
+}
+
+test "an event file has a time and an event on each line" {
+  text = """
+    1970-01-01T00:01:00Z call ann
+    # The next time is in another zone.
+    1970-01-01T01:02:00+01:00 open F1
+    1970-01-01T00:00:30Z repair ann
+    1970-01-01T00:03:00Z close F1
+    """
+  expect parse_events(text).map(each => (each.line, each.at.seconds(), each.event)) == [
+    (1, 60, :call("ann")),
+    (3, 120, :open("F1")),
+    (4, 30, :repair("ann")),
+    (5, 180, :close("F1")),
+  ]
+}
+
+test "a mistake in an event file is refused, with its line" {
+  expect parse_events("08:00 call ann") fails BadLine { line: 1, mistake: :time }
+  expect parse_events(
+    "2027-01-06T08:00:00Z {each("", "call", "shout ann", "call ann bo")}"
+  ) fails BadLine { line: 1, mistake: :event }
+}
+
+test "any text is either read or refused" (text: Text) {
+  _ = parse_plan(text) catch e { expect e.line <= text.lines().size }
+  _ = parse_events(text) catch e { expect e.line <= text.lines().size }
+}
