@@ -1,5 +1,5 @@
 // Finds the device that best explains a feeder's recent calls.
-import ./evidence { Policy }
+import ./evidence { Policy, is_enough }
 import ./grid { Area, Grid }
 import ./ledger { IncidentId }
 import ./network { CustomerId, DeviceId, SectionId }
@@ -37,41 +37,52 @@ pub fn infer(
     Witness { guess, path: sole_feeds(grid, looped, section_of(grid, guess.suspect)) }
   })
 
+  customers = customers_behind(grid, feeder)
   for depth, device in sole_feeds(grid, looped, section) {
+    if grid.positions[device] is not :closed { break }  // The caller's own guess blames this one.
     witnesses.retain(witness => witness.path.get(depth) == device)
-    if weigh(grid, policy, device, depth, witnesses, now) is some(verdict) { return verdict }
+
+    // Leaving witnesses out never helps a case, so most are dropped without looking at the past.
+    kind = grid.network.devices[device].kind
+    if not is_enough(policy, kind, customers[device], callers_by_branch(witnesses, depth)) {
+      continue
+    }
+
+    admitted = admit(grid, device, witnesses, now)
+    if is_enough(policy, kind, customers[device], callers_by_branch(admitted, depth)) {
+      return Verdict { device, guesses: admitted.map(witness => witness.guess) }
+    }
   }
 
   none
 }
 
-// Weighs the case against a device that's upstream of all these witnesses as things stand now.
-fn weigh(
-  grid: Grid,
-  policy: Policy,
-  device: DeviceId,
-  depth: Size,
-  witnesses: [Witness],
-  now: Stamp,
-) -> Verdict? {
-  // A crew that has switched the device since then has already dealt with it.
+// Returns the witnesses whose callers all depended on the device when they called, oldest first.
+fn admit(grid: Grid, device: DeviceId, witnesses: [Witness], now: Stamp) -> List<Witness> {
+  // A crew that has switched the device since a guess began has already dealt with it.
   var admitted =
     witnesses.filter(witness => not grid.log.has_moved_since(device, witness.guess.since))
-
-  // Most calls end here, before the slower work. Fewer customers never take more callers.
-  kind = grid.network.devices[device].kind
-  if not evidence.is_enough(policy, kind, 0, callers_by_branch(admitted, depth)) { return none }
+  if admitted.is_empty() { return [] }
 
   admitted.sort_by(witness => witness.guess.since)
   periods = grid.log.periods(device, admitted[0].guess.since, now.just_after())
   admitted.retain(witness => witness.guess.calls.all(call => was_supplied(grid, periods, call)))
+  admitted
+}
 
-  customers = grid.area_behind(device).sum(each => grid.network.sections[each].customers.size)
-  if not evidence.is_enough(policy, kind, customers, callers_by_branch(admitted, depth)) {
-    return none
+// Counts the customers of a feeder's area who are behind each of its feeds.
+fn customers_behind(grid: Grid, feeder: Area) -> Map<DeviceId, Size> {
+  var counts = Map<DeviceId, Size>()
+  for section in reverse feeder {
+    feed = grid.feeds[section] else panic("a feeder has no substation in it")
+    counts.get_or_insert(feed, 0) += grid.network.sections[section].customers.size
+    if grid.feeds[grid.network.across(feed, section)] is some(above) {
+      behind = counts[feed]
+      counts.get_or_insert(above, 0) += behind
+    }
   }
 
-  Verdict { device, guesses: admitted.map(witness => witness.guess) }
+  counts
 }
 
 // Counts the callers behind each of the devices just past `depth`, and at each service before them.
