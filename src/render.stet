@@ -16,23 +16,14 @@ pub fn render(summary: Summary, events: [EventLine]) -> Text {
     + "{minutes(summary.seconds())} interrupted in all\n"
   for id, incident in summary.incidents {
     total = minutes(summary.incident_seconds.get(id) else 0)
-    heading =
-      "Incident {Int(id)}: {incident.cause}, {status(incident, out_now.get(id) else 0)}, {total}"
-    text.add(
-      block(
-        heading,
-        incident.history.map(entry => "{Timestamp.of(entry.at)} {describe(entry.change)}"),
-      )
-    )
+    state = status(incident, out_now.get(id) else 0)
+    history = incident.history.map(entry => "{Timestamp.of(entry.at)} {describe(entry.change)}")
+    text.add(block("Incident {Int(id)}: {incident.cause}, {state}, {total}", history))
   }
 
+  moved = summary.off_normal.map((name, position) => "{name} {position}")
   text.add(block("Customers", summary.customers.map(customer_line)))
-  text.add(
-    block(
-      "Not in their normal position",
-      summary.off_normal.map((name, position) => "{name} {position}"),
-    )
-  )
+  text.add(block("Not in their normal position", moved))
   text.add(block("Reports to check", warnings(summary, events)))
   text
 }
