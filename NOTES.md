@@ -32,8 +32,9 @@
 - Opening a suspected device confirms it. One that a crew feeds around is taken to be open until
   it's closed.
 - Calls from before a device was last switched aren't evidence against it.
-- A repeated call goes in the history, but isn't evidence. Opening what's open, closing what's closed
-  and repairing a customer who has no incident of their own change nothing, and are pointed out.
+- A repeated call goes in the history, but isn't evidence. Opening what's open, closing what's
+  closed and repairing a customer who has no incident of their own change nothing, and are pointed
+  out.
 - A dark area with no customers is an incident too.
 - Time is counted in whole seconds, with each moment rounded down.
 - A network is refused unless every section has power with the devices in their normal positions.

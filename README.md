@@ -55,11 +55,12 @@ test "two calls blame a fuse" {
 ## How it decides
 
 - **Evidence.** A lone call is an incident on that customer's own service. A device is blamed for
-  the callers whom no single smaller outage would explain: a fuse takes one such caller, and a switch
-  or a breaker two. It also takes one for every 100 customers behind it who aren't in a dark area
-  already (`--customers-per-caller`). Only incidents that began in the last hour count (`--window`),
-  and only if the device supplied their callers when they called. The farthest device upstream that
-  passes is blamed, and all whom it has supplied since the first call are counted from then.
+  the callers whom no single smaller outage would explain: a fuse takes one such caller, and a
+  switch or a breaker two. It also takes one for every 100 customers behind it who aren't in a dark
+  area already (`--customers-per-caller`). Only incidents that began in the last hour count
+  (`--window`), and only if the device supplied their callers when they called. The farthest device
+  upstream that passes is blamed, and its customers are counted from the first call, each for as
+  long as it supplied them.
 - **Switching.** Each dark area is one incident. Opening a device inside it splits it, closing one
   between two merges them, and closing one to a live section restores it. An incident keeps the
   minutes that passed while customers were in it.
@@ -82,5 +83,6 @@ Proved, for every input:
 
 Only tested, by examples and by random storms against a slow model: who is out and when, which
 callers are put to the test of evidence, that a blamed device was upstream of them, that histories
-are kept, and that the order of arrival doesn't matter. The file formats and the output are tested by
-examples. That the replay never goes back in time is checked as it runs.
+are kept, and that the order of arrival doesn't matter. Turning times into seconds, the file
+formats and the output are only tested too. That the replay never goes back in time is checked as it
+runs.
