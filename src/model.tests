@@ -1,13 +1,13 @@
 // A slow model of the rules, which asks of every section whether it's joined to a substation. It
 // knows nothing of feeds, areas or accounts. storms.tests compares the library with it.
+import ./evidence { Policy }
 import ./network { Plan }
 import ./outages { Event }
 
 // A step is a position in the list of events, which are given in the order that they happened.
 pub data Model {
   plan: Plan,
-  window: Int,
-  customers_per_caller: Int,
+  policy: Policy,
   open: Set<Text>,
   suspects: Map<Text, Int> = Map(),  // Each with the step of its first call.
   lone_callers: Set<Text> = Set(),
@@ -17,7 +17,7 @@ pub data Model {
 }
 
 // How things stood after an event.
-pub data Step { minute: Int, open: Set<Text>, out: Set<Text> }
+pub data Step { at: Moment, open: Set<Text>, out: Set<Text> }
 
 data Guess { since: Int, device: Text?, section: Text, callers: List<Text> }
 
@@ -61,7 +61,7 @@ fn Model.out(self) -> Set<Text> {
 
 // Where closing a tie feeds around suspected devices, the rules leave a choice of which one is
 // taken to be open. So the library's choice is passed in, as `fed_around`.
-pub fn Model.apply(edit self, minute: Int, event: Event, fed_around: Text?) {
+pub fn Model.apply(edit self, at: Moment, event: Event, fed_around: Text?) {
   now = @steps.size
   var is_new_call = false
   match event {
@@ -79,7 +79,7 @@ pub fn Model.apply(edit self, minute: Int, event: Event, fed_around: Text?) {
   }
 
   if fed_around is some(name) { @switch(name, is_open: true) }
-  @steps.push(Step { minute, open: @open, out: Set() })
+  @steps.push(Step { at, open: @open, out: Set() })
   if is_new_call and event is :call(caller) { @infer(caller) }
   out = @out()
   @calls.retain((name, _) => out.has(name))
@@ -109,8 +109,8 @@ fn Model.recent_guesses(self) -> List<Guess> {
   }
 
   guesses.filter(guess => {
-    age = @steps[@steps.size - 1].minute - @steps[guess.since].minute
-    live.has(guess.section) and not guess.callers.is_empty() and age <= @window
+    age = @steps[@steps.size - 1].at - @steps[guess.since].at
+    live.has(guess.section) and not guess.callers.is_empty() and age <= @policy.window
   })
 }
 
@@ -132,7 +132,7 @@ fn Model.infer(edit self, caller: Text) {
 
     others = evidence.sum(guess => guess.callers.size) - explained
     if others >= (if device.kind is :fuse { 1 } else { 2 })
-        and others * @customers_per_caller >= @customers_in(area).size {
+        and others * @policy.customers_per_caller >= @customers_in(area).size {
       return @blame(device.name, evidence)
     }
   }
@@ -159,13 +159,21 @@ fn Model.blame(edit self, device: Text, evidence: [Guess]) {
   }
 }
 
-// Returns the minutes before `end` in which a customer had no power.
-pub fn Model.minutes_out(self, name: Text, end: Int) -> List<Int> {
-  var minutes = List<Int>()
-  for at, step in @steps {
-    if not step.out.has(name) { continue }
-    for minute in step.minute..(@steps.get(at + 1)?.minute else end) { minutes.push(minute) }
+// Returns the times before `end` at which a customer had no power, each as long as it can be.
+pub fn Model.times_out(self, name: Text, end: Moment) -> List<(Moment, Moment)> {
+  var times = List<(Moment, Moment)>()
+  for index, step in @steps {
+    until = @steps.get(index + 1)?.at else end
+    if step.out.has(name) and step.at < until { add_time(edit times, step.at, until) }
   }
 
-  minutes
+  times
+}
+
+pub fn add_time(edit times: List<(Moment, Moment)>, from: Moment, to: Moment) {
+  if edit times.last() is some(last) and last.1 == from {
+    last.1 = to
+  } else {
+    times.push((from, to))
+  }
 }

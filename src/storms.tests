@@ -3,13 +3,17 @@ import random
 import ./board
 import ./evidence { Policy }
 import ./incident { Cause }
-import ./model { Model, powered, reach, supplied_through }
+import ./model { Model, add_time, powered, reach, supplied_through }
 import ./network { Kind, Network, Plan, PlannedCustomer, PlannedDevice }
 import ./outages { Event, Summary, Tracker }
 
-data Storm { plan: Plan, policy: Policy, events: List<(Int, Event)> }
+data Storm { plan: Plan, policy: Policy, events: List<(Moment, Event)>, end: Moment }
 
-fn minute(n: Int) -> Moment { Moment.from_seconds(n * 60) }
+// A storm's clock moves by one of these, so that some calls are exactly a window apart.
+const ticks = [1m, 7s, 1s, 300ms, 1us]
+
+// One is just before 1970, where rounding down isn't rounding toward zero.
+const starts = [0, -3, 1_799_222_400, 200_000_000_000].map(n => Moment.from_seconds(n))
 
 // Makes one or two trees, with a few ties that may be normally closed.
 fn random_plan(edit rng: random.Rng) -> Plan {
@@ -38,11 +42,14 @@ fn random_plan(edit rng: random.Rng) -> Plan {
 fn random_storm(seed: u64) -> Storm {
   var rng = random.new(seed)
   plan = random_plan(edit rng)
-  policy = Policy { window: 1m * (5 + rng.below(30)), customers_per_caller: 3 + rng.below(20) }
-  var events = List<(Int, Event)>(), now = 0
+  tick = ticks[rng.below(ticks.size)]
+  is_uneven = rng.below(2) == 0
+  policy = Policy { window: tick * (5 + rng.below(30)), customers_per_caller: 3 + rng.below(20) }
+  var events = List<(Moment, Event)>(), now = starts[rng.below(starts.size)]
   calmness = rng.below(12)
   for _ in 0..40 {
-    now += rng.below(3)
+    now += tick * rng.below(3)
+    if is_uneven and rng.below(3) == 0 { now += tick * rng.below(1000) / 1000 }
     device = plan.devices[rng.below(plan.devices.size)].name
     customer = plan.customers[rng.below(plan.customers.size)].name
     event: Event = match rng.below(8 + calmness) {
@@ -55,7 +62,7 @@ fn random_storm(seed: u64) -> Storm {
     events.push((now, event))
   }
 
-  Storm { plan, policy, events }
+  Storm { plan, policy, events, end: now + tick * rng.below(20) }
 }
 
 fn active_causes(summary: Summary) -> List<Cause> {
@@ -67,26 +74,27 @@ fn suspects(summary: Summary) -> Set<Text> {
     .filter_map(cause => if cause is :suspected(name) { name } else { none }))
 }
 
-// Lists a minute once for each span that it's in.
-fn minutes_out(summary: Summary, name: Text) -> List<Int> {
+// Joins the spans that meet. Any that overlapped would be left apart.
+fn times_out(summary: Summary, name: Text) -> List<(Moment, Moment)> {
   customer = summary.customers.get(name) else return []
-  var minutes = List<Int>()
-  for span in customer.spans {
-    for each in span.from.seconds() / 60..span.to.seconds() / 60 { minutes.push(each) }
-  }
-
-  minutes
+  var times = List<(Moment, Moment)>()
+  for span in customer.spans { add_time(edit times, span.from, span.to) }
+  times
 }
+
+fn whole_seconds(at: Moment) -> Int { at.micros().floor_div(1_000_000) }
 
 fn check_minutes(model: Model, summary: Summary) {
   var total = 0
   for customer in model.plan.customers {
-    expected = model.minutes_out(customer.name, summary.as_of.seconds() / 60)
-    expect minutes_out(summary, customer.name) == expected
-    total += expected.size
+    expected = model.times_out(customer.name, summary.as_of)
+    expect times_out(summary, customer.name) == expected
+    seconds = expected.sum(((from, to)) => whole_seconds(to) - whole_seconds(from))
+    expect (summary.customers.get(customer.name)?.seconds() else 0) == seconds
+    total += seconds
   }
 
-  expect summary.seconds() == total * 60
+  expect summary.seconds() == total
 }
 
 // Everyone who is out is in an active incident, whose device is what keeps power from them.
@@ -132,7 +140,7 @@ fn check_blame(storm: Storm, model: Model, summary: Summary) {
       for call in calls {
         steps = List.filled_by(storm.events.size, step => step).filter(step => {
           (at, event) = storm.events[step]
-          minute(at) == call.at and event == :call(call.customer)
+          at == call.at and event == :call(call.customer)
         })
 
         expect steps.any(step => {
@@ -154,18 +162,17 @@ fn check_nothing_is_lost(before: Summary, after: Summary) {
 }
 
 fn check_storm(storm: Storm) -> Summary {
-  Storm { plan, policy, events } = storm
-  var tracker = Tracker(Network(plan), policy), before = tracker.summary(minute(0))
+  Storm { plan, policy, events, end } = storm
+  var tracker = Tracker(Network(plan), policy), before = tracker.summary(end)
   var model = Model {
     plan,
-    window: policy.window / 1m,
-    customers_per_caller: policy.customers_per_caller,
+    policy,
     open: Set.of(plan.devices.filter(each => each.is_normally_open).map(each => each.name)),
   }
 
   for (at, event) in events {
-    _ = tracker.report(minute(at), event)
-    after = tracker.summary(minute(at))
+    _ = tracker.report(at, event)
+    after = tracker.summary(at)
     var fed_around: Text? = none
     if event is :close(tie) {
       fed_around =
@@ -184,7 +191,7 @@ fn check_storm(storm: Storm) -> Summary {
     before = after
   }
 
-  summary = tracker.summary(minute(100))
+  summary = tracker.summary(end)
   check_minutes(model, summary)
   check_blame(storm, model, summary)
   summary
@@ -210,16 +217,14 @@ test "the same storms every time, which between them do everything" {
 test "the order that reports arrive in doesn't matter" (seed: u64, shuffle: u64) {
   storm = random_storm(seed)
   var on_time = Tracker(Network(storm.plan), storm.policy), late = copy on_time
-  for (at, event) in storm.events { _ = on_time.report(minute(at), event) }
+  for (at, event) in storm.events { _ = on_time.report(at, event) }
 
-  // The reports of one minute stay in order, since that's all there is to order them by.
+  // The reports of one moment stay in order, since that's all there is to order them by.
   var rng = random.new(shuffle)
-  delays = List.filled_by(100, _ => rng.below(1000))
-  for (at, event) in storm.events.sorted_by(((at, _)) => delays[at]) {
-    _ = late.report(minute(at), event)
-  }
+  delays = Map.of(storm.events, ((at, _)) => (at, rng.below(1000)))
+  for (at, event) in storm.events.sorted_by(((at, _)) => delays[at]) { _ = late.report(at, event) }
 
-  expect without_numbers(late.summary(minute(100))) == without_numbers(on_time.summary(minute(100)))
+  expect without_numbers(late.summary(storm.end)) == without_numbers(on_time.summary(storm.end))
 }
 
 // Describes each incident, and each span of each customer, without the incidents' numbers.
