@@ -26,7 +26,9 @@
 - An incident has the number of the report that began it, counting from 1. A late report can explain
   that one away, and `Summary.outcomes` then gives the incident that it belongs to.
 - When the blame moves upstream, the oldest incident goes on. When switching joins two dark areas,
-  the one upstream does. Across a tie, a suspected device keeps the blame over an open one.
+  the one upstream does. Across a tie, a suspected device keeps the blame over an open one, and a
+  suspect with no open device upstream over one that has. If that doesn't decide it, the area at
+  the tie's first end does.
 - A customer who is out for two reasons is counted under the one nearest to them. An open device,
   or a guess that's too old to be evidence, stays out when the device upstream of it is closed.
 - Opening a suspected device confirms it. One that a crew feeds around is taken to be open until

@@ -1,6 +1,8 @@
 // A slow model of the rules, which asks of every section whether it's joined to a substation. It
 // knows nothing of feeds, areas or accounts. storms.tests compares the library with it.
+import ./board { Outcome }
 import ./evidence { Policy }
+import ./ledger { IncidentId, Span }
 import ./network { Plan }
 import ./outages { Event }
 
@@ -11,13 +13,17 @@ pub data Model {
   open: Set<Text>,
   suspects: Map<Text, Int> = Map(),  // Each with the step of its first call.
   lone_callers: Set<Text> = Set(),
+  outages: List<Outage> = [],
   calls: Map<Text, Int> = Map(),
   last_switched: Map<Text, Int> = Map(),
   steps: List<Step> = [],
 }
 
-// How things stood after an event.
-pub data Step { at: Moment, open: Set<Text>, out: Set<Text> }
+// How things stood after an event. `out` has the incident that each customer is counted under.
+pub data Step { at: Moment, open: Set<Text>, out: Map<Text, IncidentId> }
+
+// A dark area, which is all that's joined to the end of its device that's `inside`.
+pub data Outage { incident: IncidentId, device: Text, inside: Text, outside: Text }
 
 data Guess { since: Int, device: Text?, section: Text, callers: List<Text> }
 
@@ -59,37 +65,121 @@ fn Model.out(self) -> Set<Text> {
   everyone.difference(Set.of(@customers_in(powered(@plan, @breaks())))).union(@lone_callers)
 }
 
-// Where closing a tie feeds around suspected devices, the rules leave a choice of which one is
-// taken to be open. So the library's choice is passed in, as `fed_around`.
-pub fn Model.apply(edit self, at: Moment, event: Event, fed_around: Text?) {
+// Events are reported in order, so an incident's number comes from the step that began it.
+fn begun_at(step: Int) -> IncidentId { IncidentId(step + 1) }
+
+pub fn Model.ends_of(self, name: Text) -> (Text, Text) {
+  (@plan.devices.first_where(device => device.name == name) else panic("no {name}")).ends
+}
+
+fn Model.outage_at(self, section: Text) -> Outage? {
+  area = reach(@plan, [section], @breaks())
+  try @outages.first_where(outage => area.has(outage.inside))
+}
+
+fn Model.outage_of(self, device: Text) -> Outage {
+  @outages.first_where(outage => outage.device == device) else panic("{device} has no outage")
+}
+
+// Returns the incident that's nearest to a customer who is out.
+fn Model.incident_of(self, name: Text) -> IncidentId {
+  if @lone_callers.has(name) { return begun_at(@calls[name]) }
+  (@outage_at(@section_of(name)) else panic("{name} is in no outage")).incident
+}
+
+pub fn Model.apply(edit self, at: Moment, event: Event) -> Outcome {
   now = @steps.size
-  var is_new_call = false
-  match event {
-    :call(name) => {
-      if not @out().has(name) { @lone_callers.add(name) }
-      is_new_call = not @calls.has(name)
-      if is_new_call { @calls[name] = now }
-    }
-    :repair(name) => if @lone_callers.has(name) {
-      @lone_callers.retain(each => each != name)
-      @calls.retain((each, _) => each != name)
-    }
-    :open(name) => if not @open.has(name) { @switch(name, is_open: true) }
-    :close(name) => if @breaks().has(name) { @switch(name, is_open: false) }
+  @steps.push(Step { at, open: @open, out: Map() })
+  outcome = match event {
+    :call(name) => @call(name)
+    :repair(name) => @repair(name)
+    :open(name) => @open_device(name)
+    :close(name) => @close_device(name)
   }
 
-  if fed_around is some(name) { @switch(name, is_open: true) }
-  @steps.push(Step { at, open: @open, out: Set() })
-  if is_new_call and event is :call(caller) { @infer(caller) }
   out = @out()
   @calls.retain((name, _) => out.has(name))
-  @steps[now].out = out
+  @steps[now].open = @open
+  @steps[now].out = Map.of(out.keys(), name => (name, @incident_of(name)))
+  outcome
+}
+
+fn Model.now(self) -> Int { @steps.size - 1 }
+
+fn Model.call(edit self, name: Text) -> Outcome {
+  if not @out().has(name) { @lone_callers.add(name) }
+  is_new = not @calls.has(name)
+  if is_new { @calls[name] = @now() }
+  id = @incident_of(name)
+  if is_new { @infer(name) }
+  :incident(id)
+}
+
+fn Model.repair(edit self, name: Text) -> Outcome {
+  if not @lone_callers.has(name) { return :no_change }
+  id = @incident_of(name)
+  @lone_callers.retain(each => each != name)
+  @calls.retain((each, _) => each != name)
+  :incident(id)
+}
+
+fn Model.open_device(edit self, device: Text) -> Outcome {
+  if @open.has(device) { return :no_change }
+  was_suspected = @suspects.has(device)
+  @switch(device, is_open: true)
+  if was_suspected { return :incident(@outage_of(device).incident) }
+
+  // An end is cut off if it has no power, and is no longer in the outage that it was in.
+  (first, second) = @ends_of(device)
+  live = powered(@plan, @breaks())
+  for (inside, outside) in [(first, second), (second, first)] {
+    if live.has(inside) or @outage_at(inside) is not none { continue }
+    id = begun_at(@now())
+    @outages.push(Outage { incident: id, device, inside, outside })
+    return :incident(id)
+  }
+
+  :opened_loop
+}
+
+fn Model.close_device(edit self, device: Text) -> Outcome {
+  if not @breaks().has(device) { return :no_change }
+  (first, second) = @ends_of(device)
+  ended = @outage_ended_by(device, @outage_at(first), @outage_at(second))
+  @switch(device, is_open: false)
+  outage = ended else return :made_loop
+
+  // A suspected device that's fed around is taken to be open.
+  if @suspects.has(outage.device) { @switch(outage.device, is_open: true) }
+  @outages.retain(each => each != outage)
+  :incident(outage.incident)
+}
+
+// Chooses between the outages at the two ends of a device that's about to be closed.
+fn Model.outage_ended_by(self, device: Text, at_first: Outage?, at_second: Outage?) -> Outage? {
+  if at_first == at_second { return none }
+  first = at_first else return at_second
+  second = at_second else return first
+  if first.device == device or @outages_above(first).has(second) { return first }
+  if second.device == device or @outages_above(second).has(first) { return second }
+  if @claim_to_blame(second) > @claim_to_blame(first) { first } else { second }
+}
+
+fn Model.outages_above(self, outage: Outage) -> List<Outage> {
+  next = @outage_at(outage.outside) else return []
+  @outages_above(next) + [next]
+}
+
+// A suspect beats an open device, and all the more if no open one is between it and a substation.
+fn Model.claim_to_blame(self, outage: Outage) -> (Bool, Bool) {
+  is_suspected = @suspects.has(outage.device)
+  (is_suspected, is_suspected and @outages_above(outage).all(above => not @open.has(above.device)))
 }
 
 fn Model.switch(edit self, device: Text, is_open: Bool) {
   if is_open { @open.add(device) } else { @open.retain(each => each != device) }
   @suspects.retain((each, _) => each != device)
-  @last_switched[device] = @steps.size
+  @last_switched[device] = @now()
 }
 
 // Returns the guesses that are in a section with power, or one device away from one.
@@ -109,7 +199,7 @@ fn Model.recent_guesses(self) -> List<Guess> {
   }
 
   guesses.filter(guess => {
-    age = @steps[@steps.size - 1].at - @steps[guess.since].at
+    age = @steps[@now()].at - @steps[guess.since].at
     live.has(guess.section) and not guess.callers.is_empty() and age <= @policy.window
   })
 }
@@ -148,32 +238,43 @@ fn Model.may_explain(self, device: Text, guess: Guess) -> Bool {
 fn Model.blame(edit self, device: Text, evidence: [Guess]) {
   for guess in evidence {
     @suspects.retain((name, _) => name != guess.device)
+    @outages.retain(outage => outage.device != guess.device)
     @lone_callers.retain(name => not guess.callers.has(name))
   }
 
   since = evidence.map(guess => guess.since).min() else panic("there's evidence")
+  id = begun_at(since)
   @suspects[device] = since
-  for step in since..@steps.size {
-    supplied = @customers_in(supplied_through(@plan, @steps[step].open, device))
-    @steps[step].out.extend(supplied)
+  (first, second) = @ends_of(device)
+  (inside, outside) = if powered(@plan, @breaks()).has(first) {
+    (second, first)
+  } else {
+    (first, second)
+  }
+
+  @outages.push(Outage { incident: id, device, inside, outside })
+
+  // Time that's counted already stays where it is.
+  for step in since..@now() {
+    for name in @customers_in(supplied_through(@plan, @steps[step].open, device)) {
+      if not @steps[step].out.has(name) { @steps[step].out[name] = id }
+    }
   }
 }
 
 // Returns the times before `end` at which a customer had no power, each as long as it can be.
-pub fn Model.times_out(self, name: Text, end: Moment) -> List<(Moment, Moment)> {
-  var times = List<(Moment, Moment)>()
+pub fn Model.spans(self, name: Text, end: Moment) -> List<Span> {
+  var spans = List<Span>()
   for index, step in @steps {
-    until = @steps.get(index + 1)?.at else end
-    if step.out.has(name) and step.at < until { add_time(edit times, step.at, until) }
+    incident = step.out.get(name) else continue
+    to = @steps.get(index + 1)?.at else end
+    if step.at == to { continue }
+    if spans.last() is some(last) and last.to == step.at and last.incident == incident {
+      spans[spans.size - 1] = Span { ..last, to }
+    } else {
+      spans.push(Span { from: step.at, to, incident })
+    }
   }
 
-  times
-}
-
-pub fn add_time(edit times: List<(Moment, Moment)>, from: Moment, to: Moment) {
-  if edit times.last() is some(last) and last.1 == from {
-    last.1 = to
-  } else {
-    times.push((from, to))
-  }
+  spans
 }

@@ -3,7 +3,8 @@ import random
 import ./board
 import ./evidence { Policy }
 import ./incident { Cause }
-import ./model { Model, add_time, powered, reach, supplied_through }
+import ./ledger { IncidentId }
+import ./model { Model, powered, reach, supplied_through }
 import ./network { Kind, Network, Plan, PlannedCustomer, PlannedDevice }
 import ./outages { Event, Summary, Tracker }
 
@@ -74,27 +75,27 @@ fn suspects(summary: Summary) -> Set<Text> {
     .filter_map(cause => if cause is :suspected(name) { name } else { none }))
 }
 
-// Joins the spans that meet. Any that overlapped would be left apart.
-fn times_out(summary: Summary, name: Text) -> List<(Moment, Moment)> {
-  customer = summary.customers.get(name) else return []
-  var times = List<(Moment, Moment)>()
-  for span in customer.spans { add_time(edit times, span.from, span.to) }
-  times
-}
-
 fn whole_seconds(at: Moment) -> Int { at.micros().floor_div(1_000_000) }
 
+// Compares when each customer was out, and which incident each moment of that is under.
 fn check_minutes(model: Model, summary: Summary) {
-  var total = 0
+  var shares = Map<IncidentId, Int>()
   for customer in model.plan.customers {
-    expected = model.times_out(customer.name, summary.as_of)
-    expect times_out(summary, customer.name) == expected
-    seconds = expected.sum(((from, to)) => whole_seconds(to) - whole_seconds(from))
-    expect (summary.customers.get(customer.name)?.seconds() else 0) == seconds
-    total += seconds
+    expected = model.spans(customer.name, summary.as_of)
+    expect (summary.customers.get(customer.name)?.spans else []) == expected
+
+    var total = 0
+    for span in expected {
+      seconds = whole_seconds(span.to) - whole_seconds(span.from)
+      shares.get_or_insert(span.incident, 0) += seconds
+      total += seconds
+    }
+
+    expect (summary.customers.get(customer.name)?.seconds() else 0) == total
   }
 
-  expect summary.seconds() == total
+  expect summary.incident_seconds == shares
+  expect summary.seconds() == shares.values().sum()
 }
 
 // Everyone who is out is in an active incident, whose device is what keeps power from them.
@@ -102,15 +103,14 @@ fn check_incidents(model: Model, summary: Summary) {
   plan = model.plan
   for customer in plan.customers {
     id = summary.customers.get(customer.name)?.incident
-    expect (id is not none) == model.steps[model.steps.size - 1].out.has(customer.name)
+    expect id == model.steps[model.steps.size - 1].out.get(customer.name)
     incident = summary.incidents[id else continue]
     expect summary.customers[customer.name].has_called == model.calls.has(customer.name)
     expect incident.status == :active
     match incident.cause {
       :service(name) => expect name == customer.name and model.lone_callers.has(name)
       :suspected(name) | :opened(name) => {
-        (first, second) =
-          (plan.devices.first_where(each => each.name == name) else panic("no {name}")).ends
+        (first, second) = model.ends_of(name)
         area = reach(plan, [customer.section], model.breaks())
         expect area.has(first) != area.has(second)
         if powered(plan, model.open).has(customer.section) {
@@ -171,9 +171,8 @@ fn check_storm(storm: Storm) -> Summary {
   }
 
   for (at, event) in events {
-    _ = tracker.report(at, event)
+    number = tracker.report(at, event)
     after = tracker.summary(at)
-    var fed_around: Text? = none
     if event is :close(tie) {
       fed_around =
         suspects(before).difference(suspects(after)).keys().first_where(name => name != tie)
@@ -184,9 +183,10 @@ fn check_storm(storm: Storm) -> Summary {
       }
     }
 
-    model.apply(at, event, fed_around)
+    expect after.outcomes[number] == model.apply(at, event)
     expect suspects(after) == Set.of(model.suspects.keys())
     check_incidents(model, after)
+    check_minutes(model, after)
     check_nothing_is_lost(before, after)
     before = after
   }
