@@ -2,6 +2,7 @@
 // knows nothing of feeds, areas or accounts. storms.tests compares the library with it.
 import ./board { Outcome }
 import ./evidence { Policy }
+import ./incident { Call, Cause, Change, Entry, Incident }
 import ./ledger { IncidentId, Span }
 import ./network { Plan }
 import ./outages { Event }
@@ -14,6 +15,7 @@ pub data Model {
   suspects: Map<Text, Int> = Map(),  // Each with the step of its first call.
   lone_callers: Set<Text> = Set(),
   outages: List<Outage> = [],
+  incidents: Map<IncidentId, Incident> = Map(),
   calls: Map<Text, Int> = Map(),
   last_switched: Map<Text, Int> = Map(),
   steps: List<Step> = [],
@@ -106,11 +108,39 @@ pub fn Model.apply(edit self, at: Moment, event: Event) -> Outcome {
 
 fn Model.now(self) -> Int { @steps.size - 1 }
 
+fn Model.begin(edit self, cause: Cause, first: Change) -> IncidentId {
+  id = begun_at(@now())
+  @incidents[id] = Incident { cause, since: @steps[@now()].at }
+  @note(id, first)
+  id
+}
+
+fn Model.note(edit self, id: IncidentId, change: Change) {
+  @incidents[id].history.push(Entry { at: @steps[@now()].at, change })
+}
+
+// Merges an incident into another, or with none, restores it.
+fn Model.end(edit self, id: IncidentId, into: IncidentId?) {
+  if into is some(survivor) {
+    @incidents[id].status = :merged(survivor)
+    @note(id, :merged_into(survivor))
+    @note(survivor, :absorbed(id))
+  } else {
+    @incidents[id].status = :restored
+    @note(id, :restored)
+  }
+}
+
 fn Model.call(edit self, name: Text) -> Outcome {
-  if not @out().has(name) { @lone_callers.add(name) }
+  if not @out().has(name) {
+    @lone_callers.add(name)
+    _ = @begin(:service(name), :began(:service(name)))
+  }
+
   is_new = not @calls.has(name)
   if is_new { @calls[name] = @now() }
   id = @incident_of(name)
+  @note(id, :called(name))
   if is_new { @infer(name) }
   :incident(id)
 }
@@ -118,6 +148,7 @@ fn Model.call(edit self, name: Text) -> Outcome {
 fn Model.repair(edit self, name: Text) -> Outcome {
   if not @lone_callers.has(name) { return :no_change }
   id = @incident_of(name)
+  @end(id, none)
   @lone_callers.retain(each => each != name)
   @calls.retain((each, _) => each != name)
   :incident(id)
@@ -126,15 +157,26 @@ fn Model.repair(edit self, name: Text) -> Outcome {
 fn Model.open_device(edit self, device: Text) -> Outcome {
   if @open.has(device) { return :no_change }
   was_suspected = @suspects.has(device)
+  (first, second) = @ends_of(device)
+  parent = @outage_at(first)?.incident
   @switch(device, is_open: true)
-  if was_suspected { return :incident(@outage_of(device).incident) }
+  if was_suspected {
+    confirmed = @outage_of(device).incident
+    @incidents[confirmed].cause = :opened(device)
+    @note(confirmed, :confirmed(device))
+    return :incident(confirmed)
+  }
 
   // An end is cut off if it has no power, and is no longer in the outage that it was in.
-  (first, second) = @ends_of(device)
   live = powered(@plan, @breaks())
   for (inside, outside) in [(first, second), (second, first)] {
     if live.has(inside) or @outage_at(inside) is not none { continue }
-    id = begun_at(@now())
+    cause = Cause.opened(device)
+    id = @begin(
+      cause,
+      if parent is some(whole) { :split_from(whole, device) } else { :began(cause) },
+    )
+    if parent is some(whole) { @note(whole, :split_off(id, device)) }
     @outages.push(Outage { incident: id, device, inside, outside })
     return :incident(id)
   }
@@ -152,6 +194,7 @@ fn Model.close_device(edit self, device: Text) -> Outcome {
   // A suspected device that's fed around is taken to be open.
   if @suspects.has(outage.device) { @switch(outage.device, is_open: true) }
   @outages.retain(each => each != outage)
+  @end(outage.incident, @outage_at(first)?.incident)
   :incident(outage.incident)
 }
 
@@ -244,6 +287,13 @@ fn Model.blame(edit self, device: Text, evidence: [Guess]) {
 
   since = evidence.map(guess => guess.since).min() else panic("there's evidence")
   id = begun_at(since)
+  for guess in evidence.sorted_by(each => each.since)[1..] { @end(begun_at(guess.since), id) }
+
+  callers = evidence.flat_map(guess => guess.callers).sorted_by(name => @calls[name])
+  calls = callers.map(name => Call { customer: name, at: @steps[@calls[name]].at })
+  @incidents[id].cause = :suspected(device)
+  @note(id, :blamed(device, calls))
+
   @suspects[device] = since
   (first, second) = @ends_of(device)
   (inside, outside) = if powered(@plan, @breaks()).has(first) {

@@ -2,7 +2,8 @@
 import random
 import ./board
 import ./evidence { Policy }
-import ./incident { Cause }
+import ./grid { Position }
+import ./incident { Cause, Change, Entry }
 import ./ledger { IncidentId }
 import ./model { Model, powered, reach, supplied_through }
 import ./network { Kind, Network, Plan, PlannedCustomer, PlannedDevice }
@@ -152,6 +153,48 @@ fn check_blame(storm: Storm, model: Model, summary: Summary) {
   }
 }
 
+// Reads the histories as a dispatcher would, without the model. Every call is in one of them, and
+// both sides of a split or a merge tell of it.
+fn check_histories(storm: Storm, summary: Summary) {
+  var calls = List<(Moment, Event)>()
+  for id, incident in summary.incidents {
+    expect incident.history[0].at == incident.since
+    expect incident.history.map(entry => entry.at).is_sorted()
+    for entry in incident.history {
+      if entry.change is :called(name) { calls.push((entry.at, :call(name))) }
+      (other, change) = other_side(id, entry.change) else continue
+      expect summary.incidents[other].history.has(Entry { ..entry, change })
+    }
+  }
+
+  reported = storm.events.filter(((_, event)) => event is :call(_))
+  expect calls.map(call => "{call}").sorted() == reported.map(call => "{call}").sorted()
+}
+
+fn other_side(id: IncidentId, change: Change) -> (IncidentId, Change)? {
+  match change {
+    :split_from(parent, device) => (parent, :split_off(id, device))
+    :split_off(part, device) => (part, :split_from(id, device))
+    :merged_into(survivor) => (survivor, :absorbed(id))
+    :absorbed(other) => (other, :merged_into(id))
+    :began(_) | :called(_) | :blamed(_, _) | :confirmed(_) | :restored => none
+  }
+}
+
+fn check_off_normal(model: Model, summary: Summary) {
+  var expected = Map<Text, Position>()
+  for device in model.plan.devices {
+    is_open = model.open.has(device.name)
+    if is_open != device.is_normally_open {
+      expected[device.name] = if is_open { :open } else { :closed }
+    }
+
+    if model.suspects.has(device.name) { expected[device.name] = :suspected }
+  }
+
+  expect summary.off_normal == expected
+}
+
 fn check_nothing_is_lost(before: Summary, after: Summary) {
   for id, earlier in before.incidents {
     later = after.incidents[id]
@@ -185,6 +228,8 @@ fn check_storm(storm: Storm) -> Summary {
 
     expect after.outcomes[number] == model.apply(at, event)
     expect suspects(after) == Set.of(model.suspects.keys())
+    expect after.incidents == model.incidents
+    check_off_normal(model, after)
     check_incidents(model, after)
     check_minutes(model, after)
     check_nothing_is_lost(before, after)
@@ -194,6 +239,7 @@ fn check_storm(storm: Storm) -> Summary {
   summary = tracker.summary(end)
   check_minutes(model, summary)
   check_blame(storm, model, summary)
+  check_histories(storm, summary)
   summary
 }
 
@@ -201,7 +247,7 @@ test "a storm agrees with the model" (seed: u64) { _ = check_storm(random_storm(
 
 test "the same storms every time, which between them do everything" {
   set_time_limit(120s)
-  var changes = List<incident.Change>(), outcomes = List<board.Outcome>()
+  var changes = List<Change>(), outcomes = List<board.Outcome>()
   for seed in 0..300 {
     summary = check_storm(random_storm(u64(seed)))
     for _, each in summary.incidents { changes.append(each.history.map(entry => entry.change)) }
@@ -210,6 +256,7 @@ test "the same storms every time, which between them do everything" {
 
   expect changes.count(change => change is :blamed(_, _)) > 300
   expect changes.count(change => change is :split_off(_, _)) > 100
+  expect changes.count(change => change is :absorbed(_)) > 300
   expect changes.count(change => change is :confirmed(_)) > 20
   expect outcomes.count(outcome => outcome is :opened_loop) > 100
 }
