@@ -3,11 +3,11 @@ import random
 import ./board
 import ./evidence { Policy }
 import ./grid { Position }
-import ./incident { Cause, Change, Entry }
-import ./ledger { IncidentId }
+import ./incident { Cause, Change, Entry, Incident }
+import ./ledger { IncidentId, Span }
 import ./model { Model, powered, reach, supplied_through }
 import ./network { Kind, Network, Plan, PlannedCustomer, PlannedDevice }
-import ./outages { Event, Summary, Tracker }
+import ./outages { Event, Interrupted, Summary, Tracker }
 
 data Storm { plan: Plan, policy: Policy, events: List<(Moment, Event)>, end: Moment }
 
@@ -264,25 +264,72 @@ test "the same storms every time, which between them do everything" {
 test "the order that reports arrive in doesn't matter" (seed: u64, shuffle: u64) {
   storm = random_storm(seed)
   var on_time = Tracker(Network(storm.plan), storm.policy), late = copy on_time
-  for (at, event) in storm.events { _ = on_time.report(at, event) }
 
   // The reports of one moment stay in order, since that's all there is to order them by.
   var rng = random.new(shuffle)
   delays = Map.of(storm.events, ((at, _)) => (at, rng.below(1000)))
-  for (at, event) in storm.events.sorted_by(((at, _)) => delays[at]) { _ = late.report(at, event) }
+  arrivals =
+    List.filled_by(storm.events.size, step => step).sorted_by(step => delays[storm.events[step].0])
+  var on_time_numbers = Map<Int, Int>()
+  for step in arrivals {
+    (at, event) = storm.events[step]
+    on_time_numbers[late.report(at, event)] = step + 1
+  }
 
-  expect without_numbers(late.summary(storm.end)) == without_numbers(on_time.summary(storm.end))
+  // `late` has heard the whole storm, so this also checks that it leaves out what's still to come.
+  for step, (at, event) in storm.events {
+    _ = on_time.report(at, event)
+    next = storm.events.get(step + 1)?.0 else (storm.end + 1s)
+    if next == at { continue }
+    for as_of in [at, next - 1us] {
+      actual = renumbered(late.summary(as_of), on_time_numbers)
+      expected = on_time.summary(as_of)
+      expect actual == expected and actual.incidents.keys() == expected.incidents.keys()
+    }
+  }
 }
 
-// Describes each incident, and each span of each customer, without the incidents' numbers.
-fn without_numbers(summary: Summary) -> List<Text> {
-  order = summary.incidents.keys()
-  var lines = summary.incidents.map((_, each) => "{each.cause} {each.since} {each.history.size}")
-  for name, customer in summary.customers {
-    for span in customer.spans {
-      lines.push("{name} {span.from} {span.to} {order.find(span.incident) else -1}")
+// Returns the summary as it would be if the reports had other numbers.
+fn renumbered(summary: Summary, numbers: Map<Int, Int>) -> Summary {
+  ids = Map.of_pairs(numbers.map((from, to) => (IncidentId(from), IncidentId(to))))
+  var renamed = Summary { ..summary, incidents: Map(), incident_seconds: Map(), outcomes: Map() }
+  for id, seconds in summary.incident_seconds { renamed.incident_seconds[ids[id]] = seconds }
+  for number, outcome in summary.outcomes {
+    renamed.outcomes[numbers[number]] = if outcome is :incident(id) {
+      :incident(ids[id])
+    } else {
+      outcome
     }
   }
 
-  lines
+  for id, incident in summary.incidents {
+    renamed.incidents[ids[id]] = Incident {
+      ..incident,
+      status: if incident.status is :merged(into) { :merged(ids[into]) } else { incident.status },
+      history: incident.history.map(entry => Entry {
+        ..entry,
+        change: renumbered_change(entry.change, ids),
+      }),
+    }
+  }
+
+  for name, customer in summary.customers {
+    renamed.customers[name] = Interrupted {
+      ..customer,
+      spans: customer.spans.map(span => Span { ..span, incident: ids[span.incident] }),
+      incident: customer.incident.map(id => ids[id]),
+    }
+  }
+
+  renamed
+}
+
+fn renumbered_change(change: Change, ids: Map<IncidentId, IncidentId>) -> Change {
+  match change {
+    :split_from(parent, device) => :split_from(ids[parent], device)
+    :split_off(part, device) => :split_off(ids[part], device)
+    :merged_into(survivor) => :merged_into(ids[survivor])
+    :absorbed(other) => :absorbed(ids[other])
+    :began(_) | :called(_) | :blamed(_, _) | :confirmed(_) | :restored => change
+  }
 }
