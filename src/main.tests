@@ -48,6 +48,64 @@ test "a replay prints the incidents, the customers and the devices" with scenari
   })
 }
 
+test "every kind of change is printed in its own words" with scenarios {
+  network = "substation north\nfuse F1 north ash\nswitch S1 ash elm\nswitch T1 north elm open\ncustomers ash ann\ncustomers elm bo\n"
+  events = """
+    2027-01-06T08:00:00Z call ann
+    2027-01-06T08:01:00Z call bo
+    2027-01-06T08:02:00Z call ann
+    2027-01-06T08:10:00Z open F1
+    2027-01-06T08:20:00Z open S1
+    2027-01-06T08:25:00Z close S1
+    2027-01-06T08:30:00Z close T1
+    2027-01-06T08:40:00Z close F1
+    2027-01-06T08:41:00Z open S1
+    2027-01-06T08:50:00Z open T1
+    """
+  expected = """
+    As of 2027-01-06T08:50:00Z: 1 out, 60 min interrupted in all
+
+    Incident 1: F1 open, restored, 55 min
+      2027-01-06T08:00:00Z began as service to ann
+      2027-01-06T08:00:00Z ann called
+      2027-01-06T08:01:00Z 2 merged in
+      2027-01-06T08:01:00Z F1 blamed for ann, bo
+      2027-01-06T08:02:00Z ann called
+      2027-01-06T08:10:00Z F1 confirmed open
+      2027-01-06T08:20:00Z 5 split off at S1
+      2027-01-06T08:25:00Z 5 merged in
+      2027-01-06T08:30:00Z restored
+
+    Incident 2: service to bo, merged into 1, 0 min
+      2027-01-06T08:01:00Z began as service to bo
+      2027-01-06T08:01:00Z bo called
+      2027-01-06T08:01:00Z merged into 1
+
+    Incident 5: S1 open, merged into 1, 5 min
+      2027-01-06T08:20:00Z split from 1 at S1
+      2027-01-06T08:25:00Z merged into 1
+
+    Incident 10: T1 open, 1 out, 0 min
+      2027-01-06T08:50:00Z began as T1 open
+
+    Customers
+      ann: 30 min (30 min in 1)
+      bo: 30 min (25 min in 1, 5 min in 5), still out in 10
+
+    Not in their normal position
+      S1 open
+
+    Reports to check
+      line 8 made a loop
+
+    """
+  with_tool(() => {
+    write_file("ring", network)
+    write_file("storm", events)
+    expect run_command("ring storm") == CommandResult { stdout: expected }
+  })
+}
+
 test "a loop and a report that changes nothing are pointed out" with scenarios {
   with_tool(() => {
     write_file("loop", "# Twice\n2027-01-06T08:00:00Z close T1\n2027-01-06T08:01:00Z close T1\n")
