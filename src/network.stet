@@ -65,6 +65,43 @@ pub type Network {
   device_ids: Map<Text, DeviceId> = Map(),
   customer_ids: Map<Text, CustomerId> = Map(),
 }
+  // A device joins two different sections, which both list it.
+  claim every id: DeviceId {
+    if @has_device(id) {
+      (first, second) = @devices[id].ends
+      first != second
+        and @has_section(first)
+        and @has_section(second)
+        and @sections[first].devices.has(id)
+        and @sections[second].devices.has(id)
+    }
+  }
+  // A customer is listed by their section.
+  claim every id: CustomerId {
+    if @has_customer(id) {
+      section = @customers[id].section
+      @has_section(section) and @sections[section].customers.has(id)
+    }
+  }
+  // A section lists nothing else, and nothing twice.
+  claim every id: SectionId {
+    if @has_section(id) {
+      (every device in @sections[id].devices { @touches(device, id) })
+        and (every customer in @sections[id].customers { @is_on(customer, id) })
+        and has_no_repeats(@sections[id].devices)
+        and has_no_repeats(@sections[id].customers)
+    }
+  }
+  // A name finds whatever has that name.
+  claim every name, id in @section_ids { @has_section(id) and @sections[id].name == name }
+  claim every name, id in @device_ids { @has_device(id) and @devices[id].name == name }
+  claim every name, id in @customer_ids { @has_customer(id) and @customers[id].name == name }
+  claim every id: DeviceId {
+    if @has_device(id) { @device_ids.get(@devices[id].name) == id }
+  }
+  claim every id: CustomerId {
+    if @has_customer(id) { @customer_ids.get(@customers[id].name) == id }
+  }
 
 pub fn Network.new(plan: Plan) -> Network fails PlanError {
   var network = Network {}
@@ -85,8 +122,21 @@ pub fn Network.new(plan: Plan) -> Network fails PlanError {
   network
 }
 
-pub fn Network.find_device(self, name: Str) -> DeviceId? { try @device_ids.get(name) }
-pub fn Network.find_customer(self, name: Str) -> CustomerId? { try @customer_ids.get(name) }
+pub fn Network.find_device(self, name: Str) -> DeviceId? {
+  claim every id: DeviceId {
+    (result == id) == (@has_device(id) and @devices[id].name == name)
+  }
+
+  try @device_ids.get(name)
+}
+
+pub fn Network.find_customer(self, name: Str) -> CustomerId? {
+  claim every id: CustomerId {
+    (result == id) == (@has_customer(id) and @customers[id].name == name)
+  }
+
+  try @customer_ids.get(name)
+}
 
 // Returns the section on the other side of a device.
 pub fn Network.across(self, device: DeviceId, from: SectionId) -> SectionId {
@@ -144,4 +194,20 @@ fn Network.add_customer(edit self, planned: PlannedCustomer) fails PlanError {
   @customers.push(Customer { name: planned.name, section })
   @customer_ids[planned.name] = id
   @sections[section].customers.push(id)
+}
+
+pub spec fn Network.has_section(self, id: SectionId) -> Bool { Int(id) < @sections.size }
+pub spec fn Network.has_device(self, id: DeviceId) -> Bool { Int(id) < @devices.size }
+pub spec fn Network.has_customer(self, id: CustomerId) -> Bool { Int(id) < @customers.size }
+
+pub spec fn Network.touches(self, device: DeviceId, section: SectionId) -> Bool {
+  @has_device(device) and (@devices[device].ends.0 == section or @devices[device].ends.1 == section)
+}
+
+pub spec fn Network.is_on(self, customer: CustomerId, section: SectionId) -> Bool {
+  @has_customer(customer) and @customers[customer].section == section
+}
+
+pub spec fn has_no_repeats<T: Exact + Equal>(items: [T]) -> Bool {
+  every j in 0..items.size, i in 0..j { items[i] != items[j] }
 }

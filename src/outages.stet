@@ -56,7 +56,20 @@ pub fn Tracker.new(take network: Network, policy: Policy = Policy {}) -> Tracker
 
 // Records that something happened at `at`, and returns the report's number, counting from 1.
 pub fn Tracker.report(edit self, at: Moment, event: Event) -> Int fails UnknownName {
+  // A report is refused just if it names nothing in the network, and then it changes nothing.
+  claim succeeds == is_known(old @network, event)
   claim if fails { identical(self, old self) }
+
+  // Otherwise it's kept as it was given, after all the earlier ones.
+  claim if succeeds {
+    result == old @reports.size + 1
+      and @reports.last() is some(last)
+      and identical(self, Tracker { ..old self, reports: @reports })
+      and @reports == old @reports + [last]
+      and last.stamp.at == at
+      and last.stamp.report == result
+      and means(@network, last.action, event)
+  }
 
   action: Action = match event {
     :call(name) => :call(@customer(name))
@@ -118,3 +131,24 @@ pub fn Interrupted.seconds(self) -> Int { @spans.sum(span => span.seconds()) }
 
 // Returns the time without power of all the customers together.
 pub fn Summary.seconds(self) -> Int { @incident_seconds.values().sum() }
+
+spec fn is_known(network: Network, event: Event) -> Bool {
+  match event {
+    :call(name) | :repair(name) => any id: CustomerId {
+      network.has_customer(id) and network.customers[id].name == name
+    }
+    :open(name) | :close(name) => any id: DeviceId {
+      network.has_device(id) and network.devices[id].name == name
+    }
+  }
+}
+
+spec fn means(network: Network, action: Action, event: Event) -> Bool {
+  match (action, event) {
+    (:call(id), :call(name)) | (:repair(id), :repair(name)) =>
+      network.has_customer(id) and network.customers[id].name == name
+    (:open(id), :open(name)) | (:close(id), :close(name)) =>
+      network.has_device(id) and network.devices[id].name == name
+    else => false
+  }
+}
