@@ -78,7 +78,7 @@ fn Board.verdict_on(self, caller: CustomerId) -> Verdict? {
   if not @is_recent_guess(try @accounts[caller].incident) { return none }
 
   // If something else cuts the caller off too, the call says nothing about what's beyond that.
-  path = @grid.upstream_of(section)
+  path = @grid.feeds.upstream_of(section)
   own_breaks = if @service_incidents[caller] is none { 1 } else { 0 }
   if path.count(device => @grid.positions[device] is not :closed) > own_breaks { return none }
 

@@ -3,6 +3,7 @@
 //
 // Switching may form a loop, as when a crew closes a tie before opening the old supply. The device
 // that closed it is then a spare: closed, but nobody's feed. It takes over if the loop is opened.
+import ./feeds { Feed, Feeds }
 import ./network { Device, DeviceId, Network, SectionId }
 import ./stamp { Stamp }
 import ./supply { SwitchingLog }
@@ -19,13 +20,14 @@ pub type Closing = made_loop | joined(area: Area, upstream: SectionId)
 pub type Grid {
   pub readonly network: read Network,
   pub readonly positions: SideTable<DeviceId, Position>,
-  pub readonly feeds: SideTable<SectionId, DeviceId?>,
+  pub readonly feeds: Feeds,
   pub readonly log: SwitchingLog,
 }
 
 pub fn Grid.new(network: Network) -> Grid {
   positions = SideTable<DeviceId, Position>.filled_by(network.devices, normal_position)
-  Grid { network, positions, feeds: network.normal_feeds(), log: SwitchingLog(network) }
+  feeds = network.normal_feeds() catch _ { panic("Network.new has checked its feeds") }
+  Grid { network, positions, feeds, log: SwitchingLog(network) }
 }
 
 fn normal_position(device: Device) -> Position {
@@ -86,18 +88,13 @@ pub fn Grid.clear_suspicion(edit self, device: DeviceId) {
 // Returns the section just downstream of a device, or none if it's nobody's feed.
 pub fn Grid.section_fed_by(self, device: DeviceId) -> SectionId? {
   (first, second) = @network.devices[device].ends
-  if @feeds[first] == device { first } else if @feeds[second] == device { second } else { none }
-}
-
-// Returns the devices between a section and its substation, nearest first.
-pub fn Grid.upstream_of(self, start: SectionId) -> List<DeviceId> {
-  var path = List<DeviceId>(), section = start
-  while @feeds[section] is some(feed) {
-    path.push(feed)
-    section = @network.across(feed, section)
+  if @feeds.of(first)?.device == device {
+    first
+  } else if @feeds.of(second)?.device == device {
+    second
+  } else {
+    none
   }
-
-  path
 }
 
 // Returns a section, and all those downstream that it reaches through closed devices.
@@ -107,7 +104,7 @@ pub fn Grid.area_from(self, top: SectionId) -> Area {
     next += 1
     for device in @network.sections[section].devices {
       beyond = @network.across(device, section)
-      if @feeds[beyond] == device and @positions[device] is :closed { area.push(beyond) }
+      if @feeds.of(beyond)?.device == device and @positions[device] is :closed { area.push(beyond) }
     }
   }
 
@@ -125,8 +122,8 @@ pub fn Grid.looped_devices(self, area: Area) -> Set<DeviceId> {
   for section in area {
     for device in @network.sections[section].devices {
       if not @is_spare(device) { continue }
-      near = Set.of(@upstream_of(section))
-      far = Set.of(@upstream_of(@network.across(device, section)))
+      near = Set.of(@feeds.upstream_of(section))
+      far = Set.of(@feeds.upstream_of(@network.across(device, section)))
       looped.add_all(near.difference(far))
       looped.add_all(far.difference(near))
     }
@@ -160,7 +157,7 @@ fn Grid.spare_leaving(self, area: Area) -> (SectionId, DeviceId)? {
 
 // Returns the nearest device upstream that keeps power from a section, or none if it has power.
 fn Grid.break_above(self, section: SectionId) -> DeviceId? {
-  try @upstream_of(section).first_where(device => @positions[device] is not :closed)
+  try @feeds.upstream_of(section).first_where(device => @positions[device] is not :closed)
 }
 
 // Chooses the end of a tie that will be fed through it, and returns that end and its break. Returns
@@ -175,8 +172,8 @@ fn Grid.end_to_reroute(self, tie: DeviceId) -> (SectionId, DeviceId)? {
       if above_first == above_second { return none }
 
       // An area can't be fed from one that's downstream of it.
-      if @upstream_of(first).has(above_second) { return (first, above_first) }
-      if @upstream_of(second).has(above_first) { return (second, above_second) }
+      if @feeds.upstream_of(first).has(above_second) { return (first, above_first) }
+      if @feeds.upstream_of(second).has(above_first) { return (second, above_second) }
 
       if @rank_of_break(above_second) > @rank_of_break(above_first) { return (first, above_first) }
       (second, above_second)
@@ -189,17 +186,17 @@ fn Grid.end_to_reroute(self, tie: DeviceId) -> (SectionId, DeviceId)? {
 fn Grid.rank_of_break(self, device: DeviceId) -> Int {
   if @positions[device] is :open { return 0 }
   section = @section_fed_by(device) else panic("a break is a feed")
-  if @upstream_of(section).any(above => @positions[above] is :open) { 1 } else { 2 }
+  if @feeds.upstream_of(section).any(above => @positions[above] is :open) { 1 } else { 2 }
 }
 
 // Feeds `start` through `new_feed`, by turning around the feeds between it and `old_feed`.
 fn Grid.reroute(edit self, start: SectionId, new_feed: DeviceId, old_feed: DeviceId) {
-  var section = start, feed = new_feed
+  var section = start, feed = Feed { device: new_feed, from: @network.across(new_feed, start) }
   loop {
-    previous = @feeds[section] else panic("the old feed is upstream of the section")
-    @feeds[section] = feed
-    if previous == old_feed { return }
-    section = @network.across(previous, section)
-    feed = previous
+    previous = @feeds.of(section) else panic("the old feed is upstream of the section")
+    @feeds.set(section, feed)
+    if previous.device == old_feed { return }
+    feed = Feed { device: previous.device, from: section }
+    section = previous.from
   }
 }

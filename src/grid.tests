@@ -21,7 +21,7 @@ fn Grid.join(edit self, name: Str) -> Text {
 
 fn Grid.path_from(self, fuse: Str) -> Text {
   section = @section_fed_by(@device(fuse)) else panic("{fuse} feeds nothing")
-  @upstream_of(section).map(device => @network.devices[device].name).join(" ")
+  @feeds.upstream_of(section).map(device => @network.devices[device].name).join(" ")
 }
 
 test "opening a device cuts off all behind it, as far as the next open one" {

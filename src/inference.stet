@@ -74,11 +74,11 @@ fn admit(grid: Grid, device: DeviceId, witnesses: [Witness], now: Stamp) -> List
 fn customers_behind(grid: Grid, feeder: Area) -> Map<DeviceId, Size> {
   var counts = Map<DeviceId, Size>()
   for section in reverse feeder {
-    feed = grid.feeds[section] else panic("a feeder has no substation in it")
-    counts.get_or_insert(feed, 0) += grid.network.sections[section].customers.size
-    if grid.feeds[grid.network.across(feed, section)] is some(above) {
-      behind = counts[feed]
-      counts.get_or_insert(above, 0) += behind
+    feed = grid.feeds.of(section) else panic("a feeder has no substation in it")
+    counts.get_or_insert(feed.device, 0) += grid.network.sections[section].customers.size
+    if grid.feeds.of(feed.from) is some(above) {
+      behind = counts[feed.device]
+      counts.get_or_insert(above.device, 0) += behind
     }
   }
 
@@ -107,7 +107,7 @@ fn was_supplied(grid: Grid, periods: [Period], call: Call) -> Bool {
 
 // A device in a loop is left out, since power would go around it if it failed.
 fn sole_feeds(grid: Grid, looped: Set<DeviceId>, section: SectionId) -> List<DeviceId> {
-  grid.upstream_of(section).filter(device => not looped.has(device)).reversed()
+  grid.feeds.upstream_of(section).filter(device => not looped.has(device)).reversed()
 }
 
 fn section_of(grid: Grid, suspect: Suspect) -> SectionId {

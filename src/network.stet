@@ -1,5 +1,6 @@
 // The fixed layout of a network: sections of line, the devices that join them, and the customers
 // on them. How it's switched at the moment is in grid.stet.
+import ./feeds { Feed, Feeds }
 
 pub table Kind {
   breaker
@@ -104,6 +105,8 @@ pub type Network {
   }
 
 pub fn Network.new(plan: Plan) -> Network fails PlanError {
+  claim if succeeds { result.normal_feeds() succeeds }
+
   var network = Network {}
   for name in plan.substations {
     section = network.find_or_add_section(name)
@@ -113,12 +116,7 @@ pub fn Network.new(plan: Plan) -> Network fails PlanError {
   for device in plan.devices { network.add_device(device) }
   for customer in plan.customers { network.add_customer(customer) }
 
-  // A section that began dark would be an outage with no start. It's usually a misspelled name.
-  feeds = network.normal_feeds()
-  for id: SectionId, section in network.sections {
-    if not section.is_substation and feeds[id] is none { fail :unsupplied_section(section.name) }
-  }
-
+  _ = network.normal_feeds()
   network
 }
 
@@ -145,21 +143,46 @@ pub fn Network.across(self, device: DeviceId, from: SectionId) -> SectionId {
 }
 
 // Finds the device that supplies each section while every device is in its normal position.
-pub fn Network.normal_feeds(self) -> SideTable<SectionId, DeviceId?> {
-  var feeds = SideTable<SectionId, DeviceId?>.filled(@sections, none)
+pub fn Network.normal_feeds(self) -> Feeds fails PlanError {
+  claim if succeeds { @is_fed_by(result) }
+  claim if succeeds {
+    every id: SectionId {
+      if result.feed(id) is some(feed) { not @devices[feed.device].is_normally_open }
+    }
+  }
+
+  var feeds = Feeds(@sections.size)
   var waiting = Deque<SectionId>()
   for id: SectionId, section in @sections {
+    invariant every each in waiting.items() { @is_supplied(feeds, each) }
+
     if section.is_substation { waiting.push_back(id) }
   }
 
   while waiting.pop_front() is some(section) {
+    invariant @is_partly_fed_by(feeds)
+    invariant every each in waiting.items() { @is_supplied(feeds, each) }
+
     for device in @sections[section].devices {
+      invariant @is_partly_fed_by(feeds) and @is_supplied(feeds, section)
+      invariant every each in waiting.items() { @is_supplied(feeds, each) }
+
       next = @across(device, section)
-      is_supplied = @sections[next].is_substation or feeds[next] is not none
+      is_supplied = @sections[next].is_substation or feeds.of(next) is not none
       if is_supplied or @devices[device].is_normally_open { continue }
-      feeds[next] = device
+      proof supply_comes_from_upstream(self, feeds, section, next)
+      feeds.set(next, Feed { device, from: section })
       waiting.push_back(next)
     }
+  }
+
+  // A section that began dark would be an outage with no start. It's usually a misspelled name.
+  for id: SectionId, section in @sections {
+    invariant every other: SectionId {
+      if Int(other) < Int(id) { @is_supplied(feeds, other) }
+    }
+
+    if not section.is_substation and feeds.of(id) is none { fail :unsupplied_section(section.name) }
   }
 
   feeds
@@ -202,6 +225,54 @@ pub spec fn Network.has_customer(self, id: CustomerId) -> Bool { Int(id) < @cust
 
 pub spec fn Network.touches(self, device: DeviceId, section: SectionId) -> Bool {
   @has_device(device) and (@devices[device].ends.0 == section or @devices[device].ends.1 == section)
+}
+
+pub spec fn Network.joins(self, device: DeviceId, one: SectionId, other: SectionId) -> Bool {
+  @has_device(device)
+    and (@devices[device].ends == (one, other) or @devices[device].ends == (other, one))
+}
+
+// Just the substations have no feed, so the feeds lead to them, and do so along real devices.
+pub spec fn Network.is_fed_by(self, feeds: Feeds) -> Bool {
+  feeds.size() == @sections.size and every id: SectionId {
+    if @has_section(id) {
+      match feeds.feed(id) {
+        some(feed) => not @sections[id].is_substation and @joins(feed.device, id, feed.from)
+        none => @sections[id].is_substation
+      }
+    }
+  }
+}
+
+spec fn Network.is_supplied(self, feeds: Feeds, id: SectionId) -> Bool {
+  @has_section(id) and (@sections[id].is_substation or feeds.feed(id) is not none)
+}
+
+spec fn Network.is_partly_fed_by(self, feeds: Feeds) -> Bool {
+  feeds.size() == @sections.size and every id: SectionId {
+    if feeds.feed(id) is some(feed) {
+      not @sections[id].is_substation
+        and @joins(feed.device, id, feed.from)
+        and not @devices[feed.device].is_normally_open
+        and @is_supplied(feeds, feed.from)
+    }
+  }
+}
+
+proof fn supply_comes_from_upstream(
+  network: Network,
+  feeds: Feeds,
+  section: SectionId,
+  top: SectionId,
+) {
+  require network.is_partly_fed_by(feeds), network.is_supplied(feeds, section)
+  decreases feeds.depth(section)
+
+  claim if feeds.is_behind(section, top) { network.is_supplied(feeds, top) }
+
+  if feeds.feed(section) is some(feed) {
+    supply_comes_from_upstream(network, feeds, feed.from, top)
+  }
 }
 
 pub spec fn Network.is_on(self, customer: CustomerId, section: SectionId) -> Bool {

@@ -10,7 +10,8 @@ test "each section is fed from the substation's side, whichever end is named fir
   network = build([fuse("F2", "elm", "oak"), fuse("F1", "north", "oak")])
   feeds = network.normal_feeds()
   expect network.sections.map(section => section.name) == ["north", "elm", "oak"]
-  expect feeds.items == [none, network.find_device("F2"), network.find_device("F1")]
+  expect [0, 1, 2].map(n => feeds.of(SectionId(n))?.device)
+    == [none, network.find_device("F2"), network.find_device("F1")]
 }
 
 test "a plan with a mistake is refused" {
