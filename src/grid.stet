@@ -3,8 +3,10 @@
 //
 // Switching may form a loop, as when a crew closes a tie before opening the old supply. The device
 // that closed it is then a spare: closed, but nobody's feed. It takes over if the loop is opened.
+part proofs/grid
+
 import ./feeds { Feed, Feeds }
-import ./network { Device, DeviceId, Network, SectionId }
+import ./network { Device, DeviceId, Network, SectionId, has_no_repeats }
 import ./stamp { Stamp }
 import ./supply { SwitchingLog }
 
@@ -23,6 +25,9 @@ pub type Grid {
   pub readonly feeds: Feeds,
   pub readonly log: SwitchingLog,
 }
+  // Following the feeds from any section leads to a substation, however it has been switched.
+  claim @network.is_fed_by(@feeds)
+  claim @positions.items.size == @network.devices.size
 
 pub fn Grid.new(network: Network) -> Grid {
   positions = SideTable<DeviceId, Position>.filled_by(network.devices, normal_position)
@@ -87,6 +92,8 @@ pub fn Grid.clear_suspicion(edit self, device: DeviceId) {
 
 // Returns the section just downstream of a device, or none if it's nobody's feed.
 pub fn Grid.section_fed_by(self, device: DeviceId) -> SectionId? {
+  claim every section: SectionId { (result == section) == @is_feed_of(device, section) }
+
   (first, second) = @network.devices[device].ends
   if @feeds.of(first)?.device == device {
     first
@@ -99,13 +106,42 @@ pub fn Grid.section_fed_by(self, device: DeviceId) -> SectionId? {
 
 // Returns a section, and all those downstream that it reaches through closed devices.
 pub fn Grid.area_from(self, top: SectionId) -> Area {
+  claim @is_area_from(top, result)
+
   var area: Area = [top], next = 0
   while area.get(next) is some(section) {
+    invariant 0 <= next <= area.size and area[0] == top and has_no_repeats(area)
+    invariant every each in area { @is_in_area(each, top) }
+    invariant every each: SectionId {
+      area.has(each)
+        == (each == top or (@closed_feed(each) is some(feed) and area[..next].has(feed.from)))
+    }
+
+    spec done = area[..next]
+    prove not done.has(section)
     next += 1
-    for device in @network.sections[section].devices {
+    for at, device in @network.sections[section].devices {
+      invariant next <= area.size and area[0] == top and has_no_repeats(area)
+      invariant area[..next] == done + [section]
+      invariant every each in area { @is_in_area(each, top) }
+      invariant every each: SectionId {
+        area.has(each)
+          == (each == top
+            or (@closed_feed(each) is some(feed)
+              and (done.has(feed.from)
+                or (feed.from == section
+                  and @network.sections[section].devices[..at].has(feed.device)))))
+      }
+
       beyond = @network.across(device, section)
       if @feeds.of(beyond)?.device == device and @positions[device] is :closed { area.push(beyond) }
     }
+  }
+
+  prove every each: SectionId {
+    if @is_in_area(each, top) { area.has(each) }
+  } by {
+    area_is_whole(self, top, area, each)
   }
 
   area
@@ -113,6 +149,8 @@ pub fn Grid.area_from(self, top: SectionId) -> Area {
 
 // The device has to be a feed, as all that are upstream of something or suspected are.
 pub fn Grid.area_behind(self, device: DeviceId) -> Area {
+  claim result.size > 0 and @is_feed_of(device, result[0]) and @is_area_from(result[0], result)
+
   @area_from(@section_fed_by(device) else panic("the device is a feed"))
 }
 
@@ -199,4 +237,50 @@ fn Grid.reroute(edit self, start: SectionId, new_feed: DeviceId, old_feed: Devic
     feed = Feed { device: previous.device, from: section }
     section = previous.from
   }
+}
+
+pub spec fn is_closed(positions: [Position], device: DeviceId) -> Bool {
+  Int(device) < positions.size and positions[Int(device)] is :closed
+}
+
+// Returns the top of the dark area that a section is in, which is the nearest section upstream
+// whose feed isn't closed. Returns none if the section has power.
+pub spec fn head_of(feeds: Feeds, positions: [Position], section: SectionId) -> SectionId? {
+  decreases feeds.depth(section)
+  claim if result is some(head) {
+    feeds.is_behind(section, head)
+      and feeds.feed(head) is some(feed)
+      and not is_closed(positions, feed.device)
+  }
+
+  feed = feeds.feed(section) else return none
+  if is_closed(positions, feed.device) { head_of(feeds, positions, feed.from) } else { section }
+}
+
+pub spec fn Grid.head(self, section: SectionId) -> SectionId? {
+  head_of(@feeds, @positions.items, section)
+}
+
+pub spec fn Grid.is_feed_of(self, device: DeviceId, section: SectionId) -> Bool {
+  @feeds.feed(section) is some(feed) and feed.device == device
+}
+
+spec fn Grid.closed_feed(self, section: SectionId) -> Feed? {
+  if @feeds.feed(section) is some(feed) and is_closed(@positions.items, feed.device) {
+    feed
+  } else {
+    none
+  }
+}
+
+// The section is downstream of `top`, and all the devices between them are closed.
+pub spec fn Grid.is_in_area(self, section: SectionId, top: SectionId) -> Bool {
+  @feeds.is_behind(section, top) and @head(section) == @head(top)
+}
+
+pub spec fn Grid.is_area_from(self, top: SectionId, area: [SectionId]) -> Bool {
+  area.size > 0
+    and area[0] == top
+    and has_no_repeats(area)
+    and every section: SectionId { area.has(section) == @is_in_area(section, top) }
 }
