@@ -30,8 +30,15 @@ pub type Grid {
   claim @positions.items.size == @network.devices.size
 
 pub fn Grid.new(network: Network) -> Grid {
+  claim identical(result.network, network) and result.is_settled()
+  claim every section: SectionId { result.head(section) is none }
+
   positions = SideTable<DeviceId, Position>.filled_by(network.devices, normal_position)
   feeds = network.normal_feeds() catch _ { panic("Network.new has checked its feeds") }
+  prove every section: SectionId { head_of(feeds, positions.items, section) is none } by {
+    closed_feeds_give_power(feeds, positions.items, section)
+  }
+
   Grid { network, positions, feeds, log: SwitchingLog(network) }
 }
 
@@ -51,30 +58,90 @@ pub fn Grid.off_normal(self) -> Map<Text, Position> {
 // Opens a device, and returns the area that this cuts off, if there is one.
 pub fn Grid.open(edit self, device: DeviceId, now: Stamp) -> Area? {
   require @positions[device] is not :open
+  proved require @is_settled()
 
+  claim @is_settled()
+  claim every section: SectionId {
+    @is_dark(section)
+      == ((old self).is_dark(section) or (result is some(area) and area.has(section)))
+  }
+
+  spec before = self
   @mark_open(device, now)
+  prove every section: SectionId {
+    before.head(section) == @head_once_closed(device, section)
+      or not is_closed(before.positions.items, device)
+  } by {
+    closing_moves_heads(self, before, device, section)
+  }
+
+  prove every section: SectionId {
+    before.head(section) == @head(section) or is_closed(before.positions.items, device)
+  } by {
+    heads_go_by_closed_devices(self, before, section)
+  }
+
   area = @area_from(try @section_fed_by(device))
-  (section, spare) = @spare_leaving(area) else return area
+  spec top = area[0]
+  prove every section: SectionId { area.has(section) == (@head(section) == top) }
+  (section, spare) = @spare_leaving(area) else {
+    prove every each: DeviceId { @is_level(each) }
+    return area
+  }
+
+  spec outer = @network.across(spare, section)
+  prove before.head(section) == before.head(outer)
+  proof head_is_nearest(self, outer, top)
+  prove not @feeds.is_behind(outer, top)
   @reroute(section, spare, device)
+  prove every each: SectionId { @head(each) == before.head(each) }
   none
 }
 
 pub fn Grid.close(edit self, device: DeviceId, now: Stamp) -> Closing {
   require @positions[device] is not :closed
+  proved require @is_settled()
 
-  if @positions[device] is :suspected { @mark_open(device, now) }
-  @positions[device] = :closed
-  @log.record_move(device, now)
-  if @section_fed_by(device) is some(section) {
-    return :joined(@area_from(section), @network.across(device, section))
+  claim @is_settled()
+  claim every section: SectionId {
+    @is_dark(section)
+      == if result is :joined(area, upstream) and area.has(section) {
+        (old self).is_dark(upstream)
+      } else {
+        (old self).is_dark(section)
+      }
   }
 
-  (section, old_break) = @end_to_reroute(device) else return :made_loop
-  @reroute(section, device, old_break)
+  if @positions[device] is :suspected { @take_as_open(device, now) }
+  section = @section_fed_by(device) else @feed_through(device, now) else {
+    @mark_closed(device, now)
+    return :made_loop
+  }
+
+  area = @area_from(section)
+  @mark_closed(device, now)
+  :joined(area, @network.across(device, section))
+}
+
+// Makes an open tie the feed of the dark area at one of its ends, and returns that end. Returns
+// none if the two ends are joined already.
+fn Grid.feed_through(edit self, tie: DeviceId, now: Stamp) -> SectionId? {
+  proved require @is_settled() and not is_closed(@positions.items, tie)
+
+  claim @is_settled() and not is_closed(@positions.items, tie)
+  claim every section: SectionId { @is_dark(section) == (old self).is_dark(section) }
+  claim if result is some(end) {
+    @is_feed_of(tie, end)
+  } else {
+    identical(self, old self) and @has_joined_ends(tie)
+  }
+
+  (section, old_break) = try @end_to_reroute(tie)
+  @reroute(section, tie, old_break)
 
   // A crew that feeds around a suspected device is taking it to be open, so from here on it is.
-  if @positions[old_break] is :suspected { @mark_open(old_break, now) }
-  :joined(@area_from(section), @network.across(device, section))
+  if @positions[old_break] is :suspected { @take_as_open(old_break, now) }
+  section
 }
 
 // The device mustn't be in a loop, or those behind it would still have power.
@@ -175,12 +242,61 @@ fn Grid.mark_open(edit self, device: DeviceId, now: Stamp) {
   @log.record_move(device, now)
 }
 
+fn Grid.take_as_open(edit self, device: DeviceId, now: Stamp) {
+  proved require not is_closed(@positions.items, device)
+
+  claim identical(@feeds, old @feeds)
+  claim every each: DeviceId {
+    is_closed(@positions.items, each) == is_closed(old @positions.items, each)
+  }
+
+  claim every section: SectionId { @head(section) == (old self).head(section) }
+
+  spec before = self
+  @mark_open(device, now)
+  prove every section: SectionId { @head(section) == before.head(section) } by {
+    heads_go_by_closed_devices(self, before, section)
+  }
+}
+
+fn Grid.mark_closed(edit self, device: DeviceId, now: Stamp) {
+  proved require @is_settled() and not is_closed(@positions.items, device)
+  proved require @section_fed_by(device) is not none or @has_joined_ends(device)
+
+  claim @is_settled()
+  claim every section: SectionId {
+    @head(section) == (old self).head_once_closed(device, section)
+  }
+
+  spec before = self
+  @positions[device] = :closed
+  @log.record_move(device, now)
+  prove every section: SectionId { @head(section) == before.head_once_closed(device, section) } by {
+    closing_moves_heads(before, self, device, section)
+  }
+}
+
 fn Grid.is_spare(self, device: DeviceId) -> Bool {
   @positions[device] is :closed and @section_fed_by(device) is none
 }
 
 // Finds a spare that joins an area to the rest of the network, and its end in the area.
 fn Grid.spare_leaving(self, area: Area) -> (SectionId, DeviceId)? {
+  claim if result is some((section, spare)) {
+    area.has(section)
+      and @network.touches(spare, section)
+      and @is_spare(spare)
+      and not area.has(@network.across(spare, section))
+  }
+
+  claim if result is none {
+    every section in area {
+      every device in @network.sections[section].devices {
+        not @is_spare(device) or area.has(@network.across(device, section))
+      }
+    }
+  }
+
   inside = Set.of(area)
   for section in area {
     for device in @network.sections[section].devices {
@@ -195,13 +311,24 @@ fn Grid.spare_leaving(self, area: Area) -> (SectionId, DeviceId)? {
 
 // Returns the nearest device upstream that keeps power from a section, or none if it has power.
 fn Grid.break_above(self, section: SectionId) -> DeviceId? {
+  claim match @head(section) {
+    some(head) => result is some(device) and @is_feed_of(device, head)
+    none => result is none
+  }
+
+  proof head_is_first_break(self, section)
   try @feeds.upstream_of(section).first_where(device => @positions[device] is not :closed)
 }
 
 // Chooses the end of a tie that will be fed through it, and returns that end and its break. Returns
 // none if the two ends are joined already.
 fn Grid.end_to_reroute(self, tie: DeviceId) -> (SectionId, DeviceId)? {
+  claim (result is none) == @has_joined_ends(tie)
+  claim if result is some((end, old_break)) { @can_reroute(end, tie, old_break) }
+
   (first, second) = @network.devices[tie].ends
+  proof areas_are_in_order(self, first, second)
+  proof areas_are_in_order(self, second, first)
   match (@break_above(first), @break_above(second)) {
     (none, none) => none
     (some(above), none) => (first, above)
@@ -229,10 +356,58 @@ fn Grid.rank_of_break(self, device: DeviceId) -> Int {
 
 // Feeds `start` through `new_feed`, by turning around the feeds between it and `old_feed`.
 fn Grid.reroute(edit self, start: SectionId, new_feed: DeviceId, old_feed: DeviceId) {
+  proved require @can_reroute(start, new_feed, old_feed)
+
+  spec top = (old self).head(start)
+  spec new_head = if is_closed(old @positions.items, new_feed) {
+    (old self).head((old @network).across(new_feed, start))
+  } else {
+    start
+  }
+
+  claim @is_feed_of(new_feed, start)
+  claim every each: SectionId {
+    @head(each) == if (old self).head(each) == top { new_head } else { (old self).head(each) }
+  }
+
+  spec before = self
   var section = start, feed = Feed { device: new_feed, from: @network.across(new_feed, start) }
   loop {
+    invariant identical(@network, before.network) and identical(@positions, before.positions)
+    invariant @network.is_fed_by(@feeds) and @network.joins(feed.device, section, feed.from)
+    invariant top is some(head)
+      and @head(section) == head
+      and @is_feed_of(old_feed, head)
+      and not @feeds.is_behind(feed.from, head)
+    invariant if is_closed(@positions.items, feed.device) {
+      @head(feed.from) == new_head
+    } else {
+      section == new_head
+    }
+
+    invariant (section == start and feed.device == new_feed)
+      or (is_closed(@positions.items, feed.device)
+        and @is_feed_of(new_feed, start)
+        and (top is some(head) and not @feeds.is_behind(start, head)))
+    invariant every each: SectionId {
+      @head(each) == before.head(each) or (before.head(each) == top and @head(each) == new_head)
+    }
+
     previous = @feeds.of(section) else panic("the old feed is upstream of the section")
+    spec earlier = self
+    spec head = top else start
+    proof behind_is_transitive(@feeds, feed.from, section, head)
     @feeds.set(section, feed)
+    prove every each: SectionId { is_moved_along(earlier, self, section, each) } by {
+      new_feed_moves_heads(earlier, self, section, feed, each)
+    }
+
+    proof new_feed_leaves_the_rest(earlier, self, section, feed, feed.from, head)
+    proof new_feed_leaves_the_rest(earlier, self, section, feed, previous.from, head)
+    proof new_feed_leaves_the_rest(earlier, self, section, feed, start, head)
+    proof behind_is_transitive(earlier.feeds, start, section, head)
+    prove @head(section) == new_head
+
     if previous.device == old_feed { return }
     feed = Feed { device: previous.device, from: section }
     section = previous.from
@@ -259,6 +434,22 @@ pub spec fn head_of(feeds: Feeds, positions: [Position], section: SectionId) -> 
 
 pub spec fn Grid.head(self, section: SectionId) -> SectionId? {
   head_of(@feeds, @positions.items, section)
+}
+
+pub spec fn Grid.is_dark(self, section: SectionId) -> Bool { @head(section) is not none }
+
+// No closed device joins one dark area to another, or to power. So no spare has been overlooked.
+pub spec fn Grid.is_settled(self) -> Bool {
+  every device: DeviceId { @is_level(device) }
+}
+
+spec fn Grid.is_level(self, device: DeviceId) -> Bool {
+  not is_closed(@positions.items, device) or @has_joined_ends(device)
+}
+
+spec fn Grid.has_joined_ends(self, device: DeviceId) -> Bool {
+  @network.has_device(device)
+    and @head(@network.devices[device].ends.0) == @head(@network.devices[device].ends.1)
 }
 
 pub spec fn Grid.is_feed_of(self, device: DeviceId, section: SectionId) -> Bool {

@@ -14,3 +14,175 @@ proof fn area_is_whole(grid: Grid, top: SectionId, area: [SectionId], section: S
     area_is_whole(grid, top, area, feed.from)
   }
 }
+
+// Closing the feed of a dark area makes it part of the area upstream.
+spec fn Grid.head_once_closed(self, device: DeviceId, section: SectionId) -> SectionId? {
+  if @head(section) is some(head) and @feeds.feed(head) is some(feed) and feed.device == device {
+    @head(feed.from)
+  } else {
+    @head(section)
+  }
+}
+
+// `old_feed` keeps power from `start`, and the other end of `new_feed` isn't downstream of it.
+spec fn Grid.can_reroute(self, start: SectionId, new_feed: DeviceId, old_feed: DeviceId) -> Bool {
+  @network.touches(new_feed, start)
+    and @head(start) is some(head)
+    and @is_feed_of(old_feed, head)
+    and not @feeds.is_behind(@network.across(new_feed, start), head)
+}
+
+spec fn is_moved_along(before: Grid, after: Grid, moved: SectionId, section: SectionId) -> Bool {
+  after.head(section) == before.head(section)
+    or (before.head(section) == before.head(moved) and after.head(section) == after.head(moved))
+}
+
+proof fn closed_feeds_give_power(feeds: Feeds, positions: [Position], section: SectionId) {
+  require every each: SectionId {
+    if feeds.feed(each) is some(feed) { is_closed(positions, feed.device) }
+  }
+
+  claim head_of(feeds, positions, section) is none
+}
+
+proof fn heads_go_by_closed_devices(one: Grid, other: Grid, section: SectionId) {
+  decreases one.feeds.depth(section)
+
+  claim if closes_the_same(one, other) { one.head(section) == other.head(section) }
+
+  if one.feeds.feed(section) is some(feed) { heads_go_by_closed_devices(one, other, feed.from) }
+}
+
+spec fn closes_the_same(one: Grid, other: Grid) -> Bool {
+  identical(one.feeds, other.feeds) and every device: DeviceId {
+    is_closed(one.positions.items, device) == is_closed(other.positions.items, device)
+  }
+}
+
+spec fn is_closing(before: Grid, after: Grid, device: DeviceId) -> Bool {
+  identical(before.network, after.network)
+    and identical(before.feeds, after.feeds)
+    and not is_closed(before.positions.items, device)
+    and every each: DeviceId {
+      is_closed(after.positions.items, each)
+        == (each == device or is_closed(before.positions.items, each))
+    }
+}
+
+proof fn closing_moves_heads(before: Grid, after: Grid, device: DeviceId, section: SectionId) {
+  decreases before.feeds.depth(section)
+
+  claim if is_closing(before, after, device) {
+    after.head(section) == before.head_once_closed(device, section)
+  }
+
+  if before.feeds.feed(section) is some(feed) {
+    closing_moves_heads(before, after, device, feed.from)
+  }
+}
+
+proof fn behind_is_transitive(feeds: Feeds, section: SectionId, middle: SectionId, top: SectionId) {
+  decreases feeds.depth(section)
+
+  claim if feeds.is_behind(section, middle) and feeds.is_behind(middle, top) {
+    feeds.is_behind(section, top)
+  }
+
+  if feeds.feed(section) is some(feed) { behind_is_transitive(feeds, feed.from, middle, top) }
+}
+
+// A section that's behind `top` has the same head, or else one that's farther downstream than it.
+proof fn head_is_nearest(grid: Grid, section: SectionId, top: SectionId) {
+  decreases grid.feeds.depth(section)
+
+  claim if grid.feeds.is_behind(section, top) {
+    grid.head(section) == grid.head(top)
+      or (grid.head(section) is some(head) and head != top and grid.feeds.is_behind(head, top))
+  }
+
+  if grid.feeds.feed(section) is some(feed) { head_is_nearest(grid, feed.from, top) }
+}
+
+proof fn head_is_first_break(grid: Grid, section: SectionId) {
+  decreases grid.feeds.depth(section)
+
+  spec path = grid.feeds.path(section)
+  claim match grid.head(section) {
+    some(head) => any at in 0..path.size {
+      grid.is_feed_of(path[at], head)
+        and every device in path[..at] { is_closed(grid.positions.items, device) }
+    }
+    none => every device in path { is_closed(grid.positions.items, device) }
+  }
+
+  if grid.feeds.feed(section) is some(feed) { head_is_first_break(grid, feed.from) }
+}
+
+proof fn path_has_feeds(grid: Grid, section: SectionId, device: DeviceId, top: SectionId) {
+  require grid.is_feed_of(device, top)
+  decreases grid.feeds.depth(section)
+
+  claim grid.feeds.path(section).has(device) == grid.feeds.is_behind(section, top)
+
+  if grid.feeds.feed(section) is some(feed) { path_has_feeds(grid, feed.from, device, top) }
+}
+
+// Of two different dark areas, at most one is downstream of the other, and an area with power
+// isn't.
+proof fn areas_are_in_order(grid: Grid, one: SectionId, other: SectionId) {
+  claim if grid.head(one) is some(head) and grid.feeds.feed(head) is some(feed) {
+    grid.feeds.path(other).has(feed.device) == grid.feeds.is_behind(other, head)
+      and if grid.feeds.is_behind(other, head) {
+        grid.head(other) is some(lower)
+          and (lower == head or grid.feeds.depth(lower) > grid.feeds.depth(head))
+      }
+  }
+
+  if grid.head(one) is some(head) and grid.feeds.feed(head) is some(feed) {
+    path_has_feeds(grid, other, feed.device, head)
+    head_is_nearest(grid, other, head)
+  }
+}
+
+spec fn is_new_feed(before: Grid, after: Grid, moved: SectionId, feed: Feed) -> Bool {
+  identical(before.positions, after.positions)
+    and feeds.is_refed(before.feeds, after.feeds, moved, feed)
+}
+
+proof fn new_feed_leaves_the_rest(
+  before: Grid,
+  after: Grid,
+  moved: SectionId,
+  feed: Feed,
+  section: SectionId,
+  top: SectionId,
+) {
+  require is_new_feed(before, after, moved, feed)
+  decreases before.feeds.depth(section)
+
+  claim if not before.feeds.is_behind(section, moved) {
+    after.head(section) == before.head(section)
+      and after.feeds.is_behind(section, top) == before.feeds.is_behind(section, top)
+  }
+
+  if before.feeds.feed(section) is some(next) {
+    new_feed_leaves_the_rest(before, after, moved, feed, next.from, top)
+  }
+}
+
+proof fn new_feed_moves_heads(
+  before: Grid,
+  after: Grid,
+  moved: SectionId,
+  feed: Feed,
+  section: SectionId,
+) {
+  require is_new_feed(before, after, moved, feed)
+  decreases before.feeds.depth(section)
+
+  claim is_moved_along(before, after, moved, section)
+
+  if before.feeds.feed(section) is some(next) {
+    new_feed_moves_heads(before, after, moved, feed, next.from)
+  }
+}
