@@ -7,6 +7,7 @@ part proofs/grid
 
 import ./feeds { Feed, Feeds }
 import ./network { Device, DeviceId, Network, SectionId, has_no_repeats }
+import ./routes { Route, has_supply, is_route }
 import ./stamp { Stamp }
 import ./supply { SwitchingLog }
 
@@ -437,6 +438,36 @@ pub spec fn Grid.head(self, section: SectionId) -> SectionId? {
 }
 
 pub spec fn Grid.is_dark(self, section: SectionId) -> Bool { @head(section) is not none }
+
+// By the wires alone: closed devices join the section to a substation.
+pub spec fn Grid.has_power(self, section: SectionId) -> Bool {
+  has_supply(@network, @closed_devices(), section)
+}
+
+spec fn Grid.closed_devices(self) -> [Bool] {
+  claim every device: DeviceId {
+    routes.carries(result, device) == is_closed(@positions.items, device)
+  }
+
+  @positions.items.map(position => position is :closed)
+}
+
+// Following the feeds gives the same answer as the wires do.
+pub proof fn dark_means_no_power(grid: Grid, section: SectionId) {
+  require grid.is_settled(), grid.network.has_section(section)
+
+  claim grid.is_dark(section) == not grid.has_power(section)
+
+  closed_feeds_are_a_route(grid, section)
+  unfold has_supply(grid.network, grid.closed_devices(), section)
+  prove every route: Route {
+    if is_route(grid.network, grid.closed_devices(), section, route.devices) {
+      not grid.is_dark(section)
+    }
+  } by {
+    no_route_leaves_the_dark(grid, section, route.devices)
+  }
+}
 
 // No closed device joins one dark area to another, or to power. So no spare has been overlooked.
 pub spec fn Grid.is_settled(self) -> Bool {

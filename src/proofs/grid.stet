@@ -186,3 +186,30 @@ proof fn new_feed_moves_heads(
     new_feed_moves_heads(before, after, moved, feed, next.from)
   }
 }
+
+proof fn closed_feeds_are_a_route(grid: Grid, section: SectionId) {
+  require grid.network.has_section(section)
+  decreases grid.feeds.depth(section)
+
+  claim grid.is_dark(section) or grid.has_power(section)
+
+  routes.a_substation_has_supply(grid.network, grid.closed_devices(), section)
+  if grid.feeds.feed(section) is some(feed) {
+    closed_feeds_are_a_route(grid, feed.from)
+    routes.supply_crosses(grid.network, grid.closed_devices(), feed.device, section)
+  }
+}
+
+proof fn no_route_leaves_the_dark(grid: Grid, section: SectionId, devices: [DeviceId]) {
+  require grid.is_settled()
+  decreases devices.size
+
+  claim if is_route(grid.network, grid.closed_devices(), section, devices) {
+    not grid.is_dark(section)
+  }
+
+  if devices.first() is some(first) {
+    prove grid.is_level(first)
+    no_route_leaves_the_dark(grid, routes.other_end(grid.network, first, section), devices[1..])
+  }
+}
