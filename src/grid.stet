@@ -29,6 +29,11 @@ pub type Grid {
   // Following the feeds from any section leads to a substation, however it has been switched.
   claim @network.is_fed_by(@feeds)
   claim @positions.items.size == @network.devices.size
+  // The log has every move: it ends with just those devices open that are open now.
+  claim identical(@log.network, @network)
+  claim every device: DeviceId {
+    if @network.has_device(device) { @log.is_open(device) == (@positions[device] is :open) }
+  }
 
 pub fn Grid.new(network: Network) -> Grid {
   claim identical(result.network, network) and result.is_settled()
@@ -239,6 +244,8 @@ pub fn Grid.looped_devices(self, area: Area) -> Set<DeviceId> {
 }
 
 fn Grid.mark_open(edit self, device: DeviceId, now: Stamp) {
+  require @positions[device] is not :open
+
   @positions[device] = :open
   @log.record_move(device, now)
 }
@@ -261,7 +268,8 @@ fn Grid.take_as_open(edit self, device: DeviceId, now: Stamp) {
 }
 
 fn Grid.mark_closed(edit self, device: DeviceId, now: Stamp) {
-  proved require @is_settled() and not is_closed(@positions.items, device)
+  require @positions[device] is :open
+  proved require @is_settled()
   proved require @section_fed_by(device) is not none or @has_joined_ends(device)
 
   claim @is_settled()

@@ -97,3 +97,42 @@ pub proof fn supply_crosses(network: Network, closed: [Bool], device: DeviceId, 
     a_route_gives_supply(network, closed, end, Route { devices: [device] + route.devices })
   }
 }
+
+pub proof fn closing_keeps_supply(
+  network: Network,
+  closed: [Bool],
+  device: DeviceId,
+  section: SectionId,
+) {
+  claim if has_supply(network, without(closed, device), section) {
+    has_supply(network, closed, section)
+  }
+
+  unfold has_supply(network, without(closed, device), section)
+  prove every route: Route {
+    if is_route(network, without(closed, device), section, route.devices) {
+      has_supply(network, closed, section)
+    }
+  } by {
+    closing_keeps_a_route(network, closed, device, section, route.devices)
+    a_route_gives_supply(network, closed, section, route)
+  }
+}
+
+proof fn closing_keeps_a_route(
+  network: Network,
+  closed: [Bool],
+  device: DeviceId,
+  section: SectionId,
+  devices: [DeviceId],
+) {
+  decreases devices.size
+
+  claim if is_route(network, without(closed, device), section, devices) {
+    is_route(network, closed, section, devices)
+  }
+
+  if devices.first() is some(first) {
+    closing_keeps_a_route(network, closed, device, other_end(network, first, section), devices[1..])
+  }
+}
