@@ -113,3 +113,18 @@ pub spec fn is_refed(before: Feeds, after: Feeds, section: SectionId, feed: Feed
     and after.feed(section) == feed
     and every other: SectionId { other == section or after.feed(other) == before.feed(other) }
 }
+
+pub proof fn behind_is_transitive(
+  feeds: Feeds,
+  section: SectionId,
+  middle: SectionId,
+  top: SectionId,
+) {
+  decreases feeds.depth(section)
+
+  claim if feeds.is_behind(section, middle) and feeds.is_behind(middle, top) {
+    feeds.is_behind(section, top)
+  }
+
+  if feeds.feed(section) is some(feed) { behind_is_transitive(feeds, feed.from, middle, top) }
+}

@@ -5,7 +5,7 @@
 // that closed it is then a spare: closed, but nobody's feed. It takes over if the loop is opened.
 part proofs/grid
 
-import ./feeds { Feed, Feeds }
+import ./feeds { Feed, Feeds, behind_is_transitive }
 import ./network { Device, DeviceId, Network, SectionId, has_no_repeats }
 import ./routes { Route, has_supply, is_route }
 import ./stamp { Stamp }
@@ -154,13 +154,45 @@ fn Grid.feed_through(edit self, tie: DeviceId, now: Stamp) -> SectionId? {
 pub fn Grid.suspect(edit self, device: DeviceId) {
   require @positions[device] is :closed
 
+  spec top = (old self).fed_by(device)
+  proved require @is_settled() and @is_feed_of(device, top) and @has_one_way_in(top)
+
+  claim @is_settled()
+  claim every section: SectionId {
+    @head(section)
+      == if (old self).is_in_area(section, top) { top } else { (old self).head(section) }
+  }
+
+  spec before = self
   @positions[device] = :suspected
+  prove every section: SectionId {
+    @head(section) == if before.is_in_area(section, top) { top } else { before.head(section) }
+  } by {
+    cutting_moves_heads(before, self, device, top, section)
+  }
 }
 
 pub fn Grid.clear_suspicion(edit self, device: DeviceId) {
   require @positions[device] is :suspected
 
+  spec top = (old self).fed_by(device)
+  proved require @is_settled() and @is_feed_of(device, top)
+
+  claim @is_settled()
+  claim every each: SectionId {
+    if (old self).has_one_way_in(each) { @has_one_way_in(each) }
+  }
+
+  claim every section: SectionId {
+    @head(section) == (old self).head(section)
+      or ((old self).is_dark(section) and @feeds.is_behind(section, top))
+  }
+
+  spec before = self
   @positions[device] = :closed
+  prove every section: SectionId { @head(section) == before.head_once_closed(device, section) } by {
+    closing_moves_heads(before, self, device, section)
+  }
 }
 
 // Returns the section just downstream of a device, or none if it's nobody's feed.
@@ -227,17 +259,41 @@ pub fn Grid.area_behind(self, device: DeviceId) -> Area {
   @area_from(@section_fed_by(device) else panic("the device is a feed"))
 }
 
-// Returns the feeds of all the loops that pass through an area.
-pub fn Grid.looped_devices(self, area: Area) -> Set<DeviceId> {
+// Returns the feeds of all the loops that pass through a feeder.
+pub fn Grid.looped_devices(self, feeder: Area) -> Set<DeviceId> {
+  proved require @is_settled() and @is_feeder(feeder)
+
+  claim every top in feeder {
+    @feeds.feed(top) is some(feed) and (result.has(feed.device) or @has_one_way_in(top))
+  }
+
   var looped = Set<DeviceId>()
-  for section in area {
-    for device in @network.sections[section].devices {
+  for done, section in feeder {
+    invariant every each in feeder[..done], spare in @network.sections[each].devices {
+      @has_loop_of(looped, each, spare)
+    }
+
+    for at, device in @network.sections[section].devices {
+      invariant every each in feeder[..done], spare in @network.sections[each].devices {
+        @has_loop_of(looped, each, spare)
+      }
+
+      invariant every spare in @network.sections[section].devices[..at] {
+        @has_loop_of(looped, section, spare)
+      }
+
       if not @is_spare(device) { continue }
       near = Set.of(@feeds.upstream_of(section))
       far = Set.of(@feeds.upstream_of(@network.across(device, section)))
       looped.add_all(near.difference(far))
       looped.add_all(far.difference(near))
     }
+  }
+
+  prove every top in feeder {
+    @feeds.feed(top) is some(feed) and (looped.has(feed.device) or @has_one_way_in(top))
+  } by {
+    outside_the_loops(self, feeder, looped, top)
   }
 
   looped
@@ -513,4 +569,37 @@ pub spec fn Grid.is_area_from(self, top: SectionId, area: [SectionId]) -> Bool {
     and area[0] == top
     and has_no_repeats(area)
     and every section: SectionId { area.has(section) == @is_in_area(section, top) }
+}
+
+// An area with power, whose top is next to a substation.
+pub spec fn Grid.is_feeder(self, area: [SectionId]) -> Bool {
+  area.size > 0
+    and @is_area_from(area[0], area)
+    and @closed_feed(area[0]) is some(feed)
+    and @feeds.feed(feed.from) is none
+}
+
+// No spare joins a section that's behind `top` to one that isn't, so its feed isn't in a loop.
+pub spec fn Grid.has_one_way_in(self, top: SectionId) -> Bool {
+  every device: DeviceId {
+    if @is_unused(device) {
+      @feeds.is_behind(@network.devices[device].ends.0, top)
+        == @feeds.is_behind(@network.devices[device].ends.1, top)
+    }
+  }
+}
+
+spec fn Grid.is_unused(self, device: DeviceId) -> Bool {
+  is_closed(@positions.items, device) and not @is_feed_of(device, @fed_by(device))
+}
+
+// Returns the end of a device that it feeds, if it feeds either.
+pub spec fn Grid.fed_by(self, device: DeviceId) -> SectionId {
+  claim every section: SectionId {
+    if @is_feed_of(device, section) { result == section }
+  }
+
+  if not @network.has_device(device) { return SectionId(0) }
+  (first, second) = @network.devices[device].ends
+  if @is_feed_of(device, first) { first } else { second }
 }

@@ -81,16 +81,6 @@ proof fn closing_moves_heads(before: Grid, after: Grid, device: DeviceId, sectio
   }
 }
 
-proof fn behind_is_transitive(feeds: Feeds, section: SectionId, middle: SectionId, top: SectionId) {
-  decreases feeds.depth(section)
-
-  claim if feeds.is_behind(section, middle) and feeds.is_behind(middle, top) {
-    feeds.is_behind(section, top)
-  }
-
-  if feeds.feed(section) is some(feed) { behind_is_transitive(feeds, feed.from, middle, top) }
-}
-
 // A section that's behind `top` has the same head, or else one that's farther downstream than it.
 proof fn head_is_nearest(grid: Grid, section: SectionId, top: SectionId) {
   decreases grid.feeds.depth(section)
@@ -118,7 +108,7 @@ proof fn head_is_first_break(grid: Grid, section: SectionId) {
   if grid.feeds.feed(section) is some(feed) { head_is_first_break(grid, feed.from) }
 }
 
-proof fn path_has_feeds(grid: Grid, section: SectionId, device: DeviceId, top: SectionId) {
+pub proof fn path_has_feeds(grid: Grid, section: SectionId, device: DeviceId, top: SectionId) {
   require grid.is_feed_of(device, top)
   decreases grid.feeds.depth(section)
 
@@ -211,5 +201,111 @@ proof fn no_route_leaves_the_dark(grid: Grid, section: SectionId, devices: [Devi
   if devices.first() is some(first) {
     prove grid.is_level(first)
     no_route_leaves_the_dark(grid, routes.other_end(grid.network, first, section), devices[1..])
+  }
+}
+
+proof fn cutting_moves_heads(
+  before: Grid,
+  after: Grid,
+  device: DeviceId,
+  top: SectionId,
+  section: SectionId,
+) {
+  require is_closing(after, before, device), before.is_feed_of(device, top)
+  decreases before.feeds.depth(section)
+
+  claim after.head(section)
+    == if before.is_in_area(section, top) { top } else { before.head(section) }
+
+  if before.feeds.feed(section) is some(feed) {
+    cutting_moves_heads(before, after, device, top, feed.from)
+  }
+}
+
+// A spare in a dark area has both its ends behind whatever that area is behind.
+proof fn only_the_feeder_has_loops(
+  grid: Grid,
+  feeder: [SectionId],
+  top: SectionId,
+  end: SectionId,
+  other: SectionId,
+) {
+  require grid.is_feeder(feeder), feeder.has(top)
+
+  claim if grid.head(end) == grid.head(other) and grid.feeds.is_behind(end, top) {
+    feeder.has(end) or grid.feeds.is_behind(other, top)
+  }
+
+  head_is_nearest(grid, end, top)
+  behind_is_transitive(grid.feeds, end, top, feeder[0])
+  if grid.head(end) is some(head) { behind_is_transitive(grid.feeds, other, head, top) }
+}
+
+pub proof fn upstream_is_in_the_feeder(
+  grid: Grid,
+  feeder: [SectionId],
+  section: SectionId,
+  top: SectionId,
+) {
+  require grid.is_feeder(feeder), grid.feeds.feed(top) is not none
+  decreases grid.feeds.depth(section)
+
+  claim if feeder.has(section) and grid.feeds.is_behind(section, top) {
+    feeder.has(top) and grid.is_in_area(section, top)
+  }
+
+  if grid.feeds.feed(section) is some(feed) {
+    upstream_is_in_the_feeder(grid, feeder, feed.from, top)
+  }
+}
+
+pub proof fn path_is_of_feeds(grid: Grid, section: SectionId) {
+  decreases grid.feeds.depth(section)
+
+  claim every device in grid.feeds.path(section) {
+    grid.is_feed_of(device, grid.fed_by(device))
+      and grid.feeds.is_behind(section, grid.fed_by(device))
+  }
+
+  claim every top: SectionId {
+    if grid.feeds.feed(top) is some(feed) and grid.feeds.path(section).last() == feed.device {
+      grid.feeds.feed(feed.from) is none
+    }
+  }
+
+  if grid.feeds.feed(section) is some(feed) { path_is_of_feeds(grid, feed.from) }
+}
+
+// If the device is a spare, `looped` has the feeds that are upstream of this end alone.
+spec fn Grid.has_loop_of(self, looped: Set<DeviceId>, end: SectionId, spare: DeviceId) -> Bool {
+  not @is_unused(spare) or every device in @feeds.path(end) {
+    looped.has(device) or @feeds.path(routes.other_end(@network, spare, end)).has(device)
+  }
+}
+
+proof fn outside_the_loops(grid: Grid, feeder: [SectionId], looped: Set<DeviceId>, top: SectionId) {
+  require grid.is_settled(), grid.is_feeder(feeder), feeder.has(top)
+  require every end in feeder, spare in grid.network.sections[end].devices {
+    grid.has_loop_of(looped, end, spare)
+  }
+
+  claim grid.feeds.feed(top) is some(feed) and (looped.has(feed.device) or grid.has_one_way_in(top))
+
+  if grid.feeds.feed(top) is some(feed) and not looped.has(feed.device) {
+    prove every spare: DeviceId {
+      if grid.is_unused(spare) {
+        grid.feeds.is_behind(grid.network.devices[spare].ends.0, top)
+          == grid.feeds.is_behind(grid.network.devices[spare].ends.1, top)
+      }
+    } by {
+      (first, second) = grid.network.devices[spare].ends
+      prove grid.is_level(spare)
+      only_the_feeder_has_loops(grid, feeder, top, first, second)
+      only_the_feeder_has_loops(grid, feeder, top, second, first)
+      path_has_feeds(grid, first, feed.device, top)
+      path_has_feeds(grid, second, feed.device, top)
+      prove if feeder.has(first) { grid.has_loop_of(looped, first, spare) }
+      prove if feeder.has(second) { grid.has_loop_of(looped, second, spare) }
+    }
   }
 }
