@@ -1,6 +1,8 @@
 // Finds the device that best explains a feeder's recent calls.
+part proofs/inference
+
 import ./evidence { Policy, is_enough }
-import ./grid { Area, Grid }
+import ./grid { Area, Grid, is_closed, path_is_of_feeds, upstream_is_in_the_feeder }
 import ./ledger { IncidentId }
 import ./network { CustomerId, DeviceId, SectionId }
 import ./stamp { Stamp }
@@ -32,6 +34,18 @@ pub fn infer(
   guesses: [Guess],
   now: Stamp,
 ) -> Verdict? {
+  proved require grid.is_settled() and grid.is_feeder(feeder)
+  proved require are_apart(grid, guesses)
+    and every guess in guesses { hangs_on(grid, feeder, guess.suspect) }
+
+  claim if result is some(verdict) {
+    is_justified(grid, verdict) and can_be_acted_on(grid, verdict)
+  }
+
+  claim if result is some(verdict) {
+    every guess in verdict.guesses { guesses.has(guess) }
+  }
+
   looped = grid.looped_devices(feeder)
   var witnesses = guesses.map(guess => {
     Witness { guess, path: sole_feeds(grid, looped, section_of(grid, guess.suspect)) }
@@ -39,6 +53,11 @@ pub fn infer(
 
   customers = customers_behind(grid, feeder)
   for depth, device in sole_feeds(grid, looped, section) {
+    invariant witnesses.all_distinct(witness => witness.guess.suspect)
+    invariant every witness in witnesses {
+      guesses.has(witness.guess) and is_path_to(grid, looped, witness.guess.suspect, witness.path)
+    }
+
     if grid.positions[device] is not :closed { break }  // The caller's own guess blames this one.
     witnesses.retain(witness => witness.path.get(depth) == device)
 
@@ -50,7 +69,20 @@ pub fn infer(
 
     admitted = admit(grid, device, witnesses, now)
     if is_enough(policy, kind, customers[device], callers_by_branch(admitted, depth)) {
-      return Verdict { device, guesses: admitted.map(witness => witness.guess) }
+      prove admitted.size > 0
+      prove every witness in admitted {
+        is_explained(grid, feeder, looped, device, witness.guess.suspect)
+      } by {
+        a_device_on_the_path_explains(
+          grid, feeder, looped, device, witness.guess.suspect, witness.path,
+        )
+      }
+
+      prove is_explained(grid, feeder, looped, device, admitted[0].guess.suspect)
+
+      explained: List<Guess> = admitted.map(witness => witness.guess)
+      proof calls_are_by_different_people(grid, explained)
+      return Verdict { device, guesses: explained }
     }
   }
 
@@ -59,13 +91,33 @@ pub fn infer(
 
 // Returns the witnesses whose callers all depended on the device when they called, oldest first.
 fn admit(grid: Grid, device: DeviceId, witnesses: [Witness], now: Stamp) -> List<Witness> {
+  proved require is_closed(grid.positions.items, device)
+
+  claim if witnesses.all_distinct(witness => witness.guess.suspect) {
+    result.all_distinct(witness => witness.guess.suspect)
+  }
+
+  claim every witness in result {
+    witnesses.has(witness) and stayed_closed(grid, device, witness.guess.since)
+  }
+
+  claim every witness in result, call in witness.guess.calls { was_behind(grid, device, call) }
+
   // A crew that has switched the device since a guess began has already dealt with it.
   var admitted =
     witnesses.filter(witness => not grid.log.has_moved_since(device, witness.guess.since))
   if admitted.is_empty() { return [] }
 
+  spec unsorted = admitted
   admitted.sort_by(witness => witness.guess.since)
+  proof permutation_distinct(admitted, unsorted, witness => witness.guess.suspect)
+  prove every witness in admitted { stayed_closed(grid, device, witness.guess.since) }
   periods = grid.log.periods(device, admitted[0].guess.since, now.just_after())
+  prove stayed_closed(grid, device, admitted[0].guess.since)
+  prove every period in periods {
+    grid.log.is_right(period, device) and stayed_closed(grid, device, period.from)
+  }
+
   admitted.retain(witness => witness.guess.calls.all(call => was_supplied(grid, periods, call)))
   admitted
 }
@@ -87,6 +139,8 @@ fn customers_behind(grid: Grid, feeder: Area) -> Map<DeviceId, Size> {
 
 // Counts the callers behind each of the devices just past `depth`, and at each service before them.
 fn callers_by_branch(witnesses: [Witness], depth: Size) -> List<Size> {
+  claim result.sum() == witnesses.sum(witness => witness.guess.calls.size)
+
   var branches = Map<Suspect, Size>()
   for witness in witnesses {
     branch: Suspect = match witness.path.get(depth + 1) {
@@ -101,18 +155,119 @@ fn callers_by_branch(witnesses: [Witness], depth: Size) -> List<Size> {
 }
 
 fn was_supplied(grid: Grid, periods: [Period], call: Call) -> Bool {
+  claim every device: DeviceId {
+    if result and every period in periods {
+      grid.log.is_right(period, device) and stayed_closed(grid, device, period.from)
+    } {
+      was_behind(grid, device, call)
+    }
+  }
+
   section = grid.network.customers[call.customer].section
   periods.any(period => period.from <= call.stamp < period.until and period.sections.has(section))
 }
 
 // A device in a loop is left out, since power would go around it if it failed.
 fn sole_feeds(grid: Grid, looped: Set<DeviceId>, section: SectionId) -> List<DeviceId> {
+  claim every device in result {
+    grid.feeds.path(section).has(device) and not looped.has(device)
+  }
+
   grid.feeds.upstream_of(section).filter(device => not looped.has(device)).reversed()
 }
 
 fn section_of(grid: Grid, suspect: Suspect) -> SectionId {
+  claim result == place_of(grid, suspect)
+
   match suspect {
     :service(customer) => grid.network.customers[customer].section
     :device(device) => grid.section_fed_by(device) else panic("a suspected device is a feed")
+  }
+}
+
+// The device is blamed for at least two different people, each of whom depended on it as the
+// network was switched when they called.
+pub spec fn is_justified(grid: Grid, verdict: Verdict) -> Bool {
+  calls = calls_of(verdict.guesses)
+  calls.size >= 2
+    and calls.all_distinct(call => call.customer)
+    and every call in calls { was_behind(grid, verdict.device, call) }
+}
+
+pub spec fn calls_of(guesses: [Guess]) -> [Call] { guesses.flat_map(guess => guess.calls) }
+
+pub spec fn was_behind(grid: Grid, device: DeviceId, call: Call) -> Bool {
+  grid.network.has_customer(call.customer)
+    and grid.log.depended_on(grid.network.customers[call.customer].section, device, call.stamp)
+}
+
+// Nobody has two calls among these guesses.
+pub spec fn are_apart(grid: Grid, guesses: [Guess]) -> Bool {
+  guesses.all_distinct(guess => guess.suspect)
+    and every guess in guesses { has_its_own_callers(grid, guess) }
+}
+
+pub spec fn has_its_own_callers(grid: Grid, guess: Guess) -> Bool {
+  guess.calls.all_distinct(call => call.customer)
+    and every call in guess.calls { is_suspect_for(grid, call.customer, guess.suspect) }
+}
+
+// A customer has at most one of these: the device that heads their dark area, or else their
+// service.
+pub spec fn is_suspect_for(grid: Grid, customer: CustomerId, suspect: Suspect) -> Bool {
+  grid.network.has_customer(customer)
+    and match grid.head(grid.network.customers[customer].section) {
+      some(head) => suspect is :device(device) and grid.is_feed_of(device, head)
+      none => suspect is :service(own) and own == customer
+    }
+}
+
+// The device's failure alone would cut off all that the guesses blame, and nobody has switched it
+// since they began.
+pub spec fn can_be_acted_on(grid: Grid, verdict: Verdict) -> Bool {
+  top = grid.fed_by(verdict.device)
+  grid.is_feed_of(verdict.device, top)
+    and not grid.is_dark(top)
+    and grid.has_one_way_in(top)
+    and every guess in verdict.guesses {
+      is_under(grid, top, guess.suspect) and stayed_closed(grid, verdict.device, guess.since)
+    }
+}
+
+pub spec fn stayed_closed(grid: Grid, device: DeviceId, since: Stamp) -> Bool {
+  every time: Stamp {
+    if since <= time { grid.log.was_closed(device, time) }
+  }
+}
+
+pub spec fn is_under(grid: Grid, top: SectionId, suspect: Suspect) -> Bool {
+  match suspect {
+    :service(customer) =>
+      grid.network.has_customer(customer) and grid.is_in_area(place_of(grid, suspect), top)
+    :device(device) => grid.is_feed_of(device, grid.fed_by(device))
+      and grid.feeds.is_behind(grid.fed_by(device), top)
+  }
+}
+
+// The suspect is in the feeder, or is the first thing that's dark beyond its edge.
+pub spec fn hangs_on(grid: Grid, feeder: [SectionId], suspect: Suspect) -> Bool {
+  match suspect {
+    :service(customer) =>
+      grid.network.has_customer(customer) and feeder.has(place_of(grid, suspect))
+    :device(device) => grid.feeds.feed(grid.fed_by(device)) is some(feed)
+      and feed.device == device
+      and not is_closed(grid.positions.items, device)
+      and feeder.has(feed.from)
+  }
+}
+
+pub spec fn place_of(grid: Grid, suspect: Suspect) -> SectionId {
+  match suspect {
+    :service(customer) => if grid.network.has_customer(customer) {
+      grid.network.customers[customer].section
+    } else {
+      SectionId(0)
+    }
+    :device(device) => grid.fed_by(device)
   }
 }

@@ -108,7 +108,7 @@ proof fn head_is_first_break(grid: Grid, section: SectionId) {
   if grid.feeds.feed(section) is some(feed) { head_is_first_break(grid, feed.from) }
 }
 
-pub proof fn path_has_feeds(grid: Grid, section: SectionId, device: DeviceId, top: SectionId) {
+proof fn path_has_feeds(grid: Grid, section: SectionId, device: DeviceId, top: SectionId) {
   require grid.is_feed_of(device, top)
   decreases grid.feeds.depth(section)
 
