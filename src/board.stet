@@ -1,11 +1,17 @@
 // The dispatcher's board: which incidents there are, and who is in each. It's given the reports in
 // the order that things happened, so nothing here has to deal with a late one.
+part proofs/board
+
 import ./evidence { Policy }
-import ./grid { Area, Grid }
+import ./feeds { behind_is_transitive }
+import ./grid { Area, Grid, dark_means_no_power, path_is_of_feeds }
 import ./incident { Cause, Change, Entry, Incident }
-import ./inference { Call, Guess, Suspect, Verdict }
+import ./inference {
+  Call, Guess, Suspect, Verdict, are_apart, can_be_acted_on, hangs_on, has_its_own_callers,
+  is_justified, is_suspect_for, is_under, place_of,
+}
 import ./ledger { Account, IncidentId, Span }
-import ./network { CustomerId, DeviceId, Network, SectionId }
+import ./network { CustomerId, DeviceId, Network, SectionId, has_no_repeats }
 import ./stamp { Stamp }
 import ./supply { Period }
 
@@ -30,8 +36,18 @@ pub type Board {
   policy: Policy,
   now: Stamp,
 }
+  claim @area_incidents.items.size == @grid.network.sections.size
+  claim @accounts.items.size == @grid.network.customers.size
+  claim @calls.items.size == @grid.network.customers.size
+  claim @service_incidents.items.size == @grid.network.customers.size
+  // A board starts out sound, and every report leaves it so.
+  claim every pub method {
+    if (old self).is_sound() { @is_sound() }
+  }
 
 pub fn Board.new(network: Network, policy: Policy, start: Moment) -> Board {
+  claim result.is_sound() and identical(result.grid.network, network)
+
   Board {
     grid: Grid(network),
     accounts: SideTable.filled(network.customers, Account(start)),
@@ -45,6 +61,7 @@ pub fn Board.new(network: Network, policy: Policy, start: Moment) -> Board {
 
 pub fn Board.apply(edit self, stamp: Stamp, action: Action) -> Outcome {
   require @now < stamp
+  proved require @is_sound()
 
   @now = stamp
   match action {
@@ -61,6 +78,10 @@ pub fn Board.count_up_to(edit self, end: Moment) {
 }
 
 fn Board.call(edit self, customer: CustomerId) -> Outcome {
+  proved require @is_sound()
+
+  claim @is_sound()
+
   name = @grid.network.customers[customer].name
   id = @accounts[customer].incident else @begin_service(customer, name)
   @note(id, :called(name))
@@ -74,6 +95,10 @@ fn Board.call(edit self, customer: CustomerId) -> Outcome {
 
 // Looks for a device that a new caller's call tips the evidence against.
 fn Board.verdict_on(self, caller: CustomerId) -> Verdict? {
+  proved require @grid.is_settled()
+
+  claim if result is some(verdict) { @may_blame(verdict) }
+
   section = @grid.network.customers[caller].section
   if not @is_recent_guess(try @accounts[caller].incident) { return none }
 
@@ -85,6 +110,8 @@ fn Board.verdict_on(self, caller: CustomerId) -> Verdict? {
   head = try path.last()
   if @grid.positions[head] is not :closed { return none }
   feeder = @grid.area_behind(head)
+  proof path_is_of_feeds(@grid, section)
+  prove @grid.is_feeder(feeder)
   inference.infer(@grid, @policy, feeder, section, @recent_guesses(feeder), @now)
 }
 
@@ -94,21 +121,46 @@ fn Board.is_recent_guess(self, id: IncidentId) -> Bool {
 
 // Returns the recent guesses that are in an area with power, or just behind its edge.
 fn Board.recent_guesses(self, feeder: Area) -> List<Guess> {
+  proved require @grid.is_feeder(feeder)
+
+  claim @are_sound(result, feeder)
+
   var guesses = List<Guess>()
-  for section in feeder {
-    for customer in @grid.network.sections[section].customers {
+  for done, section in feeder {
+    invariant @are_sound(guesses, feeder)
+    invariant every guess in guesses { feeder[..done].has(@edge_of(guess.suspect)) }
+
+    prove not feeder[..done].has(section) and not @grid.is_dark(section)
+    for at, customer in @grid.network.sections[section].customers {
+      invariant @are_sound(guesses, feeder)
+      invariant every guess in guesses {
+        feeder[..done].has(@edge_of(guess.suspect))
+          or (guess.suspect is :service(seen)
+            and @grid.network.sections[section].customers[..at].has(seen))
+      }
+
       if @service_incidents[customer] is some(id) and @is_recent_guess(id) {
         guesses.push(@guess(id, :service(customer), [customer]))
       }
     }
 
-    for device in @grid.network.sections[section].devices {
+    for at, device in @grid.network.sections[section].devices {
+      invariant @are_sound(guesses, feeder)
+      invariant every guess in guesses {
+        feeder[..done].has(@edge_of(guess.suspect))
+          or (@edge_of(guess.suspect) == section
+            and (guess.suspect is not :device(_)
+              or (guess.suspect is :device(seen)
+                and @grid.network.sections[section].devices[..at].has(seen))))
+      }
+
       if @grid.positions[device] is not :suspected { continue }
       area = @grid.area_behind(device)
       id = @incident_of(area)
       if not @is_recent_guess(id) { continue }
-      customers = area.flat_map(each => @grid.network.sections[each].customers)
-      guesses.push(@guess(id, :device(device), customers))
+      prove @grid.head(area[0]) == area[0] and @edge_of(:device(device)) == section
+      prove hangs_on(@grid, feeder, :device(device))
+      guesses.push(@guess(id, :device(device), @grid.network.customers_on(area)))
     }
   }
 
@@ -118,6 +170,13 @@ fn Board.recent_guesses(self, feeder: Area) -> List<Guess> {
 }
 
 fn Board.guess(self, id: IncidentId, suspect: Suspect, customers: [CustomerId]) -> Guess {
+  proved require has_no_repeats(customers)
+    and every customer in customers { is_suspect_for(@grid, customer, suspect) }
+
+  claim result.suspect == suspect
+    and has_its_own_callers(@grid, result)
+    and @were_made(result.calls)
+
   since = Stamp { at: @incidents[id].since, report: Int(id) }
 
   // An earlier call was about some other outage, whose area has since been switched into this one.
@@ -135,11 +194,27 @@ fn Board.guess(self, id: IncidentId, suspect: Suspect, customers: [CustomerId]) 
 
 // Moves the oldest guess upstream to the verdict's device, and merges the others into it.
 fn Board.blame(edit self, verdict: Verdict) {
+  proved require @is_sound() and @may_blame(verdict)
+
+  claim @is_sound()
+
+  spec before = self
+  spec top = @grid.fed_by(verdict.device)
   id = verdict.guesses[0].incident
   for guess in verdict.guesses {
+    invariant @is_sound_outside(before.grid, top)
+
+    spec earlier = self
     match guess.suspect {
       :service(customer) => @service_incidents[customer] = none
-      :device(device) => @grid.clear_suspicion(device)
+      :device(device) => {
+        @grid.clear_suspicion(device)
+        prove every section: SectionId {
+          @grid.head(section) == earlier.grid.head(section) or @grid.feeds.is_behind(section, top)
+        } by {
+          behind_is_transitive(@grid.feeds, section, before.grid.fed_by(device), top)
+        }
+      }
     }
 
     if guess.incident != id { @merge(guess.incident, id) }
@@ -155,15 +230,25 @@ fn Board.blame(edit self, verdict: Verdict) {
   @grid.suspect(verdict.device)
   @assign(@grid.area_behind(verdict.device), id)
   for period in @grid.log.periods(verdict.device, verdict.guesses[0].since, @now) {
+    invariant @is_sound()
+
     @backdate(period, id)
   }
 }
 
 // A device that's blamed now had failed by the first call, so all it has supplied since were out.
 fn Board.backdate(edit self, period: Period, incident: IncidentId) {
+  proved require @is_sound()
+
+  claim @is_sound()
+
   if period.from.at == period.until.at { return }
   for section in period.sections {
+    invariant @is_sound()
+
     for customer in @grid.network.sections[section].customers {
+      invariant @is_sound()
+
       @update_account(customer)
       @accounts[customer].backdate(Span { from: period.from.at, to: period.until.at, incident })
     }
@@ -171,6 +256,10 @@ fn Board.backdate(edit self, period: Period, incident: IncidentId) {
 }
 
 fn Board.begin_service(edit self, customer: CustomerId, name: Str) -> IncidentId {
+  proved require @is_sound()
+
+  claim @is_sound()
+
   id = @begin(:service(name))
   @note(id, :began(:service(name)))
   @service_incidents[customer] = id
@@ -179,6 +268,10 @@ fn Board.begin_service(edit self, customer: CustomerId, name: Str) -> IncidentId
 }
 
 fn Board.repair(edit self, customer: CustomerId) -> Outcome {
+  proved require @is_sound()
+
+  claim @is_sound()
+
   id = @service_incidents[customer].take() else return :no_change
   @calls[customer] = none  // The repair answers the call, even if the area is still dark.
   @restore(id)
@@ -187,6 +280,10 @@ fn Board.repair(edit self, customer: CustomerId) -> Outcome {
 }
 
 fn Board.open(edit self, device: DeviceId) -> Outcome {
+  proved require @is_sound()
+
+  claim @is_sound()
+
   position = @grid.positions[device]
   if position is :open { return :no_change }
   area = @grid.open(device, @now) else return :opened_loop
@@ -212,6 +309,10 @@ fn Board.open(edit self, device: DeviceId) -> Outcome {
 }
 
 fn Board.close(edit self, device: DeviceId) -> Outcome {
+  proved require @is_sound()
+
+  claim @is_sound()
+
   if @grid.positions[device] is :closed { return :no_change }
   :joined(area, upstream) = @grid.close(device, @now) else return :made_loop
 
@@ -250,16 +351,106 @@ fn Board.note(edit self, id: IncidentId, take change: Change) {
 
 // Puts an area in an incident from now on, or with none, gives it power.
 fn Board.assign(edit self, area: Area, id: IncidentId?) {
-  for section in area {
+  claim every section: SectionId {
+    @area_incident(section)
+      == if area.has(section) { id } else { (old self).area_incident(section) }
+  }
+
+  claim every customer: CustomerId {
+    if (old self).is_up_to_date(customer) or area.has(@section_of(customer)) {
+      @is_up_to_date(customer)
+    }
+  }
+
+  spec before = self
+  for done, section in area {
+    invariant every each: SectionId {
+      @area_incident(each) == if area[..done].has(each) { id } else { before.area_incident(each) }
+    }
+
+    invariant every each: CustomerId {
+      if before.is_up_to_date(each) or area[..done].has(@section_of(each)) { @is_up_to_date(each) }
+    }
+
+    spec earlier = self
     @area_incidents[section] = id
-    for customer in @grid.network.sections[section].customers { @update_account(customer) }
+    for at, customer in @grid.network.sections[section].customers {
+      invariant every each: CustomerId {
+        if (earlier.is_up_to_date(each) and @section_of(each) != section)
+            or @grid.network.sections[section].customers[..at].has(each) {
+          @is_up_to_date(each)
+        }
+      }
+
+      @update_account(customer)
+    }
   }
 }
 
 // Gives a customer's time from now on to the incident that's nearest to them.
 fn Board.update_account(edit self, customer: CustomerId) {
+  claim every each: CustomerId {
+    if each == customer or (old self).is_up_to_date(each) { @is_up_to_date(each) }
+  }
+
   section = @grid.network.customers[customer].section
   id = @service_incidents[customer] else @area_incidents[section]
   @accounts[customer].hand_over(@now.at, id)
   if id is none { @calls[customer] = none }
+}
+
+// On a sound board, time is being counted for everyone without power, and for nobody else but those
+// who have an incident on their own service.
+pub proof fn counts_just_those_who_are_out(board: Board, customer: CustomerId) {
+  require board.is_sound(), board.grid.network.has_customer(customer)
+
+  spec section = board.grid.network.customers[customer].section
+  claim (board.accounts[customer].incident is not none)
+    == (not board.grid.has_power(section) or board.has_own_incident(customer))
+
+  dark_means_no_power(board.grid, section)
+  prove board.is_up_to_date(customer) and board.is_marked(section)
+}
+
+pub spec fn Board.has_own_incident(self, customer: CustomerId) -> Bool {
+  @grid.network.has_customer(customer) and @service_incidents[customer] is not none
+}
+
+pub spec fn Board.is_sound(self) -> Bool {
+  @grid.is_settled()
+    and (every section: SectionId { @is_marked(section) })
+    and every customer: CustomerId { @is_up_to_date(customer) }
+}
+
+// The section is in an incident just if it's dark.
+spec fn Board.is_marked(self, section: SectionId) -> Bool {
+  (@area_incident(section) is not none) == @grid.is_dark(section)
+}
+
+// The customer's time is going to the incident that's nearest to them, if there is one.
+spec fn Board.is_up_to_date(self, customer: CustomerId) -> Bool {
+  not @grid.network.has_customer(customer)
+    or @accounts[customer].incident
+      == (@service_incidents[customer] else @area_incident(@section_of(customer)))
+}
+
+spec fn Board.area_incident(self, section: SectionId) -> IncidentId? {
+  if @grid.network.has_section(section) { @area_incidents[section] } else { none }
+}
+
+spec fn Board.section_of(self, customer: CustomerId) -> SectionId {
+  place_of(@grid, :service(customer))
+}
+
+// At least two different people have really called, from behind the device as it was switched then.
+spec fn Board.may_blame(self, verdict: Verdict) -> Bool {
+  is_justified(@grid, verdict)
+    and can_be_acted_on(@grid, verdict)
+    and every guess in verdict.guesses { @were_made(guess.calls) }
+}
+
+spec fn Board.were_made(self, calls: [Call]) -> Bool {
+  every call in calls {
+    @grid.network.has_customer(call.customer) and @calls[call.customer] == call.stamp
+  }
 }

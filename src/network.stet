@@ -136,6 +136,27 @@ pub fn Network.find_customer(self, name: Str) -> CustomerId? {
   try @customer_ids.get(name)
 }
 
+pub fn Network.customers_on(self, sections: [SectionId]) -> List<CustomerId> {
+  claim every customer in result {
+    @has_customer(customer) and sections.has(@customers[customer].section)
+  }
+
+  claim if has_no_repeats(sections) { has_no_repeats(result) }
+
+  var customers = List<CustomerId>()
+  for at, section in sections {
+    invariant every customer in customers {
+      @has_customer(customer) and sections[..at].has(@customers[customer].section)
+    }
+
+    invariant if has_no_repeats(sections) { has_no_repeats(customers) }
+
+    customers.extend(@sections[section].customers)
+  }
+
+  customers
+}
+
 // Returns the section on the other side of a device.
 pub fn Network.across(self, device: DeviceId, from: SectionId) -> SectionId {
   (first, second) = @devices[device].ends
