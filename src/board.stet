@@ -10,7 +10,7 @@ import ./inference {
   Call, Guess, Suspect, Verdict, are_apart, can_be_acted_on, hangs_on, has_its_own_callers,
   is_justified, is_suspect_for, is_under, place_of,
 }
-import ./ledger { Account, IncidentId, Span }
+import ./ledger { Account, IncidentId, Span, is_charged }
 import ./network { CustomerId, DeviceId, Network, SectionId, has_no_repeats }
 import ./stamp { Stamp }
 import ./supply { Period }
@@ -40,6 +40,7 @@ pub type Board {
   claim @accounts.items.size == @grid.network.customers.size
   claim @calls.items.size == @grid.network.customers.size
   claim @service_incidents.items.size == @grid.network.customers.size
+  claim every account in @accounts.items { account.counted_to <= @now.at }
   // A board starts out sound, and every report leaves it so.
   claim every pub method {
     if (old self).is_sound() { @is_sound() }
@@ -63,6 +64,17 @@ pub fn Board.apply(edit self, stamp: Stamp, action: Action) -> Outcome {
   require @now < stamp
   proved require @is_sound()
 
+  // The time since the last report goes to the incident that each customer was in.
+  claim every customer: CustomerId, moment: Moment, id: IncidentId {
+    if old @now.at <= moment < stamp.at and (old self).is_in(customer, id) {
+      @is_under(customer, moment, id)
+    }
+  }
+
+  // No report takes past time from an incident, and only a call can add any.
+  claim keeps_the_past(old self, self)
+  claim action is :call(_) or adds_no_past(old self, self)
+
   @now = stamp
   match action {
     :call(customer) => @call(customer)
@@ -74,13 +86,23 @@ pub fn Board.apply(edit self, stamp: Stamp, action: Action) -> Outcome {
 
 // Counts the time of everyone who is still out.
 pub fn Board.count_up_to(edit self, end: Moment) {
+  require @now.at <= end
+
+  claim every customer: CustomerId, moment: Moment, id: IncidentId {
+    if @grid.network.has_customer(customer) {
+      is_charged(@accounts[customer].spans, moment, id)
+        == (moment < end and (old self).is_under(customer, moment, id))
+    }
+  }
+
+  @now.at = end
   for edit account in @accounts.items { account.hand_over(end, account.incident) }
 }
 
 fn Board.call(edit self, customer: CustomerId) -> Outcome {
   proved require @is_sound()
 
-  claim @is_sound()
+  claim @is_sound() and keeps_the_past(old self, self)
 
   name = @grid.network.customers[customer].name
   id = @accounts[customer].incident else @begin_service(customer, name)
@@ -196,7 +218,17 @@ fn Board.guess(self, id: IncidentId, suspect: Suspect, customers: [CustomerId]) 
 fn Board.blame(edit self, verdict: Verdict) {
   proved require @is_sound() and @may_blame(verdict)
 
-  claim @is_sound()
+  claim @is_sound() and keeps_the_past(old self, self)
+
+  // Just those who have depended on the device since the first call are backdated, and for just as
+  // long.
+  claim every customer: CustomerId, moment: Moment {
+    if @grid.network.has_customer(customer) and moment < @now.at {
+      @is_out_at(customer, moment)
+        == ((old self).is_out_at(customer, moment)
+          or (old self).is_cut_off_by(verdict, customer, moment))
+    }
+  }
 
   spec before = self
   spec top = @grid.fed_by(verdict.device)
@@ -229,8 +261,27 @@ fn Board.blame(edit self, verdict: Verdict) {
   @note(id, :blamed(name, calls))
   @grid.suspect(verdict.device)
   @assign(@grid.area_behind(verdict.device), id)
-  for period in @grid.log.periods(verdict.device, verdict.guesses[0].since, @now) {
-    invariant @is_sound()
+  prove has_same_past(before, self)
+  periods = @grid.log.periods(verdict.device, verdict.guesses[0].since, @now)
+  prove every customer: CustomerId, moment: Moment {
+    if moment < @now.at {
+      before.is_cut_off_by(verdict, customer, moment)
+        == any period in periods { is_covered(period, before.section_of(customer), moment) }
+    }
+  } by {
+    periods_cover_the_outage(before, verdict, periods, customer, moment)
+  }
+
+  for done, period in periods {
+    invariant @is_sound() and keeps_the_past(before, self)
+    invariant every customer: CustomerId, moment: Moment {
+      if @grid.network.has_customer(customer) and moment < @now.at {
+        @is_out_at(customer, moment)
+          == (before.is_out_at(customer, moment) or any each in periods[..done] {
+            is_covered(each, before.section_of(customer), moment)
+          })
+      }
+    }
 
     @backdate(period, id)
   }
@@ -240,14 +291,35 @@ fn Board.blame(edit self, verdict: Verdict) {
 fn Board.backdate(edit self, period: Period, incident: IncidentId) {
   proved require @is_sound()
 
-  claim @is_sound()
+  claim @is_sound() and keeps_the_past(old self, self)
+  claim every customer: CustomerId {
+    @is_backdated(old self, customer, period, period.sections.has(@section_of(customer)))
+  }
 
+  spec before = self
   if period.from.at == period.until.at { return }
   for section in period.sections {
-    invariant @is_sound()
+    invariant @is_sound() and keeps_the_past(before, self)
+    invariant every each: CustomerId {
+      @is_backdated(
+        before,
+        each,
+        period,
+        period.sections.has(@section_of(each)) and not _rest.has(@section_of(each)),
+      )
+    }
 
-    for customer in @grid.network.sections[section].customers {
-      invariant @is_sound()
+    spec earlier = self
+    for at, customer in @grid.network.sections[section].customers {
+      invariant @is_sound() and keeps_the_past(before, self)
+      invariant every each: CustomerId {
+        @is_backdated(
+          earlier,
+          each,
+          period,
+          @grid.network.sections[section].customers[..at].has(each),
+        )
+      }
 
       @update_account(customer)
       @accounts[customer].backdate(Span { from: period.from.at, to: period.until.at, incident })
@@ -258,7 +330,7 @@ fn Board.backdate(edit self, period: Period, incident: IncidentId) {
 fn Board.begin_service(edit self, customer: CustomerId, name: Str) -> IncidentId {
   proved require @is_sound()
 
-  claim @is_sound()
+  claim @is_sound() and has_same_past(old self, self)
 
   id = @begin(:service(name))
   @note(id, :began(:service(name)))
@@ -270,7 +342,7 @@ fn Board.begin_service(edit self, customer: CustomerId, name: Str) -> IncidentId
 fn Board.repair(edit self, customer: CustomerId) -> Outcome {
   proved require @is_sound()
 
-  claim @is_sound()
+  claim @is_sound() and has_same_past(old self, self)
 
   id = @service_incidents[customer].take() else return :no_change
   @calls[customer] = none  // The repair answers the call, even if the area is still dark.
@@ -282,7 +354,7 @@ fn Board.repair(edit self, customer: CustomerId) -> Outcome {
 fn Board.open(edit self, device: DeviceId) -> Outcome {
   proved require @is_sound()
 
-  claim @is_sound()
+  claim @is_sound() and has_same_past(old self, self)
 
   position = @grid.positions[device]
   if position is :open { return :no_change }
@@ -311,7 +383,7 @@ fn Board.open(edit self, device: DeviceId) -> Outcome {
 fn Board.close(edit self, device: DeviceId) -> Outcome {
   proved require @is_sound()
 
-  claim @is_sound()
+  claim @is_sound() and has_same_past(old self, self)
 
   if @grid.positions[device] is :closed { return :no_change }
   :joined(area, upstream) = @grid.close(device, @now) else return :made_loop
@@ -351,6 +423,7 @@ fn Board.note(edit self, id: IncidentId, take change: Change) {
 
 // Puts an area in an incident from now on, or with none, gives it power.
 fn Board.assign(edit self, area: Area, id: IncidentId?) {
+  claim has_same_past(old self, self)
   claim every section: SectionId {
     @area_incident(section)
       == if area.has(section) { id } else { (old self).area_incident(section) }
@@ -364,6 +437,7 @@ fn Board.assign(edit self, area: Area, id: IncidentId?) {
 
   spec before = self
   for done, section in area {
+    invariant has_same_past(before, self)
     invariant every each: SectionId {
       @area_incident(each) == if area[..done].has(each) { id } else { before.area_incident(each) }
     }
@@ -375,6 +449,7 @@ fn Board.assign(edit self, area: Area, id: IncidentId?) {
     spec earlier = self
     @area_incidents[section] = id
     for at, customer in @grid.network.sections[section].customers {
+      invariant has_same_past(before, self)
       invariant every each: CustomerId {
         if (earlier.is_up_to_date(each) and @section_of(each) != section)
             or @grid.network.sections[section].customers[..at].has(each) {
@@ -389,6 +464,7 @@ fn Board.assign(edit self, area: Area, id: IncidentId?) {
 
 // Gives a customer's time from now on to the incident that's nearest to them.
 fn Board.update_account(edit self, customer: CustomerId) {
+  claim has_same_past(old self, self)
   claim every each: CustomerId {
     if each == customer or (old self).is_up_to_date(each) { @is_up_to_date(each) }
   }
@@ -453,4 +529,47 @@ spec fn Board.were_made(self, calls: [Call]) -> Bool {
   every call in calls {
     @grid.network.has_customer(call.customer) and @calls[call.customer] == call.stamp
   }
+}
+
+// Every moment before now that was under an incident is still under it.
+spec fn keeps_the_past(before: Board, after: Board) -> Bool {
+  every customer: CustomerId, moment: Moment, id: IncidentId {
+    if moment < after.now.at and before.is_under(customer, moment, id) {
+      after.is_under(customer, moment, id)
+    }
+  }
+}
+
+spec fn adds_no_past(before: Board, after: Board) -> Bool {
+  every customer: CustomerId, moment: Moment {
+    if moment < after.now.at {
+      after.is_out_at(customer, moment) == before.is_out_at(customer, moment)
+    }
+  }
+}
+
+spec fn has_same_past(before: Board, after: Board) -> Bool {
+  keeps_the_past(before, after) and adds_no_past(before, after)
+}
+
+// The moment is no earlier than the first call, and once all of its reports were in, the customer
+// depended on the verdict's device.
+spec fn Board.is_cut_off_by(self, verdict: Verdict, customer: CustomerId, moment: Moment) -> Bool {
+  verdict.guesses.first() is some(oldest)
+    and oldest.since.at <= moment
+    and @grid.log.depended_on(@section_of(customer), verdict.device, end_of(moment))
+}
+
+spec fn end_of(moment: Moment) -> Stamp { Stamp { at: moment, report: Int.max_value() } }
+
+spec fn Board.is_in(self, customer: CustomerId, id: IncidentId) -> Bool {
+  @grid.network.has_customer(customer) and @accounts[customer].incident == id
+}
+
+spec fn Board.is_under(self, customer: CustomerId, moment: Moment, id: IncidentId) -> Bool {
+  @grid.network.has_customer(customer) and @accounts[customer].is_under(moment, id)
+}
+
+spec fn Board.is_out_at(self, customer: CustomerId, moment: Moment) -> Bool {
+  @grid.network.has_customer(customer) and @accounts[customer].is_out_at(moment)
 }

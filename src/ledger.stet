@@ -35,6 +35,15 @@ pub fn Account.hand_over(edit self, now: Moment, next: IncidentId?) {
         or (old @incident == id and old @counted_to <= moment < now))
   }
 
+  // So the past is as it was.
+  claim every moment: Moment, id: IncidentId {
+    if moment < now { @is_under(moment, id) == (old self).is_under(moment, id) }
+  }
+
+  claim every moment: Moment {
+    if moment < now { @is_out_at(moment) == (old self).is_out_at(moment) }
+  }
+
   if @incident is some(incident) and @counted_to < now {
     append(edit @spans, Span { from: @counted_to, to: now, incident })
   }
@@ -56,6 +65,15 @@ pub fn Account.backdate(edit self, outage: Span) {
       } else {
         id == outage.incident and covers(outage, moment)
       }
+  }
+
+  // So the customer is out for all of it, and no incident loses anything.
+  claim every moment: Moment {
+    @is_out_at(moment) == ((old self).is_out_at(moment) or covers(outage, moment))
+  }
+
+  claim every moment: Moment, id: IncidentId {
+    if (old self).is_under(moment, id) { @is_under(moment, id) }
   }
 
   var filled = List<Span>(), from = outage.from
@@ -80,6 +98,25 @@ pub fn Account.backdate(edit self, outage: Span) {
   }
 
   if from < outage.to { append(edit filled, Span { ..outage, from }) }
+  prove every moment: Moment {
+    is_counted(filled, moment) == (is_counted(@spans, moment) or covers(outage, moment))
+  } by {
+    prove every span in @spans {
+      is_charged(@spans, moment, span.incident) or not covers(span, moment)
+    }
+
+    prove every span in @spans {
+      is_charged(filled, moment, span.incident) or not covers(span, moment)
+    }
+
+    prove every span in filled {
+      is_charged(filled, moment, span.incident) or not covers(span, moment)
+    }
+
+    prove is_counted(@spans, moment)
+      or is_charged(filled, moment, outage.incident) == covers(outage, moment)
+  }
+
   @spans = filled
 }
 
@@ -119,6 +156,15 @@ pub proof fn no_moment_is_counted_twice(account: Account, moment: Moment) {
   claim account.spans.count(span => covers(span, moment)) <= 1
 }
 
+// The moment is counted under this incident, or will be unless the customer is handed over first.
+pub spec fn Account.is_under(self, moment: Moment, id: IncidentId) -> Bool {
+  is_charged(@spans, moment, id) or (@incident == id and @counted_to <= moment)
+}
+
+pub spec fn Account.is_out_at(self, moment: Moment) -> Bool {
+  is_counted(@spans, moment) or (@incident is not none and @counted_to <= moment)
+}
+
 // No span overlaps another, or goes on past `end`.
 spec fn is_in_order(spans: [Span], end: Moment) -> Bool {
   (every span in spans { span.to <= end })
@@ -131,7 +177,7 @@ spec fn is_counted(spans: [Span], moment: Moment) -> Bool {
   any span in spans { covers(span, moment) }
 }
 
-spec fn is_charged(spans: [Span], moment: Moment, id: IncidentId) -> Bool {
+pub spec fn is_charged(spans: [Span], moment: Moment, id: IncidentId) -> Bool {
   any span in spans { covers(span, moment) and span.incident == id }
 }
 
