@@ -41,6 +41,7 @@ pub type Board {
   claim @calls.items.size == @grid.network.customers.size
   claim @service_incidents.items.size == @grid.network.customers.size
   claim every account in @accounts.items { account.counted_to <= @now.at }
+  claim every at, id in @service_incidents.items { id is none or @calls.items[at] is not none }
   // A board starts out sound, and every report leaves it so.
   claim every pub method {
     if (old self).is_sound() { @is_sound() }
@@ -105,13 +106,11 @@ fn Board.call(edit self, customer: CustomerId) -> Outcome {
   claim @is_sound() and keeps_the_past(old self, self)
 
   name = @grid.network.customers[customer].name
+  is_new = @calls[customer] is none
+  if is_new { @calls[customer] = @now }
   id = @accounts[customer].incident else @begin_service(customer, name)
   @note(id, :called(name))
-  if @calls[customer] is none {
-    @calls[customer] = @now
-    if @verdict_on(customer) is some(verdict) { @blame(verdict) }
-  }
-
+  if is_new and @verdict_on(customer) is some(verdict) { @blame(verdict) }
   :incident(id)
 }
 
@@ -329,6 +328,8 @@ fn Board.backdate(edit self, period: Period, incident: IncidentId) {
 
 fn Board.begin_service(edit self, customer: CustomerId, name: Str) -> IncidentId {
   proved require @is_sound()
+    and @grid.network.has_customer(customer)
+    and @calls[customer] is not none
 
   claim @is_sound() and has_same_past(old self, self)
 

@@ -53,8 +53,22 @@ fn normal_position(device: Device) -> Position {
 }
 
 pub fn Grid.off_normal(self) -> Map<Text, Position> {
+  claim every id: DeviceId {
+    if @network.has_device(id) { position_in(result, @network.devices[id]) == @positions[id] }
+  }
+
   var moved = Map<Text, Position>()
   for id: DeviceId, device in @network.devices {
+    invariant every each: DeviceId {
+      if @network.has_device(each) {
+        if Int(each) < Int(id) {
+          position_in(moved, @network.devices[each]) == @positions[each]
+        } else {
+          not moved.has(@network.devices[each].name)
+        }
+      }
+    }
+
     if @positions[id] != normal_position(device) { moved[device.name] = @positions[id] }
   }
 
@@ -503,12 +517,16 @@ pub spec fn Grid.head(self, section: SectionId) -> SectionId? {
 
 pub spec fn Grid.is_dark(self, section: SectionId) -> Bool { @head(section) is not none }
 
+pub spec fn position_in(off_normal: Map<Text, Position>, device: Device) -> Position {
+  off_normal.get(device.name) else if device.is_normally_open { :open } else { :closed }
+}
+
 // By the wires alone: closed devices join the section to a substation.
 pub spec fn Grid.has_power(self, section: SectionId) -> Bool {
   has_supply(@network, @closed_devices(), section)
 }
 
-spec fn Grid.closed_devices(self) -> [Bool] {
+pub spec fn Grid.closed_devices(self) -> [Bool] {
   claim every device: DeviceId {
     routes.carries(result, device) == is_closed(@positions.items, device)
   }

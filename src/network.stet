@@ -93,6 +93,7 @@ pub type Network {
         and has_no_repeats(@sections[id].customers)
     }
   }
+  claim @devices.size <= 1 << 32 and @customers.size <= 1 << 32  // So each has an id.
   // A name finds whatever has that name.
   claim every name, id in @section_ids { @has_section(id) and @sections[id].name == name }
   claim every name, id in @device_ids { @has_device(id) and @devices[id].name == name }

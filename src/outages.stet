@@ -2,12 +2,13 @@
 //
 // A summary is worked out afresh from the reports, in the order that things happened. So a late
 // report needs no correction, and can't be counted on top of what was known without it.
-import ./board { Action, Board, Outcome }
+import ./board { Action, Board, Outcome, counts_just_those_who_are_out }
 import ./evidence { Policy }
-import ./grid { Position }
+import ./grid { Grid, Position, position_in }
 import ./incident { Incident }
 import ./ledger { IncidentId, Span }
-import ./network { CustomerId, DeviceId, Network }
+import ./network { Customer, CustomerId, DeviceId, Network }
+import ./routes { has_supply }
 import ./stamp { Stamp }
 
 pub type Event =
@@ -85,30 +86,92 @@ pub fn Tracker.report(edit self, at: Moment, event: Event) -> Int fails UnknownN
 
 // Returns how things stood at `as_of`, going by all that has been reported so far.
 pub fn Tracker.summary(self, as_of: Moment) -> Summary {
+  // Whoever has no power is in an incident, and anyone else who is in one has called.
+  claim every id: CustomerId {
+    if @network.has_customer(id) { is_shown_rightly(@network, result, @network.customers[id]) }
+  }
+
+  // No moment is counted twice for a customer, and the incidents' shares add up to their time.
+  claim every _, customer in result.customers, moment: Moment {
+    customer.spans.count(span => span.from <= moment < span.to) <= 1
+  }
+
+  claim result.incident_seconds.values().sum() == seconds_of(result.customers)
+
   reports = @reports.filter(report => report.stamp.at <= as_of).sorted_by(report => report.stamp)
   var board = Board(@network, @policy, reports.first()?.stamp.at else as_of)
   var outcomes = Map<Int, Outcome>()
   for report in reports {
+    invariant board.is_sound() and identical(board.grid.network, @network)
+
     outcomes[report.stamp.report] = board.apply(report.stamp, report.action)
   }
 
   board.count_up_to(as_of)
+
+  off_normal = board.grid.off_normal()
+  prove closed_devices(@network, off_normal) == board.grid.closed_devices() by {
+    same_positions(board.grid, off_normal)
+  }
+
+  prove every id: CustomerId {
+    if @network.has_customer(id) {
+      (board.accounts[id].incident is not none)
+        == (not board.grid.has_power(@network.customers[id].section) or board.has_own_incident(id))
+    }
+  } by {
+    counts_just_those_who_are_out(board, id)
+  }
 
   Summary {
     as_of,
     incidents: board.incidents,
     customers: interrupted_customers(board),
     incident_seconds: ledger.seconds_by_incident(board.accounts.items),
-    off_normal: board.grid.off_normal(),
+    off_normal,
     outcomes,
   }
 }
 
 fn interrupted_customers(board: Board) -> Map<Text, Interrupted> {
+  claim every id: CustomerId {
+    if board.grid.network.has_customer(id) { is_copied(board, result, id) }
+  }
+
+  claim every _, customer in result, moment: Moment {
+    customer.spans.count(span => span.from <= moment < span.to) <= 1
+  }
+
+  claim seconds_of(result)
+    == board.accounts.items.sum(account => account.spans.sum(span => span.seconds()))
+
   var customers = Map<Text, Interrupted>()
   for id: CustomerId, customer in board.grid.network.customers {
+    invariant every each: CustomerId {
+      if board.grid.network.has_customer(each) {
+        if Int(each) < Int(id) {
+          is_copied(board, customers, each)
+        } else {
+          not customers.has(board.grid.network.customers[each].name)
+        }
+      }
+    }
+
+    invariant every _, each in customers, moment: Moment {
+      each.spans.count(span => span.from <= moment < span.to) <= 1
+    }
+
+    invariant seconds_of(customers)
+      == board.accounts.items[..Int(id)].sum(account => account.spans.sum(span => span.seconds()))
+
     account = board.accounts[id]
     if account.spans.is_empty() and account.incident is none { continue }
+    prove every moment: Moment {
+      account.spans.count(span => span.from <= moment < span.to) <= 1
+    } by {
+      ledger.no_moment_is_counted_twice(account, moment)
+    }
+
     customers[customer.name] = Interrupted {
       spans: account.spans,
       incident: account.incident,
@@ -150,5 +213,47 @@ spec fn means(network: Network, action: Action, event: Event) -> Bool {
     (:open(id), :open(name)) | (:close(id), :close(name)) =>
       network.has_device(id) and network.devices[id].name == name
     else => false
+  }
+}
+
+spec fn is_shown_rightly(network: Network, summary: Summary, customer: Customer) -> Bool {
+  has_power = has_supply(network, closed_devices(network, summary.off_normal), customer.section)
+  shown = summary.customers.get(customer.name) else return has_power
+  if has_power { shown.incident is none or shown.has_called } else { shown.incident is not none }
+}
+
+spec fn closed_devices(network: Network, off_normal: Map<Text, Position>) -> [Bool] {
+  network.devices.map(device => position_in(off_normal, device) is :closed)
+}
+
+spec fn seconds_of(customers: Map<Text, Interrupted>) -> Int {
+  customers.values().sum(customer => customer.spans.sum(span => span.seconds()))
+}
+
+// The customer is listed with just what the board has of them, unless that's nothing.
+spec fn is_copied(board: Board, customers: Map<Text, Interrupted>, id: CustomerId) -> Bool {
+  require board.grid.network.has_customer(id)
+
+  account = board.accounts[id]
+  shown = customers.get(board.grid.network.customers[id].name)
+    else return account.spans.is_empty() and account.incident is none
+  shown.spans == account.spans
+    and shown.incident == account.incident
+    and shown.has_called == (board.calls[id] is not none)
+}
+
+proof fn same_positions(grid: Grid, off_normal: Map<Text, Position>) {
+  require every id: DeviceId {
+    if grid.network.has_device(id) {
+      position_in(off_normal, grid.network.devices[id]) == grid.positions[id]
+    }
+  }
+
+  claim closed_devices(grid.network, off_normal) == grid.closed_devices()
+
+  prove every at, device in grid.network.devices {
+    position_in(off_normal, device) == grid.positions.items[at]
+  } by {
+    prove grid.network.has_device(DeviceId(at))
   }
 }
