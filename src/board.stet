@@ -65,6 +65,14 @@ pub fn Board.apply(edit self, stamp: Stamp, action: Action) -> Outcome {
   require @now < stamp
   proved require @is_sound()
 
+  // The report takes effect.
+  claim match action {
+    :call(customer) => @is_out(customer)
+    :repair(customer) => not @has_own_incident(customer)
+    :open(device) => @grid.has_switched(old @grid, device, :open)
+    :close(device) => @grid.has_switched(old @grid, device, :closed)
+  }
+
   // The time since the last report goes to the incident that each customer was in.
   claim every customer: CustomerId, moment: Moment, id: IncidentId {
     if old @now.at <= moment < stamp.at and (old self).is_in(customer, id) {
@@ -104,6 +112,7 @@ fn Board.call(edit self, customer: CustomerId) -> Outcome {
   proved require @is_sound()
 
   claim @is_sound() and keeps_the_past(old self, self)
+  claim @is_out(customer)
 
   name = @grid.network.customers[customer].name
   is_new = @calls[customer] is none
@@ -218,6 +227,9 @@ fn Board.blame(edit self, verdict: Verdict) {
   proved require @is_sound() and @may_blame(verdict)
 
   claim @is_sound() and keeps_the_past(old self, self)
+  claim every customer: CustomerId {
+    if (old self).is_out(customer) { @is_out(customer) }
+  }
 
   // Just those who have depended on the device since the first call are backdated, and for just as
   // long.
@@ -234,6 +246,13 @@ fn Board.blame(edit self, verdict: Verdict) {
   id = verdict.guesses[0].incident
   for guess in verdict.guesses {
     invariant @is_sound_outside(before.grid, top)
+    invariant every customer: CustomerId {
+      if before.has_own_incident(customer) {
+        @has_own_incident(customer) or before.grid.is_in_area(@section_of(customer), top)
+      }
+    }
+
+    invariant every section: SectionId { @area_incident(section) == before.area_incident(section) }
 
     spec earlier = self
     match guess.suspect {
@@ -332,6 +351,7 @@ fn Board.begin_service(edit self, customer: CustomerId, name: Str) -> IncidentId
     and @calls[customer] is not none
 
   claim @is_sound() and has_same_past(old self, self)
+  claim @is_out(customer)
 
   id = @begin(:service(name))
   @note(id, :began(:service(name)))
@@ -344,6 +364,7 @@ fn Board.repair(edit self, customer: CustomerId) -> Outcome {
   proved require @is_sound()
 
   claim @is_sound() and has_same_past(old self, self)
+  claim not @has_own_incident(customer)
 
   id = @service_incidents[customer].take() else return :no_change
   @calls[customer] = none  // The repair answers the call, even if the area is still dark.
@@ -356,6 +377,7 @@ fn Board.open(edit self, device: DeviceId) -> Outcome {
   proved require @is_sound()
 
   claim @is_sound() and has_same_past(old self, self)
+  claim @grid.has_switched(old @grid, device, :open)
 
   position = @grid.positions[device]
   if position is :open { return :no_change }
@@ -385,6 +407,7 @@ fn Board.close(edit self, device: DeviceId) -> Outcome {
   proved require @is_sound()
 
   claim @is_sound() and has_same_past(old self, self)
+  claim @grid.has_switched(old @grid, device, :closed)
 
   if @grid.positions[device] is :closed { return :no_change }
   :joined(area, upstream) = @grid.close(device, @now) else return :made_loop
@@ -562,6 +585,10 @@ spec fn Board.is_cut_off_by(self, verdict: Verdict, customer: CustomerId, moment
 }
 
 spec fn end_of(moment: Moment) -> Stamp { Stamp { at: moment, report: Int.max_value() } }
+
+spec fn Board.is_out(self, customer: CustomerId) -> Bool {
+  @grid.network.has_customer(customer) and @accounts[customer].incident is not none
+}
 
 spec fn Board.is_in(self, customer: CustomerId, id: IncidentId) -> Bool {
   @grid.network.has_customer(customer) and @accounts[customer].incident == id

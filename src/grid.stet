@@ -7,7 +7,7 @@ part proofs/grid
 
 import ./feeds { Feed, Feeds, behind_is_transitive }
 import ./network { Device, DeviceId, Network, SectionId, has_no_repeats }
-import ./routes { Route, has_supply, is_route }
+import ./routes { Route, has_supply, is_route, other_end }
 import ./stamp { Stamp }
 import ./supply { SwitchingLog }
 
@@ -80,7 +80,7 @@ pub fn Grid.open(edit self, device: DeviceId, now: Stamp) -> Area? {
   require @positions[device] is not :open
   proved require @is_settled()
 
-  claim @is_settled()
+  claim @is_settled() and @has_switched(old self, device, :open)
   claim every section: SectionId {
     @is_dark(section)
       == ((old self).is_dark(section) or (result is some(area) and area.has(section)))
@@ -109,7 +109,7 @@ pub fn Grid.open(edit self, device: DeviceId, now: Stamp) -> Area? {
     return area
   }
 
-  spec outer = @network.across(spare, section)
+  spec outer = other_end(@network, spare, section)
   prove before.head(section) == before.head(outer)
   proof head_is_nearest(self, outer, top)
   prove not @feeds.is_behind(outer, top)
@@ -122,7 +122,7 @@ pub fn Grid.close(edit self, device: DeviceId, now: Stamp) -> Closing {
   require @positions[device] is not :closed
   proved require @is_settled()
 
-  claim @is_settled()
+  claim @is_settled() and @has_switched(old self, device, :closed)
   claim every section: SectionId {
     @is_dark(section)
       == if result is :joined(area, upstream) and area.has(section) {
@@ -146,9 +146,9 @@ pub fn Grid.close(edit self, device: DeviceId, now: Stamp) -> Closing {
 // Makes an open tie the feed of the dark area at one of its ends, and returns that end. Returns
 // none if the two ends are joined already.
 fn Grid.feed_through(edit self, tie: DeviceId, now: Stamp) -> SectionId? {
-  proved require @is_settled() and not is_closed(@positions.items, tie)
+  proved require @is_settled() and @network.has_device(tie) and @positions[tie] is :open
 
-  claim @is_settled() and not is_closed(@positions.items, tie)
+  claim @is_settled() and @has_switched(old self, tie, :open)
   claim every section: SectionId { @is_dark(section) == (old self).is_dark(section) }
   claim if result is some(end) {
     @is_feed_of(tie, end)
@@ -323,7 +323,7 @@ fn Grid.mark_open(edit self, device: DeviceId, now: Stamp) {
 fn Grid.take_as_open(edit self, device: DeviceId, now: Stamp) {
   proved require not is_closed(@positions.items, device)
 
-  claim identical(@feeds, old @feeds)
+  claim identical(@feeds, old @feeds) and @has_switched(old self, device, :open)
   claim every each: DeviceId {
     is_closed(@positions.items, each) == is_closed(old @positions.items, each)
   }
@@ -340,7 +340,7 @@ fn Grid.take_as_open(edit self, device: DeviceId, now: Stamp) {
 fn Grid.mark_closed(edit self, device: DeviceId, now: Stamp) {
   require @positions[device] is :open
   proved require @is_settled()
-  proved require @section_fed_by(device) is not none or @has_joined_ends(device)
+  proved require @is_feed_of(device, @fed_by(device)) or @has_joined_ends(device)
 
   claim @is_settled()
   claim every section: SectionId {
@@ -364,14 +364,14 @@ fn Grid.spare_leaving(self, area: Area) -> (SectionId, DeviceId)? {
   claim if result is some((section, spare)) {
     area.has(section)
       and @network.touches(spare, section)
-      and @is_spare(spare)
-      and not area.has(@network.across(spare, section))
+      and @is_a_spare(spare)
+      and not area.has(other_end(@network, spare, section))
   }
 
   claim if result is none {
     every section in area {
       every device in @network.sections[section].devices {
-        not @is_spare(device) or area.has(@network.across(device, section))
+        not @is_a_spare(device) or area.has(other_end(@network, device, section))
       }
     }
   }
@@ -439,7 +439,7 @@ fn Grid.reroute(edit self, start: SectionId, new_feed: DeviceId, old_feed: Devic
 
   spec top = (old self).head(start)
   spec new_head = if is_closed(old @positions.items, new_feed) {
-    (old self).head((old @network).across(new_feed, start))
+    (old self).head(other_end(old @network, new_feed, start))
   } else {
     start
   }
@@ -551,6 +551,16 @@ pub proof fn dark_means_no_power(grid: Grid, section: SectionId) {
   }
 }
 
+// The device is in this position, and no other has changed, but for a suspect that's now open.
+pub spec fn Grid.has_switched(self, before: Grid, device: DeviceId, position: Position) -> Bool {
+  @network.has_device(device) and @positions[device] == position and every other: DeviceId {
+    if other != device and @network.has_device(other) and before.network.has_device(other) {
+      @positions[other] == before.positions[other]
+        or (before.positions[other] is :suspected and @positions[other] is :open)
+    }
+  }
+}
+
 // No closed device joins one dark area to another, or to power. So no spare has been overlooked.
 pub spec fn Grid.is_settled(self) -> Bool {
   every device: DeviceId { @is_level(device) }
@@ -600,14 +610,14 @@ pub spec fn Grid.is_feeder(self, area: [SectionId]) -> Bool {
 // No spare joins a section that's behind `top` to one that isn't, so its feed isn't in a loop.
 pub spec fn Grid.has_one_way_in(self, top: SectionId) -> Bool {
   every device: DeviceId {
-    if @is_unused(device) {
+    if @is_a_spare(device) {
       @feeds.is_behind(@network.devices[device].ends.0, top)
         == @feeds.is_behind(@network.devices[device].ends.1, top)
     }
   }
 }
 
-spec fn Grid.is_unused(self, device: DeviceId) -> Bool {
+spec fn Grid.is_a_spare(self, device: DeviceId) -> Bool {
   is_closed(@positions.items, device) and not @is_feed_of(device, @fed_by(device))
 }
 

@@ -5,11 +5,17 @@ import cli
 import io
 import system
 import time { Timestamp }
+import ./board
 import ./evidence { CustomersPerCaller, Policy, Window }
 import ./formats { EventLine }
+import ./grid
 import ./network { Network }
 import ./outages { Tracker }
 import ./render { render }
+
+// Blaming is the only way for a device to become a suspect, so every suspect has had a fair
+// verdict.
+claim never uses grid.Grid.suspect except [board.Board.blame]
 
 // Groups outage calls into incidents, and counts each customer's minutes without power.
 data Options {

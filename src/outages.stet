@@ -86,6 +86,11 @@ pub fn Tracker.report(edit self, at: Moment, event: Event) -> Int fails UnknownN
 
 // Returns how things stood at `as_of`, going by all that has been reported so far.
 pub fn Tracker.summary(self, as_of: Moment) -> Summary {
+  // No report is left out, unless it's of a later time.
+  claim every report in @reports {
+    report.stamp.at > as_of or result.outcomes.has(report.stamp.report)
+  }
+
   // Whoever has no power is in an incident, and anyone else who is in one has called.
   claim every id: CustomerId {
     if @network.has_customer(id) { is_shown_rightly(@network, result, @network.customers[id]) }
@@ -101,7 +106,8 @@ pub fn Tracker.summary(self, as_of: Moment) -> Summary {
   reports = @reports.filter(report => report.stamp.at <= as_of).sorted_by(report => report.stamp)
   var board = Board(@network, @policy, reports.first()?.stamp.at else as_of)
   var outcomes = Map<Int, Outcome>()
-  for report in reports {
+  for done, report in reports {
+    invariant every each in reports[..done] { outcomes.has(each.stamp.report) }
     invariant board.is_sound() and identical(board.grid.network, @network)
 
     outcomes[report.stamp.report] = board.apply(report.stamp, report.action)

@@ -29,7 +29,7 @@ spec fn Grid.can_reroute(self, start: SectionId, new_feed: DeviceId, old_feed: D
   @network.touches(new_feed, start)
     and @head(start) is some(head)
     and @is_feed_of(old_feed, head)
-    and not @feeds.is_behind(@network.across(new_feed, start), head)
+    and not @feeds.is_behind(other_end(@network, new_feed, start), head)
 }
 
 spec fn is_moved_along(before: Grid, after: Grid, moved: SectionId, section: SectionId) -> Bool {
@@ -200,7 +200,7 @@ proof fn no_route_leaves_the_dark(grid: Grid, section: SectionId, devices: [Devi
 
   if devices.first() is some(first) {
     prove grid.is_level(first)
-    no_route_leaves_the_dark(grid, routes.other_end(grid.network, first, section), devices[1..])
+    no_route_leaves_the_dark(grid, other_end(grid.network, first, section), devices[1..])
   }
 }
 
@@ -278,8 +278,8 @@ pub proof fn path_is_of_feeds(grid: Grid, section: SectionId) {
 
 // If the device is a spare, `looped` has the feeds that are upstream of this end alone.
 spec fn Grid.has_loop_of(self, looped: Set<DeviceId>, end: SectionId, spare: DeviceId) -> Bool {
-  not @is_unused(spare) or every device in @feeds.path(end) {
-    looped.has(device) or @feeds.path(routes.other_end(@network, spare, end)).has(device)
+  not @is_a_spare(spare) or every device in @feeds.path(end) {
+    looped.has(device) or @feeds.path(other_end(@network, spare, end)).has(device)
   }
 }
 
@@ -293,7 +293,7 @@ proof fn outside_the_loops(grid: Grid, feeder: [SectionId], looped: Set<DeviceId
 
   if grid.feeds.feed(top) is some(feed) and not looped.has(feed.device) {
     prove every spare: DeviceId {
-      if grid.is_unused(spare) {
+      if grid.is_a_spare(spare) {
         grid.feeds.is_behind(grid.network.devices[spare].ends.0, top)
           == grid.feeds.is_behind(grid.network.devices[spare].ends.1, top)
       }
