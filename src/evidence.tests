@@ -1,4 +1,5 @@
 test "a fuse takes two callers, and a breaker three" {
+  expect not is_enough(Policy {}, :fuse, 0, [])
   expect not is_enough(Policy {}, :fuse, 5, [1])
   expect is_enough(Policy {}, :fuse, 5, [1, 1])
   expect not is_enough(Policy {}, :breaker, 5, [1, 1])

@@ -131,6 +131,7 @@ test "a mistake in a file stops the replay" with scenarios {
   with_tool(() => {
     write_file("bad", "fuse F1 a b\n")
     write_file("stranger", "\n2027-01-06T08:00:00Z call zed\n")
+    write_file("no_fuse", "2027-01-06T08:00:00Z open F9\n")
     expect run_command("bad calls")
       == refusal(1, "bad: no substation supplies section a through closed devices")
     expect run_command("calls calls")
@@ -139,6 +140,7 @@ test "a mistake in a file stops the replay" with scenarios {
       == refusal(1, "bad: line 1: expected a time such as 2027-01-06T08:30:00Z")
     expect run_command("net stranger")
       == refusal(1, "stranger: line 2: there's no customer named zed")
+    expect run_command("net no_fuse") == refusal(1, "no_fuse: line 1: there's no device named F9")
     expect run_command("net missing") == refusal(2, "\"missing\": no such file or folder")
   })
 }

@@ -24,3 +24,11 @@ test "a plan with a mistake is refused" {
   expect build([oak, fuse("F2", "oka", "elm")]) fails :unsupplied_section("oka")
   expect build([PlannedDevice { ..oak, is_normally_open: true }]) fails :unsupplied_section("oak")
 }
+
+test "each refusal names what's wrong" {
+  expect "{PlanError.repeated_device("F1")}" == "there are two devices named F1"
+  expect "{PlanError.repeated_customer("ann")}" == "there are two customers named ann"
+  expect "{PlanError.same_ends("F1")}" == "both ends of F1 are on the same section"
+  expect "{PlanError.unknown_section("oak")}"
+    == "section oak has customers, but no device leads to it"
+}

@@ -235,6 +235,23 @@ test "calls from before a device was closed aren't held against it" {
   expect replay(events).active() == ["1: service to ash1, 1 out", "2: service to ash2, 1 out"]
 }
 
+test "calls that all came before a device was closed aren't held against it by a later one" {
+  // beech2 calls after S1 is back, but joins a guess that began before that.
+  events = calls([(0, "cedar1"), (1, "cedar2"), (2, "beech1"), (30, "beech2"), (31, "beech3")])
+    + [(10, :open("S1")), (20, :close("S1"))]
+  expect replay(events).active() == ["1: F3 suspected, 3 out", "3: F2 suspected, 3 out"]
+}
+
+test "a backdate of less than a second is kept" {
+  var tracker = Tracker(town())
+  _ = tracker.report(minute(0) + 900ms, :call("ash1"))
+  _ = tracker.report(minute(0) + 1100ms, :call("ash2"))
+  summary = tracker.summary(minute(1))
+  expect summary.customers["ash3"].spans
+    == [Span { from: minute(0) + 900ms, to: minute(1), incident: id(1) }]
+  expect summary.seconds() == 3 * 60
+}
+
 test "a call from behind an open switch doesn't tip the blame upstream of it" {
   var plan = Plan {
     substations: ["north"],
