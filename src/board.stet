@@ -40,6 +40,7 @@ pub type Board {
   claim @accounts.items.size == @grid.network.customers.size
   claim @calls.items.size == @grid.network.customers.size
   claim @service_incidents.items.size == @grid.network.customers.size
+  // No account runs ahead of the reports, and whoever has an incident of their own has called.
   claim every account in @accounts.items { account.counted_to <= @now.at }
   claim every at, id in @service_incidents.items { id is none or @calls.items[at] is not none }
   // A board starts out sound, and every report leaves it so.
@@ -140,8 +141,9 @@ fn Board.verdict_on(self, caller: CustomerId) -> Verdict? {
   head = try path.last()
   if @grid.positions[head] is not :closed { return none }
   feeder = @grid.area_behind(head)
-  proof path_is_of_feeds(@grid, section)
-  prove @grid.is_feeder(feeder)
+
+  // The last device on a path is next to a substation, so all behind it has power.
+  prove @grid.is_feeder(feeder) by { path_is_of_feeds(@grid, section) }
   inference.infer(@grid, @policy, feeder, section, @recent_guesses(feeder), @now)
 }
 
@@ -157,6 +159,7 @@ fn Board.recent_guesses(self, feeder: Area) -> List<Guess> {
 
   var guesses = List<Guess>()
   for done, section in feeder {
+    // Each suspect is met once, at its edge, so nobody's call is in two guesses.
     invariant @are_sound(guesses, feeder)
     invariant every guess in guesses { feeder[..done].has(@edge_of(guess.suspect)) }
 
@@ -461,7 +464,6 @@ fn Board.assign(edit self, area: Area, id: IncidentId?) {
 
   spec before = self
   for done, section in area {
-    invariant has_same_past(before, self)
     invariant every each: SectionId {
       @area_incident(each) == if area[..done].has(each) { id } else { before.area_incident(each) }
     }
@@ -509,7 +511,6 @@ pub proof fn counts_just_those_who_are_out(board: Board, customer: CustomerId) {
     == (not board.grid.has_power(section) or board.has_own_incident(customer))
 
   dark_means_no_power(board.grid, section)
-  prove board.is_up_to_date(customer) and board.is_marked(section)
 }
 
 pub spec fn Board.has_own_incident(self, customer: CustomerId) -> Bool {

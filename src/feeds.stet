@@ -66,7 +66,6 @@ pub fn Feeds.upstream_of(self, start: SectionId) -> List<DeviceId> {
 
   var path = List<DeviceId>(), section = start
   while @of(section) is some(feed) {
-    invariant path + @path(section) == @path(start)
     decreases @depth(section)
 
     path.push(feed.device)

@@ -41,9 +41,7 @@ pub fn Grid.new(network: Network) -> Grid {
 
   positions = SideTable<DeviceId, Position>.filled_by(network.devices, normal_position)
   feeds = network.normal_feeds() catch _ { panic("Network.new has checked its feeds") }
-  prove every section: SectionId { head_of(feeds, positions.items, section) is none } by {
-    closed_feeds_give_power(feeds, positions.items, section)
-  }
+  prove every section: SectionId { head_of(feeds, positions.items, section) is none }
 
   Grid { network, positions, feeds, log: SwitchingLog(network) }
 }
@@ -88,6 +86,8 @@ pub fn Grid.open(edit self, device: DeviceId, now: Stamp) -> Area? {
 
   spec before = self
   @mark_open(device, now)
+
+  // Opening undoes a closing, unless the device was a suspect, and then it darkens nothing more.
   prove every section: SectionId {
     before.head(section) == @head_once_closed(device, section)
       or not is_closed(before.positions.items, device)
@@ -109,6 +109,8 @@ pub fn Grid.open(edit self, device: DeviceId, now: Stamp) -> Area? {
     return area
   }
 
+  // The spare's ends were in one area. So its outer end isn't downstream of this one, and feeding
+  // from there puts every section back in the area that it was in.
   spec outer = other_end(@network, spare, section)
   prove before.head(section) == before.head(outer)
   proof head_is_nearest(self, outer, top)
@@ -229,6 +231,7 @@ pub fn Grid.area_from(self, top: SectionId) -> Area {
 
   var area: Area = [top], next = 0
   while area.get(next) is some(section) {
+    // The area has its top, and all that the sections before `next` feed through closed devices.
     invariant 0 <= next <= area.size and area[0] == top and has_no_repeats(area)
     invariant every each in area { @is_in_area(each, top) }
     invariant every each: SectionId {
@@ -330,11 +333,7 @@ fn Grid.take_as_open(edit self, device: DeviceId, now: Stamp) {
 
   claim every section: SectionId { @head(section) == (old self).head(section) }
 
-  spec before = self
   @mark_open(device, now)
-  prove every section: SectionId { @head(section) == before.head(section) } by {
-    heads_go_by_closed_devices(self, before, section)
-  }
 }
 
 fn Grid.mark_closed(edit self, device: DeviceId, now: Stamp) {
@@ -452,6 +451,7 @@ fn Grid.reroute(edit self, start: SectionId, new_feed: DeviceId, old_feed: Devic
   spec before = self
   var section = start, feed = Feed { device: new_feed, from: @network.across(new_feed, start) }
   loop {
+    // Each pass moves part of the old area to the new one, and `section` is still in the old one.
     invariant identical(@network, before.network) and identical(@positions, before.positions)
     invariant @network.is_fed_by(@feeds) and @network.joins(feed.device, section, feed.from)
     invariant top is some(head)
@@ -541,7 +541,6 @@ pub proof fn dark_means_no_power(grid: Grid, section: SectionId) {
   claim grid.is_dark(section) == not grid.has_power(section)
 
   closed_feeds_are_a_route(grid, section)
-  unfold has_supply(grid.network, grid.closed_devices(), section)
   prove every route: Route {
     if is_route(grid.network, grid.closed_devices(), section, route.devices) {
       not grid.is_dark(section)

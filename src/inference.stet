@@ -69,7 +69,6 @@ pub fn infer(
 
     admitted = admit(grid, device, witnesses, now)
     if is_enough(policy, kind, customers[device], callers_by_branch(admitted, depth)) {
-      prove admitted.size > 0
       prove every witness in admitted {
         is_explained(grid, feeder, looped, device, witness.guess.suspect)
       } by {

@@ -81,6 +81,8 @@ pub fn Account.backdate(edit self, outage: Span) {
     spec done_to = if at == 0 { outage.from } else { @spans[at - 1].to }
 
     invariant from == max(outage.from, done_to)
+
+    // What's been filled is in order, and is the spans so far with their gaps filled in.
     invariant if at == 0 { filled.is_empty() } else { is_in_order(filled, done_to) }
     invariant every moment: Moment, id: IncidentId {
       is_charged(filled, moment, id)
@@ -103,10 +105,6 @@ pub fn Account.backdate(edit self, outage: Span) {
   } by {
     prove every span in @spans {
       is_charged(@spans, moment, span.incident) or not covers(span, moment)
-    }
-
-    prove every span in @spans {
-      is_charged(filled, moment, span.incident) or not covers(span, moment)
     }
 
     prove every span in filled {

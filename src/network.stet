@@ -150,8 +150,6 @@ pub fn Network.customers_on(self, sections: [SectionId]) -> List<CustomerId> {
       @has_customer(customer) and sections[..at].has(@customers[customer].section)
     }
 
-    invariant if has_no_repeats(sections) { has_no_repeats(customers) }
-
     customers.extend(@sections[section].customers)
   }
 
@@ -176,18 +174,14 @@ pub fn Network.normal_feeds(self) -> Feeds fails PlanError {
   var feeds = Feeds(@sections.size)
   var waiting = Deque<SectionId>()
   for id: SectionId, section in @sections {
-    invariant every each in waiting.items() { @is_supplied(feeds, each) }
-
     if section.is_substation { waiting.push_back(id) }
   }
 
   while waiting.pop_front() is some(section) {
-    invariant @is_partly_fed_by(feeds)
     invariant every each in waiting.items() { @is_supplied(feeds, each) }
 
     for device in @sections[section].devices {
       invariant @is_partly_fed_by(feeds) and @is_supplied(feeds, section)
-      invariant every each in waiting.items() { @is_supplied(feeds, each) }
 
       next = @across(device, section)
       is_supplied = @sections[next].is_substation or feeds.of(next) is not none
@@ -200,10 +194,6 @@ pub fn Network.normal_feeds(self) -> Feeds fails PlanError {
 
   // A section that began dark would be an outage with no start. It's usually a misspelled name.
   for id: SectionId, section in @sections {
-    invariant every other: SectionId {
-      if Int(other) < Int(id) { @is_supplied(feeds, other) }
-    }
-
     if not section.is_substation and feeds.of(id) is none { fail :unsupplied_section(section.name) }
   }
 

@@ -108,6 +108,8 @@ pub fn Tracker.summary(self, as_of: Moment) -> Summary {
   var outcomes = Map<Int, Outcome>()
   for done, report in reports {
     invariant every each in reports[..done] { outcomes.has(each.stamp.report) }
+
+    // This is what lets the board's claims reach the summary.
     invariant board.is_sound() and identical(board.grid.network, @network)
 
     outcomes[report.stamp.report] = board.apply(report.stamp, report.action)
@@ -116,9 +118,7 @@ pub fn Tracker.summary(self, as_of: Moment) -> Summary {
   board.count_up_to(as_of)
 
   off_normal = board.grid.off_normal()
-  prove closed_devices(@network, off_normal) == board.grid.closed_devices() by {
-    same_positions(board.grid, off_normal)
-  }
+  prove closed_devices(@network, off_normal) == board.grid.closed_devices()
 
   prove every id: CustomerId {
     if @network.has_customer(id) {
@@ -246,20 +246,4 @@ spec fn is_copied(board: Board, customers: Map<Text, Interrupted>, id: CustomerI
   shown.spans == account.spans
     and shown.incident == account.incident
     and shown.has_called == (board.calls[id] is not none)
-}
-
-proof fn same_positions(grid: Grid, off_normal: Map<Text, Position>) {
-  require every id: DeviceId {
-    if grid.network.has_device(id) {
-      position_in(off_normal, grid.network.devices[id]) == grid.positions[id]
-    }
-  }
-
-  claim closed_devices(grid.network, off_normal) == grid.closed_devices()
-
-  prove every at, device in grid.network.devices {
-    position_in(off_normal, device) == grid.positions.items[at]
-  } by {
-    prove grid.network.has_device(DeviceId(at))
-  }
 }

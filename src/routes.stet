@@ -65,16 +65,12 @@ pub proof fn a_route_gives_supply(
   claim if is_route(network, closed, section, route.devices) {
     has_supply(network, closed, section)
   }
-
-  unfold has_supply(network, closed, section)
 }
 
 pub proof fn a_substation_has_supply(network: Network, closed: [Bool], section: SectionId) {
   claim if network.has_section(section) and network.sections[section].is_substation {
     has_supply(network, closed, section)
   }
-
-  a_route_gives_supply(network, closed, section, Route { devices: [] })
 }
 
 pub proof fn supply_crosses(network: Network, closed: [Bool], device: DeviceId, end: SectionId) {
@@ -108,14 +104,12 @@ pub proof fn closing_keeps_supply(
     has_supply(network, closed, section)
   }
 
-  unfold has_supply(network, without(closed, device), section)
   prove every route: Route {
     if is_route(network, without(closed, device), section, route.devices) {
       has_supply(network, closed, section)
     }
   } by {
     closing_keeps_a_route(network, closed, device, section, route.devices)
-    a_route_gives_supply(network, closed, section, route)
   }
 }
 

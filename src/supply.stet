@@ -69,10 +69,12 @@ pub fn SwitchingLog.periods(self, device: DeviceId, start: Stamp, end: Stamp) ->
   (first, second) = @network.devices[device].ends
   var periods = List<Period>(), from = start
   while from < end {
-    invariant start <= from
+    // The periods so far are right, and leave no gap before `from`.
     invariant every period in periods {
       start <= period.from < period.until <= end and @is_right(period, device)
     }
+
+    invariant start <= from
 
     invariant every time: Stamp {
       if start <= time < from {
@@ -124,6 +126,7 @@ fn SwitchingLog.cut_off(
   spec limit = until
   var found = Set.of([start]), waiting: List<SectionId> = [start]
   while waiting.pop() is some(section) {
+    // All that's found has supply just if `start` has. Nothing leads out of what's been explored.
     invariant time < until <= limit and found.has(start)
     invariant every each in waiting { found.has(each) }
     invariant every each: SectionId, later: Stamp {
@@ -204,11 +207,6 @@ fn SwitchingLog.was_open(self, device: DeviceId, time: Stamp, edit until: Stamp)
 
   moves_made = @moves[device].partition_point(move => move <= time)
   if @moves[device].get(moves_made) is some(next_move) and next_move < until { until = next_move }
-  prove every later: Stamp {
-    if time <= later < until { @moves[device].count(move => move <= later) == moves_made }
-  } by {
-    counts_the_moves_made(@moves[device], moves_made, later)
-  }
 
   @network.devices[device].is_normally_open == (moves_made % 2 == 0)
 }

@@ -69,13 +69,4 @@ proof fn periods_cover_the_outage(
     board.is_cut_off_by(verdict, customer, moment)
       == any period in periods { is_covered(period, board.section_of(customer), moment) }
   }
-
-  time = end_of(moment)
-  prove every period in periods {
-    (period.from <= time < period.until) == (period.from.at <= moment < period.until.at)
-  }
-
-  prove if verdict.guesses[0].since.at <= moment {
-    verdict.guesses[0].since <= time and board.grid.log.was_closed(verdict.device, time)
-  }
 }

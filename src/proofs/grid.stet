@@ -37,14 +37,6 @@ spec fn is_moved_along(before: Grid, after: Grid, moved: SectionId, section: Sec
     or (before.head(section) == before.head(moved) and after.head(section) == after.head(moved))
 }
 
-proof fn closed_feeds_give_power(feeds: Feeds, positions: [Position], section: SectionId) {
-  require every each: SectionId {
-    if feeds.feed(each) is some(feed) { is_closed(positions, feed.device) }
-  }
-
-  claim head_of(feeds, positions, section) is none
-}
-
 proof fn heads_go_by_closed_devices(one: Grid, other: Grid, section: SectionId) {
   decreases one.feeds.depth(section)
 
@@ -127,11 +119,6 @@ proof fn areas_are_in_order(grid: Grid, one: SectionId, other: SectionId) {
           and (lower == head or grid.feeds.depth(lower) > grid.feeds.depth(head))
       }
   }
-
-  if grid.head(one) is some(head) and grid.feeds.feed(head) is some(feed) {
-    path_has_feeds(grid, other, feed.device, head)
-    head_is_nearest(grid, other, head)
-  }
 }
 
 spec fn is_new_feed(before: Grid, after: Grid, moved: SectionId, feed: Feed) -> Bool {
@@ -183,7 +170,6 @@ proof fn closed_feeds_are_a_route(grid: Grid, section: SectionId) {
 
   claim grid.is_dark(section) or grid.has_power(section)
 
-  routes.a_substation_has_supply(grid.network, grid.closed_devices(), section)
   if grid.feeds.feed(section) is some(feed) {
     closed_feeds_are_a_route(grid, feed.from)
     routes.supply_crosses(grid.network, grid.closed_devices(), feed.device, section)
@@ -199,7 +185,6 @@ proof fn no_route_leaves_the_dark(grid: Grid, section: SectionId, devices: [Devi
   }
 
   if devices.first() is some(first) {
-    prove grid.is_level(first)
     no_route_leaves_the_dark(grid, other_end(grid.network, first, section), devices[1..])
   }
 }
@@ -235,10 +220,6 @@ proof fn only_the_feeder_has_loops(
   claim if grid.head(end) == grid.head(other) and grid.feeds.is_behind(end, top) {
     feeder.has(end) or grid.feeds.is_behind(other, top)
   }
-
-  head_is_nearest(grid, end, top)
-  behind_is_transitive(grid.feeds, end, top, feeder[0])
-  if grid.head(end) is some(head) { behind_is_transitive(grid.feeds, other, head, top) }
 }
 
 pub proof fn upstream_is_in_the_feeder(

@@ -59,6 +59,5 @@ proof fn calls_are_by_different_people(grid: Grid, guesses: [Guess]) {
     earlier = guesses[..guesses.size - 1]
     calls_are_by_different_people(grid, earlier)
     prove calls_of(guesses) == calls_of(earlier) + last.calls
-    prove every call in calls_of(earlier) { not is_suspect_for(grid, call.customer, last.suspect) }
   }
 }

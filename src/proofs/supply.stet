@@ -62,12 +62,6 @@ spec fn are_sides(network: Network, closed: [Bool], device: DeviceId, sides: Sid
     and is_side(network, closed, device, network.devices[device].ends.1, sides.second)
 }
 
-proof fn counts_the_moves_made(moves: [Stamp], made: Int, time: Stamp) {
-  claim if 0 <= made <= moves.size and every at, move in moves { (move <= time) == (at < made) } {
-    moves.count(move => move <= time) == made
-  }
-}
-
 proof fn a_closed_device_links(
   network: Network,
   closed: [Bool],
@@ -106,8 +100,6 @@ proof fn sides_say_who_depends(
   if are_sides(network, closed, device, sides) {
     spec rest = routes.without(closed, device)
     (first, second) = network.devices[device].ends
-    unfold has_supply(network, closed, section)
-    unfold has_supply(network, rest, section)
     prove every route: Route {
       if is_route(network, closed, section, route.devices) {
         could_have_supply(network, closed, device, sides, section)
@@ -123,7 +115,6 @@ proof fn sides_say_who_depends(
     }
 
     routes.closing_keeps_supply(network, closed, device, first)
-    routes.closing_keeps_supply(network, closed, device, second)
     routes.supply_crosses(network, closed, device, first)
     routes.supply_crosses(network, closed, device, second)
   }
