@@ -43,6 +43,12 @@ pub type Board {
   // No account runs ahead of the reports, and whoever has an incident of their own has called.
   claim every account in @accounts.items { account.counted_to <= @now.at }
   claim every at, id in @service_incidents.items { id is none or @calls.items[at] is not none }
+  // From the latest report on, the log has each device as it is now.
+  claim every device: DeviceId, time: Stamp {
+    if @grid.network.has_device(device) and @now <= time {
+      @grid.log.was_closed(device, time) == (@grid.positions[device] is not :open)
+    }
+  }
   // A board starts out sound, and every report leaves it so.
   claim every pub method {
     if (old self).is_sound() { @is_sound() }
@@ -73,6 +79,9 @@ pub fn Board.apply(edit self, stamp: Stamp, action: Action) -> Outcome {
     :open(device) => @grid.has_switched(old @grid, device, :open)
     :close(device) => @grid.has_switched(old @grid, device, :closed)
   }
+
+  // It leaves the record of earlier switching as it was.
+  claim @grid.log.has_moved_only_at(old @grid.log, stamp)
 
   // The time since the last report goes to the incident that each customer was in.
   claim every customer: CustomerId, moment: Moment, id: IncidentId {
@@ -381,6 +390,7 @@ fn Board.open(edit self, device: DeviceId) -> Outcome {
 
   claim @is_sound() and has_same_past(old self, self)
   claim @grid.has_switched(old @grid, device, :open)
+  claim @grid.log.has_moved_only_at(old @grid.log, @now)
 
   position = @grid.positions[device]
   if position is :open { return :no_change }
@@ -411,6 +421,7 @@ fn Board.close(edit self, device: DeviceId) -> Outcome {
 
   claim @is_sound() and has_same_past(old self, self)
   claim @grid.has_switched(old @grid, device, :closed)
+  claim @grid.log.has_moved_only_at(old @grid.log, @now)
 
   if @grid.positions[device] is :closed { return :no_change }
   :joined(area, upstream) = @grid.close(device, @now) else return :made_loop

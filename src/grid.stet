@@ -79,6 +79,7 @@ pub fn Grid.open(edit self, device: DeviceId, now: Stamp) -> Area? {
   proved require @is_settled()
 
   claim @is_settled() and @has_switched(old self, device, :open)
+  claim @log.has_moved_only_at(old @log, now)
   claim every section: SectionId {
     @is_dark(section)
       == ((old self).is_dark(section) or (result is some(area) and area.has(section)))
@@ -125,6 +126,7 @@ pub fn Grid.close(edit self, device: DeviceId, now: Stamp) -> Closing {
   proved require @is_settled()
 
   claim @is_settled() and @has_switched(old self, device, :closed)
+  claim @log.has_moved_only_at(old @log, now)
   claim every section: SectionId {
     @is_dark(section)
       == if result is :joined(area, upstream) and area.has(section) {
@@ -151,6 +153,7 @@ fn Grid.feed_through(edit self, tie: DeviceId, now: Stamp) -> SectionId? {
   proved require @is_settled() and @network.has_device(tie) and @positions[tie] is :open
 
   claim @is_settled() and @has_switched(old self, tie, :open)
+  claim @log.has_moved_only_at(old @log, now)
   claim every section: SectionId { @is_dark(section) == (old self).is_dark(section) }
   claim if result is some(end) {
     @is_feed_of(tie, end)
@@ -327,6 +330,7 @@ fn Grid.take_as_open(edit self, device: DeviceId, now: Stamp) {
   proved require not is_closed(@positions.items, device)
 
   claim identical(@feeds, old @feeds) and @has_switched(old self, device, :open)
+  claim @log.has_moved_only_at(old @log, now)
   claim every each: DeviceId {
     is_closed(@positions.items, each) == is_closed(old @positions.items, each)
   }
@@ -342,6 +346,7 @@ fn Grid.mark_closed(edit self, device: DeviceId, now: Stamp) {
   proved require @is_feed_of(device, @fed_by(device)) or @has_joined_ends(device)
 
   claim @is_settled()
+  claim @log.has_moved_only_at(old @log, now)
   claim every section: SectionId {
     @head(section) == (old self).head_once_closed(device, section)
   }

@@ -18,6 +18,10 @@ pub type SwitchingLog {
 
 pub fn SwitchingLog.new(network: Network) -> SwitchingLog {
   claim identical(result.network, network)
+  claim every device: DeviceId, time: Stamp {
+    if network.has_device(device) { result.was_closed(device, time) != result.is_open(device) }
+  }
+
   claim every device: DeviceId {
     if network.has_device(device) {
       result.is_open(device) == network.devices[device].is_normally_open
@@ -35,10 +39,7 @@ pub fn SwitchingLog.record_move(edit self, device: DeviceId, now: Stamp) {
     @is_open(each) == ((old self).is_open(each) != (each == device))
   }
 
-  claim every each: DeviceId, time: Stamp {
-    @was_closed(each, time)
-      == ((old self).was_closed(each, time) != (each == device and now <= time))
-  }
+  claim @has_moved_only_at(old self, now)
 
   @moves[device].push(now)
 }
@@ -247,6 +248,14 @@ spec fn SwitchingLog.closed_at(self, time: Stamp) -> [Bool] {
   claim every device: DeviceId { carries(result, device) == @was_closed(device, time) }
 
   range_list(0, @network.devices.size).map(at => @was_closed_by_position(at, time))
+}
+
+// Any moves that `before` doesn't have were made at `now`.
+pub spec fn SwitchingLog.has_moved_only_at(self, before: SwitchingLog, now: Stamp) -> Bool {
+  every device: DeviceId, time: Stamp {
+    has_moved = now <= time and @is_open(device) != before.is_open(device)
+    @was_closed(device, time) == (before.was_closed(device, time) != has_moved)
+  }
 }
 
 // The device is open after its latest move.
