@@ -72,17 +72,38 @@ test "two calls blame a fuse" {
 
 ## What's proved, and what's tested
 
-Proved, for every input:
-- No moment is counted twice for a customer.
-- Handing a customer to another incident counts exactly the time since the last handover, and
-  backdating adds exactly the time that wasn't counted. Neither moves time between incidents.
-- Each incident's share is the time charged to it, and the shares add up to the customers' time.
-- The test of evidence is the one above. It never passes one caller, and never passes a switch or a
-  breaker for one caller beyond a smaller outage.
-- A report that's refused changes nothing.
+Here a section *has power* if some route of closed devices joins it to a substation, and a suspected
+device counts as open. src/routes.stet defines that, apart from any code. The proofs hold for every
+network and every run of reports, and each is followed by where it stops.
 
-Only tested, by examples and by random storms against a slow model: who is out and when, which
-callers are put to the test of evidence, that a blamed device was upstream of them, that histories
-are kept, and that the order of arrival doesn't matter. Turning times into seconds, the file
-formats and the output are only tested too. That the replay never goes back in time is checked as it
-runs.
+- **Reports.** A report is refused just if its name is unknown, and then it changes nothing. Any
+  other is kept as it was given, and has an outcome in each summary from its time on. When it's
+  replayed, a caller is out, a repaired customer has no incident of their own, and a device is left
+  as the crew said. That the order of arrival doesn't matter is only tested.
+- **Upstream.** However the network is switched, following the feeds from any section leads to a
+  substation, along real devices. Which end of a tie is fed through it is only tested.
+- **Who is out.** In a summary, everyone without power is in an incident, and anyone else who is in
+  one has called. That it's the right incident, and an active one, is only tested. So is that a
+  lone caller stays out until a repair or a blame.
+- **Minutes.** No moment is counted twice for a customer, and the incidents' shares add up to the
+  customers' time. During a replay, the time between two reports goes to the incident that each
+  customer was in, and no split, merge or blame takes it away. Only a call can add past time. A
+  blame adds just the moments at which a customer depended on the device, back to the start of the
+  incident that it carries on. That this is the first call, which incident gets the added time, and
+  turning times into seconds are only tested.
+- **Blame.** A device is only blamed on the recorded calls of at least two different people. As the
+  network was switched at each of those calls, the caller had a route to a substation, and had none
+  without that device. That goes by crews' reports, so here a suspected device counts as closed.
+  Recording the calls, choosing the recent ones, and that the farthest device which passes does get
+  blamed are only tested.
+- **Evidence.** The test of evidence is the one above. It never passes a switch or a breaker for one
+  caller beyond a smaller outage. Grouping the callers by smaller outage, and counting the customers
+  behind the device, are only tested.
+
+Histories, the file formats and the output are only tested. So is that a network matches its plan,
+and that a replay finishes without a panic. Checked as it runs: that the replay never goes back in
+time, and that the grid is never told to put a device in the position that it's in.
+
+Besides examples, the tests run random storms on random networks, with clocks that tick by anything
+from a minute to a microsecond. After every report, they compare each history, span, outcome and
+position with a slow model's. They also shuffle the reports, and compare whole summaries.
