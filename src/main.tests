@@ -114,6 +114,25 @@ test "a loop and a report that changes nothing are pointed out" with scenarios {
   })
 }
 
+test "a tie that the network file leaves closed is pointed out" with scenarios {
+  network = "substation north\nbreaker B1 north a\nbreaker B2 north b\nswitch T1 a b\nfuse F1 a ash\ncustomers ash ann\n"
+  expected = """
+    As of 2027-01-06T08:00:00Z: 0 out, 0 min interrupted in all
+
+    Not in their normal position
+      B1 open
+
+    Devices to check
+      B1, T1, B2 make a loop in their normal positions
+
+    """
+  with_tool(() => {
+    write_file("ring", network)
+    write_file("trip", "2027-01-06T08:00:00Z open B1\n")
+    expect run_command("ring trip") == CommandResult { stdout: expected }
+  })
+}
+
 test "the options set the time and the evidence" with scenarios {
   with_tool(() => {
     expect first_line("net calls --as-of 2027-01-06T09:00:00Z")
