@@ -52,6 +52,22 @@ pub fn supplied_through(plan: Plan, breaks: Set<Text>, device: Text) -> Set<Text
   powered(plan, breaks).difference(powered(plan, breaks.union(Set.of([device]))))
 }
 
+// Counts the closed devices that could be opened, one after another, without parting any section
+// from another or from its supply.
+pub fn count_loops(plan: Plan, open: Set<Text>) -> Int {
+  var breaks = open
+  for device in plan.devices {
+    without = breaks.union(Set.of([device.name]))
+    (first, second) = device.ends
+    if reach(plan, [first], without).has(second)
+        or powered(plan, without).has_all(Set.of([first, second])) {
+      breaks = without
+    }
+  }
+
+  breaks.size - open.size
+}
+
 pub fn Model.breaks(self) -> Set<Text> { @open.union(Set.of(@suspects.keys())) }
 
 pub fn Model.section_of(self, name: Text) -> Text {

@@ -2,12 +2,14 @@
 import random
 import ./board
 import ./evidence { Policy }
+import ./formats { EventLine }
 import ./grid { Position }
 import ./incident { Cause, Change, Entry, Incident }
 import ./ledger { IncidentId, Span }
-import ./model { Model, powered, reach, supplied_through }
+import ./model { Model, count_loops, powered, reach, supplied_through }
 import ./network { Kind, Network, Plan, PlannedCustomer, PlannedDevice }
 import ./outages { Event, Interrupted, Summary, Tracker }
+import ./render { render }
 
 data Storm { plan: Plan, policy: Policy, events: List<(Moment, Event)>, end: Moment }
 
@@ -259,6 +261,23 @@ test "the same storms every time, which between them do everything" {
   expect changes.count(change => change is :absorbed(_)) > 300
   expect changes.count(change => change is :confirmed(_)) > 20
   expect outcomes.count(outcome => outcome is :opened_loop) > 100
+}
+
+test "the dispatcher is told of every loop, however it came about" (seed: u64) {
+  Storm { plan, policy, events, .. } = random_storm(seed)
+  var tracker = Tracker(Network(plan), policy), lines = List<EventLine>()
+  for (at, event) in events {
+    lines.push(EventLine { line: tracker.report(at, event), at, event })
+    summary = tracker.summary(at)
+    open = plan.devices.filter(device => match summary.off_normal.get(device.name) {
+      some(position) => position is :open
+      none => device.is_normally_open
+    })
+
+    told = render(summary, lines).count("a loop")
+    opened = summary.outcomes.count((_, outcome) => outcome is :opened_loop)
+    expect told - opened == count_loops(plan, Set.of(open.map(device => device.name)))
+  }
 }
 
 test "the order that reports arrive in doesn't matter" (seed: u64, shuffle: u64) {
