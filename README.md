@@ -65,6 +65,7 @@ test "two calls blame a fuse" {
   between two merges them, and closing one to a live section restores it. An incident keeps the
   minutes that passed while customers were in it.
 - **Loops** are accepted and pointed out, so a crew can close a tie before opening the old supply.
+  So is one that the network file itself has, which is often a tie that lacks the word `open`.
   A device in a loop isn't blamed, since its failure alone would cut nobody off.
 - **Late reports** take effect at their own time, because each summary replays all the reports in
   time order. So to correct a wrong guess, report the real device `open` at a time before the first

@@ -279,6 +279,23 @@ pub fn Grid.area_behind(self, device: DeviceId) -> Area {
   @area_from(@section_fed_by(device) else panic("the device is a feed"))
 }
 
+// Returns the loop that each spare makes, as its devices' names in order along the line.
+pub fn Grid.loops(self) -> List<List<Text>> {
+  var loops = List<List<Text>>()
+  for id: DeviceId, device in @network.devices {
+    if not @is_spare(id) { continue }
+    var near = @feeds.upstream_of(device.ends.0), far = @feeds.upstream_of(device.ends.1)
+    while not near.is_empty() and near.last() == far.last() {
+      _ = near.pop()
+      _ = far.pop()
+    }
+
+    loops.push((near.reversed() + [id] + far).map(each => @network.devices[each].name))
+  }
+
+  loops
+}
+
 // Returns the feeds of all the loops that pass through a feeder.
 pub fn Grid.looped_devices(self, feeder: Area) -> Set<DeviceId> {
   proved require @is_settled() and @is_feeder(feeder)

@@ -51,6 +51,14 @@ test "opening a loop cuts nobody off" {
   expect grid.cut("T1") == "b beech c cedar"
 }
 
+test "a loop has just the devices that power could go around" {
+  network = town()
+  var grid = Grid(network)
+  expect grid.loops().is_empty()
+  for tie in ["T1", "T2"] { _ = grid.join(tie) }
+  expect grid.loops() == [["B1", "S1", "S2", "T1", "B2"], ["S1", "S2", "T2"]]
+}
+
 test "of two dark areas that a tie joins, the one upstream keeps its feed" {
   network = town()
   var grid = Grid(network)

@@ -130,6 +130,9 @@ test "a tie that the network file leaves closed is pointed out" with scenarios {
     write_file("ring", network)
     write_file("trip", "2027-01-06T08:00:00Z open B1\n")
     expect run_command("ring trip") == CommandResult { stdout: expected }
+
+    write_file("pair", "substation north\nsubstation south\nbreaker B1 north south\n")
+    expect run_command("pair trip").stdout.ends_with("\n  B1 makes a loop in its normal position\n")
   })
 }
 

@@ -43,6 +43,8 @@ pub data Summary {
   incident_seconds: Map<IncidentId, Int>,
   // The devices that aren't in their normal position.
   off_normal: Map<Text, Position>,
+  // The devices of each loop that's there before any report. Often one should be normally open.
+  normal_loops: List<List<Text>>,
   // What each report did, by its number.
   outcomes: Map<Int, Outcome>,
 }
@@ -105,6 +107,7 @@ pub fn Tracker.summary(self, as_of: Moment) -> Summary {
 
   reports = @reports.filter(report => report.stamp.at <= as_of).sorted_by(report => report.stamp)
   var board = Board(@network, @policy, reports.first()?.stamp.at else as_of)
+  normal_loops = board.grid.loops()
   var outcomes = Map<Int, Outcome>()
   for done, report in reports {
     invariant every each in reports[..done] { outcomes.has(each.stamp.report) }
@@ -135,6 +138,7 @@ pub fn Tracker.summary(self, as_of: Moment) -> Summary {
     customers: interrupted_customers(board),
     incident_seconds: ledger.seconds_by_incident(board.accounts.items),
     off_normal,
+    normal_loops,
     outcomes,
   }
 }

@@ -22,8 +22,10 @@ pub fn render(summary: Summary, events: [EventLine]) -> Text {
   }
 
   moved = summary.off_normal.map((name, position) => "{name} {position}")
+  loops = summary.normal_loops.map(normal_loop_line)
   text.add(block("Customers", summary.customers.map(customer_line)))
   text.add(block("Not in their normal position", moved))
+  text.add(block("Devices to check", loops))
   text.add(block("Reports to check", warnings(summary, events)))
   text
 }
@@ -71,6 +73,11 @@ fn customer_line(name: Text, customer: Interrupted) -> Text {
 
   if customer.incident is some(id) { line.add(", still out in {Int(id)}") }
   line
+}
+
+fn normal_loop_line(devices: List<Text>) -> Text {
+  if devices is [only] { return "{only} makes a loop in its normal position" }
+  "{devices.join(", ")} make a loop in their normal positions"
 }
 
 fn warnings(summary: Summary, events: [EventLine]) -> List<Text> {
