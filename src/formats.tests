@@ -44,6 +44,11 @@ test "a mistake in an event file is refused, with its line" {
   ) fails BadLine { line: 1, mistake: :event }
 }
 
+test "a comment ends with its line, even if that's a lone carriage return" {
+  events = parse_events("# Storm\r1970-01-01T00:01:00Z open F1\r")
+  expect events.map(each => (each.line, each.event)) == [(2, :open("F1"))]
+}
+
 test "any text is either read or refused" (text: Text) {
   _ = parse_plan(text) catch e { expect e.line <= text.lines().size }
   _ = parse_events(text) catch e { expect e.line <= text.lines().size }
