@@ -49,6 +49,20 @@ test "a comment ends with its line, even if that's a lone carriage return" {
   expect events.map(each => (each.line, each.event)) == [(2, :open("F1"))]
 }
 
+fn with_any_endings(lines: [Str]) -> Text {
+  lines.map(line => line + each("\n", "\r\n", "\r")).join("")
+}
+
+test "how each line ends doesn't change a network" {
+  lines = ["substation north  # by the river", "customers north ann", "customers north bo"]
+  expect parse_plan(with_any_endings(lines)) == parse_plan(lines.join("\n"))
+}
+
+test "how each line ends doesn't change the events, or their lines" {
+  lines = ["# Storm", "1970-01-01T00:01:00Z open F1  # blown", " ", "1970-01-01T00:02:00Z close F1"]
+  expect parse_events(with_any_endings(lines)) == parse_events(lines.join("\n"))
+}
+
 test "any text is either read or refused" (text: Text) {
   _ = parse_plan(text) catch e { expect e.line <= text.lines().size }
   _ = parse_events(text) catch e { expect e.line <= text.lines().size }
