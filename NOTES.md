@@ -40,5 +40,6 @@
 - A dark area with no customers is an incident too.
 - Time is counted in whole seconds, with each moment rounded down.
 - A network is refused unless every section has power with the devices in their normal positions.
+- A line of either file can end in LF, CR LF or CR.
 - A bad line or an unknown name stops the command before it prints anything, since totals without
   that report would be wrong.

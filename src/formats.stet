@@ -74,10 +74,10 @@ fn parse_event(words: [Str]) -> Event? {
   }
 }
 
-// Returns the lines that have any words, each with its number.
+// Returns the lines that have any words, each with its number. A line ends in LF, CR LF or CR.
 fn numbered_lines(text: Str) -> List<(Int, List<Str>)> {
   var lines = List<(Int, List<Str>)>()
-  for index, line in text.trim_prefix("\u{feff}").lines() {
+  for index, line in text.lines().flat_map(each => each.split('\r').list()) {
     var words = line.words().list()
     if words.find_where(word => word.starts_with("#")) is some(comment) { words.truncate(comment) }
     if not words.is_empty() { lines.push((index + 1, words)) }

@@ -64,6 +64,7 @@ test "how each line ends doesn't change the events, or their lines" {
 }
 
 test "any text is either read or refused" (text: Text) {
-  _ = parse_plan(text) catch e { expect e.line <= text.lines().size }
-  _ = parse_events(text) catch e { expect e.line <= text.lines().size }
+  lines = text.replace("\r\n", "\n").replace("\r", "\n").lines().size
+  _ = parse_plan(text) catch e { expect e.line <= lines }
+  _ = parse_events(text) catch e { expect e.line <= lines }
 }
