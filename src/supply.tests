@@ -1,18 +1,25 @@
-import ./town { town }
+import random
+import ./network { Plan }
+import ./town { device, town }
 
 fn stamp(n: Int) -> Stamp { Stamp { at: Moment.from_seconds(n), report: n } }
 
-// Moves the devices at times 1, 2 and so on, and lists who `name` supplied at each time from 0.
-fn supplied(name: Str, moved: [Str]) -> List<Text> {
-  network = town()
+// Moves the devices at times 1, 2 and so on, and returns who `name` supplied from time 0.
+fn periods_of(network: Network, name: Str, moved: [Str]) -> List<Period> {
   var log = SwitchingLog(network)
   for at, each in moved {
     log.record_move(network.find_device(each) else panic("no {each}"), stamp(at + 1))
   }
 
-  device = network.find_device(name) else panic("no {name}")
+  asked = network.find_device(name) else panic("no {name}")
+  log.periods(asked, stamp(0), stamp(moved.size + 1))
+}
+
+// Lists the sections that `name` supplied at each time.
+fn supplied(name: Str, moved: [Str]) -> List<Text> {
+  network = town()
   var lines = List<Text>()
-  for period in log.periods(device, stamp(0), stamp(moved.size + 1)) {
+  for period in periods_of(network, name, moved) {
     names = period.sections.map(section => network.sections[section].name).sorted().join(" ")
     lines.grow_by(period.until.report - period.from.report, names)
   }
@@ -31,4 +38,36 @@ test "nobody depends on a device while it's in a loop, or has no supply itself" 
 
 test "a device that's fed from its other end supplies the other side" {
   expect supplied("S2", ["T1", "S1"]) == ["c cedar", "", "b beech"]
+}
+
+// Each period costs a search, so this is what keeps a blame from slowing down in a busy hour.
+test "switching away from a device's supply doesn't cut its time into periods" (seed: u64) {
+  // In this tree, Dn feeds section n from its parent.
+  var rng = random.new(seed)
+  parents = List.filled_by(30, n => if n == 0 { 0 } else { rng.below(n) })
+  var plan = Plan { substations: ["0"] }
+  for n in 1..parents.size {
+    plan.devices.push(device(:switch, "D{n}", "{parents[n]}", "{n}"))
+  }
+
+  rng.shuffle(edit plan.devices)
+
+  // The sections that matter are those behind the device, and those on its way to the substation.
+  asked = 1 + rng.below(parents.size - 1)
+  var near = Set.of([asked]), above = asked
+  for n in asked..parents.size {
+    if near.has(parents[n]) { near.add(n) }
+  }
+
+  while above > 0 {
+    above = parents[above]
+    near.add(above)
+  }
+
+  var elsewhere = List<Text>()
+  for n, parent in parents {
+    if not near.has(parent) { elsewhere.push("D{n}") }
+  }
+
+  expect periods_of(Network(plan), "D{asked}", elsewhere.map(name => name[..])).size == 1
 }
