@@ -292,7 +292,7 @@ fn Board.blame(edit self, verdict: Verdict) {
   @grid.suspect(verdict.device)
   @assign(@grid.area_behind(verdict.device), id)
   prove has_same_past(before, self)
-  periods = @grid.log.periods(verdict.device, verdict.guesses[0].since, @now)
+  periods = @grid.log.periods(verdict.device, verdict.guesses[0].since, @now, @grid.feeds)
   prove every customer: CustomerId, moment: Moment {
     if moment < @now.at {
       before.is_cut_off_by(verdict, customer, moment)

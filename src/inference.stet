@@ -111,7 +111,7 @@ fn admit(grid: Grid, device: DeviceId, witnesses: [Witness], now: Stamp) -> List
   admitted.sort_by(witness => witness.guess.since)
   proof permutation_distinct(admitted, unsorted, witness => witness.guess.suspect)
   prove every witness in admitted { stayed_closed(grid, device, witness.guess.since) }
-  periods = grid.log.periods(device, admitted[0].guess.since, now.just_after())
+  periods = grid.log.periods(device, admitted[0].guess.since, now.just_after(), grid.feeds)
   prove stayed_closed(grid, device, admitted[0].guess.since)
   prove every period in periods {
     grid.log.is_right(period, device) and stayed_closed(grid, device, period.from)

@@ -1,6 +1,7 @@
 // Remembers how the network was switched, to say who depended on a device at an earlier time.
 part proofs/supply
 
+import ./feeds { Feeds }
 import ./network { DeviceId, Network, SectionId }
 import ./routes { Route, carries, depends_on, has_supply, is_route, other_end }
 import ./stamp { Stamp }
@@ -55,8 +56,15 @@ pub fn SwitchingLog.has_moved_since(self, device: DeviceId, since: Stamp) -> Boo
 }
 
 // Returns who a device supplied from `start` until `end`, in order and with no gaps. The device
-// has to have been closed all that time.
-pub fn SwitchingLog.periods(self, device: DeviceId, start: Stamp, end: Stamp) -> List<Period> {
+// has to have been closed all that time. `guide` says where to look for a substation first, and
+// changes only how long this takes.
+pub fn SwitchingLog.periods(
+  self,
+  device: DeviceId,
+  start: Stamp,
+  end: Stamp,
+  guide: Feeds,
+) -> List<Period> {
   claim every period in result {
     start <= period.from < period.until <= end and @is_right(period, device)
   }
@@ -84,8 +92,8 @@ pub fn SwitchingLog.periods(self, device: DeviceId, start: Stamp, end: Stamp) ->
     }
 
     var until = end
-    first_side = @cut_off(first, device, from, edit until)
-    second_side = @cut_off(second, device, from, edit until)
+    first_side = @cut_off(first, device, from, guide, edit until)
+    second_side = @cut_off(second, device, from, guide, edit until)
     spec sides = Sides { first: first_side, second: second_side }
     sections = match (first_side, second_side) {
       (some(beyond), none) | (none, some(beyond)) => beyond
@@ -115,6 +123,7 @@ fn SwitchingLog.cut_off(
   start: SectionId,
   without: DeviceId,
   time: Stamp,
+  guide: Feeds,
   edit until: Stamp,
 ) -> Set<SectionId>? {
   proved require time < until and @network.has_section(start)
@@ -125,11 +134,11 @@ fn SwitchingLog.cut_off(
   }
 
   spec limit = until
-  var found = Set.of([start]), waiting: List<SectionId> = [start]
-  while waiting.pop() is some(section) {
+  var found = Set.of([start]), waiting = Deque<SectionId>.of([start])
+  while waiting.pop_front() is some(section) {
     // All that's found has supply just if `start` has. Nothing leads out of what's been explored.
     invariant time < until <= limit and found.has(start)
-    invariant every each in waiting { found.has(each) }
+    invariant every each in waiting.items() { found.has(each) }
     invariant every each: SectionId, later: Stamp {
       if found.has(each) and time <= later < until {
         is_linked(@network, @closed_at(later), without, start, each)
@@ -137,7 +146,7 @@ fn SwitchingLog.cut_off(
     }
 
     invariant every each: SectionId, later: Stamp {
-      if found.has(each) and not waiting.has(each) and time <= later < until {
+      if found.has(each) and not waiting.items().has(each) and time <= later < until {
         is_explored(@network, @closed_at(later), without, found, each)
       }
     }
@@ -158,7 +167,7 @@ fn SwitchingLog.cut_off(
 
     for at, device in @network.sections[section].devices {
       invariant time < until <= limit and found.has(start) and found.has(section)
-      invariant every each in waiting { found.has(each) }
+      invariant every each in waiting.items() { found.has(each) }
       invariant every each: SectionId, later: Stamp {
         if found.has(each) and time <= later < until {
           is_linked(@network, @closed_at(later), without, start, each)
@@ -166,7 +175,10 @@ fn SwitchingLog.cut_off(
       }
 
       invariant every each: SectionId, later: Stamp {
-        if found.has(each) and not waiting.has(each) and each != section and time <= later < until {
+        if found.has(each)
+            and not waiting.items().has(each)
+            and each != section
+            and time <= later < until {
           is_explored(@network, @closed_at(later), without, found, each)
         }
       }
@@ -190,7 +202,11 @@ fn SwitchingLog.cut_off(
       }
 
       found.add(beyond)
-      waiting.push(beyond)
+      if guide.of(section)?.device == device {
+        waiting.push_front(beyond)
+      } else {
+        waiting.push_back(beyond)
+      }
     }
   }
 

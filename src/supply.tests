@@ -12,7 +12,7 @@ fn periods_of(network: Network, name: Str, moved: [Str]) -> List<Period> {
   }
 
   asked = network.find_device(name) else panic("no {name}")
-  log.periods(asked, stamp(0), stamp(moved.size + 1))
+  log.periods(asked, stamp(0), stamp(moved.size + 1), network.normal_feeds())
 }
 
 // Lists the sections that `name` supplied at each time.
