@@ -6,8 +6,8 @@ power exactly once. A small command replays an event file through it.
 
 ## The command
 
-    stet build
-    tmp/main example/town.network example/storm.events
+    stet build src/outages/main.stet -o tmp/outages
+    tmp/outages example/town.network example/storm.events
 
 That prints each incident with its history, and each customer's minutes
 ([example/storm.out](example/storm.out)). It counts up to the latest event, or to `--as-of TIME`.
@@ -31,12 +31,13 @@ An **event file** has reports in the order they arrived, each with the time that
 
 ## The library
 
-Start at src/outages.stet. Read a network from text, or fill in a `network.Plan` yourself.
+Add this folder to your project with `stet add FOLDER utility/outages`, and start at outages.stet.
+Read a network from text, or fill in a `network.Plan` yourself.
 
 ```stet
-import ./formats
-import ./network { Network }
-import ./outages { Tracker }
+import utility/outages { Tracker }
+import utility/outages/formats
+import utility/outages/network { Network }
 
 test "two calls blame a fuse" {
   plan = formats.parse_plan("substation north\nfuse F1 north ash\ncustomers ash ann bo cy")

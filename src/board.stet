@@ -11,7 +11,7 @@ import ./inference {
   is_justified, is_suspect_for, is_under, place_of,
 }
 import ./ledger { Account, IncidentId, Span, is_charged }
-import ./network { CustomerId, DeviceId, Network, SectionId, has_no_repeats }
+import ../network { CustomerId, DeviceId, Network, SectionId, has_no_repeats }
 import ./stamp { Stamp }
 import ./supply { Period }
 

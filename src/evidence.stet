@@ -3,7 +3,7 @@
 // The calls behind a device are grouped by branch: those that one device farther downstream would
 // explain, or a single customer's. The busiest branch says nothing against the device, however many
 // calls it has, so only the callers outside it count.
-import ./network { Kind }
+import ../network { Kind }
 
 pub type Window = Duration where it >= 0s
 pub type CustomersPerCaller = Int where it >= 1

@@ -1,6 +1,6 @@
 // Which way is upstream. A section has at most one feed, and following the feeds never goes round
 // in a circle, so it ends at a section that has none.
-import ./network { DeviceId, SectionId }
+import ../network { DeviceId, SectionId }
 
 // The device that a section is supplied through, and the section on its other side.
 pub data Feed { device: DeviceId, from: SectionId }

@@ -6,7 +6,7 @@
 part proofs/grid
 
 import ./feeds { Feed, Feeds, behind_is_transitive }
-import ./network { Device, DeviceId, Network, SectionId, has_no_repeats }
+import ../network { Device, DeviceId, Network, SectionId, has_no_repeats }
 import ./routes { Route, has_supply, is_route, other_end }
 import ./stamp { Stamp }
 import ./supply { SwitchingLog }

@@ -4,7 +4,7 @@ part proofs/inference
 import ./evidence { Policy, is_enough }
 import ./grid { Area, Grid, is_closed, path_is_of_feeds, upstream_is_in_the_feeder }
 import ./ledger { IncidentId }
-import ./network { CustomerId, DeviceId, SectionId }
+import ../network { CustomerId, DeviceId, SectionId }
 import ./stamp { Stamp }
 import ./supply { Period }
 

@@ -4,8 +4,8 @@ import ./board { Outcome }
 import ./evidence { Policy }
 import ./incident { Call, Cause, Change, Entry, Incident }
 import ./ledger { IncidentId, Span }
-import ./network { Plan }
-import ./outages { Event }
+import ../network { Plan }
+import ../outages { Event }
 
 // A step is a position in the list of events, which are given in the order that they happened.
 pub data Model {

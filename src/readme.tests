@@ -1,7 +1,7 @@
-// The example in README.md.
-import ./formats
-import ./network { Network }
-import ./outages { Tracker }
+// The example in README.md. Inside its own folder, the library has no scope in its name.
+import outages { Tracker }
+import outages/formats
+import outages/network { Network }
 
 test "two calls blame a fuse" {
   plan = formats.parse_plan("substation north\nfuse F1 north ash\ncustomers ash ann bo cy")

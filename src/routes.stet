@@ -1,6 +1,6 @@
 // What it means to have power, for claims to use. It goes by the wires alone, and knows nothing of
 // feeds or areas. `closed` says of each device whether it carries power.
-import ./network { DeviceId, Network, SectionId }
+import ../network { DeviceId, Network, SectionId }
 
 pub spec data Route { devices: List<DeviceId> }
 

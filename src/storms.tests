@@ -2,14 +2,14 @@
 import random
 import ./board
 import ./evidence { Policy }
-import ./formats { EventLine }
+import ../formats { EventLine }
 import ./grid { Position }
 import ./incident { Cause, Change, Entry, Incident }
 import ./ledger { IncidentId, Span }
 import ./model { Model, count_loops, powered, reach, supplied_through }
-import ./network { Kind, Network, Plan, PlannedCustomer, PlannedDevice }
-import ./outages { Event, Interrupted, Summary, Tracker }
-import ./render { render }
+import ../network { Kind, Network, Plan, PlannedCustomer, PlannedDevice }
+import ../outages { Event, Interrupted, Summary, Tracker }
+import ./outages/render { render }
 
 data Storm { plan: Plan, policy: Policy, events: List<(Moment, Event)>, end: Moment }
 

@@ -2,7 +2,7 @@
 part proofs/supply
 
 import ./feeds { Feeds }
-import ./network { DeviceId, Network, SectionId }
+import ../network { DeviceId, Network, SectionId }
 import ./routes { Route, carries, depends_on, has_supply, is_route, other_end }
 import ./stamp { Stamp }
 

@@ -1,5 +1,5 @@
 import random
-import ./network { Plan }
+import ../network { Plan }
 import ./town { device, town }
 
 fn stamp(n: Int) -> Stamp { Stamp { at: Moment.from_seconds(n), report: n } }

@@ -7,7 +7,7 @@
 //             ash   beech  cedar   dale         T2 joins a to c.
 //
 // Each lateral has three customers, such as ash1, ash2 and ash3.
-import ./network { Kind, Network, Plan, PlannedCustomer, PlannedDevice }
+import ../network { Kind, Network, Plan, PlannedCustomer, PlannedDevice }
 
 pub fn town() -> Network {
   var plan = Plan { substations: ["north", "south"] }

@@ -1,7 +1,7 @@
 #!/bin/sh
 # Adds the library to a new project, as README.md says to, and runs a program there that calls it.
 set -eu
-library=$(cd "$(dirname "$0")/.." && pwd)
+library=$PWD
 work=$(mktemp -d)
 trap 'rm -rf "$work"' EXIT
 
@@ -10,8 +10,9 @@ cd "$work/desk"
 stet add "$library" utility/outages
 
 cat > src/main.stet <<'END'
-import utility/outages { Network, Tracker }
+import utility/outages { Tracker }
 import utility/outages/formats
+import utility/outages/network { Network }
 
 fn main() {
   plan = formats.parse_plan("substation north\nfuse F1 north ash\ncustomers ash ann bo cy")

@@ -2,6 +2,9 @@
 # Replays a busy hour at a substation whose 10 feeders and 50,000 customers share a main breaker.
 # That takes under a second, and the limit is loose enough for a slow machine.
 set -eu
+work=$(mktemp -d)
+trap 'rm -rf "$work"' EXIT
+cd "$work"
 
 awk 'BEGIN {
   print "substation north"

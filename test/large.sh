@@ -2,6 +2,9 @@
 # Replays a storm across a large utility, with its reports in reverse order, and checks the total.
 # There are 500 feeders, each with 50 laterals of 20 customers: half a million in all.
 set -eu
+work=$(mktemp -d)
+trap 'rm -rf "$work"' EXIT
+cd "$work"
 
 awk 'BEGIN {
   for (f = 0; f < 500; f++) {

@@ -1,7 +1,10 @@
 #!/bin/sh
-# Replays the README's example through the built program, $PROGRAM. It runs in an empty folder.
+# Replays the README's example through the built program, $PROGRAM.
 set -eu
-example=$(dirname "$0")/../example
+example=$PWD/example
+work=$(mktemp -d)
+trap 'rm -rf "$work"' EXIT
+cd "$work"
 
 "$PROGRAM" "$example/town.network" "$example/storm.events" > out
 diff "$example/storm.out" out

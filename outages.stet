@@ -2,14 +2,35 @@
 //
 // A summary is worked out afresh from the reports, in the order that things happened. So a late
 // report needs no correction, and can't be counted on top of what was known without it.
-import ./board { Action, Board, Outcome, counts_just_those_who_are_out }
-import ./evidence { Policy }
-import ./grid { Grid, Position, position_in }
-import ./incident { Incident }
-import ./ledger { IncidentId, Span }
+pub module
+
+import ./src/board { Action, Board, counts_just_those_who_are_out }
+import ./src/evidence
+import ./src/grid { Grid, position_in }
+import ./src/incident
+import ./src/ledger
 import ./network { Customer, CustomerId, DeviceId, Network }
-import ./routes { has_supply }
-import ./stamp { Stamp }
+import ./src/routes { has_supply }
+import ./src/stamp { Stamp }
+
+// Blaming is the only way for a device to become a suspect, so every suspect has had a fair
+// verdict.
+claim never uses Grid.suspect except [Board.blame]
+
+// What a Tracker takes, and what a Summary holds.
+pub type Policy = evidence.Policy
+pub type Window = evidence.Window
+pub type CustomersPerCaller = evidence.CustomersPerCaller
+pub type Incident = incident.Incident
+pub type IncidentId = ledger.IncidentId
+pub type Cause = incident.Cause
+pub type Status = incident.Status
+pub type Entry = incident.Entry
+pub type Change = incident.Change
+pub type Call = incident.Call
+pub type Span = ledger.Span
+pub type Position = grid.Position
+pub type Outcome = board.Outcome
 
 pub type Event =
   | call(customer: Text)    // The customer says that their lights are out.

@@ -1,5 +1,5 @@
 import ./network { Plan, PlannedCustomer }
-import ./town { device, town }
+import ./src/town { device, town }
 
 fn minute(n: Int) -> Moment { Moment.from_seconds(n * 60) }
 fn id(n: Int) -> IncidentId { IncidentId(n) }

@@ -1,5 +1,7 @@
 // Reads network files and event files. In both, a line is a list of words, and a word that begins
 // with # starts a comment.
+pub module
+
 import time
 import ./network { Kind, Plan, PlannedCustomer, PlannedDevice }
 import ./outages { Event }

@@ -3,19 +3,12 @@
 // Replays an event file through the library, and prints the incidents and the customers' minutes.
 import cli
 import io
+import outages { CustomersPerCaller, Policy, Tracker, Window }
 import system
 import time { Timestamp }
-import ./board
-import ./evidence { CustomersPerCaller, Policy, Window }
-import ./formats { EventLine }
-import ./grid
-import ./network { Network }
-import ./outages { Tracker }
+import outages/formats { EventLine }
+import outages/network { Network }
 import ./render { render }
-
-// Blaming is the only way for a device to become a suspect, so every suspect has had a fair
-// verdict.
-claim never uses grid.Grid.suspect except [board.Board.blame]
 
 // Groups outage calls into incidents, and counts each customer's minutes without power.
 data Options {

@@ -1,9 +1,7 @@
 // Writes a summary for a dispatcher to read.
+import outages { Change, Incident, IncidentId, Interrupted, Summary }
 import time { Timestamp }
-import ./formats { EventLine }
-import ./incident { Change, Incident }
-import ./ledger { IncidentId }
-import ./outages { Interrupted, Summary }
+import outages/formats { EventLine }
 
 // `events` are those that were reported, in the order that they were.
 pub fn render(summary: Summary, events: [EventLine]) -> Text {

@@ -1,6 +1,8 @@
 // The fixed layout of a network: sections of line, the devices that join them, and the customers
-// on them. How it's switched at the moment is in grid.stet.
-import ./feeds { Feed, Feeds }
+// on them. How it's switched at the moment is in src/grid.stet.
+pub module
+
+import ./src/feeds { Feed, Feeds }
 
 pub table Kind {
   breaker
@@ -44,24 +46,30 @@ pub PlanError is Shown {
   }
 }
 
-pub type SectionId = index of Network.sections
-pub type DeviceId = index of Network.devices
-pub type CustomerId = index of Network.customers
+internal type SectionId = index of Network.sections
+internal type DeviceId = index of Network.devices
+internal type CustomerId = index of Network.customers
 
-pub data Section {
+internal data Section {
   name: Text,
   is_substation: Bool = false,
   devices: List<DeviceId> = [],
   customers: List<CustomerId> = [],
 }
 
-pub data Device { kind: Kind, name: Text, ends: (SectionId, SectionId), is_normally_open: Bool }
-pub data Customer { name: Text, section: SectionId }
+internal data Device {
+  kind: Kind,
+  name: Text,
+  ends: (SectionId, SectionId),
+  is_normally_open: Bool,
+}
+
+internal data Customer { name: Text, section: SectionId }
 
 pub type Network {
-  pub readonly sections: List<Section> = [],
-  pub readonly devices: List<Device> = [],
-  pub readonly customers: List<Customer> = [],
+  internal readonly sections: List<Section> = [],
+  internal readonly devices: List<Device> = [],
+  internal readonly customers: List<Customer> = [],
   section_ids: Map<Text, SectionId> = Map(),
   device_ids: Map<Text, DeviceId> = Map(),
   customer_ids: Map<Text, CustomerId> = Map(),
@@ -121,7 +129,7 @@ pub fn Network.new(plan: Plan) -> Network fails PlanError {
   network
 }
 
-pub fn Network.find_device(self, name: Str) -> DeviceId? {
+internal fn Network.find_device(self, name: Str) -> DeviceId? {
   claim every id: DeviceId {
     (result == id) == (@has_device(id) and @devices[id].name == name)
   }
@@ -129,7 +137,7 @@ pub fn Network.find_device(self, name: Str) -> DeviceId? {
   try @device_ids.get(name)
 }
 
-pub fn Network.find_customer(self, name: Str) -> CustomerId? {
+internal fn Network.find_customer(self, name: Str) -> CustomerId? {
   claim every id: CustomerId {
     (result == id) == (@has_customer(id) and @customers[id].name == name)
   }
@@ -137,7 +145,7 @@ pub fn Network.find_customer(self, name: Str) -> CustomerId? {
   try @customer_ids.get(name)
 }
 
-pub fn Network.customers_on(self, sections: [SectionId]) -> List<CustomerId> {
+internal fn Network.customers_on(self, sections: [SectionId]) -> List<CustomerId> {
   claim every customer in result {
     @has_customer(customer) and sections.has(@customers[customer].section)
   }
@@ -157,13 +165,13 @@ pub fn Network.customers_on(self, sections: [SectionId]) -> List<CustomerId> {
 }
 
 // Returns the section on the other side of a device.
-pub fn Network.across(self, device: DeviceId, from: SectionId) -> SectionId {
+internal fn Network.across(self, device: DeviceId, from: SectionId) -> SectionId {
   (first, second) = @devices[device].ends
   if from == first { second } else { first }
 }
 
 // Finds the device that supplies each section while every device is in its normal position.
-pub fn Network.normal_feeds(self) -> Feeds fails PlanError {
+internal fn Network.normal_feeds(self) -> Feeds fails PlanError {
   claim if succeeds { @is_fed_by(result) }
   claim if succeeds {
     every id: SectionId {
@@ -231,21 +239,21 @@ fn Network.add_customer(edit self, planned: PlannedCustomer) fails PlanError {
   @sections[section].customers.push(id)
 }
 
-pub spec fn Network.has_section(self, id: SectionId) -> Bool { Int(id) < @sections.size }
-pub spec fn Network.has_device(self, id: DeviceId) -> Bool { Int(id) < @devices.size }
-pub spec fn Network.has_customer(self, id: CustomerId) -> Bool { Int(id) < @customers.size }
+internal spec fn Network.has_section(self, id: SectionId) -> Bool { Int(id) < @sections.size }
+internal spec fn Network.has_device(self, id: DeviceId) -> Bool { Int(id) < @devices.size }
+internal spec fn Network.has_customer(self, id: CustomerId) -> Bool { Int(id) < @customers.size }
 
-pub spec fn Network.touches(self, device: DeviceId, section: SectionId) -> Bool {
+internal spec fn Network.touches(self, device: DeviceId, section: SectionId) -> Bool {
   @has_device(device) and (@devices[device].ends.0 == section or @devices[device].ends.1 == section)
 }
 
-pub spec fn Network.joins(self, device: DeviceId, one: SectionId, other: SectionId) -> Bool {
+internal spec fn Network.joins(self, device: DeviceId, one: SectionId, other: SectionId) -> Bool {
   @has_device(device)
     and (@devices[device].ends == (one, other) or @devices[device].ends == (other, one))
 }
 
 // Just the substations have no feed, so the feeds lead to them, and do so along real devices.
-pub spec fn Network.is_fed_by(self, feeds: Feeds) -> Bool {
+internal spec fn Network.is_fed_by(self, feeds: Feeds) -> Bool {
   feeds.size() == @sections.size and every id: SectionId {
     if @has_section(id) {
       match feeds.feed(id) {
@@ -287,10 +295,10 @@ proof fn supply_comes_from_upstream(
   }
 }
 
-pub spec fn Network.is_on(self, customer: CustomerId, section: SectionId) -> Bool {
+internal spec fn Network.is_on(self, customer: CustomerId, section: SectionId) -> Bool {
   @has_customer(customer) and @customers[customer].section == section
 }
 
-pub spec fn has_no_repeats<T: Exact + Equal>(items: [T]) -> Bool {
+internal spec fn has_no_repeats<T: Exact + Equal>(items: [T]) -> Bool {
   every j in 0..items.size, i in 0..j { items[i] != items[j] }
 }
