@@ -126,12 +126,21 @@ pub fn Tracker.summary(self, as_of: Moment) -> Summary {
 
   claim result.incident_seconds.values().sum() == seconds_of(result.customers)
 
+  // Whoever is still out has all the time from the last report to `as_of`, under their incident.
+  claim every id: CustomerId, moment: Moment {
+    if @network.has_customer(id) and is_after_the_last(@reports, moment, as_of) {
+      is_shown_out_at(result, @network.customers[id], moment)
+    }
+  }
+
   reports = @reports.filter(report => report.stamp.at <= as_of).sorted_by(report => report.stamp)
   var board = Board(@network, @policy, reports.first()?.stamp.at else as_of)
   normal_loops = board.grid.loops()
   var outcomes = Map<Int, Outcome>()
   for done, report in reports {
     invariant every each in reports[..done] { outcomes.has(each.stamp.report) }
+
+    invariant if done > 0 { board.now == reports[done - 1].stamp }
 
     // This is what lets the board's claims reach the summary.
     invariant board.is_sound() and identical(board.grid.network, @network)
@@ -251,6 +260,18 @@ spec fn is_shown_rightly(network: Network, summary: Summary, customer: Customer)
   has_power = has_supply(network, closed_devices(network, summary.off_normal), customer.section)
   shown = summary.customers.get(customer.name) else return has_power
   if has_power { shown.incident is none or shown.has_called } else { shown.incident is not none }
+}
+
+spec fn is_after_the_last(reports: [Report], moment: Moment, as_of: Moment) -> Bool {
+  moment < as_of
+    and (any report in reports { report.stamp.at <= moment })
+    and every report in reports { report.stamp.at <= moment or report.stamp.at > as_of }
+}
+
+spec fn is_shown_out_at(summary: Summary, customer: Customer, moment: Moment) -> Bool {
+  shown = summary.customers.get(customer.name) else return true
+  shown.incident is none
+    or (shown.incident is some(id) and ledger.is_charged(shown.spans, moment, id))
 }
 
 spec fn closed_devices(network: Network, off_normal: Map<Text, Position>) -> [Bool] {

@@ -34,7 +34,7 @@ pub type Board {
   // A customer who has one of these stays in it even while their area is dark too.
   service_incidents: SideTable<CustomerId, IncidentId?>,
   policy: Policy,
-  now: Stamp,
+  pub readonly now: Stamp,
 }
   claim @area_incidents.items.size == @grid.network.sections.size
   claim @accounts.items.size == @grid.network.customers.size
