@@ -154,12 +154,6 @@ fn SwitchingLog.cut_off(
     if @network.sections[section].is_substation {
       prove every later: Stamp {
         has_supply(@network, routes.without(@closed_at(later), without), section)
-      } by {
-        routes.a_substation_has_supply(
-          @network,
-          routes.without(@closed_at(later), without),
-          section,
-        )
       }
 
       return none
