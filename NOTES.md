@@ -1,13 +1,29 @@
 # Notes
 
 ## Open questions
+The examples are on example/town.network.
+- Should restoring an area end the guesses inside it? Here a lone caller stays out until a repair,
+  and a suspected device until it's closed, since a forgotten customer is worse than a wasted visit.
+  But their minutes run on. If ann calls at 08:05, and F1 is reported open at 08:30 and closed at
+  09:00, she has 1,435 minutes by 08:00 the next day. The same goes for a suspected F3 when B1 is
+  then found tripped, and closed.
+- Should a wrong guess end, and give back its minutes, when crews find the real failures? Here it
+  lasts until the suspected device is closed, and its minutes stay. If F1 and F3 blow and get B1
+  blamed, replacing both restores nobody. Only a report that they were open before the first call
+  takes the minutes back.
+- Should a call made at the moment of a restoration count as before it? Here the order of arrival
+  decides, so a late "call ann" with the same time as "close F1" leaves her out until a repair.
+  That's likely if times are only given to the minute.
+- Should closing a device that was never reported open clear the calls against it? Here it changes
+  nothing. If ann calls at 08:00, F1 is replaced at 08:10 and abe calls at 08:50, F1 is blamed from
+  08:00.
+- Should one call that a device can't explain keep a whole incident from counting against it? Here
+  it does. If S1 is suspected, dan calls from behind an open B2 and T1 then joins the two, later
+  calls from ash get F1 blamed, and not B1. The alternative is to leave out just dan's call.
+- Should a repeated call be fresh evidence? Here it isn't. If ann calls at 08:00 and 09:30, and abe
+  at 09:31, they stay two lone callers.
 - When did the neighbors' lights go out? The spec doesn't say. They're counted from the first call
   that led to the blame, and not from the later call that tipped it.
-- Does closing a device restore a lone caller behind it? Here it doesn't, unless that device was
-  blamed for the call. The caller stays out until a crew reports a repair, since a forgotten
-  customer is worse than a wasted visit.
-- Should a wrong guess give back its minutes? Closing a suspected device ends its incident, and the
-  presumed minutes stay. Only a late report of what really opened takes them back.
 
 ## Rules that must always hold
 1. Every minute that a customer is without power is counted once, under one incident, however
@@ -18,11 +34,12 @@
    called.
 4. One caller never gets a device blamed, however often they call, and a smaller outage plus one
    stray caller never gets a switch or a breaker blamed.
-5. A report that arrives late gives the same outages and minutes as if it had come on time.
+5. A report that arrives late gives the same outages and minutes as if it had come on time, after
+   any others of the same moment.
 6. An incident that's split, merged or restored keeps its history and its minutes.
 
 ## Other rules
-- Reports of the same moment take effect in the order they arrived. One after `as_of` is left out.
+- A report after `as_of` is left out.
 - An incident has the number of the report that began it, counting from 1. A late report can explain
   that one away, and `Summary.outcomes` then gives the incident that it belongs to.
 - When the blame moves upstream, the oldest incident goes on. When switching joins two dark areas,
@@ -30,7 +47,7 @@
   suspect with no open device upstream over one that has. If that doesn't decide it, the area at
   the tie's first end does.
 - A customer who is out for two reasons is counted under the one nearest to them. An open device,
-  or a guess that's too old to be evidence, stays out when the device upstream of it is closed.
+  or a guess that wasn't merged into a larger one, stays out when the device upstream is closed.
 - Opening a suspected device confirms it. One that a crew feeds around is taken to be open until
   it's closed.
 - Calls from before a device was last switched aren't evidence against it.
@@ -38,7 +55,7 @@
   closed and repairing a customer who has no incident of their own change nothing, and are pointed
   out.
 - A dark area with no customers is an incident too.
-- Time is counted in whole seconds, with each moment rounded down.
+- Times are kept to the microsecond, and counted in whole seconds, with each moment rounded down.
 - A network is refused unless every section has power with the devices in their normal positions.
 - A line of either file can end in LF, CR LF or CR.
 - A bad line or an unknown name stops the command before it prints anything, since totals without

@@ -66,11 +66,18 @@ test "two calls blame a fuse" {
   between two merges them, and closing one to a live section restores it. An incident keeps the
   minutes that passed while customers were in it.
 - **Loops** are accepted and pointed out, so a crew can close a tie before opening the old supply.
-  So is one that the network file itself has, which is often a tie that lacks the word `open`.
+  A loop in the network file is pointed out too, since it may be a tie that lacks the word `open`.
   A device in a loop isn't blamed, since its failure alone would cut nobody off.
 - **Late reports** take effect at their own time, because each summary replays all the reports in
   time order. So to correct a wrong guess, report the real device `open` at a time before the first
-  call. Half a million customers and 88,000 reports take under two seconds.
+  call. Reports of the same moment take effect in the order they arrived.
+
+## How long it takes
+
+Each new caller costs a pass over their feeder, which is all that's behind one device at the
+substation. With half a million customers and 75,000 reports, a summary takes about 1 s if a feeder
+has 1,000 customers, 9 s if it has 5,000, and 45 s if 50,000 share one main breaker. So unless you
+need a main breaker to be blamed or switched, call the bus behind it the substation.
 
 ## What's proved, and what's tested
 
@@ -81,30 +88,32 @@ network and every run of reports, and each is followed by where it stops.
 - **Reports.** A report is refused just if its name is unknown, and then it changes nothing. Any
   other is kept as it was given, and has an outcome in each summary from its time on. When it's
   replayed, a caller is out, a repaired customer has no incident of their own, and a device is left
-  as the crew said. That the order of arrival doesn't matter is only tested.
+  as the crew said. That a summary replays them all in time order, however they arrived, is only
+  tested.
 - **Upstream.** However the network is switched, following the feeds from any section leads to a
   substation, along real devices. Which end of a tie is fed through it is only tested.
 - **Who is out.** In a summary, everyone without power is in an incident, and anyone else who is in
-  one has called. That it's the right incident, and an active one, is only tested. So is that a
+  one has a recorded call. That it's the right incident, and an active one, is only tested. So is that a
   lone caller stays out until a repair or a blame.
 - **Minutes.** No moment is counted twice for a customer, and the incidents' shares add up to the
   customers' time. During a replay, the time between two reports goes to the incident that each
-  customer was in, and no split, merge or blame takes it away. Only a call can add past time. A
-  blame adds just the moments at which a customer depended on the device, back to the start of the
-  incident that it carries on. That this is the first call, which incident gets the added time, and
-  turning times into seconds are only tested.
+  customer was in, and no split, merge or blame takes it away. Whoever is still out is counted up
+  to the summary's time. Only a call can add past time, and a blame adds just the moments at which a
+  customer depended on the device. That it goes back to the first call, which incident gets the
+  added time, and turning times into seconds are only tested.
 - **Blame.** A device is only blamed on the recorded calls of at least two different people. As the
   network was switched at each of those calls, the caller had a route to a substation, and had none
   without that device. That goes by crews' reports, so here a suspected device counts as closed.
-  Recording the calls, choosing the recent ones, and that the farthest device which passes does get
-  blamed are only tested.
-- **Evidence.** The test of evidence is the one above. It never passes a switch or a breaker for one
-  caller beyond a smaller outage. Grouping the callers by smaller outage, and counting the customers
-  behind the device, are only tested.
+  Choosing the recent calls is only tested.
+- **Evidence.** Given a device's kind and the counts of its callers and customers, the test of
+  evidence is the one above. It never passes a switch or a breaker for one caller beyond a smaller
+  outage. Working out those counts is only tested. So is that the device which gets blamed has
+  passed, and is the farthest upstream that has.
 
-Histories, the file formats and the output are only tested. So is that a network matches its plan,
-and that a replay finishes without a panic. Checked as it runs: that the replay never goes back in
-time, and that the grid is never told to put a device in the position that it's in.
+Recording calls, histories, pointing out loops, the file formats and the output are only tested. So
+is that a network matches its plan, and that a replay finishes without a panic. Checked as it runs:
+that the replay never goes back in time, and that the grid is never told to put a device in the
+position that it's in.
 
 Besides examples, the tests run random storms on random networks, with clocks that tick by anything
 from a minute to a microsecond. After every report, they compare each history, span, outcome and
