@@ -93,8 +93,8 @@ network and every run of reports, and each is followed by where it stops.
 - **Upstream.** However the network is switched, following the feeds from any section leads to a
   substation, along real devices. Which end of a tie is fed through it is only tested.
 - **Who is out.** In a summary, everyone without power is in an incident, and anyone else who is in
-  one has a recorded call. That it's the right incident, and an active one, is only tested. So is that a
-  lone caller stays out until a repair or a blame.
+  one has a recorded call. That it's the right incident, and an active one, is only tested. So is
+  that a lone caller stays out until a repair or a blame.
 - **Minutes.** No moment is counted twice for a customer, and the incidents' shares add up to the
   customers' time. During a replay, the time between two reports goes to the incident that each
   customer was in, and no split, merge or blame takes it away. Whoever is still out is counted up
