@@ -283,3 +283,25 @@ test "a caller who is switched in from an earlier outage doesn't spoil a guess" 
     + calls([(30, "ash1"), (31, "ash2")])
   expect replay(events).active() == ["1: B1 suspected, 12 out"]
 }
+
+test "a call at the time of a restoration has the caller's last incident as its outcome" {
+  // ash1 is in incidents 1, 2, 4 and then 2 again.
+  events = calls([(0, "ash1")])
+    + [(10, :open("B1")), (20, :repair("ash1")), (25, :open("F1"))]
+    + [(30, :close("F1")), (30, :close("B1")), (30, :call("ash1")), (30, :call("ash1"))]
+  summary = replay(events)
+  expect summary.outcomes[7] == :incident(id(2)) and summary.outcomes[8] == :incident(id(2))
+  expect summary.active().is_empty() and not summary.customers["ash1"].has_called
+
+  // Their next call isn't taken for a repeat.
+  expect replay(events + calls([(40, "ash2"), (41, "ash1")])).active() == ["9: F1 suspected, 3 out"]
+}
+
+test "a customer whose backdated time ends at a tie was restored by it" {
+  events = calls([(0, "ash1"), (1, "ash2"), (2, "beech1")])
+    + [(30, :close("T1")), (30, :open("S2"))]
+    + calls([(30, "beech2"), (30, "cedar1")])
+  summary = replay(events)
+  expect summary.active() == ["1: B1 suspected, 6 out"]
+  expect summary.spans("cedar1") == [(0, 30, 1)] and summary.outcomes[7] == :incident(id(1))
+}

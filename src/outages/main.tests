@@ -166,3 +166,139 @@ test "a mistake in a file stops the replay" with scenarios {
     expect run_command("net missing") == refusal(2, "\"missing\": no such file or folder")
   })
 }
+
+const town: [u8] = embed "../../example/town.network"
+
+// Replays reports such as "08:00 call ann, 08:00:30 open F1" on the example network, and returns
+// what's printed as of noon.
+fn by_noon(reports: Str) -> Text {
+  lines = reports.split(',').map(report => {
+    (clock, event) = report.trim().cut(' ')
+    seconds = if clock.count(":") == 1 { ":00" } else { "" }
+    "2027-01-06T{clock}{seconds}Z {event else panic("a report has an event")}\n"
+  })
+
+  write_file("town", town)
+  write_file("reports", lines.join(""))
+  run = run_command("town reports --as-of 2027-01-06T12:00:00Z")
+  expect run.exit_code == 0 and run.stderr == ""
+  run.stdout.replace("2027-01-06T", "")
+}
+
+test "a call at the time of a restoration belongs to the outage that ended" with scenarios {
+  expected = """
+    As of 12:00:00Z: 0 out, 120 min interrupted in all
+
+    Incident 1: F1 open, restored, 120 min
+      08:00:00Z began as F1 open
+      09:00:00Z restored
+      09:00:00Z ann called
+
+    Customers
+      ann: 60 min (60 min in 1)
+      abe: 60 min (60 min in 1)
+
+    """
+  with_tool(() => {
+    expect by_noon("08:00 open F1, 09:00 close F1, 09:00 call ann") == expected
+    expect by_noon("08:00 open F1, 09:00 close F1, 09:00:01 call ann")
+      .contains("ann: 239 min 59 s (60 min in 1, 179 min 59 s in 3), still out in 3\n")
+  })
+}
+
+test "a call at the time of a restoration through a tie isn't evidence" with scenarios {
+  expected = """
+    As of 12:00:00Z: 1 out, 250 min interrupted in all
+
+    Incident 1: S2 open, restored, 40 min
+      08:00:00Z began as S2 open
+      08:20:00Z restored
+      08:20:00Z cat called
+
+    Incident 4: service to cyd, 1 out, 210 min
+      08:30:00Z began as service to cyd
+      08:30:00Z cyd called
+
+    Customers
+      cat: 20 min (20 min in 1)
+      cyd: 230 min (20 min in 1, 210 min in 4), still out in 4
+
+    Not in their normal position
+      T1 closed
+
+    """
+  with_tool(() => {
+    expect by_noon("08:00 open S2, 08:20 close T1, 08:20 call cat, 08:30 call cyd") == expected
+  })
+}
+
+test "a call at the time of a repair belongs to the incident that was repaired" with scenarios {
+  expected = """
+    As of 12:00:00Z: 0 out, 60 min interrupted in all
+
+    Incident 1: service to ann, restored, 60 min
+      08:00:00Z began as service to ann
+      08:00:00Z ann called
+      09:00:00Z restored
+      09:00:00Z ann called
+
+    Customers
+      ann: 60 min (60 min in 1)
+
+    """
+  with_tool(() => {
+    expect by_noon("08:00 call ann, 09:00 repair ann, 09:00 call ann") == expected
+  })
+}
+
+test "an outage that lasted no time takes the calls of just those who were in it" with scenarios {
+  expected = """
+    As of 12:00:00Z: 1 out, 180 min interrupted in all
+
+    Incident 1: F1 open, restored, 0 min
+      09:00:00Z began as F1 open
+      09:00:00Z restored
+      09:00:00Z ann called
+      09:00:00Z abe called
+
+    Incident 5: service to bea, 1 out, 180 min
+      09:00:00Z began as service to bea
+      09:00:00Z bea called
+
+    Customers
+      bea: 180 min (180 min in 5), still out in 5
+
+    """
+  with_tool(() => {
+    expect by_noon("09:00 open F1, 09:00 close F1, 09:00 call ann, 09:00 call abe, 09:00 call bea")
+      == expected
+  })
+}
+
+test "a call from someone who was restored and is out again is an ordinary one" with scenarios {
+  expected = """
+    As of 12:00:00Z: 0 out, 480 min interrupted in all
+
+    Incident 1: B1 open, restored, 360 min
+      08:00:00Z began as B1 open
+      09:00:00Z restored
+
+    Incident 3: F1 open, restored, 120 min
+      09:00:00Z began as F1 open
+      09:00:00Z ann called
+      10:00:00Z restored
+
+    Customers
+      ann: 120 min (60 min in 1, 60 min in 3)
+      abe: 120 min (60 min in 1, 60 min in 3)
+      bea: 60 min (60 min in 1)
+      bob: 60 min (60 min in 1)
+      cat: 60 min (60 min in 1)
+      cyd: 60 min (60 min in 1)
+
+    """
+  with_tool(() => {
+    expect by_noon("08:00 open B1, 09:00 close B1, 09:00 open F1, 09:00 call ann, 10:00 close F1")
+      == expected
+  })
+}
