@@ -80,6 +80,12 @@ pub fn Board.apply(edit self, stamp: Stamp, action: Action) -> Outcome {
     :close(device) => @grid.has_switched(old @grid, device, :closed)
   }
 
+  // A call from someone whose time without power has only just ended puts nobody out.
+  claim if action is :call(caller) and (old self).was_out_until(caller, stamp.at) {
+    adds_no_past(old self, self)
+      and every customer: CustomerId { @is_out(customer) == (old self).is_out(customer) }
+  }
+
   // It leaves the record of earlier switching as it was.
   claim @grid.log.has_moved_only_at(old @grid.log, stamp)
 
@@ -600,6 +606,12 @@ spec fn end_of(moment: Moment) -> Stamp { Stamp { at: moment, report: Int.max_va
 
 spec fn Board.is_out(self, customer: CustomerId) -> Bool {
   @grid.network.has_customer(customer) and @accounts[customer].incident is not none
+}
+
+spec fn Board.was_out_until(self, customer: CustomerId, end: Moment) -> Bool {
+  @grid.network.has_customer(customer)
+    and not @is_out(customer)
+    and any span in @accounts[customer].spans { span.to == end }
 }
 
 spec fn Board.is_in(self, customer: CustomerId, id: IncidentId) -> Bool {

@@ -280,6 +280,26 @@ test "the dispatcher is told of every loop, however it came about" (seed: u64) {
   }
 }
 
+test "a call at the time of its caller's restoration only adds to a history" (seed: u64) {
+  Storm { plan, policy, events, end } = random_storm(seed)
+  var tracker = Tracker(Network(plan), policy), last_in = Map<Text, (Moment, IncidentId)>()
+  for (at, event) in events {
+    for name, customer in tracker.summary(at).customers {
+      if customer.incident is some(id) { last_in[name] = (at, id) }
+    }
+
+    _ = tracker.report(at, event)
+    without_call = tracker.summary(end)
+    for name, (until, id) in last_in {
+      if until != at or without_call.customers.get(name)?.incident is not none { continue }
+      var with_call = copy tracker, expected = copy without_call
+      expected.outcomes[with_call.report(at, :call(name))] = :incident(id)
+      expected.incidents[id].history.push(Entry { at, change: :called(name) })
+      expect with_call.summary(end) == expected
+    }
+  }
+}
+
 test "the order that reports arrive in doesn't matter" (seed: u64, shuffle: u64) {
   storm = random_storm(seed)
   var on_time = Tracker(Network(storm.plan), storm.policy), late = copy on_time
