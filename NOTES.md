@@ -2,6 +2,11 @@
 
 ## Open questions
 The examples are on example/town.network.
+- Should a call be evidence if its caller was restored and put out again, all at the time of the
+  call? It's asked that such a call be an ordinary one, and also that a call with the time of its
+  caller's restoration never put anyone out. Here it's ordinary, so it can tip a blame upstream. If
+  cat's service is repaired at 09:00, a blame of S1 takes her in at 09:00, and she then calls at
+  09:00, her call counts against B1.
 - Should restoring an area end the guesses inside it? Here a lone caller stays out until a repair,
   and a suspected device until it's closed, since a forgotten customer is worse than a wasted visit.
   But their minutes run on. If ann calls at 08:05, and F1 is reported open at 08:30 and closed at
@@ -11,9 +16,6 @@ The examples are on example/town.network.
   lasts until the suspected device is closed, and its minutes stay. If F1 and F3 blow and get B1
   blamed, replacing both restores nobody. Only a report that they were open before the first call
   takes the minutes back.
-- Should a call made at the moment of a restoration count as before it? Here the order of arrival
-  decides, so a late "call ann" with the same time as "close F1" leaves her out until a repair.
-  That's likely if times are only given to the minute.
 - Should closing a device that was never reported open clear the calls against it? Here it changes
   nothing. If ann calls at 08:00, F1 is replaced at 08:10 and abe calls at 08:50, F1 is blamed from
   08:00.
@@ -37,6 +39,8 @@ The examples are on example/town.network.
 5. A report that arrives late gives the same outages and minutes as if it had come on time, after
    any others of the same moment.
 6. An incident that's split, merged or restored keeps its history and its minutes.
+7. A call with the very time of its caller's restoration never puts anyone out, if the caller still
+   has power.
 
 ## Other rules
 - A report after `as_of` is left out.
@@ -50,6 +54,13 @@ The examples are on example/town.network.
   or a guess that wasn't merged into a larger one, stays out when the device upstream is closed.
 - Opening a suspected device confirms it. One that a crew feeds around is taken to be open until
   it's closed.
+- If a caller has power, and was restored at exactly the time of the call, the call goes at the end
+  of the history of the incident that they were last in, which is its outcome. It begins no
+  incident, adds no minutes and isn't evidence. That holds after a close, a tie or a repair, and
+  even if the outage lasted no time. Any later call is an ordinary one. So is one from someone who
+  is out again, or who wasn't among those restored.
+- Once a blame has given a customer past minutes that end when they were switched to another supply,
+  they count as restored at that time.
 - Calls from before a device was last switched aren't evidence against it.
 - A repeated call goes in the history, but isn't evidence. Opening what's open, closing what's
   closed and repairing a customer who has no incident of their own change nothing, and are pointed

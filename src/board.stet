@@ -74,7 +74,7 @@ pub fn Board.apply(edit self, stamp: Stamp, action: Action) -> Outcome {
 
   // The report takes effect.
   claim match action {
-    :call(customer) => @is_out(customer)
+    :call(customer) => @has_taken_call(old self, customer, result)
     :repair(customer) => not @has_own_incident(customer)
     :open(device) => @grid.has_switched(old @grid, device, :open)
     :close(device) => @grid.has_switched(old @grid, device, :closed)
@@ -128,9 +128,14 @@ fn Board.call(edit self, customer: CustomerId) -> Outcome {
   proved require @is_sound()
 
   claim @is_sound() and keeps_the_past(old self, self)
-  claim @is_out(customer)
+  claim @has_taken_call(old self, customer, result)
 
   name = @grid.network.customers[customer].name
+  if @accounts[customer].restored_from(@now.at) is some(ended) {
+    @note(ended, :called(name))
+    return :incident(ended)
+  }
+
   is_new = @calls[customer] is none
   if is_new { @calls[customer] = @now }
   id = @accounts[customer].incident else @begin_service(customer, name)
@@ -558,6 +563,18 @@ spec fn Board.area_incident(self, section: SectionId) -> IncidentId? {
 
 spec fn Board.section_of(self, customer: CustomerId) -> SectionId {
   place_of(@grid, :service(customer))
+}
+
+// The caller is out, unless they've just been restored. Then the call belongs to the incident that
+// they were in, changes nobody's time and isn't kept as evidence.
+spec fn Board.has_taken_call(self, before: Board, caller: CustomerId, outcome: Outcome) -> Bool {
+  before.grid.network.has_customer(caller)
+    and match before.accounts[caller].restored_from(@now.at) {
+      some(ended) => outcome == :incident(ended)
+        and identical(@accounts, before.accounts)
+        and identical(@calls, before.calls)
+      none => @is_out(caller)
+    }
 }
 
 // At least two different people have really called, from behind the device as it was switched then.

@@ -33,7 +33,8 @@ pub type Change =
 
 pub data Entry { at: Moment, change: Change }
 
-// Either one dark area or one customer's service. Once it has ended, it stays as it was then.
+// Either one dark area or one customer's service. Once it has ended, it stays as it was then, but
+// for calls that have the very time of its restoration.
 pub data Incident {
   cause: Cause,
   since: Moment,

@@ -10,16 +10,21 @@ pub data Span { from: Moment, to: Moment, incident: IncidentId } where from < to
 // Each end is rounded down, and not the length, so cutting a span in two loses nothing.
 pub fn Span.seconds(self) -> Int { @to.seconds() - @from.seconds() }
 
+data Restoration { at: Moment, from: IncidentId }
+
 pub type Account {
   pub readonly spans: List<Span> = [],
   pub readonly counted_to: Moment,
   // The incident that the time from `counted_to` on belongs to, or none if the customer has power.
   pub readonly incident: IncidentId? = none,
+  // The spans can't always tell this, since an outage that lasts no time has none.
+  last_restoration: Restoration? = none,
 }
   claim is_in_order(@spans, @counted_to)
 
 pub fn Account.new(start: Moment) -> Account {
   claim result.spans.is_empty() and result.counted_to == start and result.incident is none
+  claim every moment: Moment { result.restored_from(moment) is none }
 
   Account { counted_to: start }
 }
@@ -44,12 +49,40 @@ pub fn Account.hand_over(edit self, now: Moment, next: IncidentId?) {
     if moment < now { @is_out_at(moment) == (old self).is_out_at(moment) }
   }
 
-  if @incident is some(incident) and @counted_to < now {
-    append(edit @spans, Span { from: @counted_to, to: now, incident })
+  // Getting power back is a restoration at just that moment, and keeping it is none.
+  claim every moment: Moment {
+    if next is none and now <= moment {
+      @restored_from(moment)
+        == if old @incident is none {
+          (old self).restored_from(moment)
+        } else if moment == now {
+          old @incident
+        } else {
+          none
+        }
+    }
+  }
+
+  if @incident is some(incident) {
+    if @counted_to < now {
+      append(edit @spans, Span { from: @counted_to, to: now, incident })
+    }
+
+    if next is none { @last_restoration = Restoration { at: now, from: incident } }
   }
 
   @counted_to = now
   @incident = next
+}
+
+// Returns the incident that the customer was last in, if they have power and got it back at `now`.
+pub fn Account.restored_from(self, now: Moment) -> IncidentId? {
+  if @incident is not none { return none }
+  if @last_restoration is some(last) and last.at == now { return last.from }
+
+  // Backdated time ends with no handover, when the customer was switched to another supply.
+  span = try @spans.last()
+  if span.to == now { span.incident } else { none }
 }
 
 // Adds a time in the past when the customer turns out to have had no power. Any part of it that's

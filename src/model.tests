@@ -18,6 +18,8 @@ pub data Model {
   incidents: Map<IncidentId, Incident> = Map(),
   calls: Map<Text, Int> = Map(),
   last_switched: Map<Text, Int> = Map(),
+  // Those who have been out at any point in the current moment, each with their latest incident.
+  out_this_moment: Map<Text, IncidentId> = Map(),
   steps: List<Step> = [],
 }
 
@@ -106,6 +108,11 @@ fn Model.incident_of(self, name: Text) -> IncidentId {
 }
 
 pub fn Model.apply(edit self, at: Moment, event: Event) -> Outcome {
+  if @steps.last() is some(last) {
+    if last.at != at { @out_this_moment = Map() }
+    for name, id in last.out { @out_this_moment[name] = id }
+  }
+
   now = @steps.size
   @steps.push(Step { at, open: @open, out: Map() })
   outcome = match event {
@@ -149,6 +156,14 @@ fn Model.end(edit self, id: IncidentId, into: IncidentId?) {
 
 fn Model.call(edit self, name: Text) -> Outcome {
   if not @out().has(name) {
+    at = @steps[@now()].at
+    just_ended =
+      @out_this_moment.get(name) else @spans(name, at).first_where(span => span.to == at)?.incident
+    if just_ended is some(ended) {
+      @note(ended, :called(name))
+      return :incident(ended)
+    }
+
     @lone_callers.add(name)
     _ = @begin(:service(name), :began(:service(name)))
   }

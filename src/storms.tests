@@ -201,7 +201,14 @@ fn check_nothing_is_lost(before: Summary, after: Summary) {
   for id, earlier in before.incidents {
     later = after.incidents[id]
     expect later.history.first_items(earlier.history.size) == earlier.history
-    expect earlier.status is :active or later == earlier
+    if earlier.status is not :active {
+      expect later == Incident { ..earlier, history: later.history }
+      for added in later.history[earlier.history.size..] {
+        expect added.change is :called(_)
+          and earlier.history.has(Entry { ..added, change: :restored })
+      }
+    }
+
     expect (after.incident_seconds.get(id) else 0) >= (before.incident_seconds.get(id) else 0)
   }
 }

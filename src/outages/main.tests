@@ -224,6 +224,7 @@ test "a call at the time of a restoration through a tie isn't evidence" with sce
       cyd: 230 min (20 min in 1, 210 min in 4), still out in 4
 
     Not in their normal position
+      S2 open
       T1 closed
 
     """
