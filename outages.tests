@@ -305,3 +305,18 @@ test "a customer whose backdated time ends at a tie was restored by it" {
   expect summary.active() == ["1: B1 suspected, 6 out"]
   expect summary.spans("cedar1") == [(0, 30, 1)] and summary.outcomes[7] == :incident(id(1))
 }
+
+test "a close clears the calls of its own moment that arrived before it" {
+  close: List<(Int, Event)> = [(0, :close("F1"))]
+  summary = replay(calls([(0, "ash1")]) + close + calls([(0, "ash2")]))
+  expect summary.active() == ["1: service to ash1, 1 out", "3: service to ash2, 1 out"]
+  expect summary.outcomes[2] == :no_change
+  expect replay(close + calls([(0, "ash1"), (0, "ash2")])).active() == ["2: F1 suspected, 3 out"]
+}
+
+test "a device can be blamed for just the calls since it was last found closed" {
+  events =
+    calls([(5, "ash1"), (20, "ash2"), (30, "ash3")]) + [(0, :close("F1")), (10, :close("F1"))]
+  expect replay(events).active() == ["1: service to ash1, 1 out", "2: F1 suspected, 2 out"]
+  expect replay(events).spans("ash3") == [(20, 100, 2)]
+}

@@ -303,3 +303,48 @@ test "a call from someone who was restored and is out again is an ordinary one" 
       == expected
   })
 }
+
+test "a fuse that was found closed isn't blamed for an earlier call" with scenarios {
+  expected = """
+    As of 12:00:00Z: 2 out, 430 min interrupted in all
+
+    Incident 1: service to ann, 1 out, 240 min
+      08:00:00Z began as service to ann
+      08:00:00Z ann called
+
+    Incident 3: service to abe, 1 out, 190 min
+      08:50:00Z began as service to abe
+      08:50:00Z abe called
+
+    Customers
+      ann: 240 min (240 min in 1), still out in 1
+      abe: 190 min (190 min in 3), still out in 3
+
+    Reports to check
+      line 2 changed nothing
+
+    """
+  with_tool(() => {
+    expect by_noon("08:00 call ann, 08:10 close F1, 08:50 call abe") == expected
+
+    late = by_noon("08:00 call ann, 08:50 call abe, 08:10 close F1")
+    expect late.contains("ann: 240 min (") and late.contains("abe: 190 min (")
+    expect not late.contains("suspected")
+
+    early = by_noon("08:00 call ann, 07:50 close F1, 08:50 call abe")
+    expect early.contains("ann: 240 min (") and early.contains("abe: 240 min (")
+    expect early.contains("Incident 1: F1 suspected, 2 out")
+  })
+}
+
+test "a call from before a fuse was found closed still counts against the breaker" with scenarios {
+  with_tool(() => {
+    output =
+      by_noon("08:00 call ann, 08:10 close F1, 08:50 call abe, 08:55 call bea, 08:56 call cat")
+    expect output.starts_with("As of 12:00:00Z: 6 out, 1440 min interrupted in all\n")
+    expect output.contains("B1 blamed for ann, abe, bea, cat\n")
+    for name in ["ann", "abe", "bea", "bob", "cat", "cyd"] {
+      expect output.contains("{name}: 240 min (")
+    }
+  })
+}
