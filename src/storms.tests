@@ -307,6 +307,26 @@ test "a call at the time of its caller's restoration only adds to a history" (se
   }
 }
 
+test "a device is only blamed for calls since a crew last reported it closed" (seed: u64) {
+  Storm { plan, policy, events, .. } = random_storm(seed)
+  var tracker = Tracker(Network(plan), policy)
+  for step, (at, event) in events {
+    before = tracker.summary(at)
+    _ = tracker.report(at, event)
+    for id, incident in tracker.summary(at).incidents {
+      for entry in incident.history[(before.incidents.get(id)?.history.size else 0)..] {
+        :blamed(device, calls) = entry.change else continue
+        last_close = events[..step].find_last_where(((_, each)) => each == :close(device)) else 0
+        for call in calls {
+          expect events[last_close..=step].has((call.at, :call(call.customer)))
+        }
+
+        expect Int(id) > last_close  // The minutes are backdated to the report that began it.
+      }
+    }
+  }
+}
+
 test "the order that reports arrive in doesn't matter" (seed: u64, shuffle: u64) {
   storm = random_storm(seed)
   var on_time = Tracker(Network(storm.plan), storm.policy), late = copy on_time
