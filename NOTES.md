@@ -16,9 +16,6 @@ The examples are on example/town.network.
   lasts until the suspected device is closed, and its minutes stay. If F1 and F3 blow and get B1
   blamed, replacing both restores nobody. Only a report that they were open before the first call
   takes the minutes back.
-- Should closing a device that was never reported open clear the calls against it? Here it changes
-  nothing. If ann calls at 08:00, F1 is replaced at 08:10 and abe calls at 08:50, F1 is blamed from
-  08:00.
 - Should one call that a device can't explain keep a whole incident from counting against it? Here
   it does. If S1 is suspected, dan calls from behind an open B2 and T1 then joins the two, later
   calls from ash get F1 blamed, and not B1. The alternative is to leave out just dan's call.
@@ -41,6 +38,7 @@ The examples are on example/town.network.
 6. An incident that's split, merged or restored keeps its history and its minutes.
 7. A call with the very time of its caller's restoration never puts anyone out, if the caller still
    has power.
+8. A device is never blamed for a call from before a crew last reported it closed.
 
 ## Other rules
 - A report after `as_of` is left out.
@@ -61,10 +59,12 @@ The examples are on example/town.network.
   is out again, or who wasn't among those restored.
 - Once a blame has given a customer past minutes that end when they were switched to another supply,
   they count as restored at that time.
-- Calls from before a device was last switched aren't evidence against it.
-- A repeated call goes in the history, but isn't evidence. Opening what's open, closing what's
-  closed and repairing a customer who has no incident of their own change nothing, and are pointed
-  out.
+- Incidents that began before a device was last switched or reported closed aren't evidence against
+  it. They still count against every other.
+- A repeated call goes in the history, but isn't evidence. Opening what's open and repairing a
+  customer who has no incident of their own change nothing, and are pointed out.
+- Closing a device that's closed and not suspected restores nobody and ends no incident. Its outcome
+  is `no_change`.
 - A dark area with no customers is an incident too.
 - Times are kept to the microsecond, and counted in whole seconds, with each moment rounded down.
 - A network is refused unless every section has power with the devices in their normal positions.

@@ -22,7 +22,7 @@ pub type Outcome =
   | incident(IncidentId)  // It began, joined, changed or ended this incident.
   | made_loop
   | opened_loop
-  | no_change
+  | no_change  // No device or incident changed. A close still clears the device of earlier calls.
 
 pub type Board {
   pub readonly grid: Grid,
@@ -434,6 +434,7 @@ fn Board.close(edit self, device: DeviceId) -> Outcome {
   claim @grid.has_switched(old @grid, device, :closed)
   claim @grid.log.has_moved_only_at(old @grid.log, @now)
 
+  @grid.record_close(device, @now)
   if @grid.positions[device] is :closed { return :no_change }
   :joined(area, upstream) = @grid.close(device, @now) else return :made_loop
 

@@ -25,10 +25,13 @@ pub type Grid {
   pub readonly positions: SideTable<DeviceId, Position>,
   pub readonly feeds: Feeds,
   pub readonly log: SwitchingLog,
+  // When a crew last reported each device closed, whether or not that moved it.
+  pub readonly last_closed: SideTable<DeviceId, Stamp?>,
 }
   // Following the feeds from any section leads to a substation, however it has been switched.
   claim @network.is_fed_by(@feeds)
   claim @positions.items.size == @network.devices.size
+  claim @last_closed.items.size == @network.devices.size
   // The log has every move: it ends with just those devices open that are open now.
   claim identical(@log.network, @network)
   claim every device: DeviceId {
@@ -43,7 +46,8 @@ pub fn Grid.new(network: Network) -> Grid {
   feeds = network.normal_feeds() catch _ { panic("Network.new has checked its feeds") }
   prove every section: SectionId { head_of(feeds, positions.items, section) is none }
 
-  Grid { network, positions, feeds, log: SwitchingLog(network) }
+  last_closed = SideTable<DeviceId, Stamp?>.filled(network.devices, none)
+  Grid { network, positions, feeds, log: SwitchingLog(network), last_closed }
 }
 
 fn normal_position(device: Device) -> Position {
@@ -119,6 +123,12 @@ pub fn Grid.open(edit self, device: DeviceId, now: Stamp) -> Area? {
   @reroute(section, spare, device)
   prove every each: SectionId { @head(each) == before.head(each) }
   none
+}
+
+pub fn Grid.record_close(edit self, device: DeviceId, now: Stamp) { @last_closed[device] = now }
+
+pub fn Grid.was_reported_closed_since(self, device: DeviceId, since: Stamp) -> Bool {
+  @last_closed[device] is some(last) and last >= since
 }
 
 pub fn Grid.close(edit self, device: DeviceId, now: Stamp) -> Closing {

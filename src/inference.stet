@@ -102,9 +102,12 @@ fn admit(grid: Grid, device: DeviceId, witnesses: [Witness], now: Stamp) -> List
 
   claim every witness in result, call in witness.guess.calls { was_behind(grid, device, call) }
 
-  // A crew that has switched the device since a guess began has already dealt with it.
-  var admitted =
-    witnesses.filter(witness => not grid.log.has_moved_since(device, witness.guess.since))
+  // A crew that has switched the device since a guess began, or found it sound, has dealt with it.
+  var admitted = witnesses.filter(witness => {
+    not grid.log.has_moved_since(device, witness.guess.since)
+      and not grid.was_reported_closed_since(device, witness.guess.since)
+  })
+
   if admitted.is_empty() { return [] }
 
   spec unsorted = admitted

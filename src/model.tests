@@ -17,7 +17,7 @@ pub data Model {
   outages: List<Outage> = [],
   incidents: Map<IncidentId, Incident> = Map(),
   calls: Map<Text, Int> = Map(),
-  last_switched: Map<Text, Int> = Map(),
+  last_attended: Map<Text, Int> = Map(),  // When each device was last switched, or found closed.
   // Those who have been out at any point in the current moment, each with their latest incident.
   out_this_moment: Map<Text, IncidentId> = Map(),
   steps: List<Step> = [],
@@ -216,6 +216,7 @@ fn Model.open_device(edit self, device: Text) -> Outcome {
 }
 
 fn Model.close_device(edit self, device: Text) -> Outcome {
+  @last_attended[device] = @now()
   if not @breaks().has(device) { return :no_change }
   (first, second) = @ends_of(device)
   ended = @outage_ended_by(device, @outage_at(first), @outage_at(second))
@@ -253,7 +254,7 @@ fn Model.claim_to_blame(self, outage: Outage) -> (Bool, Bool) {
 fn Model.switch(edit self, device: Text, is_open: Bool) {
   if is_open { @open.add(device) } else { @open.retain(each => each != device) }
   @suspects.retain((each, _) => each != device)
-  @last_switched[device] = @now()
+  @last_attended[device] = @now()
 }
 
 // Returns the guesses that are in a section with power, or one device away from one.
@@ -303,7 +304,7 @@ fn Model.infer(edit self, caller: Text) {
 }
 
 fn Model.may_explain(self, device: Text, guess: Guess) -> Bool {
-  guess.since > (@last_switched.get(device) else -1) and guess.callers.all(name => {
+  guess.since > (@last_attended.get(device) else -1) and guess.callers.all(name => {
     step = @calls[name]
     supplied_through(@plan, @steps[step].open, device).has(@section_of(name))
   })
