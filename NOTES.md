@@ -64,7 +64,7 @@ The examples are on example/town.network.
 - A repeated call goes in the history, but isn't evidence. Opening what's open and repairing a
   customer who has no incident of their own change nothing, and are pointed out.
 - Closing a device that's closed and not suspected restores nobody and ends no incident. Its outcome
-  is `no_change`.
+  is `no_change`, and the command lists it as in `line 2 found F1 already closed`.
 - A dark area with no customers is an incident too.
 - Times are kept to the microsecond, and counted in whole seconds, with each moment rounded down.
 - A network is refused unless every section has power with the devices in their normal positions.

@@ -110,7 +110,9 @@ test "a loop and a report that changes nothing are pointed out" with scenarios {
   with_tool(() => {
     write_file("loop", "# Twice\n2027-01-06T08:00:00Z close T1\n2027-01-06T08:01:00Z close T1\n")
     expect run_command("net loop").stdout
-      .ends_with("Reports to check\n  line 2 made a loop\n  line 3 changed nothing\n")
+      .ends_with("Reports to check\n  line 2 made a loop\n  line 3 found T1 already closed\n")
+    expect by_noon("08:00 open T1, 08:01 repair ann")
+      .ends_with("Reports to check\n  line 1 changed nothing\n  line 2 changed nothing\n")
   })
 }
 
@@ -321,7 +323,7 @@ test "a fuse that was found closed isn't blamed for an earlier call" with scenar
       abe: 190 min (190 min in 3), still out in 3
 
     Reports to check
-      line 2 changed nothing
+      line 2 found F1 already closed
 
     """
   with_tool(() => {

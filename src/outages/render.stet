@@ -80,9 +80,10 @@ fn normal_loop_line(devices: List<Text>) -> Text {
 
 fn warnings(summary: Summary, events: [EventLine]) -> List<Text> {
   summary.outcomes.filter_map((report, outcome) => {
-    line = events[report - 1].line
+    EventLine { line, event, .. } = events[report - 1]
     match outcome {
       :made_loop => "line {line} made a loop"
+      :no_change if event is :close(device) => "line {line} found {device} already closed"
       :no_change => "line {line} changed nothing"
       :incident(_) | :opened_loop => none
     }
