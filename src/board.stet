@@ -86,7 +86,15 @@ pub fn Board.apply(edit self, stamp: Stamp, action: Action) -> Outcome {
       and every customer: CustomerId { @is_out(customer) == (old self).is_out(customer) }
   }
 
-  // It leaves the record of earlier switching as it was.
+  // Every close is remembered until the device's next, even if it was closed already.
+  claim every device: DeviceId {
+    if @grid.network.has_device(device) {
+      @grid.last_closed[device]
+        == if action == :close(device) { stamp } else { old @grid.last_closed[device] }
+    }
+  }
+
+  // A report leaves the record of earlier switching as it was.
   claim @grid.log.has_moved_only_at(old @grid.log, stamp)
 
   // The time since the last report goes to the incident that each customer was in.

@@ -101,6 +101,7 @@ fn admit(grid: Grid, device: DeviceId, witnesses: [Witness], now: Stamp) -> List
   }
 
   claim every witness in result, call in witness.guess.calls { was_behind(grid, device, call) }
+  claim every witness in result { is_after_last_close(grid, device, witness.guess.since) }
 
   // A crew that has switched the device since a guess began, or found it sound, has dealt with it.
   var admitted = witnesses.filter(witness => {
@@ -188,12 +189,19 @@ fn section_of(grid: Grid, suspect: Suspect) -> SectionId {
 }
 
 // The device is blamed for at least two different people, each of whom depended on it as the
-// network was switched when they called.
+// network was switched when they called, and called after a crew last reported it closed.
 pub spec fn is_justified(grid: Grid, verdict: Verdict) -> Bool {
   calls = calls_of(verdict.guesses)
-  calls.size >= 2
-    and calls.all_distinct(call => call.customer)
-    and every call in calls { was_behind(grid, verdict.device, call) }
+  calls.size >= 2 and calls.all_distinct(call => call.customer) and every call in calls {
+    was_behind(grid, verdict.device, call) and is_after_last_close(grid, verdict.device, call.stamp)
+  }
+}
+
+spec fn is_after_last_close(grid: Grid, device: DeviceId, time: Stamp) -> Bool {
+  grid.network.has_device(device) and match grid.last_closed[device] {
+    some(closed) => closed < time
+    none => true
+  }
 }
 
 pub spec fn calls_of(guesses: [Guess]) -> [Call] { guesses.flat_map(guess => guess.calls) }
@@ -210,8 +218,9 @@ pub spec fn are_apart(grid: Grid, guesses: [Guess]) -> Bool {
 }
 
 pub spec fn has_its_own_callers(grid: Grid, guess: Guess) -> Bool {
-  guess.calls.all_distinct(call => call.customer)
-    and every call in guess.calls { is_suspect_for(grid, call.customer, guess.suspect) }
+  guess.calls.all_distinct(call => call.customer) and every call in guess.calls {
+    is_suspect_for(grid, call.customer, guess.suspect) and guess.since <= call.stamp
+  }
 }
 
 // A customer has at most one of these: the device that heads their dark area, or else their
