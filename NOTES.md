@@ -1,28 +1,10 @@
 # Notes
 
 ## Open questions
-The examples are on example/town.network.
 - Should a call be evidence if its caller was restored and put out again, all at the time of the
-  call? It's asked that such a call be an ordinary one, and also that a call with the time of its
-  caller's restoration never put anyone out. Here it's ordinary, so it can tip a blame upstream. If
-  cat's service is repaired at 09:00, a blame of S1 takes her in at 09:00, and she then calls at
-  09:00, her call counts against B1.
-- Should restoring an area end the guesses inside it? Here a lone caller stays out until a repair,
-  and a suspected device until it's closed, since a forgotten customer is worse than a wasted visit.
-  But their minutes run on. If ann calls at 08:05, and F1 is reported open at 08:30 and closed at
-  09:00, she has 1,435 minutes by 08:00 the next day. The same goes for a suspected F3 when B1 is
-  then found tripped, and closed.
-- Should a wrong guess end, and give back its minutes, when crews find the real failures? Here it
-  lasts until the suspected device is closed, and its minutes stay. If F1 and F3 blow and get B1
-  blamed, replacing both restores nobody. Only a report that they were open before the first call
-  takes the minutes back.
-- Should one call that a device can't explain keep a whole incident from counting against it? Here
-  it does. If S1 is suspected, dan calls from behind an open B2 and T1 then joins the two, later
-  calls from ash get F1 blamed, and not B1. The alternative is to leave out just dan's call.
-- Should a repeated call be fresh evidence? Here it isn't. If ann calls at 08:00 and 09:30, and abe
-  at 09:31, they stay two lone callers.
-- When did the neighbors' lights go out? The spec doesn't say. They're counted from the first call
-  that led to the blame, and not from the later call that tipped it.
+  call? The owner asks that such a call be an ordinary one, and also that a call with the time of
+  its caller's restoration never put anyone out. The two clash if what put the caller out again is a
+  suspected device, since an ordinary call can then tip the blame upstream. Here it's ordinary.
 
 ## Rules that must always hold
 1. Every minute that a customer is without power is counted once, under one incident, however
@@ -48,8 +30,15 @@ The examples are on example/town.network.
   the one upstream does. Across a tie, a suspected device keeps the blame over an open one, and a
   suspect with no open device upstream over one that has. If that doesn't decide it, the area at
   the tie's first end does.
-- A customer who is out for two reasons is counted under the one nearest to them. An open device,
-  or a guess that wasn't merged into a larger one, stays out when the device upstream is closed.
+- A customer who is out for two reasons is counted under the one nearest to them. An open device
+  stays out when the device upstream is closed.
+- Restoring an area doesn't end the guesses inside it, whether lone callers or suspected devices. An
+  `open` doesn't say whether the crew opened the device or found it blown, so it can't explain
+  earlier calls.
+- A wrong guess lasts until its device is closed or fed around, and keeps its minutes.
+- One call that a device can't explain keeps its whole incident from counting against that device.
+- Neighbors are counted from the first call that led to a blame, and not from the one that tipped
+  it.
 - Opening a suspected device confirms it. One that a crew feeds around is taken to be open until
   it's closed.
 - If a caller has power, and was restored at exactly the time of the call, the call goes at the end
@@ -61,8 +50,9 @@ The examples are on example/town.network.
   they count as restored at that time.
 - Incidents that began before a device was last switched or reported closed aren't evidence against
   it. They still count against every other.
-- A repeated call goes in the history, but isn't evidence. Opening what's open and repairing a
-  customer who has no incident of their own change nothing, and are pointed out.
+- A repeated call goes in the history, but isn't fresh evidence.
+- Opening what's open and repairing a customer who has no incident of their own change nothing, and
+  are pointed out.
 - Closing a device that's closed and not suspected restores nobody and ends no incident. Its outcome
   is `no_change`, and the command lists it as in `line 2 found F1 already closed`.
 - A dark area with no customers is an incident too.

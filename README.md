@@ -72,6 +72,18 @@ test "two calls blame a fuse" {
   time order. So to correct a wrong guess, report the real device `open` at a time before the first
   call. Reports of the same moment take effect in the order they arrived.
 
+## Limits
+
+In two cases, minutes run on for customers who may have power, until the right report comes.
+
+- **Restoring an area doesn't end the guesses inside it.** An `open` doesn't say whether the crew
+  opened the device or found it blown, so it can't explain earlier calls. If ann calls, and her fuse
+  is then reported open and closed, she stays out until `repair ann`. If fuse F3 is suspected, and
+  the breaker above it is then reported open and closed, its customers stay out until `close F3`.
+- **A wrong guess lasts until its device is closed, and keeps its minutes.** If two blown fuses get
+  breaker B1 blamed, replacing both restores nobody. `close B1` ends the incident, and the minutes
+  up to then stay counted.
+
 ## How long it takes
 
 Each new caller costs a pass over their feeder, which is all that's behind one device at the

@@ -320,3 +320,30 @@ test "a device can be blamed for just the calls since it was last found closed" 
   expect replay(events).active() == ["1: service to ash1, 1 out", "2: F1 suspected, 2 out"]
   expect replay(events).spans("ash3") == [(20, 100, 2)]
 }
+
+test "a suspected fuse isn't restored with the area, but by its own close" {
+  events = calls([(0, "cedar1"), (1, "cedar2")]) + [(10, :open("B1")), (30, :close("B1"))]
+  expect replay(events).active() == ["1: F3 suspected, 3 out"]
+  expect replay(events + [(40, :close("F3"))]).active().is_empty()
+}
+
+test "a wrong guess lasts until its device is closed, and keeps its minutes" {
+  events = calls([(0, "ash1"), (1, "ash2"), (2, "cedar1"), (3, "cedar2")])
+    + [(10, :open("F1")), (10, :open("F3")), (20, :close("F1")), (20, :close("F3"))]
+  expect replay(events).active() == ["1: B1 suspected, 9 out"]
+
+  summary = replay(events + [(40, :close("B1"))])
+  expect summary.active().is_empty() and summary.spans("beech1") == [(0, 40, 1)]
+}
+
+test "one call that a device can't explain keeps its whole incident from counting" {
+  events = calls([(10, "beech1"), (11, "beech2"), (12, "cedar1"), (13, "cedar2")])
+    + [(0, :open("B2")), (15, :call("dale1")), (20, :close("T1"))]
+    + calls([(30, "ash1"), (31, "ash2")])
+  expect replay(events).active() == ["1: S1 suspected, 9 out", "8: F1 suspected, 3 out"]
+}
+
+test "a repeated call isn't fresh evidence" {
+  expect replay(calls([(0, "ash1"), (90, "ash1"), (91, "ash2")])).active()
+    == ["1: service to ash1, 1 out", "3: service to ash2, 1 out"]
+}
