@@ -59,9 +59,9 @@ test "two calls blame a fuse" {
   the callers whom no single smaller outage would explain: a fuse takes one such caller, and a
   switch or a breaker two. It also takes one for every 100 customers behind it who aren't in a dark
   area already (`--customers-per-caller`). Only incidents that began in the last hour count
-  (`--window`), and only if the device supplied their callers when they called. The farthest device
-  upstream that passes is blamed, and its customers are counted from the first call, each for as
-  long as it supplied them.
+  (`--window`), and only if they began after the device was last reported closed, and it supplied
+  their callers when they called. The farthest device upstream that passes is blamed, and its
+  customers are counted from the first call, each for as long as it supplied them.
 - **Switching.** Each dark area is one incident. Opening a device inside it splits it, closing one
   between two merges them, and closing one to a live section restores it. An incident keeps the
   minutes that passed while customers were in it.
@@ -70,7 +70,9 @@ test "two calls blame a fuse" {
   A device in a loop isn't blamed, since its failure alone would cut nobody off.
 - **Late reports** take effect at their own time, because each summary replays all the reports in
   time order. So to correct a wrong guess, report the real device `open` at a time before the first
-  call. Reports of the same moment take effect in the order they arrived.
+  call. Reports of the same moment take effect in the order they arrived. But if a caller has power,
+  and got it back at exactly the time of the call, the call goes in the history of the incident that
+  they were last in, and changes nothing else.
 
 ## Limits
 
@@ -99,9 +101,12 @@ network and every run of reports, and each is followed by where it stops.
 
 - **Reports.** A report is refused just if its name is unknown, and then it changes nothing. Any
   other is kept as it was given, and has an outcome in each summary from its time on. When it's
-  replayed, a caller is out, a repaired customer has no incident of their own, and a device is left
-  as the crew said. That a summary replays them all in time order, however they arrived, is only
-  tested.
+  replayed, a caller is out unless they've just been restored, a repaired customer has no incident
+  of their own, and a device is left as the crew said. That a summary replays them all in time
+  order, however they arrived, is only tested.
+- **A call at a restoration.** If a caller has power when their call is replayed, and got it back at
+  that very time, the call puts nobody out, adds no time and isn't kept as evidence. Its outcome is
+  the incident that they were restored from. That it goes in that history is only tested.
 - **Upstream.** However the network is switched, following the feeds from any section leads to a
   substation, along real devices. Which end of a tie is fed through it is only tested.
 - **Who is out.** In a summary, everyone without power is in an incident, and anyone else who is in
@@ -116,16 +121,17 @@ network and every run of reports, and each is followed by where it stops.
 - **Blame.** A device is only blamed on the recorded calls of at least two different people. As the
   network was switched at each of those calls, the caller had a route to a substation, and had none
   without that device. That goes by crews' reports, so here a suspected device counts as closed.
-  Choosing the recent calls is only tested.
+  Each of the calls came after a crew last reported the device closed. Choosing the recent calls is
+  only tested, and so is that a close leaves earlier calls to count against other devices.
 - **Evidence.** Given a device's kind and the counts of its callers and customers, the test of
   evidence is the one above. It never passes a switch or a breaker for one caller beyond a smaller
   outage. Working out those counts is only tested. So is that the device which gets blamed has
   passed, and is the farthest upstream that has.
 
-Recording calls, histories, pointing out loops, the file formats and the output are only tested. So
-is that a network matches its plan, and that a replay finishes without a panic. Checked as it runs:
-that the replay never goes back in time, and that the grid is never told to put a device in the
-position that it's in.
+Recording calls, histories, pointing out loops, the file formats, the output and the exit codes are
+only tested. So is that a network matches its plan, and that a replay finishes without a panic.
+Checked as it runs: that the replay never goes back in time, and that the grid is never told to move
+a device to the position that it's in.
 
 Besides examples, the tests run random storms on random networks, with clocks that tick by anything
 from a minute to a microsecond. After every report, they compare each history, span, outcome and
