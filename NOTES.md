@@ -5,6 +5,7 @@
   call? The owner asks that such a call be an ordinary one, and also that a call with the time of
   its caller's restoration never put anyone out. The two clash if what put the caller out again is a
   suspected device, since an ordinary call can then tip the blame upstream. Here it's ordinary.
+  So is a call that arrives before the restoration of the same time, and it can tip a blame too.
 
 ## Rules that must always hold
 1. Every minute that a customer is without power is counted once, under one incident, however
@@ -18,8 +19,8 @@
 5. A report that arrives late gives the same outages and minutes as if it had come on time, after
    any others of the same moment.
 6. An incident that's split, merged or restored keeps its history and its minutes.
-7. A call with the very time of its caller's restoration never puts anyone out, if the caller still
-   has power.
+7. A call with the very time of its caller's restoration never puts anyone out, if the caller has
+   power when it takes effect.
 8. A device is never blamed for a call from before a crew last reported it closed.
 
 ## Other rules

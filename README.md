@@ -106,7 +106,8 @@ network and every run of reports, and each is followed by where it stops.
   order, however they arrived, is only tested.
 - **A call at a restoration.** If a caller has power when their call is replayed, and got it back at
   that very time, the call puts nobody out, adds no time and isn't kept as evidence. Its outcome is
-  the incident that they were restored from. That it goes in that history is only tested.
+  the incident that they were restored from. That it goes in that history is only tested. So is that
+  an outage of no time is remembered through the other reports of its moment.
 - **Upstream.** However the network is switched, following the feeds from any section leads to a
   substation, along real devices. Which end of a tie is fed through it is only tested.
 - **Who is out.** In a summary, everyone without power is in an incident, and anyone else who is in
