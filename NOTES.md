@@ -1,15 +1,14 @@
 # Notes
 
 ## Open questions
-- Should a call be evidence if its caller was restored and put out again, all at the time of the
-  call? The owner asks that such a call be an ordinary one, and also that a call with the time of
-  its caller's restoration never put anyone out. The two clash if what put the caller out again is a
-  suspected device, since an ordinary call can then tip the blame upstream. Here it's ordinary.
-  So is a call that arrives before the restoration of the same time, and it can tip a blame too.
+- Who are a guess's callers, once a split has taken some of them away? `failed` only explains a
+  guess if the device supplied each of them. Here they're those who are still in it, as for a blame,
+  and also the one whose call began it, since the minutes would be counted from that call. So a
+  suspect can be explained even if it has no callers left.
 
 ## Rules that must always hold
 1. Every minute that a customer is without power is counted once, under one incident, however
-   incidents split and merge.
+   incidents split and merge, and however late a finding arrives.
 2. Everyone supplied through a blamed or opened device is out, and nobody else is, apart from lone
    callers.
 3. A device is only blamed if it supplied each of its callers as the network was switched when they
@@ -21,7 +20,9 @@
 6. An incident that's split, merged or restored keeps its history and its minutes.
 7. A call with the very time of its caller's restoration never puts anyone out, if the caller has
    power when it takes effect.
-8. A device is never blamed for a call from before a crew last reported it closed.
+8. A device is never blamed for a call from before a crew last reported it closed or sound.
+9. A device found sound is never blamed during the time that the finding covers.
+10. A failed device explains a call only if it supplied the caller at that time.
 
 ## Other rules
 - A report after `as_of` is left out.
@@ -33,10 +34,27 @@
   the tie's first end does.
 - A customer who is out for two reasons is counted under the one nearest to them. An open device
   stays out when the device upstream is closed.
-- Restoring an area doesn't end the guesses inside it, whether lone callers or suspected devices. An
-  `open` doesn't say whether the crew opened the device or found it blown, so it can't explain
-  earlier calls.
-- A wrong guess lasts until its device is closed or fed around, and keeps its minutes.
+- A guess is an active incident of a lone caller or a suspected device. Restoring an area doesn't
+  end the guesses inside it, and an `open` explains none of them.
+- `failed` does all that `open` does, and no more if the device is open, suspected or in a loop, or
+  if no guess qualifies. One qualifies if it's behind the device with no open or suspected device
+  between, it began after the device was last switched or reported closed or sound, and the device
+  supplied each of its callers when they called.
+- `failed` explains the newest guess that qualifies, and those that began at most the window before
+  it. The oldest of them goes on as the device's incident, and the others merge into it. The
+  device's customers are counted from when it began, each for as long as the device supplied them.
+- If `failed` explains a guess in an area that was dark already, the incident that had the area notes
+  the split. The one that goes on has only `F1 found failed`.
+- `sound` covers the time back to the device's last `open`, `failed` or `close` report, even one
+  that changed nothing, or else to the start. A summary that includes it is worked out as if the
+  device couldn't be blamed in that time, which can undo incidents and their minutes.
+- Calls behind a device that's found sound are weighed as usual against every other. So for a device
+  upstream, they still count as one smaller outage.
+- `sound` has the outcome `cleared`, and the command lists those last, in time order. It changes
+  nothing if the device is open by a crew's report, or is normally open and hasn't been closed. A
+  suspect that was only fed around is cleared.
+- A wrong guess lasts until its device is closed or fed around, or a `failed` explains it, and keeps
+  its minutes. Only `sound` or a late report undoes it.
 - One call that a device can't explain keeps its whole incident from counting against that device.
 - Neighbors are counted from the first call that led to a blame, and not from the one that tipped
   it.
@@ -46,11 +64,12 @@
   of the history of the incident that they were last in, which is its outcome. It begins no
   incident, adds no minutes and isn't evidence. That holds after a close, a tie or a repair, and
   even if the outage lasted no time. Any later call is an ordinary one. So is one from someone who
-  is out again, or who wasn't among those restored.
-- Once a blame has given a customer past minutes that end when they were switched to another supply,
-  they count as restored at that time.
-- Incidents that began before a device was last switched or reported closed aren't evidence against
-  it. They still count against every other.
+  is out again, or who wasn't among those restored, or that arrives before the restoration of the
+  same time. An ordinary call may tip a blame.
+- Once a blame or a `failed` has given a customer past minutes that end when they were switched to
+  another supply, they count as restored at that time.
+- Incidents that began before a device was last switched, or reported closed or sound, aren't
+  evidence against it. They still count against every other.
 - A repeated call goes in the history, but isn't fresh evidence.
 - Opening what's open and repairing a customer who has no incident of their own change nothing, and
   are pointed out.
