@@ -35,8 +35,9 @@ pub type Outcome = board.Outcome
 pub type Event =
   | call(customer: Text)    // The customer says that their lights are out.
   | repair(customer: Text)  // A crew has mended the customer's own service, or found it sound.
-  | open(device: Text)      // A crew has opened the device, or found it tripped or blown.
-  | close(device: Text)     // A crew has closed or replaced the device, or found it sound.
+  | open(device: Text)      // A crew has opened the device.
+  | close(device: Text)     // A crew has closed or replaced the device, or found it closed.
+  | failed(device: Text)    // A crew has found the device blown or tripped.
 
 pub type UnknownName = customer(Text) | device(Text)
 
@@ -100,6 +101,7 @@ pub fn Tracker.report(edit self, at: Moment, event: Event) -> Int fails UnknownN
     :repair(name) => :repair(@customer(name))
     :open(name) => :open(@device(name))
     :close(name) => :close(@device(name))
+    :failed(name) => :failed(@device(name))
   }
 
   number = @reports.size + 1
@@ -240,7 +242,7 @@ spec fn is_known(network: Network, event: Event) -> Bool {
     :call(name) | :repair(name) => any id: CustomerId {
       network.has_customer(id) and network.customers[id].name == name
     }
-    :open(name) | :close(name) => any id: DeviceId {
+    :open(name) | :close(name) | :failed(name) => any id: DeviceId {
       network.has_device(id) and network.devices[id].name == name
     }
   }
@@ -250,7 +252,7 @@ spec fn means(network: Network, action: Action, event: Event) -> Bool {
   match (action, event) {
     (:call(id), :call(name)) | (:repair(id), :repair(name)) =>
       network.has_customer(id) and network.customers[id].name == name
-    (:open(id), :open(name)) | (:close(id), :close(name)) =>
+    (:open(id), :open(name)) | (:close(id), :close(name)) | (:failed(id), :failed(name)) =>
       network.has_device(id) and network.devices[id].name == name
     else => false
   }

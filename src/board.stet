@@ -15,7 +15,12 @@ import ../network { CustomerId, DeviceId, Network, SectionId, has_no_repeats }
 import ./stamp { Stamp }
 import ./supply { Period }
 
-pub type Action = call(CustomerId) | repair(CustomerId) | open(DeviceId) | close(DeviceId)
+pub type Action =
+  | call(CustomerId)
+  | repair(CustomerId)
+  | open(DeviceId)
+  | close(DeviceId)
+  | failed(DeviceId)
 
 // What a report did.
 pub type Outcome =
@@ -76,7 +81,7 @@ pub fn Board.apply(edit self, stamp: Stamp, action: Action) -> Outcome {
   claim match action {
     :call(customer) => @has_taken_call(old self, customer, result)
     :repair(customer) => not @has_own_incident(customer)
-    :open(device) => @grid.has_switched(old @grid, device, :open)
+    :open(device) | :failed(device) => @grid.has_switched(old @grid, device, :open)
     :close(device) => @grid.has_switched(old @grid, device, :closed)
   }
 
@@ -104,9 +109,9 @@ pub fn Board.apply(edit self, stamp: Stamp, action: Action) -> Outcome {
     }
   }
 
-  // No report takes past time from an incident, and only a call can add any.
+  // No report takes past time from an incident, and only a call or a failure can add any.
   claim keeps_the_past(old self, self)
-  claim action is :call(_) or adds_no_past(old self, self)
+  claim action is :call(_) | :failed(_) or adds_no_past(old self, self)
 
   @now = stamp
   match action {
@@ -114,6 +119,7 @@ pub fn Board.apply(edit self, stamp: Stamp, action: Action) -> Outcome {
     :repair(customer) => @repair(customer)
     :open(device) => @open(device)
     :close(device) => @close(device)
+    :failed(device) => @find_failed(device)
   }
 }
 
@@ -321,6 +327,14 @@ fn Board.blame(edit self, verdict: Verdict) {
     periods_cover_the_outage(before, verdict, periods, customer, moment)
   }
 
+  @backdate_all(periods, id)
+}
+
+// A device that explains some calls had failed by the first, so all it has supplied since were out.
+fn Board.backdate_all(edit self, periods: [Period], id: IncidentId) {
+  proved require @is_sound()
+
+  spec before = self
   for done, period in periods {
     invariant @is_sound() and keeps_the_past(before, self)
     invariant every customer: CustomerId, moment: Moment {
@@ -336,7 +350,6 @@ fn Board.blame(edit self, verdict: Verdict) {
   }
 }
 
-// A device that's blamed now had failed by the first call, so all it has supplied since were out.
 fn Board.backdate(edit self, period: Period, incident: IncidentId) {
   proved require @is_sound()
 
@@ -433,6 +446,83 @@ fn Board.open(edit self, device: DeviceId) -> Outcome {
 
   @assign(area, id)
   :incident(id)
+}
+
+// Opens a device. If that explains any guesses, the oldest goes on as its incident.
+fn Board.find_failed(edit self, device: DeviceId) -> Outcome {
+  proved require @is_sound()
+
+  guesses = @explained_by(device)
+  oldest = guesses.first() else return @open(device)
+  periods = @grid.log.periods(device, oldest.since, @now, @grid.feeds)
+  area = @grid.open(device, @now) else return :opened_loop
+
+  id = oldest.incident
+  name = @grid.network.devices[device].name
+  if @area_incidents[area[0]] is some(parent) { @note(parent, :split_off(id, name)) }
+  @assign(area, id)
+  for guess in guesses {
+    @withdraw(guess.suspect)
+    if guess.incident != id { @merge(guess.incident, id) }
+  }
+
+  @incidents[id].cause = :opened(name)
+  @note(id, :found_failed(name))
+  @backdate_all(periods, id)
+  :incident(id)
+}
+
+// Returns the guesses that a device's failure would explain, oldest first.
+fn Board.explained_by(self, device: DeviceId) -> List<Guess> {
+  if @grid.positions[device] is not :closed { return [] }
+  top = @grid.section_fed_by(device) else return []
+  inference.explain(@grid, @policy, device, @guesses_on(@grid.area_from(top)), @now)
+}
+
+// Returns the guesses of any age that are in an area, or just behind its edge. It may be dark.
+fn Board.guesses_on(self, area: Area) -> List<Guess> {
+  var guesses = List<Guess>()
+  for section in area {
+    for customer in @grid.network.sections[section].customers {
+      id = @service_incidents[customer] else continue
+      guesses.push(@guess(id, :service(customer), [customer]))
+    }
+
+    for device in @grid.network.sections[section].devices {
+      if @grid.positions[device] is not :suspected { continue }
+      behind = @grid.area_behind(device)
+      var guess = @guess(@incident_of(behind), :device(device), @grid.network.customers_on(behind))
+
+      // A split may have taken the first caller away, but minutes would still start at their call.
+      guess.calls.push_unique(Call { customer: @first_caller(guess.incident), stamp: guess.since })
+      guesses.push(guess)
+    }
+  }
+
+  guesses
+}
+
+fn Board.first_caller(self, guess: IncidentId) -> CustomerId {
+  :began(:service(name)) =
+    @incidents[guess].history[0].change else panic("a guess begins with a lone caller")
+  @grid.network.find_customer(name) else panic("a caller is in the network")
+}
+
+// Ends a guess, whose customers go to the incident of the area that it hangs on.
+fn Board.withdraw(edit self, suspect: Suspect) {
+  proved require @is_sound()
+
+  match suspect {
+    :service(customer) => {
+      @service_incidents[customer] = none
+      @update_account(customer)
+    }
+    :device(device) => {
+      area = @grid.area_behind(device)
+      @grid.clear_suspicion(device)
+      @assign(area, @area_incidents[@grid.network.across(device, area[0])])
+    }
+  }
 }
 
 fn Board.close(edit self, device: DeviceId) -> Outcome {

@@ -24,7 +24,8 @@ pub type Change =
   | began(Cause)
   | called(customer: Text)
   | blamed(device: Text, calls: List<Call>)
-  | confirmed(device: Text)  // A crew has reported the suspected device open.
+  | confirmed(device: Text)     // A crew has reported the suspected device open.
+  | found_failed(device: Text)  // A crew has found the device blown or tripped, which explains it.
   | split_from(IncidentId, device: Text)
   | split_off(IncidentId, device: Text)
   | absorbed(IncidentId)

@@ -88,6 +88,25 @@ pub fn infer(
   none
 }
 
+// Returns the guesses that a crew explains by finding a device failed, oldest first. `guesses` are
+// those that hang on the area behind it.
+pub fn explain(
+  grid: Grid,
+  policy: Policy,
+  device: DeviceId,
+  guesses: [Guess],
+  now: Stamp,
+) -> List<Guess> {
+  proved require is_closed(grid.positions.items, device)
+
+  // There's no test of evidence, which is all that the paths are for.
+  admitted = admit(grid, device, guesses.map(guess => Witness { guess, path: [] }), now)
+  newest = admitted.last()?.guess.since else return []
+  admitted
+    .filter(witness => newest.at - witness.guess.since.at <= policy.window)
+    .map(witness => witness.guess)
+}
+
 // Returns the witnesses whose callers all depended on the device when they called, oldest first.
 fn admit(grid: Grid, device: DeviceId, witnesses: [Witness], now: Stamp) -> List<Witness> {
   proved require is_closed(grid.positions.items, device)

@@ -24,7 +24,7 @@ pub data Model {
 }
 
 // How things stood after an event. `out` has the incident that each customer is counted under.
-pub data Step { at: Moment, open: Set<Text>, out: Map<Text, IncidentId> }
+pub data Step { at: Moment, event: Event, open: Set<Text>, out: Map<Text, IncidentId> }
 
 // A dark area, which is all that's joined to the end of its device that's `inside`.
 pub data Outage { incident: IncidentId, device: Text, inside: Text, outside: Text }
@@ -114,12 +114,13 @@ pub fn Model.apply(edit self, at: Moment, event: Event) -> Outcome {
   }
 
   now = @steps.size
-  @steps.push(Step { at, open: @open, out: Map() })
+  @steps.push(Step { at, event, open: @open, out: Map() })
   outcome = match event {
     :call(name) => @call(name)
     :repair(name) => @repair(name)
     :open(name) => @open_device(name)
     :close(name) => @close_device(name)
+    :failed(name) => @find_failed(name)
   }
 
   out = @out()
@@ -215,6 +216,38 @@ fn Model.open_device(edit self, device: Text) -> Outcome {
   :opened_loop
 }
 
+fn Model.find_failed(edit self, device: Text) -> Outcome {
+  if @breaks().has(device) { return @open_device(device) }
+  (first, second) = @ends_of(device)
+  parent = @outage_at(first)?.incident
+
+  // A plain `open` shows what's behind the device, unless it's in a loop.
+  var opened = copy self
+  if opened.open_device(device) is :opened_loop { return @open_device(device) }
+  outage = opened.outage_of(device)
+  behind = reach(@plan, [outage.inside], opened.breaks())
+  qualified = @guesses().filter(guess => {
+    behind.has(guess.section)
+      and @may_explain(device, guess)
+      and @supplied(device, @first_caller(guess), guess.since)
+  })
+
+  newest = qualified.map(guess => @steps[guess.since].at).max() else return @open_device(device)
+  explained = qualified.filter(guess => @steps[guess.since].at + @policy.window >= newest)
+  id = begun_at(@combine(device, explained))
+  @incidents[id].cause = :opened(device)
+  @note(id, :found_failed(device))
+  if parent is some(whole) { @note(whole, :split_off(id, device)) }
+  @switch(device, is_open: true)
+  @outages.push(Outage { ..outage, incident: id })
+  :incident(id)
+}
+
+fn Model.first_caller(self, guess: Guess) -> Text {
+  :call(name) = @steps[guess.since].event else panic("a guess begins with a call")
+  name
+}
+
 fn Model.close_device(edit self, device: Text) -> Outcome {
   @last_attended[device] = @now()
   if not @breaks().has(device) { return :no_change }
@@ -257,23 +290,27 @@ fn Model.switch(edit self, device: Text, is_open: Bool) {
   @last_attended[device] = @now()
 }
 
-// Returns the guesses that are in a section with power, or one device away from one.
-fn Model.recent_guesses(self) -> List<Guess> {
-  live = powered(@plan, @breaks())
+// A suspected device's guess has the section that's just upstream of it.
+fn Model.guesses(self) -> List<Guess> {
   var guesses = @lone_callers.map(name => {
     Guess { since: @calls[name], device: none, section: @section_of(name), callers: [name] }
   })
 
   for device in @plan.devices {
     since = @suspects.get(device.name) else continue
-    (first, second) = device.ends
-    (section, beyond) = if live.has(first) { (first, second) } else { (second, first) }
-    callers = @customers_in(reach(@plan, [beyond], @breaks()))
+    outage = @outage_of(device.name)
+    callers = @customers_in(reach(@plan, [outage.inside], @breaks()))
       .filter(name => (@calls.get(name) else -1) >= since and not @lone_callers.has(name))
-    guesses.push(Guess { since, device: device.name, section, callers })
+    guesses.push(Guess { since, device: device.name, section: outage.outside, callers })
   }
 
-  guesses.filter(guess => {
+  guesses
+}
+
+// Returns the guesses that are in a section with power, or one device away from one.
+fn Model.recent_guesses(self) -> List<Guess> {
+  live = powered(@plan, @breaks())
+  @guesses().filter(guess => {
     age = @steps[@now()].at - @steps[guess.since].at
     live.has(guess.section) and not guess.callers.is_empty() and age <= @policy.window
   })
@@ -304,13 +341,17 @@ fn Model.infer(edit self, caller: Text) {
 }
 
 fn Model.may_explain(self, device: Text, guess: Guess) -> Bool {
-  guess.since > (@last_attended.get(device) else -1) and guess.callers.all(name => {
-    step = @calls[name]
-    supplied_through(@plan, @steps[step].open, device).has(@section_of(name))
-  })
+  guess.since > (@last_attended.get(device) else -1)
+    and guess.callers.all(name => @supplied(device, name, @calls[name]))
 }
 
-fn Model.blame(edit self, device: Text, evidence: [Guess]) {
+fn Model.supplied(self, device: Text, customer: Text, step: Int) -> Bool {
+  supplied_through(@plan, @steps[step].open, device).has(@section_of(customer))
+}
+
+// Merges guesses into the oldest, and counts the device's customers from the step that began it,
+// which it returns.
+fn Model.combine(edit self, device: Text, evidence: [Guess]) -> Int {
   for guess in evidence {
     @suspects.retain((name, _) => name != guess.device)
     @outages.retain(outage => outage.device != guess.device)
@@ -321,6 +362,19 @@ fn Model.blame(edit self, device: Text, evidence: [Guess]) {
   id = begun_at(since)
   for guess in evidence.sorted_by(each => each.since)[1..] { @end(begun_at(guess.since), id) }
 
+  // Time that's counted already stays where it is.
+  for step in since..@now() {
+    for name in @customers_in(supplied_through(@plan, @steps[step].open, device)) {
+      if not @steps[step].out.has(name) { @steps[step].out[name] = id }
+    }
+  }
+
+  since
+}
+
+fn Model.blame(edit self, device: Text, evidence: [Guess]) {
+  since = @combine(device, evidence)
+  id = begun_at(since)
   callers = evidence.flat_map(guess => guess.callers).sorted_by(name => @calls[name])
   calls = callers.map(name => Call { customer: name, at: @steps[@calls[name]].at })
   @incidents[id].cause = :suspected(device)
@@ -335,13 +389,6 @@ fn Model.blame(edit self, device: Text, evidence: [Guess]) {
   }
 
   @outages.push(Outage { incident: id, device, inside, outside })
-
-  // Time that's counted already stays where it is.
-  for step in since..@now() {
-    for name in @customers_in(supplied_through(@plan, @steps[step].open, device)) {
-      if not @steps[step].out.has(name) { @steps[step].out[name] = id }
-    }
-  }
 }
 
 // Returns the times before `end` at which a customer had no power, each as long as it can be.

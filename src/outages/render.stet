@@ -52,6 +52,7 @@ fn describe(change: Change) -> Text {
     :called(customer) => "{customer} called"
     :blamed(device, calls) => "{device} blamed for {calls.map(call => call.customer).join(", ")}"
     :confirmed(device) => "{device} confirmed open"
+    :found_failed(device) => "{device} found failed"
     :split_from(parent, device) => "split from {Int(parent)} at {device}"
     :split_off(part, device) => "{Int(part)} split off at {device}"
     :absorbed(other) => "{Int(other)} merged in"
