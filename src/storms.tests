@@ -43,7 +43,7 @@ fn random_plan(edit rng: random.Rng) -> Plan {
   plan
 }
 
-fn random_storm(seed: u64) -> Storm {
+fn random_storm(seed: u64, has_findings: Bool) -> Storm {
   var rng = random.new(seed)
   plan = random_plan(edit rng)
   tick = ticks[rng.below(ticks.size)]
@@ -63,7 +63,8 @@ fn random_storm(seed: u64) -> Storm {
       else => :call(customer)
     }
 
-    events.push((now, event))
+    is_finding = has_findings and rng.below(6) == 0
+    events.push((now, if is_finding { :failed(device) } else { event }))
   }
 
   Storm { plan, policy, events, end: now + tick * rng.below(20) }
@@ -165,7 +166,14 @@ fn check_histories(storm: Storm, summary: Summary) {
     for entry in incident.history {
       if entry.change is :called(name) { calls.push((entry.at, :call(name))) }
       (other, change) = other_side(id, entry.change) else continue
-      expect summary.incidents[other].history.has(Entry { ..entry, change })
+      history = summary.incidents[other].history
+
+      // A part that an earlier call began is split off by the failure that explains it.
+      if change is :split_from(_, device) and history[0].change is :began(:service(_)) {
+        expect history.has(Entry { ..entry, change: :found_failed(device) })
+      } else {
+        expect history.has(Entry { ..entry, change })
+      }
     }
   }
 
@@ -252,13 +260,15 @@ fn check_storm(storm: Storm) -> Summary {
   summary
 }
 
-test "a storm agrees with the model" (seed: u64) { _ = check_storm(random_storm(seed)) }
+test "a storm agrees with the model" (seed: u64) {
+  _ = check_storm(random_storm(seed, each(false, true)))
+}
 
 test "the same storms every time, which between them do everything" {
   set_time_limit(120s)
   var changes = List<Change>(), outcomes = List<board.Outcome>()
   for seed in 0..300 {
-    summary = check_storm(random_storm(u64(seed)))
+    summary = check_storm(random_storm(u64(seed), has_findings: false))
     for _, each in summary.incidents { changes.append(each.history.map(entry => entry.change)) }
     outcomes.append(summary.outcomes.values())
   }
@@ -270,25 +280,69 @@ test "the same storms every time, which between them do everything" {
   expect outcomes.count(outcome => outcome is :opened_loop) > 100
 }
 
+test "the same storms with findings every time" {
+  set_time_limit(120s)
+  var changes = List<Change>()
+  for seed in 0..300 {
+    summary = check_storm(random_storm(u64(seed), has_findings: true))
+    for _, each in summary.incidents { changes.append(each.history.map(entry => entry.change)) }
+  }
+
+  expect changes.count(change => change is :found_failed(_)) > 200
+}
+
+test "a failure only explains the calls of those whom its device supplied" (seed: u64) {
+  Storm { plan, policy, events, .. } = random_storm(seed, has_findings: true)
+  var tracker = Tracker(Network(plan), policy)
+  var called_at = Map<Text, Int>(), open_at = List<Set<Text>>()
+  for step, (at, event) in events {
+    before = tracker.summary(at)
+    open_at.push(open_devices(plan, before))
+    if event is :call(name) and before.customers.get(name)?.has_called != true {
+      called_at[name] = step
+    }
+
+    _ = tracker.report(at, event)
+    :failed(device) = event else continue
+    after = tracker.summary(at)
+    for customer in plan.customers {
+      was = before.customers.get(customer.name) else continue
+      id = was.incident else continue
+      guess = before.incidents[id].cause
+      is_explained = guess != :suspected(device) and not active_causes(after).has(guess)
+
+      // A call from before the incident began was about some other outage.
+      if is_explained and was.has_called and called_at[customer.name] + 1 >= Int(id) {
+        open = open_at[called_at[customer.name]]
+        expect supplied_through(plan, open, device).has(customer.section)
+      }
+    }
+  }
+}
+
+fn open_devices(plan: Plan, summary: Summary) -> Set<Text> {
+  open = plan.devices.filter(device => match summary.off_normal.get(device.name) {
+    some(position) => position is :open
+    none => device.is_normally_open
+  })
+
+  Set.of(open.map(device => device.name))
+}
+
 test "the dispatcher is told of every loop, however it came about" (seed: u64) {
-  Storm { plan, policy, events, .. } = random_storm(seed)
+  Storm { plan, policy, events, .. } = random_storm(seed, each(false, true))
   var tracker = Tracker(Network(plan), policy), lines = List<EventLine>()
   for (at, event) in events {
     lines.push(EventLine { line: tracker.report(at, event), at, event })
     summary = tracker.summary(at)
-    open = plan.devices.filter(device => match summary.off_normal.get(device.name) {
-      some(position) => position is :open
-      none => device.is_normally_open
-    })
-
     told = render(summary, lines).count("a loop")
     opened = summary.outcomes.count((_, outcome) => outcome is :opened_loop)
-    expect told - opened == count_loops(plan, Set.of(open.map(device => device.name)))
+    expect told - opened == count_loops(plan, open_devices(plan, summary))
   }
 }
 
 test "a call at the time of its caller's restoration only adds to a history" (seed: u64) {
-  Storm { plan, policy, events, end } = random_storm(seed)
+  Storm { plan, policy, events, end } = random_storm(seed, each(false, true))
   var tracker = Tracker(Network(plan), policy), last_in = Map<Text, (Moment, IncidentId)>()
   for (at, event) in events {
     for name, customer in tracker.summary(at).customers {
@@ -308,7 +362,7 @@ test "a call at the time of its caller's restoration only adds to a history" (se
 }
 
 test "a device is only blamed for calls since a crew last reported it closed" (seed: u64) {
-  Storm { plan, policy, events, .. } = random_storm(seed)
+  Storm { plan, policy, events, .. } = random_storm(seed, each(false, true))
   var tracker = Tracker(Network(plan), policy)
   for step, (at, event) in events {
     before = tracker.summary(at)
@@ -328,7 +382,7 @@ test "a device is only blamed for calls since a crew last reported it closed" (s
 }
 
 test "the order that reports arrive in doesn't matter" (seed: u64, shuffle: u64) {
-  storm = random_storm(seed)
+  storm = random_storm(seed, each(false, true))
   var on_time = Tracker(Network(storm.plan), storm.policy), late = copy on_time
 
   // The reports of one moment stay in order, since that's all there is to order them by.
