@@ -29,6 +29,7 @@ test "an event file has a time and an event on each line" {
     1970-01-01T00:00:30Z repair ann
     1970-01-01T00:03:00Z close F1
     1970-01-01T00:04:00Z failed F2
+    1970-01-01T00:05:00Z sound B1
     """
   expect parse_events(text).map(each => (each.line, each.at.seconds(), each.event)) == [
     (1, 60, :call("ann")),
@@ -36,6 +37,7 @@ test "an event file has a time and an event on each line" {
     (4, 30, :repair("ann")),
     (5, 180, :close("F1")),
     (6, 240, :failed("F2")),
+    (7, 300, :sound("B1")),
   ]
 }
 

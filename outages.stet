@@ -4,7 +4,8 @@
 // report needs no correction, and can't be counted on top of what was known without it.
 pub module
 
-import ./src/board { Action, Board, counts_just_those_who_are_out }
+import ./src/alibis { Alibis }
+import ./src/board { Action, Board, Report, counts_just_those_who_are_out }
 import ./src/evidence
 import ./src/grid { Grid, position_in }
 import ./src/incident
@@ -36,8 +37,9 @@ pub type Event =
   | call(customer: Text)    // The customer says that their lights are out.
   | repair(customer: Text)  // A crew has mended the customer's own service, or found it sound.
   | open(device: Text)      // A crew has opened the device.
-  | close(device: Text)     // A crew has closed or replaced the device, or found it closed.
+  | close(device: Text)     // A crew has closed or replaced the device.
   | failed(device: Text)    // A crew has found the device blown or tripped.
+  | sound(device: Text)     // A crew has found the device closed, and it had never failed.
 
 pub type UnknownName = customer(Text) | device(Text)
 
@@ -71,8 +73,6 @@ pub data Summary {
   outcomes: Map<Int, Outcome>,
 }
 
-type Report { stamp: Stamp, action: Action }
-
 pub type Tracker { network: Network, policy: Policy, reports: List<Report> = [] }
 
 pub fn Tracker.new(take network: Network, policy: Policy = Policy {}) -> Tracker {
@@ -102,6 +102,7 @@ pub fn Tracker.report(edit self, at: Moment, event: Event) -> Int fails UnknownN
     :open(name) => :open(@device(name))
     :close(name) => :close(@device(name))
     :failed(name) => :failed(@device(name))
+    :sound(name) => :sound(@device(name))
   }
 
   number = @reports.size + 1
@@ -136,7 +137,8 @@ pub fn Tracker.summary(self, as_of: Moment) -> Summary {
   }
 
   reports = @reports.filter(report => report.stamp.at <= as_of).sorted_by(report => report.stamp)
-  var board = Board(@network, @policy, reports.first()?.stamp.at else as_of)
+  alibis = Alibis(@network, reports)
+  var board = Board(@network, @policy, alibis, reports.first()?.stamp.at else as_of)
   normal_loops = board.grid.loops()
   var outcomes = Map<Int, Outcome>()
   for done, report in reports {
@@ -242,7 +244,7 @@ spec fn is_known(network: Network, event: Event) -> Bool {
     :call(name) | :repair(name) => any id: CustomerId {
       network.has_customer(id) and network.customers[id].name == name
     }
-    :open(name) | :close(name) | :failed(name) => any id: DeviceId {
+    :open(name) | :close(name) | :failed(name) | :sound(name) => any id: DeviceId {
       network.has_device(id) and network.devices[id].name == name
     }
   }
@@ -252,8 +254,10 @@ spec fn means(network: Network, action: Action, event: Event) -> Bool {
   match (action, event) {
     (:call(id), :call(name)) | (:repair(id), :repair(name)) =>
       network.has_customer(id) and network.customers[id].name == name
-    (:open(id), :open(name)) | (:close(id), :close(name)) | (:failed(id), :failed(name)) =>
-      network.has_device(id) and network.devices[id].name == name
+    (:open(id), :open(name))
+      | (:close(id), :close(name))
+      | (:failed(id), :failed(name))
+      | (:sound(id), :sound(name)) => network.has_device(id) and network.devices[id].name == name
     else => false
   }
 }

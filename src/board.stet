@@ -2,6 +2,7 @@
 // the order that things happened, so nothing here has to deal with a late one.
 part proofs/board
 
+import ./alibis { Alibis }
 import ./evidence { Policy }
 import ./feeds { behind_is_transitive }
 import ./grid { Area, Grid, dark_means_no_power, path_is_of_feeds }
@@ -21,12 +22,16 @@ pub type Action =
   | open(DeviceId)
   | close(DeviceId)
   | failed(DeviceId)
+  | sound(DeviceId)
+
+pub data Report { stamp: Stamp, action: Action }
 
 // What a report did.
 pub type Outcome =
   | incident(IncidentId)  // It began, joined, changed or ended this incident.
   | made_loop
   | opened_loop
+  | cleared    // Its device was found sound, and isn't blamed in the time that this covers.
   | no_change  // No device or incident changed. A close still clears the device of earlier calls.
 
 pub type Board {
@@ -39,6 +44,7 @@ pub type Board {
   // A customer who has one of these stays in it even while their area is dark too.
   service_incidents: SideTable<CustomerId, IncidentId?>,
   policy: Policy,
+  pub readonly alibis: Alibis,
   pub readonly now: Stamp,
 }
   claim @area_incidents.items.size == @grid.network.sections.size
@@ -59,7 +65,7 @@ pub type Board {
     if (old self).is_sound() { @is_sound() }
   }
 
-pub fn Board.new(network: Network, policy: Policy, start: Moment) -> Board {
+pub fn Board.new(network: Network, policy: Policy, take alibis: Alibis, start: Moment) -> Board {
   claim result.is_sound() and identical(result.grid.network, network)
 
   Board {
@@ -69,6 +75,7 @@ pub fn Board.new(network: Network, policy: Policy, start: Moment) -> Board {
     area_incidents: SideTable.filled(network.sections, none),
     service_incidents: SideTable.filled(network.customers, none),
     policy,
+    alibis,
     now: Stamp { at: start, report: 0 },
   }
 }
@@ -83,6 +90,8 @@ pub fn Board.apply(edit self, stamp: Stamp, action: Action) -> Outcome {
     :repair(customer) => not @has_own_incident(customer)
     :open(device) | :failed(device) => @grid.has_switched(old @grid, device, :open)
     :close(device) => @grid.has_switched(old @grid, device, :closed)
+    :sound(device) => identical(@grid.positions, old @grid.positions)
+      and (result is :cleared) == @grid.log.was_closed(device, stamp)
   }
 
   // A call from someone whose time without power has only just ended puts nobody out.
@@ -91,11 +100,16 @@ pub fn Board.apply(edit self, stamp: Stamp, action: Action) -> Outcome {
       and every customer: CustomerId { @is_out(customer) == (old self).is_out(customer) }
   }
 
-  // Every close is remembered until the device's next, even if it was closed already.
+  // Every close is remembered until the device's next, even if it was closed already. So is a
+  // finding that clears it.
   claim every device: DeviceId {
     if @grid.network.has_device(device) {
       @grid.last_closed[device]
-        == if action == :close(device) { stamp } else { old @grid.last_closed[device] }
+        == if action == :close(device) or (action == :sound(device) and result is :cleared) {
+          stamp
+        } else {
+          old @grid.last_closed[device]
+        }
     }
   }
 
@@ -120,6 +134,7 @@ pub fn Board.apply(edit self, stamp: Stamp, action: Action) -> Outcome {
     :open(device) => @open(device)
     :close(device) => @close(device)
     :failed(device) => @find_failed(device)
+    :sound(device) => @find_sound(device)
   }
 }
 
@@ -178,7 +193,7 @@ fn Board.verdict_on(self, caller: CustomerId) -> Verdict? {
 
   // The last device on a path is next to a substation, so all behind it has power.
   prove @grid.is_feeder(feeder) by { path_is_of_feeds(@grid, section) }
-  inference.infer(@grid, @policy, feeder, section, @recent_guesses(feeder), @now)
+  inference.infer(@grid, @policy, @alibis, feeder, section, @recent_guesses(feeder), @now)
 }
 
 fn Board.is_recent_guess(self, id: IncidentId) -> Bool {
@@ -523,6 +538,13 @@ fn Board.withdraw(edit self, suspect: Suspect) {
       @assign(area, @area_incidents[@grid.network.across(device, area[0])])
     }
   }
+}
+
+// There's no blame to undo, since the device's alibi has kept it from becoming a suspect.
+fn Board.find_sound(edit self, device: DeviceId) -> Outcome {
+  if @grid.positions[device] is :open { return :no_change }
+  @grid.record_close(device, @now)
+  :cleared
 }
 
 fn Board.close(edit self, device: DeviceId) -> Outcome {

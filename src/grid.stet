@@ -25,7 +25,7 @@ pub type Grid {
   pub readonly positions: SideTable<DeviceId, Position>,
   pub readonly feeds: Feeds,
   pub readonly log: SwitchingLog,
-  // When a crew last reported each device closed, whether or not that moved it.
+  // When a crew last reported each device closed or sound, whether or not that moved it.
   pub readonly last_closed: SideTable<DeviceId, Stamp?>,
 }
   // Following the feeds from any section leads to a substation, however it has been switched.

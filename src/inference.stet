@@ -1,6 +1,7 @@
 // Finds the device that best explains a feeder's recent calls.
 part proofs/inference
 
+import ./alibis { Alibis }
 import ./evidence { Policy, is_enough }
 import ./grid { Area, Grid, is_closed, path_is_of_feeds, upstream_is_in_the_feeder }
 import ./ledger { IncidentId }
@@ -29,6 +30,7 @@ data Witness { guess: read Guess, path: List<DeviceId> }
 pub fn infer(
   grid: Grid,
   policy: Policy,
+  alibis: Alibis,
   feeder: Area,
   section: SectionId,
   guesses: [Guess],
@@ -60,6 +62,7 @@ pub fn infer(
 
     if grid.positions[device] is not :closed { break }  // The caller's own guess blames this one.
     witnesses.retain(witness => witness.path.get(depth) == device)
+    if alibis.covers(device, now) { continue }
 
     // Leaving witnesses out never helps a case, so most are dropped without looking at the past.
     kind = grid.network.devices[device].kind

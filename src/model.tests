@@ -21,6 +21,8 @@ pub data Model {
   // Those who have been out at any point in the current moment, each with their latest incident.
   out_this_moment: Map<Text, IncidentId> = Map(),
   steps: List<Step> = [],
+  // Each device that was found sound, with each step that the finding covers.
+  covered: Set<(Text, Int)> = Set(),
 }
 
 // How things stood after an event. `out` has the incident that each customer is counted under.
@@ -70,6 +72,11 @@ pub fn count_loops(plan: Plan, open: Set<Text>) -> Int {
   breaks.size - open.size
 }
 
+pub fn Model.new(plan: Plan, policy: Policy) -> Model {
+  open = Set.of(plan.devices.filter(each => each.is_normally_open).map(each => each.name))
+  Model { plan, policy, open }
+}
+
 pub fn Model.breaks(self) -> Set<Text> { @open.union(Set.of(@suspects.keys())) }
 
 pub fn Model.section_of(self, name: Text) -> Text {
@@ -107,7 +114,33 @@ fn Model.incident_of(self, name: Text) -> IncidentId {
   (@outage_at(@section_of(name)) else panic("{name} is in no outage")).incident
 }
 
+// When a device is found sound, the model starts again, and doesn't blame it this time.
 pub fn Model.apply(edit self, at: Moment, event: Event) -> Outcome {
+  if event is :sound(device) and not @is_left_open(device) {
+    var corrected = Model { ..Model(@plan, @policy), covered: @covered }
+    for step in (@last_switching(device) else 0)..@steps.size {
+      corrected.covered.add((device, step))
+    }
+
+    for step in @steps { _ = corrected.take_step(step.at, step.event) }
+    self = corrected
+  }
+
+  @take_step(at, event)
+}
+
+fn Model.last_switching(self, device: Text) -> Int? {
+  switching: List<Event> = [:open(device), :failed(device), :close(device)]
+  try @steps.find_last_where(step => switching.has(step.event))
+}
+
+// The device is open by a crew's report or in its normal position, and wasn't just fed around.
+fn Model.is_left_open(self, device: Text) -> Bool {
+  step = @last_switching(device) else return Model(@plan, @policy).open.has(device)
+  @steps[step].event is not :close(_)
+}
+
+fn Model.take_step(edit self, at: Moment, event: Event) -> Outcome {
   if @steps.last() is some(last) {
     if last.at != at { @out_this_moment = Map() }
     for name, id in last.out { @out_this_moment[name] = id }
@@ -121,6 +154,7 @@ pub fn Model.apply(edit self, at: Moment, event: Event) -> Outcome {
     :open(name) => @open_device(name)
     :close(name) => @close_device(name)
     :failed(name) => @find_failed(name)
+    :sound(name) => @find_sound(name)
   }
 
   out = @out()
@@ -248,6 +282,12 @@ fn Model.first_caller(self, guess: Guess) -> Text {
   name
 }
 
+fn Model.find_sound(edit self, device: Text) -> Outcome {
+  if @is_left_open(device) { return :no_change }
+  @last_attended[device] = @now()
+  :cleared
+}
+
 fn Model.close_device(edit self, device: Text) -> Outcome {
   @last_attended[device] = @now()
   if not @breaks().has(device) { return :no_change }
@@ -321,7 +361,7 @@ fn Model.infer(edit self, caller: Text) {
   own = guesses.first_where(guess => guess.callers.has(caller)) else return
   areas = @plan.devices.map(device => (device, supplied_through(@plan, @breaks(), device.name)))
   for (device, area) in areas.sorted_by(((_, each)) => -each.size) {
-    if not area.has(own.section) { continue }
+    if not area.has(own.section) or @covered.has((device.name, @now())) { continue }
     evidence = guesses.filter(guess => area.has(guess.section) and @may_explain(device.name, guess))
 
     // The callers whom the best smaller outage would leave unexplained.

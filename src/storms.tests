@@ -224,12 +224,7 @@ fn check_nothing_is_lost(before: Summary, after: Summary) {
 fn check_storm(storm: Storm) -> Summary {
   Storm { plan, policy, events, end } = storm
   var tracker = Tracker(Network(plan), policy), before = tracker.summary(end)
-  var model = Model {
-    plan,
-    policy,
-    open: Set.of(plan.devices.filter(each => each.is_normally_open).map(each => each.name)),
-  }
-
+  var model = Model(plan, policy)
   for (at, event) in events {
     number = tracker.report(at, event)
     after = tracker.summary(at)

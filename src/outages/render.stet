@@ -25,6 +25,7 @@ pub fn render(summary: Summary, events: [EventLine]) -> Text {
   text.add(block("Not in their normal position", moved))
   text.add(block("Devices to check", loops))
   text.add(block("Reports to check", warnings(summary, events)))
+  text.add(block("Found sound", cleared_devices(summary, events)))
   text
 }
 
@@ -86,7 +87,19 @@ fn warnings(summary: Summary, events: [EventLine]) -> List<Text> {
       :made_loop => "line {line} made a loop"
       :no_change if event is :close(device) => "line {line} found {device} already closed"
       :no_change => "line {line} changed nothing"
-      :incident(_) | :opened_loop => none
+      :incident(_) | :opened_loop | :cleared => none
+    }
+  })
+}
+
+// The outcomes are in time order.
+fn cleared_devices(summary: Summary, events: [EventLine]) -> List<Text> {
+  summary.outcomes.filter_map((report, outcome) => {
+    EventLine { at, event, .. } = events[report - 1]
+    if outcome is :cleared and event is :sound(device) {
+      "{Timestamp.of(at)} {device}"
+    } else {
+      none
     }
   })
 }
