@@ -63,8 +63,11 @@ fn random_storm(seed: u64, has_findings: Bool) -> Storm {
       else => :call(customer)
     }
 
-    is_finding = has_findings and rng.below(6) == 0
-    events.push((now, if is_finding { :failed(device) } else { event }))
+    if has_findings and rng.below(4) == 0 {
+      events.push((now, if rng.below(5) < 3 { :failed(device) } else { :sound(device) }))
+    } else {
+      events.push((now, event))
+    }
   }
 
   Storm { plan, policy, events, end: now + tick * rng.below(20) }
@@ -244,7 +247,7 @@ fn check_storm(storm: Storm) -> Summary {
     check_off_normal(model, after)
     check_incidents(model, after)
     check_minutes(model, after)
-    check_nothing_is_lost(before, after)
+    if after.outcomes[number] is not :cleared { check_nothing_is_lost(before, after) }
     before = after
   }
 
@@ -277,13 +280,39 @@ test "the same storms every time, which between them do everything" {
 
 test "the same storms with findings every time" {
   set_time_limit(120s)
-  var changes = List<Change>()
+  var changes = List<Change>(), outcomes = List<board.Outcome>()
   for seed in 0..300 {
     summary = check_storm(random_storm(u64(seed), has_findings: true))
     for _, each in summary.incidents { changes.append(each.history.map(entry => entry.change)) }
+    outcomes.append(summary.outcomes.values())
   }
 
   expect changes.count(change => change is :found_failed(_)) > 200
+  expect changes.count(change => change is :blamed(_, _)) > 100
+  expect outcomes.count(outcome => outcome is :cleared) > 500
+}
+
+test "a device found sound is never blamed in the time that the finding covers" (seed: u64) {
+  Storm { plan, policy, events, end } = random_storm(seed, each(false, true))
+  var tracker = Tracker(Network(plan), policy)
+  for (at, event) in events { _ = tracker.report(at, event) }
+
+  // Each finding arrives after the whole storm.
+  for device in plan.devices.map(each => each.name) {
+    switching: List<Event> = [:open(device), :failed(device), :close(device)]
+    for until in [events[events.size / 2].0, end] {
+      var told = copy tracker
+      _ = told.report(until, :sound(device))
+      last = events.last_where(((at, event)) => at <= until and switching.has(event))
+      for _, incident in told.summary(end).incidents {
+        for entry in incident.history {
+          if entry.change is :blamed(blamed, _) and blamed == device {
+            expect entry.at > until or (last is some((switched, _)) and entry.at <= switched)
+          }
+        }
+      }
+    }
+  }
 }
 
 test "a failure only explains the calls of those whom its device supplied" (seed: u64) {
@@ -344,8 +373,11 @@ test "a call at the time of its caller's restoration only adds to a history" (se
       if customer.incident is some(id) { last_in[name] = (at, id) }
     }
 
-    _ = tracker.report(at, event)
+    number = tracker.report(at, event)
     without_call = tracker.summary(end)
+
+    // Those whose outage is undone weren't restored, since they were never out.
+    if without_call.outcomes[number] is :cleared { last_in = Map() }
     for name, (until, id) in last_in {
       if until != at or without_call.customers.get(name)?.incident is not none { continue }
       var with_call = copy tracker, expected = copy without_call
@@ -356,16 +388,19 @@ test "a call at the time of its caller's restoration only adds to a history" (se
   }
 }
 
-test "a device is only blamed for calls since a crew last reported it closed" (seed: u64) {
+test "a device is only blamed for calls since a crew last reported it closed or sound" (seed: u64) {
   Storm { plan, policy, events, .. } = random_storm(seed, each(false, true))
   var tracker = Tracker(Network(plan), policy)
   for step, (at, event) in events {
     before = tracker.summary(at)
-    _ = tracker.report(at, event)
-    for id, incident in tracker.summary(at).incidents {
+    number = tracker.report(at, event)
+    after = tracker.summary(at)
+    if after.outcomes[number] is :cleared { continue }  // It rewrites the past, and adds nothing.
+    for id, incident in after.incidents {
       for entry in incident.history[(before.incidents.get(id)?.history.size else 0)..] {
         :blamed(device, calls) = entry.change else continue
-        last_close = events[..step].find_last_where(((_, each)) => each == :close(device)) else 0
+        clearing: List<Event> = [:close(device), :sound(device)]
+        last_close = events[..step].find_last_where(((_, each)) => clearing.has(each)) else 0
         for call in calls {
           expect events[last_close..=step].has((call.at, :call(call.customer)))
         }
