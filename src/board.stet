@@ -14,7 +14,8 @@ import ./inference {
 import ./ledger { Account, IncidentId, Span, is_charged }
 import ../network { CustomerId, DeviceId, Network, SectionId, has_no_repeats }
 import ./stamp { Stamp }
-import ./supply { Period }
+import ./supply { SectionTimes, is_listed }
+import ./times { Times }
 
 pub type Action =
   | call(CustomerId)
@@ -332,75 +333,45 @@ fn Board.blame(edit self, verdict: Verdict) {
   @grid.suspect(verdict.device)
   @assign(@grid.area_behind(verdict.device), id)
   prove has_same_past(before, self)
-  periods = @grid.log.periods(verdict.device, verdict.guesses[0].since, @now, @grid.feeds)
-  prove every customer: CustomerId, moment: Moment {
-    if moment < @now.at {
-      before.is_cut_off_by(verdict, customer, moment)
-        == any period in periods { is_covered(period, before.section_of(customer), moment) }
-    }
-  } by {
-    periods_cover_the_outage(before, verdict, periods, customer, moment)
-  }
-
-  @backdate_all(periods, id)
+  @backdate_all(
+    @grid.log.dependents(verdict.device, verdict.guesses[0].since, @now, @grid.feeds),
+    id,
+  )
 }
 
 // A device that explains some calls had failed by the first, so all it has supplied since were out.
-fn Board.backdate_all(edit self, periods: [Period], id: IncidentId) {
-  proved require @is_sound()
-
-  spec before = self
-  for done, period in periods {
-    invariant @is_sound() and keeps_the_past(before, self)
-    invariant every customer: CustomerId, moment: Moment {
-      if @grid.network.has_customer(customer) and moment < @now.at {
-        @is_out_at(customer, moment)
-          == (before.is_out_at(customer, moment) or any each in periods[..done] {
-            is_covered(each, before.section_of(customer), moment)
-          })
-      }
-    }
-
-    @backdate(period, id)
-  }
-}
-
-fn Board.backdate(edit self, period: Period, incident: IncidentId) {
+fn Board.backdate_all(edit self, supplied: SectionTimes, incident: IncidentId) {
   proved require @is_sound()
 
   claim @is_sound() and keeps_the_past(old self, self)
-  claim every customer: CustomerId {
-    @is_backdated(old self, customer, period, period.sections.has(@section_of(customer)))
+  claim every customer: CustomerId, moment: Moment {
+    @is_backdated(
+      old self,
+      customer,
+      moment,
+      is_listed(supplied, @section_of(customer), end_of(moment)),
+    )
   }
 
-  spec before = self
-  if period.from.at == period.until.at { return }
-  for section in period.sections {
-    invariant @is_sound() and keeps_the_past(before, self)
-    invariant every each: CustomerId {
-      @is_backdated(
-        before,
-        each,
-        period,
-        period.sections.has(@section_of(each)) and not _rest.has(@section_of(each)),
-      )
+  for section, times in supplied {
+    for customer in @grid.network.sections[section].customers {
+      @backdate(customer, times, incident)
     }
+  }
+}
 
-    spec earlier = self
-    for at, customer in @grid.network.sections[section].customers {
-      invariant @is_sound() and keeps_the_past(before, self)
-      invariant every each: CustomerId {
-        @is_backdated(
-          earlier,
-          each,
-          period,
-          @grid.network.sections[section].customers[..at].has(each),
-        )
-      }
+fn Board.backdate(edit self, customer: CustomerId, times: Times, incident: IncidentId) {
+  proved require @is_sound()
 
-      @update_account(customer)
-      @accounts[customer].backdate(Span { from: period.from.at, to: period.until.at, incident })
-    }
+  claim @is_sound() and keeps_the_past(old self, self)
+  claim every each: CustomerId, moment: Moment {
+    @is_backdated(old self, each, moment, each == customer and times.holds(end_of(moment)))
+  }
+
+  @update_account(customer)
+  for period in times.periods {
+    if period.from.at == period.until.at { continue }
+    @accounts[customer].backdate(Span { from: period.from.at, to: period.until.at, incident })
   }
 }
 
@@ -469,7 +440,7 @@ fn Board.find_failed(edit self, device: DeviceId) -> Outcome {
 
   guesses = @explained_by(device)
   oldest = guesses.first() else return @open(device)
-  periods = @grid.log.periods(device, oldest.since, @now, @grid.feeds)
+  supplied = @grid.log.dependents(device, oldest.since, @now, @grid.feeds)
   area = @grid.open(device, @now) else return :opened_loop
 
   id = oldest.incident
@@ -483,7 +454,7 @@ fn Board.find_failed(edit self, device: DeviceId) -> Outcome {
 
   @incidents[id].cause = :opened(name)
   @note(id, :found_failed(name))
-  @backdate_all(periods, id)
+  @backdate_all(supplied, id)
   :incident(id)
 }
 

@@ -7,7 +7,7 @@ import ./grid { Area, Grid, is_closed, path_is_of_feeds, upstream_is_in_the_feed
 import ./ledger { IncidentId }
 import ../network { CustomerId, DeviceId, SectionId }
 import ./stamp { Stamp }
-import ./supply { Period }
+import ./supply { SectionTimes, is_listed }
 
 // What a guess blames.
 pub type Suspect = service(CustomerId) | device(DeviceId)
@@ -137,13 +137,9 @@ fn admit(grid: Grid, device: DeviceId, witnesses: [Witness], now: Stamp) -> List
   admitted.sort_by(witness => witness.guess.since)
   proof permutation_distinct(admitted, unsorted, witness => witness.guess.suspect)
   prove every witness in admitted { stayed_closed(grid, device, witness.guess.since) }
-  periods = grid.log.periods(device, admitted[0].guess.since, now.just_after(), grid.feeds)
+  supplied = grid.log.dependents(device, admitted[0].guess.since, now.just_after(), grid.feeds)
   prove stayed_closed(grid, device, admitted[0].guess.since)
-  prove every period in periods {
-    grid.log.is_right(period, device) and stayed_closed(grid, device, period.from)
-  }
-
-  admitted.retain(witness => witness.guess.calls.all(call => was_supplied(grid, periods, call)))
+  admitted.retain(witness => witness.guess.calls.all(call => was_supplied(grid, supplied, call)))
   admitted
 }
 
@@ -179,17 +175,12 @@ fn callers_by_branch(witnesses: [Witness], depth: Size) -> List<Size> {
   branches.values()
 }
 
-fn was_supplied(grid: Grid, periods: [Period], call: Call) -> Bool {
-  claim every device: DeviceId {
-    if result and every period in periods {
-      grid.log.is_right(period, device) and stayed_closed(grid, device, period.from)
-    } {
-      was_behind(grid, device, call)
-    }
-  }
+fn was_supplied(grid: Grid, supplied: SectionTimes, call: Call) -> Bool {
+  claim grid.network.has_customer(call.customer)
+    and result == is_listed(supplied, grid.network.customers[call.customer].section, call.stamp)
 
   section = grid.network.customers[call.customer].section
-  periods.any(period => period.from <= call.stamp < period.until and period.sections.has(section))
+  supplied.get(section) is some(times) and times.has(call.stamp)
 }
 
 // A device in a loop is left out, since power would go around it if it failed.

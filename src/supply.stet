@@ -5,9 +5,19 @@ import ./feeds { Feeds }
 import ../network { DeviceId, Network, SectionId }
 import ./routes { Route, carries, depends_on, has_supply, is_route, other_end }
 import ./stamp { Stamp }
+import ./times { Period, Times }
 
-// A time throughout which a device was the only supply of the same sections.
-pub data Period { from: Stamp, until: Stamp, sections: Set<SectionId> }
+// Some times for each section. One that's left out has none.
+pub type SectionTimes = Map<SectionId, Times>
+
+// What one end of a device was joined to, other than through the device.
+data Side {
+  supplied: Times,       // When that included a substation.
+  joined: SectionTimes,  // This is only complete at the other times.
+}
+
+// A section that a search has just found to be joined at these times.
+data Reached { section: SectionId, times: Times }
 
 pub type SwitchingLog {
   pub readonly network: read Network,
@@ -55,156 +65,103 @@ pub fn SwitchingLog.has_moved_since(self, device: DeviceId, since: Stamp) -> Boo
   @moves[device].last() is some(last) and last >= since
 }
 
-// Returns who a device supplied from `start` until `end`, in order and with no gaps. The device
+// Returns when a device was the only supply of each section, from `start` until `end`. The device
 // has to have been closed all that time. `guide` says where to look for a substation first, and
 // changes only how long this takes.
-pub fn SwitchingLog.periods(
+pub fn SwitchingLog.dependents(
   self,
   device: DeviceId,
   start: Stamp,
   end: Stamp,
   guide: Feeds,
-) -> List<Period> {
-  claim every period in result {
-    start <= period.from < period.until <= end and @is_right(period, device)
-  }
-
-  claim every time: Stamp {
+) -> SectionTimes {
+  claim every section: SectionId, time: Stamp {
     if start <= time < end {
-      any period in result { period.from <= time < period.until }
+      not @was_closed(device, time)
+        or is_listed(result, section, time) == @depended_on(section, device, time)
+    } else {
+      not is_listed(result, section, time)
     }
   }
 
-  (first, second) = @network.devices[device].ends
-  var periods = List<Period>(), from = start
-  while from < end {
-    // The periods so far are right, and leave no gap before `from`.
-    invariant every period in periods {
-      start <= period.from < period.until <= end and @is_right(period, device)
-    }
+  whole = Times.between(start, end)
+  first = @side(@network.devices[device].ends.0, device, whole, guide)
+  second = @side(@network.devices[device].ends.1, device, whole, guide)
 
-    invariant start <= from
-
-    invariant every time: Stamp {
-      if start <= time < from {
-        any period in periods { period.from <= time < period.until }
-      }
-    }
-
-    var until = end
-    first_side = @cut_off(first, device, from, guide, edit until)
-    second_side = @cut_off(second, device, from, guide, edit until)
-    spec sides = Sides { first: first_side, second: second_side }
-    sections = match (first_side, second_side) {
-      (some(beyond), none) | (none, some(beyond)) => beyond
-      // It was in a loop, or had no supply of its own.
-      (none, none) | (some(_), some(_)) => Set()
-    }
-
-    prove every time: Stamp, section: SectionId {
-      if from <= time < until and @was_closed(device, time) {
-        sections.has(section) == @depended_on(section, device, time)
-      }
-    } by {
-      sides_say_who_depends(@network, @closed_at(time), device, sides, section)
-    }
-
-    periods.push(Period { from, until, sections })
-    from = until
-  }
-
-  periods
+  // With supply on both sides it was in a loop, and with none it had nothing to pass on.
+  var dependents = SectionTimes()
+  add_except(edit dependents, first.joined, whole.without(second.supplied).union(first.supplied))
+  add_except(edit dependents, second.joined, whole.without(first.supplied).union(second.supplied))
+  dependents
 }
 
-// Returns the sections that were joined to `start` at `time`, other than through `without`, or none
-// if that led to a substation. It lowers `until` to the next move that could change the answer.
-fn SwitchingLog.cut_off(
+fn add_except(edit all: SectionTimes, more: SectionTimes, left_out: Times) {
+  for section, times in more {
+    rest = times.without(left_out)
+    if not rest.is_empty() { add(edit all, section, rest) }
+  }
+}
+
+fn add(edit all: SectionTimes, section: SectionId, take times: Times) {
+  edit known = all.get_or_insert(section, Times())
+  known = known.union(times)
+}
+
+// Finds what was joined to `start` at each of these times, other than through `without`.
+fn SwitchingLog.side(
   self,
   start: SectionId,
   without: DeviceId,
-  time: Stamp,
+  whole: Times,
   guide: Feeds,
-  edit until: Stamp,
-) -> Set<SectionId>? {
-  proved require time < until and @network.has_section(start)
-
-  claim time < until <= old until
-  claim every later: Stamp {
-    if time <= later < until { is_side(@network, @closed_at(later), without, start, result) }
-  }
-
-  spec limit = until
-  var found = Set.of([start]), waiting = Deque<SectionId>.of([start])
-  while waiting.pop_front() is some(section) {
-    // All that's found has supply just if `start` has. Nothing leads out of what's been explored.
-    invariant time < until <= limit and found.has(start)
-    invariant every each in waiting.items() { found.has(each) }
-    invariant every each: SectionId, later: Stamp {
-      if found.has(each) and time <= later < until {
-        is_linked(@network, @closed_at(later), without, start, each)
-      }
-    }
-
-    invariant every each: SectionId, later: Stamp {
-      if found.has(each) and not waiting.items().has(each) and time <= later < until {
-        is_explored(@network, @closed_at(later), without, found, each)
-      }
-    }
-
+) -> Side {
+  var supplied = Times(), joined = SectionTimes()
+  add(edit joined, start, whole)
+  var waiting = Deque<Reached>.of([Reached { section: start, times: whole }])
+  while waiting.pop_front() is some(reached) {
+    section = reached.section
+    times = reached.times.without(supplied)
+    if times.is_empty() { continue }
     if @network.sections[section].is_substation {
-      prove every later: Stamp {
-        has_supply(@network, routes.without(@closed_at(later), without), section)
-      }
-
-      return none
+      supplied = supplied.union(times)
+      continue
     }
 
-    for at, device in @network.sections[section].devices {
-      invariant time < until <= limit and found.has(start) and found.has(section)
-      invariant every each in waiting.items() { found.has(each) }
-      invariant every each: SectionId, later: Stamp {
-        if found.has(each) and time <= later < until {
-          is_linked(@network, @closed_at(later), without, start, each)
-        }
-      }
-
-      invariant every each: SectionId, later: Stamp {
-        if found.has(each)
-            and not waiting.items().has(each)
-            and each != section
-            and time <= later < until {
-          is_explored(@network, @closed_at(later), without, found, each)
-        }
-      }
-
-      invariant every done in @network.sections[section].devices[..at], later: Stamp {
-        if done != without and time <= later < until and @was_closed(done, later) {
-          found.has(other_end(@network, done, section))
-        }
-      }
-
+    for device in @network.sections[section].devices {
       if device == without { continue }
-      was_open = @was_open(device, time, edit until)
       beyond = @network.across(device, section)
-      if was_open or found.has(beyond) { continue }
-      prove every later: Stamp {
-        if time <= later < until {
-          is_linked(@network, @closed_at(later), without, start, beyond)
-        }
-      } by {
-        a_closed_device_links(@network, @closed_at(later), without, start, section, device)
+      found = match joined.get(beyond) {
+        some(known) => @closed_during(device, times.without(known))
+        none => @closed_during(device, times)
       }
 
-      found.add(beyond)
+      if found.is_empty() { continue }
+      add(edit joined, beyond, found)
+      next = Reached { section: beyond, times: found }
       if guide.of(section)?.device == device {
-        waiting.push_front(beyond)
+        waiting.push_front(next)
       } else {
-        waiting.push_back(beyond)
+        waiting.push_back(next)
       }
     }
   }
 
-  found
+  Side { supplied, joined }
+}
+
+// Returns those of the times at which a device was closed.
+fn SwitchingLog.closed_during(self, device: DeviceId, times: Times) -> Times {
+  var closed = Times()
+  for period in times.periods {
+    var from = period.from
+    while from < period.until {
+      var until = period.until
+      if not @was_open(device, from, edit until) { closed.push(Period { from, until }) }
+      from = until
+    }
+  }
+
+  closed
 }
 
 // Says whether a device was open at `time`, and lowers `until` to its next move.
@@ -233,13 +190,8 @@ pub spec fn SwitchingLog.depended_on(
   depends_on(@network, @closed_at(time), section, device)
 }
 
-// The period has just the sections that depended on the device.
-pub spec fn SwitchingLog.is_right(self, period: Period, device: DeviceId) -> Bool {
-  every time: Stamp, section: SectionId {
-    if period.from <= time < period.until and @was_closed(device, time) {
-      period.sections.has(section) == @depended_on(section, device, time)
-    }
-  }
+pub spec fn is_listed(all: SectionTimes, section: SectionId, time: Stamp) -> Bool {
+  all.get(section) is some(times) and times.holds(time)
 }
 
 pub spec fn SwitchingLog.was_closed(self, device: DeviceId, time: Stamp) -> Bool {

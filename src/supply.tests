@@ -5,26 +5,24 @@ import ./town { device, town }
 fn stamp(n: Int) -> Stamp { Stamp { at: Moment.from_seconds(n), report: n } }
 
 // Moves the devices at times 1, 2 and so on, and returns who `name` supplied from time 0.
-fn periods_of(network: Network, name: Str, moved: [Str]) -> List<Period> {
+fn dependents_of(network: Network, name: Str, moved: [Str]) -> SectionTimes {
   var log = SwitchingLog(network)
   for at, each in moved {
     log.record_move(network.find_device(each) else panic("no {each}"), stamp(at + 1))
   }
 
   asked = network.find_device(name) else panic("no {name}")
-  log.periods(asked, stamp(0), stamp(moved.size + 1), network.normal_feeds())
+  log.dependents(asked, stamp(0), stamp(moved.size + 1), network.normal_feeds())
 }
 
 // Lists the sections that `name` supplied at each time.
 fn supplied(name: Str, moved: [Str]) -> List<Text> {
   network = town()
-  var lines = List<Text>()
-  for period in periods_of(network, name, moved) {
-    names = period.sections.map(section => network.sections[section].name).sorted().join(" ")
-    lines.grow_by(period.until.report - period.from.report, names)
-  }
-
-  lines
+  dependents = dependents_of(network, name, moved)
+  List.filled_by(moved.size + 1, time => {
+    sections = dependents.keys().filter(section => dependents[section].has(stamp(time)))
+    sections.map(section => network.sections[section].name).sorted().join(" ")
+  })
 }
 
 test "a device supplies fewer sections once some are moved to another feeder" {
@@ -40,7 +38,7 @@ test "a device that's fed from its other end supplies the other side" {
   expect supplied("S2", ["T1", "S1"]) == ["c cedar", "", "b beech"]
 }
 
-// Each period costs a search, so this is what keeps a blame from slowing down in a busy hour.
+// Each period is added to each customer, so this keeps a blame from slowing down in a busy hour.
 test "switching away from a device's supply doesn't cut its time into periods" (seed: u64) {
   // In this tree, Dn feeds section n from its parent.
   var rng = random.new(seed)
@@ -69,5 +67,14 @@ test "switching away from a device's supply doesn't cut its time into periods" (
     if not near.has(parent) { elsewhere.push("D{n}") }
   }
 
-  expect periods_of(Network(plan), "D{asked}", elsewhere.map(name => name[..])).size == 1
+  dependents = dependents_of(Network(plan), "D{asked}", elsewhere.map(name => name[..]))
+  expect dependents.values().map(times => times.periods.size).max() == 1
+}
+
+// A failure can explain a call of any age, so a whole storm's work may lie in between.
+test "nor does switching beside a section's own route" {
+  network = town()
+  dependents = dependents_of(network, each("B1", "F3"), ["F1", "F2", "F1", "F2"])
+  cedar = network.customers[network.find_customer("cedar1") else panic("no cedar1")].section
+  expect dependents[cedar].periods == [Period { from: stamp(0), until: stamp(5) }]
 }

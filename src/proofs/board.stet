@@ -25,48 +25,15 @@ spec fn Board.is_sound_outside(self, before: Grid, top: SectionId) -> Bool {
     }
 }
 
-spec fn is_covered(period: Period, section: SectionId, moment: Moment) -> Bool {
-  period.from.at <= moment < period.until.at and period.sections.has(section)
-}
-
-// The customer's past has gained the period if `is_done`, and nothing else.
+// The customer is out at a past moment just if they were before, or it `is_added`.
 spec fn Board.is_backdated(
   self,
   before: Board,
   customer: CustomerId,
-  period: Period,
-  is_done: Bool,
-) -> Bool {
-  every moment: Moment {
-    if @grid.network.has_customer(customer) and moment < @now.at {
-      @is_out_at(customer, moment)
-        == (before.is_out_at(customer, moment)
-          or (is_done and period.from.at <= moment < period.until.at))
-    }
-  }
-}
-
-proof fn periods_cover_the_outage(
-  board: Board,
-  verdict: Verdict,
-  periods: [Period],
-  customer: CustomerId,
   moment: Moment,
-) {
-  require verdict.guesses.size > 0,
-    inference.stayed_closed(board.grid, verdict.device, verdict.guesses[0].since)
-  require every period in periods {
-    verdict.guesses[0].since <= period.from and board.grid.log.is_right(period, verdict.device)
-  }
-
-  require every time: Stamp {
-    if verdict.guesses[0].since <= time < board.now {
-      any period in periods { period.from <= time < period.until }
-    }
-  }
-
-  claim if moment < board.now.at {
-    board.is_cut_off_by(verdict, customer, moment)
-      == any period in periods { is_covered(period, board.section_of(customer), moment) }
-  }
+  is_added: Bool,
+) -> Bool {
+  not @grid.network.has_customer(customer)
+    or moment >= @now.at
+    or @is_out_at(customer, moment) == (before.is_out_at(customer, moment) or is_added)
 }
