@@ -109,6 +109,11 @@ pub fn Account.backdate(edit self, outage: Span) {
     if (old self).is_under(moment, id) { @is_under(moment, id) }
   }
 
+  // Most outages come after all that's counted, or are counted already, and need no new list.
+  next = @spans.get(@spans.partition_point(span => span.to <= outage.from))
+    else return append(edit @spans, outage)
+  if next.from <= outage.from and outage.to <= next.to { return }
+
   var filled = List<Span>(), from = outage.from
   for at, span in @spans {
     spec done_to = if at == 0 { outage.from } else { @spans[at - 1].to }
