@@ -15,7 +15,7 @@ import ./ledger { Account, IncidentId, Span, is_charged }
 import ../network { CustomerId, DeviceId, Network, SectionId, has_no_repeats }
 import ./stamp { Stamp }
 import ./supply { SectionTimes, is_listed }
-import ./times { Times }
+import ./times { Times, covers }
 
 pub type Action =
   | call(CustomerId)
@@ -89,8 +89,9 @@ pub fn Board.apply(edit self, stamp: Stamp, action: Action) -> Outcome {
   claim match action {
     :call(customer) => @has_taken_call(old self, customer, result)
     :repair(customer) => not @has_own_incident(customer)
-    :open(device) | :failed(device) => @grid.has_switched(old @grid, device, :open)
+    :open(device) => @grid.has_switched(old @grid, device, :open)
     :close(device) => @grid.has_switched(old @grid, device, :closed)
+    :failed(device) => @has_taken_failure(old self, device)
     :sound(device) => identical(@grid.positions, old @grid.positions)
       and (result is :cleared) == @grid.log.was_closed(device, stamp)
   }
@@ -353,8 +354,23 @@ fn Board.backdate_all(edit self, supplied: SectionTimes, incident: IncidentId) {
     )
   }
 
+  spec before = self
   for section, times in supplied {
-    for customer in @grid.network.sections[section].customers {
+    invariant @is_sound() and keeps_the_past(before, self)
+    invariant every each: CustomerId, moment: Moment {
+      place = @section_of(each)
+      is_added = is_listed(supplied, place, end_of(moment)) and not _rest.has(place)
+      @is_backdated(before, each, moment, is_added)
+    }
+
+    spec earlier = self
+    for at, customer in @grid.network.sections[section].customers {
+      invariant @is_sound() and keeps_the_past(before, self)
+      invariant every each: CustomerId, moment: Moment {
+        is_done = @grid.network.sections[section].customers[..at].has(each)
+        @is_backdated(earlier, each, moment, is_done and times.holds(end_of(moment)))
+      }
+
       @backdate(customer, times, incident)
     }
   }
@@ -368,8 +384,15 @@ fn Board.backdate(edit self, customer: CustomerId, times: Times, incident: Incid
     @is_backdated(old self, each, moment, each == customer and times.holds(end_of(moment)))
   }
 
+  spec before = self
   @update_account(customer)
-  for period in times.periods {
+  for at, period in times.periods {
+    invariant @is_sound() and keeps_the_past(before, self)
+    invariant every each: CustomerId, moment: Moment {
+      is_added = each == customer and covers(times.periods[..at], end_of(moment))
+      @is_backdated(before, each, moment, is_added)
+    }
+
     if period.from.at == period.until.at { continue }
     @accounts[customer].backdate(Span { from: period.from.at, to: period.until.at, incident })
   }
@@ -438,6 +461,19 @@ fn Board.open(edit self, device: DeviceId) -> Outcome {
 fn Board.find_failed(edit self, device: DeviceId) -> Outcome {
   proved require @is_sound()
 
+  claim @is_sound() and keeps_the_past(old self, self)
+  claim @has_taken_failure(old self, device)
+  claim @grid.log.has_moved_only_at(old @grid.log, @now)
+
+  // Nobody is given past time, except while they depended on the device.
+  claim every customer: CustomerId, moment: Moment {
+    if moment < @now.at and @is_out_at(customer, moment) {
+      (old self).is_out_at(customer, moment)
+        or (old @grid).log.depended_on(@section_of(customer), device, end_of(moment))
+    }
+  }
+
+  spec before = self
   guesses = @explained_by(device)
   oldest = guesses.first() else return @open(device)
   supplied = @grid.log.dependents(device, oldest.since, @now, @grid.feeds)
@@ -448,6 +484,8 @@ fn Board.find_failed(edit self, device: DeviceId) -> Outcome {
   if @area_incidents[area[0]] is some(parent) { @note(parent, :split_off(id, name)) }
   @assign(area, id)
   for guess in guesses {
+    invariant @is_sound() and has_same_past(before, self) and @has_taken_failure(before, device)
+
     @withdraw(guess.suspect)
     if guess.incident != id { @merge(guess.incident, id) }
   }
@@ -460,6 +498,11 @@ fn Board.find_failed(edit self, device: DeviceId) -> Outcome {
 
 // Returns the guesses that a device's failure would explain, oldest first.
 fn Board.explained_by(self, device: DeviceId) -> List<Guess> {
+  claim every guess in result { inference.can_explain(@grid, device, guess) }
+  claim every guess in result {
+    if guess.suspect is :service(caller) { @called_from_behind(caller, device) }
+  }
+
   if @grid.positions[device] is not :closed { return [] }
   top = @grid.section_fed_by(device) else return []
   inference.explain(@grid, @policy, device, @guesses_on(@grid.area_from(top)), @now)
@@ -467,11 +510,19 @@ fn Board.explained_by(self, device: DeviceId) -> List<Guess> {
 
 // Returns the guesses of any age that are in an area, or just behind its edge. It may be dark.
 fn Board.guesses_on(self, area: Area) -> List<Guess> {
+  claim every guess in result {
+    if guess.suspect is :service(caller) {
+      @were_made(guess.calls) and guess.calls.first()?.customer == caller
+    }
+  }
+
   var guesses = List<Guess>()
   for section in area {
     for customer in @grid.network.sections[section].customers {
       id = @service_incidents[customer] else continue
-      guesses.push(@guess(id, :service(customer), [customer]))
+      since = @calls[customer] else panic("a lone caller has called")
+      calls: List<Call> = [Call { customer, stamp: since }]
+      guesses.push(Guess { incident: id, since, suspect: :service(customer), calls })
     }
 
     for device in @grid.network.sections[section].devices {
@@ -497,6 +548,13 @@ fn Board.first_caller(self, guess: IncidentId) -> CustomerId {
 // Ends a guess, whose customers go to the incident of the area that it hangs on.
 fn Board.withdraw(edit self, suspect: Suspect) {
   proved require @is_sound()
+
+  claim @is_sound() and has_same_past(old self, self)
+  claim every each: CustomerId {
+    @has_own_incident(each) == ((old self).has_own_incident(each) and suspect != :service(each))
+  }
+
+  claim every each: DeviceId { @grid.is_same_unless_suspected(old @grid, each) }
 
   match suspect {
     :service(customer) => {
@@ -667,6 +725,27 @@ spec fn Board.has_taken_call(self, before: Board, caller: CustomerId, outcome: O
         and identical(@calls, before.calls)
       none => @is_out(caller)
     }
+}
+
+// The device is open, and no other has changed unless it was a suspect. A lone caller's incident
+// has ended only if they depended on the device when they called.
+spec fn Board.has_taken_failure(self, before: Board, device: DeviceId) -> Bool {
+  @grid.network.has_device(device)
+    and @grid.positions[device] is :open
+    and (every other: DeviceId {
+      other == device or @grid.is_same_unless_suspected(before.grid, other)
+    })
+    and every customer: CustomerId {
+      if before.has_own_incident(customer) and not @has_own_incident(customer) {
+        before.called_from_behind(customer, device)
+      }
+    }
+}
+
+spec fn Board.called_from_behind(self, customer: CustomerId, device: DeviceId) -> Bool {
+  @grid.network.has_customer(customer)
+    and @calls[customer] is some(stamp)
+    and @grid.log.depended_on(@section_of(customer), device, stamp)
 }
 
 // At least two different people have really called, from behind the device as it was switched then.

@@ -217,6 +217,12 @@ pub fn Grid.clear_suspicion(edit self, device: DeviceId) {
       or ((old self).is_dark(section) and @feeds.is_behind(section, top))
   }
 
+  claim every section: SectionId {
+    @is_dark(section) == (old self).is_dark(
+      if (old self).is_in_area(section, top) { other_end(@network, device, top) } else { section }
+    )
+  }
+
   spec before = self
   @positions[device] = :closed
   prove every section: SectionId { @head(section) == before.head_once_closed(device, section) } by {
@@ -590,6 +596,11 @@ pub spec fn Grid.has_switched(self, before: Grid, device: DeviceId, position: Po
         or (before.positions[other] is :suspected and @positions[other] is :open)
     }
   }
+}
+
+pub spec fn Grid.is_same_unless_suspected(self, before: Grid, device: DeviceId) -> Bool {
+  was = before.positions.items.get(Int(device))
+  was is some(:suspected) or @positions.items.get(Int(device)) == was
 }
 
 // No closed device joins one dark area to another, or to power. So no spare has been overlooked.

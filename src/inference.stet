@@ -102,6 +102,8 @@ pub fn explain(
 ) -> List<Guess> {
   proved require is_closed(grid.positions.items, device)
 
+  claim every guess in result { guesses.has(guess) and can_explain(grid, device, guess) }
+
   // There's no test of evidence, which is all that the paths are for.
   admitted = admit(grid, device, guesses.map(guess => Witness { guess, path: [] }), now)
   newest = admitted.last()?.guess.since else return []
@@ -208,6 +210,14 @@ pub spec fn is_justified(grid: Grid, verdict: Verdict) -> Bool {
   calls.size >= 2 and calls.all_distinct(call => call.customer) and every call in calls {
     was_behind(grid, verdict.device, call) and is_after_last_close(grid, verdict.device, call.stamp)
   }
+}
+
+// The guess began after the device was last switched, or reported closed or sound, and each of its
+// callers depended on the device when they called.
+pub spec fn can_explain(grid: Grid, device: DeviceId, guess: Guess) -> Bool {
+  stayed_closed(grid, device, guess.since)
+    and is_after_last_close(grid, device, guess.since)
+    and every call in guess.calls { was_behind(grid, device, call) }
 }
 
 spec fn is_after_last_close(grid: Grid, device: DeviceId, time: Stamp) -> Bool {

@@ -5,7 +5,7 @@ import ./feeds { Feeds }
 import ../network { DeviceId, Network, SectionId }
 import ./routes { Route, carries, depends_on, has_supply, is_route, other_end }
 import ./stamp { Stamp }
-import ./times { Period, Times }
+import ./times { Period, Times, covers }
 
 // Some times for each section. One that's left out has none.
 pub type SectionTimes = Map<SectionId, Times>
@@ -90,19 +90,50 @@ pub fn SwitchingLog.dependents(
 
   // With supply on both sides it was in a loop, and with none it had nothing to pass on.
   var dependents = SectionTimes()
-  add_except(edit dependents, first.joined, whole.without(second.supplied).union(first.supplied))
-  add_except(edit dependents, second.joined, whole.without(first.supplied).union(second.supplied))
+  add_except(edit dependents, first.joined, first.supplied.union(whole.without(second.supplied)))
+  add_except(edit dependents, second.joined, second.supplied.union(whole.without(first.supplied)))
+  prove every section: SectionId, time: Stamp {
+    if start <= time < end and @was_closed(device, time) {
+      is_listed(dependents, section, time) == @depended_on(section, device, time)
+    }
+  } by {
+    sides_say_who_depends(
+      @network,
+      @closed_at(time),
+      device,
+      Sides { first, second, time },
+      section,
+    )
+  }
+
   dependents
 }
 
 fn add_except(edit all: SectionTimes, more: SectionTimes, left_out: Times) {
+  claim every each: SectionId, time: Stamp {
+    is_listed(all, each, time)
+      == (is_listed(old all, each, time)
+        or (is_listed(more, each, time) and not left_out.holds(time)))
+  }
+
+  spec before = all
   for section, times in more {
+    invariant every each: SectionId, time: Stamp {
+      is_added = is_listed(more, each, time) and not left_out.holds(time) and not _rest.has(each)
+      is_listed(all, each, time) == (is_listed(before, each, time) or is_added)
+    }
+
     rest = times.without(left_out)
     if not rest.is_empty() { add(edit all, section, rest) }
   }
 }
 
 fn add(edit all: SectionTimes, section: SectionId, take times: Times) {
+  claim every each: SectionId, time: Stamp {
+    is_listed(all, each, time)
+      == (is_listed(old all, each, time) or (each == section and times.holds(time)))
+  }
+
   edit known = all.get_or_insert(section, Times())
   known = known.union(times)
 }
@@ -115,19 +146,74 @@ fn SwitchingLog.side(
   whole: Times,
   guide: Feeds,
 ) -> Side {
+  proved require @network.has_section(start)
+
+  claim @is_found_from(start, without, whole, result.joined)
+  claim every time: Stamp {
+    if whole.holds(time) {
+      is_side(@network, @closed_at(time), without, start, result, time)
+    }
+  }
+
   var supplied = Times(), joined = SectionTimes()
   add(edit joined, start, whole)
   var waiting = Deque<Reached>.of([Reached { section: start, times: whole }])
   while waiting.pop_front() is some(reached) {
+    invariant @is_found_from(start, without, whole, joined)
+    invariant every time: Stamp {
+      if supplied.holds(time) {
+        has_supply(@network, routes.without(@closed_at(time), without), start)
+      }
+    }
+
+    invariant every each in waiting.items(), time: Stamp {
+      if each.times.holds(time) { is_listed(joined, each.section, time) }
+    }
+
+    // At a time with no supply so far, nothing leads out of what's been explored.
+    invariant every each: SectionId, time: Stamp {
+      if is_listed(joined, each, time) and not supplied.holds(time) {
+        is_waiting(waiting.items(), each, time)
+          or is_explored(@network, @closed_at(time), without, joined, each, time)
+      }
+    }
+
     section = reached.section
     times = reached.times.without(supplied)
     if times.is_empty() { continue }
     if @network.sections[section].is_substation {
+      prove every time: Stamp {
+        has_supply(@network, routes.without(@closed_at(time), without), section)
+      }
+
       supplied = supplied.union(times)
       continue
     }
 
-    for device in @network.sections[section].devices {
+    for at, device in @network.sections[section].devices {
+      invariant @is_found_from(start, without, whole, joined)
+      invariant every time: Stamp {
+        if times.holds(time) { is_listed(joined, section, time) }
+      }
+
+      invariant every each in waiting.items(), time: Stamp {
+        if each.times.holds(time) { is_listed(joined, each.section, time) }
+      }
+
+      invariant every each: SectionId, time: Stamp {
+        if is_listed(joined, each, time) and not supplied.holds(time) {
+          (each == section and times.holds(time))
+            or is_waiting(waiting.items(), each, time)
+            or is_explored(@network, @closed_at(time), without, joined, each, time)
+        }
+      }
+
+      invariant every done in @network.sections[section].devices[..at], time: Stamp {
+        if done != without and times.holds(time) and @was_closed(done, time) {
+          is_listed(joined, other_end(@network, done, section), time)
+        }
+      }
+
       if device == without { continue }
       beyond = @network.across(device, section)
       found = match joined.get(beyond) {
@@ -136,6 +222,14 @@ fn SwitchingLog.side(
       }
 
       if found.is_empty() { continue }
+      prove every time: Stamp {
+        if found.holds(time) {
+          is_linked(@network, @closed_at(time), without, start, beyond)
+        }
+      } by {
+        a_closed_device_links(@network, @closed_at(time), without, start, section, device)
+      }
+
       add(edit joined, beyond, found)
       next = Reached { section: beyond, times: found }
       if guide.of(section)?.device == device {
@@ -151,10 +245,26 @@ fn SwitchingLog.side(
 
 // Returns those of the times at which a device was closed.
 fn SwitchingLog.closed_during(self, device: DeviceId, times: Times) -> Times {
+  claim every time: Stamp {
+    result.holds(time) == (times.holds(time) and @was_closed(device, time))
+  }
+
   var closed = Times()
-  for period in times.periods {
+  for at, period in times.periods {
+    invariant every later in times.periods[at..] { closed.ends_by(later.from) }
+    invariant every time: Stamp {
+      closed.holds(time) == (covers(times.periods[..at], time) and @was_closed(device, time))
+    }
+
+    spec earlier = closed
     var from = period.from
     while from < period.until {
+      invariant period.from <= from <= period.until and closed.ends_by(from)
+      invariant every time: Stamp {
+        closed.holds(time)
+          == (earlier.holds(time) or (period.from <= time < from and @was_closed(device, time)))
+      }
+
       var until = period.until
       if not @was_open(device, from, edit until) { closed.push(Period { from, until }) }
       from = until

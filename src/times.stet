@@ -43,9 +43,27 @@ pub fn Times.without(self, other: Times) -> Times {
   if other.is_empty() { return self }
 
   var rest = Times(), next = 0
-  for period in @periods {
+  for at, period in @periods {
+    // The periods so far are done, and the cuts before `next` can't touch any other.
+    invariant 0 <= next <= other.periods.size
+    invariant every later in @periods[at..] {
+      rest.ends_by(later.from) and every cut in other.periods[..next] { cut.until <= later.from }
+    }
+
+    invariant every time: Stamp {
+      rest.holds(time) == (covers(@periods[..at], time) and not other.holds(time))
+    }
+
+    spec earlier = rest
     var from = period.from
     while other.periods.get(next) is some(cut) and cut.until < period.until {
+      invariant 0 <= next <= other.periods.size and period.from <= from < period.until
+      invariant rest.ends_by(from) and every done in other.periods[..next] { done.until <= from }
+      invariant every time: Stamp {
+        rest.holds(time)
+          == (earlier.holds(time) or (period.from <= time < from and not other.holds(time)))
+      }
+
       if from < cut.from { rest.push(Period { from, until: cut.from }) }
       from = max(from, cut.until)
       next += 1

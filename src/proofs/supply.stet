@@ -1,10 +1,16 @@
 part of supply
 
-// What `cut_off` found at each end of a device.
-spec data Sides { first: Set<SectionId>?, second: Set<SectionId>? }
+// What `side` found at each end of a device, as of one time.
+spec data Sides { first: Side, second: Side, time: Stamp }
 
+// The section is on an island at one of the ends.
 spec fn Sides.has(self, section: SectionId) -> Bool {
-  (@first is some(found) and found.has(section)) or (@second is some(found) and found.has(section))
+  (not @first.supplied.holds(@time) and is_listed(@first.joined, section, @time))
+    or (not @second.supplied.holds(@time) and is_listed(@second.joined, section, @time))
+}
+
+spec fn Sides.is_either_supplied(self) -> Bool {
+  @first.supplied.holds(@time) or @second.supplied.holds(@time)
 }
 
 // Without the device, `end` either has supply, or is on an island that has no substation.
@@ -13,15 +19,39 @@ spec fn is_side(
   closed: [Bool],
   device: DeviceId,
   end: SectionId,
-  side: Set<SectionId>?,
+  side: Side,
+  time: Stamp,
 ) -> Bool {
-  found = side else return has_supply(network, routes.without(closed, device), end)
-  found.has(end) and every section: SectionId {
-    if found.has(section) {
+  if side.supplied.holds(time) {
+    return has_supply(network, routes.without(closed, device), end)
+  }
+
+  is_listed(side.joined, end, time) and every section: SectionId {
+    if is_listed(side.joined, section, time) {
       is_linked(network, closed, device, end, section)
-        and is_explored(network, closed, device, found, section)
+        and is_explored(network, closed, device, side.joined, section, time)
     }
   }
+}
+
+// What a search from `start` has found includes `start`, and has supply just when that does.
+spec fn SwitchingLog.is_found_from(
+  self,
+  start: SectionId,
+  without: DeviceId,
+  whole: Times,
+  joined: SectionTimes,
+) -> Bool {
+  (every time: Stamp { is_listed(joined, start, time) == whole.holds(time) })
+    and every section: SectionId, time: Stamp {
+      if is_listed(joined, section, time) {
+        whole.holds(time) and is_linked(@network, @closed_at(time), without, start, section)
+      }
+    }
+}
+
+spec fn is_waiting(waiting: [Reached], section: SectionId, time: Stamp) -> Bool {
+  any each in waiting { each.section == section and each.times.holds(time) }
 }
 
 // The two sections have supply together, with the device or without it.
@@ -43,14 +73,15 @@ spec fn is_explored(
   network: Network,
   closed: [Bool],
   device: DeviceId,
-  found: Set<SectionId>,
+  found: SectionTimes,
   section: SectionId,
+  time: Stamp,
 ) -> Bool {
   network.has_section(section)
     and not network.sections[section].is_substation
     and every other in network.sections[section].devices {
       if other != device and carries(closed, other) {
-        found.has(other_end(network, other, section))
+        is_listed(found, other_end(network, other, section), time)
       }
     }
 }
@@ -58,8 +89,8 @@ spec fn is_explored(
 spec fn are_sides(network: Network, closed: [Bool], device: DeviceId, sides: Sides) -> Bool {
   network.has_device(device)
     and carries(closed, device)
-    and is_side(network, closed, device, network.devices[device].ends.0, sides.first)
-    and is_side(network, closed, device, network.devices[device].ends.1, sides.second)
+    and is_side(network, closed, device, network.devices[device].ends.0, sides.first, sides.time)
+    and is_side(network, closed, device, network.devices[device].ends.1, sides.second, sides.time)
 }
 
 proof fn a_closed_device_links(
@@ -94,7 +125,7 @@ proof fn sides_say_who_depends(
 ) {
   claim if are_sides(network, closed, device, sides) {
     depends_on(network, closed, section, device)
-      == (sides.has(section) and (sides.first is none or sides.second is none))
+      == (sides.has(section) and sides.is_either_supplied())
   }
 
   if are_sides(network, closed, device, sides) {
@@ -128,7 +159,7 @@ spec fn could_have_supply(
   section: SectionId,
 ) -> Bool {
   if sides.has(section) {
-    sides.first is none or sides.second is none
+    sides.is_either_supplied()
   } else {
     has_supply(network, routes.without(closed, device), section)
   }
