@@ -4,7 +4,7 @@
 // report needs no correction, and can't be counted on top of what was known without it.
 pub module
 
-import ./src/alibis { Alibis }
+import ./src/alibis { Alibis, is_covered, switches }
 import ./src/board { Action, Board, Report, counts_just_those_who_are_out }
 import ./src/evidence
 import ./src/grid { Grid, position_in }
@@ -74,6 +74,7 @@ pub data Summary {
 }
 
 pub type Tracker { network: Network, policy: Policy, reports: List<Report> = [] }
+  claim every at, report in @reports { report.stamp.report == at + 1 }
 
 pub fn Tracker.new(take network: Network, policy: Policy = Policy {}) -> Tracker {
   Tracker { network, policy }
@@ -148,6 +149,15 @@ pub fn Tracker.summary(self, as_of: Moment) -> Summary {
 
     // This is what lets the board's claims reach the summary.
     invariant board.is_sound() and identical(board.grid.network, @network)
+
+    // A device found sound is never a suspect during the time that the finding covers.
+    invariant every device: DeviceId {
+      if board.grid.is_suspected(device) {
+        done > 0
+          and not is_covered(reports, device, board.now)
+          and not switches(reports[done - 1], device)
+      }
+    }
 
     outcomes[report.stamp.report] = board.apply(report.stamp, report.action)
   }

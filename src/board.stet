@@ -115,6 +115,9 @@ pub fn Board.apply(edit self, stamp: Stamp, action: Action) -> Outcome {
     }
   }
 
+  // No device becomes a suspect while it has an alibi.
+  claim @heeds_alibis(old self)
+
   // A report leaves the record of earlier switching as it was.
   claim @grid.log.has_moved_only_at(old @grid.log, stamp)
 
@@ -160,6 +163,7 @@ fn Board.call(edit self, customer: CustomerId) -> Outcome {
 
   claim @is_sound() and keeps_the_past(old self, self)
   claim @has_taken_call(old self, customer, result)
+  claim @heeds_alibis(old self)
 
   name = @grid.network.customers[customer].name
   if @accounts[customer].restored_from(@now.at) is some(ended) {
@@ -285,6 +289,10 @@ fn Board.blame(edit self, verdict: Verdict) {
     if (old self).is_out(customer) { @is_out(customer) }
   }
 
+  claim every device: DeviceId {
+    if @grid.is_suspected(device) { device == verdict.device or (old @grid).is_suspected(device) }
+  }
+
   // Just those who have depended on the device since the first call are backdated, and for just as
   // long.
   claim every customer: CustomerId, moment: Moment {
@@ -307,6 +315,9 @@ fn Board.blame(edit self, verdict: Verdict) {
     }
 
     invariant every section: SectionId { @area_incident(section) == before.area_incident(section) }
+    invariant every device: DeviceId {
+      if @grid.is_suspected(device) { before.grid.is_suspected(device) }
+    }
 
     spec earlier = self
     match guess.suspect {
@@ -752,7 +763,16 @@ spec fn Board.called_from_behind(self, customer: CustomerId, device: DeviceId) -
 spec fn Board.may_blame(self, verdict: Verdict) -> Bool {
   is_justified(@grid, verdict)
     and can_be_acted_on(@grid, verdict)
+    and not @alibis.has(verdict.device, @now)
     and every guess in verdict.guesses { @were_made(guess.calls) }
+}
+
+spec fn Board.heeds_alibis(self, before: Board) -> Bool {
+  every device: DeviceId {
+    if @grid.is_suspected(device) {
+      before.grid.is_suspected(device) or not @alibis.has(device, @now)
+    }
+  }
 }
 
 spec fn Board.were_made(self, calls: [Call]) -> Bool {

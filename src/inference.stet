@@ -41,7 +41,9 @@ pub fn infer(
     and every guess in guesses { hangs_on(grid, feeder, guess.suspect) }
 
   claim if result is some(verdict) {
-    is_justified(grid, verdict) and can_be_acted_on(grid, verdict)
+    is_justified(grid, verdict)
+      and can_be_acted_on(grid, verdict)
+      and not alibis.has(verdict.device, now)
   }
 
   claim if result is some(verdict) {
