@@ -516,7 +516,7 @@ fn Board.explained_by(self, device: DeviceId) -> List<Guess> {
 
   if @grid.positions[device] is not :closed { return [] }
   top = @grid.section_fed_by(device) else return []
-  inference.explain(@grid, @policy, device, @guesses_on(@grid.area_from(top)), @now)
+  inference.explain(@grid, @policy, device, @guesses_on(@grid.area_from(top)))
 }
 
 // Returns the guesses of any age that are in an area, or just behind its edge. It may be dark.

@@ -72,7 +72,7 @@ pub fn infer(
       continue
     }
 
-    admitted = admit(grid, device, witnesses, now)
+    admitted = admit(grid, device, witnesses)
     if is_enough(policy, kind, customers[device], callers_by_branch(admitted, depth)) {
       prove every witness in admitted {
         is_explained(grid, feeder, looped, device, witness.guess.suspect)
@@ -95,19 +95,13 @@ pub fn infer(
 
 // Returns the guesses that a crew explains by finding a device failed, oldest first. `guesses` are
 // those that hang on the area behind it.
-pub fn explain(
-  grid: Grid,
-  policy: Policy,
-  device: DeviceId,
-  guesses: [Guess],
-  now: Stamp,
-) -> List<Guess> {
+pub fn explain(grid: Grid, policy: Policy, device: DeviceId, guesses: [Guess]) -> List<Guess> {
   proved require is_closed(grid.positions.items, device)
 
   claim every guess in result { guesses.has(guess) and can_explain(grid, device, guess) }
 
   // There's no test of evidence, which is all that the paths are for.
-  admitted = admit(grid, device, guesses.map(guess => Witness { guess, path: [] }), now)
+  admitted = admit(grid, device, guesses.map(guess => Witness { guess, path: [] }))
   newest = admitted.last()?.guess.since else return []
   admitted
     .filter(witness => newest.at - witness.guess.since.at <= policy.window)
@@ -115,7 +109,7 @@ pub fn explain(
 }
 
 // Returns the witnesses whose callers all depended on the device when they called, oldest first.
-fn admit(grid: Grid, device: DeviceId, witnesses: [Witness], now: Stamp) -> List<Witness> {
+fn admit(grid: Grid, device: DeviceId, witnesses: [Witness]) -> List<Witness> {
   proved require is_closed(grid.positions.items, device)
 
   claim if witnesses.all_distinct(witness => witness.guess.suspect) {
@@ -141,7 +135,10 @@ fn admit(grid: Grid, device: DeviceId, witnesses: [Witness], now: Stamp) -> List
   admitted.sort_by(witness => witness.guess.since)
   proof permutation_distinct(admitted, unsorted, witness => witness.guess.suspect)
   prove every witness in admitted { stayed_closed(grid, device, witness.guess.since) }
-  supplied = grid.log.dependents(device, admitted[0].guess.since, now.just_after(), grid.feeds)
+  stamps = admitted.flat_map(witness => witness.guess.calls.map(call => call.stamp))
+  last_call = stamps.max() else panic("a witness has a call")
+  supplied =
+    grid.log.dependents(device, admitted[0].guess.since, last_call.just_after(), grid.feeds)
   prove stayed_closed(grid, device, admitted[0].guess.since)
   admitted.retain(witness => witness.guess.calls.all(call => was_supplied(grid, supplied, call)))
   admitted

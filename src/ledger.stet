@@ -110,8 +110,8 @@ pub fn Account.backdate(edit self, outage: Span) {
   }
 
   // Most outages come after all that's counted, or are counted already, and need no new list.
-  next = @spans.get(@spans.partition_point(span => span.to <= outage.from))
-    else return append(edit @spans, outage)
+  if (@spans.last()?.to else outage.from) <= outage.from { return append(edit @spans, outage) }
+  next = @spans[@spans.partition_point(span => span.to <= outage.from)]
   if next.from <= outage.from and outage.to <= next.to { return }
 
   var filled = List<Span>(), from = outage.from

@@ -90,8 +90,14 @@ pub fn SwitchingLog.dependents(
 
   // With supply on both sides it was in a loop, and with none it had nothing to pass on.
   var dependents = SectionTimes()
-  add_except(edit dependents, first.joined, first.supplied.union(whole.without(second.supplied)))
-  add_except(edit dependents, second.joined, second.supplied.union(whole.without(first.supplied)))
+  if not second.supplied.is_empty() {
+    add_except(edit dependents, first.joined, first.supplied.union(whole.without(second.supplied)))
+  }
+
+  if not first.supplied.is_empty() {
+    add_except(edit dependents, second.joined, second.supplied.union(whole.without(first.supplied)))
+  }
+
   prove every section: SectionId, time: Stamp {
     if start <= time < end and @was_closed(device, time) {
       is_listed(dependents, section, time) == @depended_on(section, device, time)
@@ -247,6 +253,14 @@ fn SwitchingLog.side(
 fn SwitchingLog.closed_during(self, device: DeviceId, times: Times) -> Times {
   claim every time: Stamp {
     result.holds(time) == (times.holds(time) and @was_closed(device, time))
+  }
+
+  // Most devices stay as they are all the while.
+  last = times.periods.last() else return times
+  var steady_until = last.until
+  began_open = @was_open(device, times.periods[0].from, edit steady_until)
+  if steady_until == last.until {
+    return if began_open { Times() } else { times }
   }
 
   var closed = Times()
