@@ -5,7 +5,7 @@ part proofs/board
 import ./alibis { Alibis }
 import ./evidence { Policy }
 import ./feeds { behind_is_transitive }
-import ./grid { Area, Grid, dark_means_no_power, path_is_of_feeds }
+import ./grid { Area, Grid, dark_means_no_power, path_is_in_order }
 import ./incident { Cause, Change, Entry, Incident }
 import ./inference {
   Call, Guess, Suspect, Verdict, are_apart, can_be_acted_on, hangs_on, has_its_own_callers,
@@ -193,12 +193,17 @@ fn Board.verdict_on(self, caller: CustomerId) -> Verdict? {
   own_breaks = if @service_incidents[caller] is none { 1 } else { 0 }
   if path.count(device => @grid.positions[device] is not :closed) > own_breaks { return none }
 
-  head = try path.last()
-  if @grid.positions[head] is not :closed { return none }
-  feeder = @grid.area_behind(head)
+  // Devices that will be found sound can't be blamed, so the search begins behind them.
+  at = try path.find_last_where(device => {
+    @grid.positions[device] is not :closed or not @alibis.covers(device, @now)
+  })
 
-  // The last device on a path is next to a substation, so all behind it has power.
-  prove @grid.is_feeder(feeder) by { path_is_of_feeds(@grid, section) }
+  if @grid.positions[path[at]] is not :closed { return none }
+  feeder = @grid.area_behind(path[at])
+
+  // All the devices above this one are closed, so all behind it has power.
+  proof path_is_in_order(@grid, section, at)
+  prove @grid.is_feeder(feeder)
   inference.infer(@grid, @policy, @alibis, feeder, section, @recent_guesses(feeder), @now)
 }
 

@@ -645,12 +645,12 @@ pub spec fn Grid.is_area_from(self, top: SectionId, area: [SectionId]) -> Bool {
     and every section: SectionId { area.has(section) == @is_in_area(section, top) }
 }
 
-// An area with power, whose top is next to a substation.
+// An area with power, which is all that's behind some device.
 pub spec fn Grid.is_feeder(self, area: [SectionId]) -> Bool {
   area.size > 0
     and @is_area_from(area[0], area)
-    and @closed_feed(area[0]) is some(feed)
-    and @feeds.feed(feed.from) is none
+    and @closed_feed(area[0]) is not none
+    and not @is_dark(area[0])
 }
 
 // No spare joins a section that's behind `top` to one that isn't, so its feed isn't in a loop.

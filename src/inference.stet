@@ -26,7 +26,8 @@ pub data Verdict {
 data Witness { guess: read Guess, path: List<DeviceId> }
 
 // Returns the farthest device upstream of `section` that there's enough evidence against. `feeder`
-// is the area with power that the section is in, and `guesses` are the recent ones that hang on it.
+// is the area with power behind the farthest that has no alibi, and `guesses` are the recent ones
+// that hang on it.
 pub fn infer(
   grid: Grid,
   policy: Policy,
@@ -37,6 +38,10 @@ pub fn infer(
   now: Stamp,
 ) -> Verdict? {
   proved require grid.is_settled() and grid.is_feeder(feeder)
+  proved require every device in grid.feeds.path(section) {
+    alibis.has(device, now) or grid.feeds.is_behind(grid.fed_by(device), feeder[0])
+  }
+
   proved require are_apart(grid, guesses)
     and every guess in guesses { hangs_on(grid, feeder, guess.suspect) }
 

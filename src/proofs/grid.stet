@@ -228,7 +228,7 @@ pub proof fn upstream_is_in_the_feeder(
   section: SectionId,
   top: SectionId,
 ) {
-  require grid.is_feeder(feeder), grid.feeds.feed(top) is not none
+  require grid.is_feeder(feeder), grid.feeds.is_behind(top, feeder[0])
   decreases grid.feeds.depth(section)
 
   claim if feeder.has(section) and grid.feeds.is_behind(section, top) {
@@ -248,13 +248,26 @@ pub proof fn path_is_of_feeds(grid: Grid, section: SectionId) {
       and grid.feeds.is_behind(section, grid.fed_by(device))
   }
 
-  claim every top: SectionId {
-    if grid.feeds.feed(top) is some(feed) and grid.feeds.path(section).last() == feed.device {
-      grid.feeds.feed(feed.from) is none
-    }
-  }
-
   if grid.feeds.feed(section) is some(feed) { path_is_of_feeds(grid, feed.from) }
+}
+
+// The devices before this one on a path are behind it, and only it or a later one can darken it.
+pub proof fn path_is_in_order(grid: Grid, section: SectionId, at: Int) {
+  require 0 <= at < grid.feeds.path(section).size
+  decreases at
+
+  spec path = grid.feeds.path(section)
+  spec top = grid.fed_by(path[at])
+  claim grid.is_feed_of(path[at], top) and grid.feeds.is_behind(section, top)
+  claim every device in path[..=at] { grid.feeds.is_behind(grid.fed_by(device), top) }
+  claim not grid.is_dark(top)
+    or any device in path[at..] { not is_closed(grid.positions.items, device) }
+
+  if at == 0 {
+    head_is_first_break(grid, section)
+  } else if grid.feeds.feed(section) is some(feed) {
+    path_is_in_order(grid, feed.from, at - 1)
+  }
 }
 
 // If the device is a spare, `looped` has the feeds that are upstream of this end alone.

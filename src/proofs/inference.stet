@@ -33,6 +33,7 @@ proof fn a_device_on_the_path_explains(
     hangs_on(grid, feeder, suspect),
     is_closed(grid.positions.items, device)
   require is_path_to(grid, looped, suspect, path), path.has(device)
+  require grid.feeds.is_behind(grid.fed_by(device), feeder[0])
 
   claim is_explained(grid, feeder, looped, device, suspect)
 
