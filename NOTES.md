@@ -34,25 +34,15 @@
   the tie's first end does.
 - A customer who is out for two reasons is counted under the one nearest to them. An open device
   stays out when the device upstream is closed.
-- A guess is an active incident of a lone caller or a suspected device. Restoring an area doesn't
-  end the guesses inside it, and an `open` explains none of them.
-- `failed` does all that `open` does, and no more if the device is open, suspected or in a loop, or
-  if no guess qualifies. One qualifies if it's behind the device with no open or suspected device
-  between, it began after the device was last switched or reported closed or sound, and the device
-  supplied each of its callers when they called.
-- `failed` explains the newest guess that qualifies, and those that began at most the window before
-  it. The oldest of them goes on as the device's incident, and the others merge into it. The
-  device's customers are counted from when it began, each for as long as the device supplied them.
-- If `failed` explains a guess in an area that was dark already, the incident that had the area notes
-  the split. The one that goes on has only `F1 found failed`.
-- `sound` covers the time back to the device's last `open`, `failed` or `close` report, even one
-  that changed nothing, or else to the start. A summary that includes it is worked out as if the
-  device couldn't be blamed in that time, which can undo incidents and their minutes.
-- Calls behind a device that's found sound are weighed as usual against every other. So for a device
-  upstream, they still count as one smaller outage.
-- `sound` has the outcome `cleared`, and the command lists those last, in time order. It changes
-  nothing if the device is open by a crew's report, or is normally open and hasn't been closed. A
-  suspect that was only fed around is cleared.
+- A `failed` with no guess that qualifies is just an `open`. If it explains several, the others
+  merge into the oldest, and then its history gains `F1 found failed`.
+- If `failed` explains a guess in an area that was dark already, the incident that had the area
+  notes the split. The one that goes on has only `F1 found failed`.
+- A `sound` reaches back no farther than the device's last `open`, `failed` or `close` report, even
+  if that one changed nothing.
+- Calls behind a device that's found sound still count as one smaller outage for a device upstream.
+- `sound` has the outcome `cleared`, and the command lists those in time order. One that changes
+  nothing is pointed out as a needless `open` is. A suspect that was only fed around is cleared.
 - A wrong guess lasts until its device is closed or fed around, or a `failed` explains it, and keeps
   its minutes. Only `sound` or a late report undoes it.
 - One call that a device can't explain keeps its whole incident from counting against that device.

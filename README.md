@@ -24,10 +24,23 @@ A **network file** joins sections of line by devices, whose ends can be in eithe
 
 An **event file** has reports in the order they arrived, each with the time that it happened:
 
-    2027-01-06T08:05:00Z call ann    # her lights are out
-    2027-01-06T08:30:00Z open F1     # a crew opened it, or found it tripped or blown
-    2027-01-06T09:00:00Z close F1    # a crew closed or replaced it, or found it sound
-    2027-01-06T09:10:00Z repair ann  # a crew mended her own service, or found it sound
+    2027-01-06T08:00:00Z call ann
+    2027-01-06T11:00:00Z failed F1
+    2027-01-06T11:30:00Z close F1
+
+## Which report to use
+
+| Report | When | What it does |
+|-|-|-|
+| `call ann` | She says that her lights are out. | It begins or joins an incident, and may get a device blamed. |
+| `repair ann` | A crew mended her own service, or found nothing wrong with it. | It ends her own incident. |
+| `open F1` | A crew opened it. | Its customers are out from now. It confirms a suspect, but explains no other calls. |
+| `failed F1` | A crew found it blown or tripped. | It does what `open` does, and also explains earlier calls, so its customers are counted from the first of them. |
+| `close F1` | A crew closed or replaced it, or found it closed but can't say that it never failed. | It restores its customers, and their minutes stand. |
+| `sound F1` | A crew found it closed, and it had never failed. | It undoes any blame of it, and the minutes that rested on that. |
+
+So a blown fuse is `failed` when it's found, and `close` when it's replaced. Don't `close` a suspect
+that never tripped, since a later `sound` doesn't reach back past that.
 
 ## The library
 
@@ -59,9 +72,20 @@ test "two calls blame a fuse" {
   the callers whom no single smaller outage would explain: a fuse takes one such caller, and a
   switch or a breaker two. It also takes one for every 100 customers behind it who aren't in a dark
   area already (`--customers-per-caller`). Only incidents that began in the last hour count
-  (`--window`), and only if they began after the device was last reported closed, and it supplied
-  their callers when they called. The farthest device upstream that passes is blamed, and its
-  customers are counted from the first call, each for as long as it supplied them.
+  (`--window`), and only if they began after the device was last reported closed or sound, and it
+  supplied their callers when they called. The farthest device upstream that passes is blamed, and
+  its customers are counted from the first call, each for as long as it supplied them.
+- **A failed device** explains *guesses*, which are the active incidents of lone callers and
+  suspects, and one caller is enough. A guess qualifies if it's behind the device with no open or
+  suspected device between, it began after the device was last switched or reported closed or sound,
+  and the device supplied each of its callers when they called. The newest is explained, and so are
+  those that began at most the window before it. The oldest of them goes on as the device's
+  incident, and its customers are counted from when that began, each for as long as it supplied
+  them. If the device is open, suspected or in a loop, `failed` is just an `open`.
+- **A sound device** can't be blamed at any time since its last `open`, `failed` or `close` report,
+  or since the start. The calls are weighed as usual against every other device, and other reports
+  take effect on that corrected picture. The command lists these devices last, under `Found sound`.
+  The report changes nothing if the device is open by a crew's report or in its normal position.
 - **Switching.** Each dark area is one incident. Opening a device inside it splits it, closing one
   between two merges them, and closing one to a live section restores it. An incident keeps the
   minutes that passed while customers were in it.
@@ -69,22 +93,27 @@ test "two calls blame a fuse" {
   A loop in the network file is pointed out too, since it may be a tie that lacks the word `open`.
   A device in a loop isn't blamed, since its failure alone would cut nobody off.
 - **Late reports** take effect at their own time, because each summary replays all the reports in
-  time order. So to correct a wrong guess, report the real device `open` at a time before the first
-  call. Reports of the same moment take effect in the order they arrived. But if a caller has power,
-  and got it back at exactly the time of the call, the call goes in the history of the incident that
-  they were last in, and changes nothing else.
+  time order. Reports of the same moment take effect in the order they arrived. But if a caller has
+  power, and got it back at exactly the time of the call, the call goes in the history of the
+  incident that they were last in, and changes nothing else.
 
 ## Limits
 
-In two cases, minutes run on for customers who may have power, until the right report comes.
+In these cases, minutes are counted for customers who may have had power, until the right report
+comes.
 
-- **Restoring an area doesn't end the guesses inside it.** An `open` doesn't say whether the crew
-  opened the device or found it blown, so it can't explain earlier calls. If ann calls, and her fuse
-  is then reported open and closed, she stays out until `repair ann`. If fuse F3 is suspected, and
-  the breaker above it is then reported open and closed, its customers stay out until `close F3`.
-- **A wrong guess lasts until its device is closed, and keeps its minutes.** If two blown fuses get
-  breaker B1 blamed, replacing both restores nobody. `close B1` ends the incident, and the minutes
-  up to then stay counted.
+- **Restoring an area doesn't end the guesses inside it.** Only a blame or a `failed` explains them.
+  If ann calls, and her fuse is then reported `open` and closed, she stays out until `repair ann`.
+  So does a caller whom a `failed` passed over, such as one who called more than the window before
+  the newest guess began. A suspect that's left stays out in the same way, until it's closed.
+- **A wrong guess lasts until its device is found sound.** If two blown fuses get breaker B1 blamed,
+  replacing both restores nobody. `sound B1` undoes the blame. `close B1` ends the incident, but the
+  minutes up to then stay counted, unless a `sound B1` is given a time before that close.
+- **`sound` clears the device, and not the calls.** They may leave lone callers or get another
+  device blamed, and each of those needs a report of its own.
+- **`failed` takes the newest guess on trust,** however old it is, so an unrelated old call can
+  start the count too early. If ann's call on Monday was never answered, and her fuse is found blown
+  on Friday, her neighbors are counted from Monday. A `repair ann` with Monday's time corrects that.
 
 ## How long it takes
 
@@ -92,6 +121,12 @@ Each new caller costs a pass over their feeder, which is all that's behind one d
 substation. With half a million customers and 75,000 reports, a summary takes about 1 s if a feeder
 has 1,000 customers, 9 s if it has 5,000, and 45 s if 50,000 share one main breaker. So unless you
 need a main breaker to be blamed or switched, call the bus behind it the substation.
+
+Findings need no extra replay, so a storm with thousands of them usually takes about as long as one
+with `open` and `close`. But a `failed` looks back over its feeder's switching since the call that
+it explains. With 5,000 failures on feeders of 5,000 customers, 100 switchings on each feeder in
+that time take a summary from 1 s to 5 s. With 2,000 failures, on feeders twice that size that are
+switched 1,000 times each, it takes 30 s.
 
 ## What's proved, and what's tested
 
@@ -102,8 +137,8 @@ network and every run of reports, and each is followed by where it stops.
 - **Reports.** A report is refused just if its name is unknown, and then it changes nothing. Any
   other is kept as it was given, and has an outcome in each summary from its time on. When it's
   replayed, a caller is out unless they've just been restored, a repaired customer has no incident
-  of their own, and a device is left as the crew said. That a summary replays them all in time
-  order, however they arrived, is only tested.
+  of their own, a device is left open or closed as the crew said, and `sound` moves none. That a
+  summary replays them all in time order, however they arrived, is only tested.
 - **A call at a restoration.** If a caller has power when their call is replayed, and got it back at
   that very time, the call puts nobody out, adds no time and isn't kept as evidence. Its outcome is
   the incident that they were restored from. That it goes in that history is only tested. So is that
@@ -112,18 +147,27 @@ network and every run of reports, and each is followed by where it stops.
   substation, along real devices. Which end of a tie is fed through it is only tested.
 - **Who is out.** In a summary, everyone without power is in an incident, and anyone else who is in
   one has a recorded call. That it's the right incident, and an active one, is only tested. So is
-  that a lone caller stays out until a repair or a blame.
+  that a lone caller stays out until a repair, a blame or a failure.
 - **Minutes.** No moment is counted twice for a customer, and the incidents' shares add up to the
   customers' time. During a replay, the time between two reports goes to the incident that each
-  customer was in, and no split, merge or blame takes it away. Whoever is still out is counted up
-  to the summary's time. Only a call can add past time, and a blame adds just the moments at which a
-  customer depended on the device. That it goes back to the first call, which incident gets the
-  added time, and turning times into seconds are only tested.
+  customer was in, and no later report takes it away. A late report or a `sound` changes what the
+  next replay counts, and all this holds of that one too. Whoever is still out is counted up to the
+  summary's time. Only a call or a `failed` can add past time. A blame adds just the moments at
+  which a customer depended on the device, and a `failed` adds no others. That a `failed` adds all
+  of those, that either goes back to the first call, which incident gets the added time, and turning
+  times into seconds are only tested.
 - **Blame.** A device is only blamed on the recorded calls of at least two different people. As the
   network was switched at each of those calls, the caller had a route to a substation, and had none
   without that device. That goes by crews' reports, so here a suspected device counts as closed.
-  Each of the calls came after a crew last reported the device closed. Choosing the recent calls is
-  only tested, and so is that a close leaves earlier calls to count against other devices.
+  Each of the calls came after a crew last reported the device closed, or cleared it as sound.
+  Choosing the recent calls is only tested, and so is that a close or a `sound` leaves earlier calls
+  to count against other devices.
+- **Failed.** A `failed` only ends a lone caller's incident if they depended on the device, in the
+  same sense, when they called. A suspect only qualifies if that holds of each call that's listed
+  for it. Listing those calls is only tested. So is that a `failed` explains all the guesses that it
+  should, and no others.
+- **Sound.** A device that's found sound is never a suspect at any point of a replay that the
+  finding covers. That the calls are then weighed as usual against other devices is only tested.
 - **Evidence.** Given a device's kind and the counts of its callers and customers, the test of
   evidence is the one above. It never passes a switch or a breaker for one caller beyond a smaller
   outage. Working out those counts is only tested. So is that the device which gets blamed has
