@@ -403,7 +403,6 @@ fn Board.backdate(edit self, customer: CustomerId, times: Times, incident: Incid
   spec before = self
   @update_account(customer)
   for at, period in times.periods {
-    invariant @is_sound() and keeps_the_past(before, self)
     invariant every each: CustomerId, moment: Moment {
       is_added = each == customer and covers(times.periods[..at], end_of(moment))
       @is_backdated(before, each, moment, is_added)

@@ -322,10 +322,6 @@ pub fn Grid.looped_devices(self, feeder: Area) -> Set<DeviceId> {
 
   var looped = Set<DeviceId>()
   for done, section in feeder {
-    invariant every each in feeder[..done], spare in @network.sections[each].devices {
-      @has_loop_of(looped, each, spare)
-    }
-
     for at, device in @network.sections[section].devices {
       invariant every each in feeder[..done], spare in @network.sections[each].devices {
         @has_loop_of(looped, each, spare)

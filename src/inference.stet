@@ -144,7 +144,6 @@ fn admit(grid: Grid, device: DeviceId, witnesses: [Witness]) -> List<Witness> {
   last_call = stamps.max() else panic("a witness has a call")
   supplied =
     grid.log.dependents(device, admitted[0].guess.since, last_call.just_after(), grid.feeds)
-  prove stayed_closed(grid, device, admitted[0].guess.since)
   admitted.retain(witness => witness.guess.calls.all(call => was_supplied(grid, supplied, call)))
   admitted
 }

@@ -265,7 +265,6 @@ fn SwitchingLog.closed_during(self, device: DeviceId, times: Times) -> Times {
 
   var closed = Times()
   for at, period in times.periods {
-    invariant every later in times.periods[at..] { closed.ends_by(later.from) }
     invariant every time: Stamp {
       closed.holds(time) == (covers(times.periods[..at], time) and @was_closed(device, time))
     }

@@ -44,12 +44,13 @@ pub fn Times.without(self, other: Times) -> Times {
 
   var rest = Times(), next = 0
   for at, period in @periods {
-    // The periods so far are done, and the cuts before `next` can't touch any other.
+    // The cuts before `next` can't touch any period that's still to do.
     invariant 0 <= next <= other.periods.size
     invariant every later in @periods[at..] {
       rest.ends_by(later.from) and every cut in other.periods[..next] { cut.until <= later.from }
     }
 
+    // The periods so far are done.
     invariant every time: Stamp {
       rest.holds(time) == (covers(@periods[..at], time) and not other.holds(time))
     }
