@@ -126,7 +126,8 @@ Findings need no extra replay, so a storm with thousands of them usually takes a
 with `open` and `close`. But a `failed` looks back over its feeder's switching since the call that
 it explains. With 5,000 failures on feeders of 5,000 customers, 100 switchings on each feeder in
 that time take a summary from 1 s to 5 s. With 2,000 failures, on feeders twice that size that are
-switched 1,000 times each, it takes 30 s.
+switched 1,000 times each, it takes 30 s. If 1,000 switches along each of four feeders fail in turn,
+and each explains a call from before them all, it takes a minute where `open` takes 2 s.
 
 ## What's proved, and what's tested
 
