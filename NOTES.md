@@ -1,10 +1,12 @@
 # Notes
 
 ## Open questions
-- Who are a guess's callers, once a split has taken some of them away? `failed` only explains a
-  guess if the device supplied each of them. Here they're those who are still in it, as for a blame,
-  and also the one whose call began it, since the minutes would be counted from that call. So a
-  suspect can be explained even if it has no callers left.
+- May one `neighbors` caller get a switch or a breaker blamed? Counted as two, she would alone be
+  the two callers that it takes beyond a smaller outage. Rule 4 forbids that, and the ticket doesn't
+  lift it, so it's kept: those two must be different people. So with the default options on
+  example/town.network, `call cat`, `call cyd` and `neighbors ann` blame F3 and not B1. A lone
+  caller is a smaller outage too, so `neighbors cat` and `neighbors ann` blame nothing. In all else
+  she counts as two.
 
 ## Rules that must always hold
 1. Every minute that a customer is without power is counted once, under one incident, however
@@ -14,7 +16,8 @@
 3. A device is only blamed if it supplied each of its callers as the network was switched when they
    called.
 4. One caller never gets a device blamed, however often they call, and a smaller outage plus one
-   stray caller never gets a switch or a breaker blamed.
+   stray caller never gets a switch or a breaker blamed. A caller is one person here, whatever they
+   say of their neighbors.
 5. A report that arrives late gives the same outages and minutes as if it had come on time, after
    any others of the same moment.
 6. An incident that's split, merged or restored keeps its history and its minutes.
@@ -36,6 +39,8 @@
   stays out when the device upstream is closed.
 - A `failed` with no guess that qualifies is just an `open`. If it explains several, the others
   merge into the oldest, and then its history gains `F1 found failed`.
+- For `failed`, a guess's callers are those who are still in it, and also the one whose call began
+  it. So a suspect can be explained even if a split has left it no callers.
 - If `failed` explains a guess in an area that was dark already, the incident that had the area
   notes the split. The one that goes on has only `F1 found failed`.
 - A `sound` reaches back no farther than the device's last `open`, `failed` or `close` report, even
@@ -60,7 +65,13 @@
   another supply, they count as restored at that time.
 - Incidents that began before a device was last switched, or reported closed or sound, aren't
   evidence against it. They still count against every other.
-- A repeated call goes in the history, but isn't fresh evidence.
+- `neighbors` is a call wherever these notes speak of one. Its line in the history is
+  `ann called, neighbors out too`, and a blame names her once.
+- In the test of evidence, a `neighbors` caller counts as two, within rule 4. That goes for her own
+  branch when the busiest is set aside, and after her incident has merged into a suspect's.
+- The call that's kept as a caller's evidence decides what they count for. A repeated call of either
+  kind goes in the history, and changes nothing else. After a repair or a restoration, their next
+  call starts afresh.
 - Opening what's open and repairing a customer who has no incident of their own change nothing, and
   are pointed out.
 - Closing a device that's closed and not suspected restores nobody and ends no incident. Its outcome
