@@ -175,14 +175,14 @@ const town: [u8] = embed "../../example/town.network"
 // what's printed as of noon.
 fn by_noon(reports: Str) -> Text { printed_at("12:00", reports) }
 
-fn printed_at(as_of: Str, reports: Str) -> Text {
+fn printed_at(as_of: Str, reports: Str, network: [u8] = town) -> Text {
   lines = reports.split(',').map(report => {
     (clock, event) = report.trim().cut(' ')
     seconds = if clock.count(":") == 1 { ":00" } else { "" }
     "2027-01-06T{clock}{seconds}Z {event else panic("a report has an event")}\n"
   })
 
-  write_file("town", town)
+  write_file("town", network)
   write_file("reports", lines.join(""))
   run = run_command("town reports --as-of 2027-01-06T{as_of}:00Z")
   expect run.exit_code == 0 and run.stderr == ""
@@ -445,6 +445,30 @@ test "a failure doesn't explain a caller whom the device didn't supply" with sce
       "cyd: 45 min (45 min in 2)",
       "dan: 55 min (55 min in 2)",
       "dot: 50 min (50 min in 2)",
+    ])
+  })
+}
+
+test "a failure must have supplied a guess's first caller, even after a split" with scenarios {
+  network = """
+    substation north
+    breaker B1 north a
+    switch T1 north a open
+    fuse F1 a b
+    fuse F2 b c
+    customers b bea
+    customers c cat
+    """
+
+  // B1 is in a loop when cat calls, and opening F2 leaves only bea in the guess that she began.
+  reports = "07:50 close T1, 08:00 call cat, 08:02 open T1, 08:04 call bea, 08:10 open F2, "
+    + "08:20 failed B1, 08:30 close B1"
+  with_tool(() => {
+    expect_lines(printed_at("12:00", reports, network), [
+      "Incident 2: F1 suspected, 1 out, 250 min",
+      "Incident 6: B1 open, restored, 0 min",
+      "bea: 240 min (240 min in 2), still out in 2",
+      "cat: 240 min (10 min in 2, 230 min in 5), still out in 5",
     ])
   })
 }
