@@ -12,7 +12,7 @@ pub table Mistake | expected: Str {
   device          | "KIND NAME SECTION SECTION, and then open if it's normally open"
   customers       | "customers SECTION NAME..."
   time            | "a time such as 2027-01-06T08:30:00Z"
-  event           | "TIME, and then call or repair CUSTOMER, or open, close, failed or sound DEVICE"
+  event           | "TIME, and then call, neighbors or repair CUSTOMER, or open, close, failed or sound DEVICE"
 }
 
 pub data BadLine { line: Int, mistake: Mistake }
@@ -69,6 +69,7 @@ fn parse_device(words: [Str]) -> PlannedDevice fails Mistake {
 fn parse_event(words: [Str]) -> Event? {
   match words {
     ["call", customer] => :call(customer)
+    ["neighbors", customer] => :neighbors(customer)
     ["repair", customer] => :repair(customer)
     ["open", device] => :open(device)
     ["close", device] => :close(device)

@@ -30,6 +30,7 @@ test "an event file has a time and an event on each line" {
     1970-01-01T00:03:00Z close F1
     1970-01-01T00:04:00Z failed F2
     1970-01-01T00:05:00Z sound B1
+    1970-01-01T00:06:00Z neighbors bo
     """
   expect parse_events(text).map(each => (each.line, each.at.seconds(), each.event)) == [
     (1, 60, :call("ann")),
@@ -38,13 +39,14 @@ test "an event file has a time and an event on each line" {
     (5, 180, :close("F1")),
     (6, 240, :failed("F2")),
     (7, 300, :sound("B1")),
+    (8, 360, :neighbors("bo")),
   ]
 }
 
 test "a mistake in an event file is refused, with its line" {
   expect parse_events("08:00 call ann") fails BadLine { line: 1, mistake: :time }
   expect parse_events(
-    "2027-01-06T08:00:00Z {each("", "call", "shout ann", "call ann bo")}"
+    "2027-01-06T08:00:00Z {each("", "call", "shout ann", "call ann bo", "neighbors", "neighbors ann bo")}"
   ) fails BadLine { line: 1, mistake: :event }
 }
 

@@ -34,12 +34,13 @@ pub type Position = grid.Position
 pub type Outcome = board.Outcome
 
 pub type Event =
-  | call(customer: Text)    // The customer says that their lights are out.
-  | repair(customer: Text)  // A crew has mended the customer's own service, or found it sound.
-  | open(device: Text)      // A crew has opened the device.
-  | close(device: Text)     // A crew has closed or replaced the device.
-  | failed(device: Text)    // A crew has found the device blown or tripped.
-  | sound(device: Text)     // A crew has found the device closed, and it had never failed.
+  | call(customer: Text)       // The customer says that their lights are out.
+  | neighbors(customer: Text)  // They call, and say that their neighbors are out too.
+  | repair(customer: Text)     // A crew has mended the customer's own service, or found it sound.
+  | open(device: Text)         // A crew has opened the device.
+  | close(device: Text)        // A crew has closed or replaced the device.
+  | failed(device: Text)       // A crew has found the device blown or tripped.
+  | sound(device: Text)        // A crew has found the device closed, and it had never failed.
 
 pub type UnknownName = customer(Text) | device(Text)
 
@@ -98,7 +99,8 @@ pub fn Tracker.report(edit self, at: Moment, event: Event) -> Int fails UnknownN
   }
 
   action: Action = match event {
-    :call(name) => :call(@customer(name))
+    :call(name) => :call(@customer(name), :plain)
+    :neighbors(name) => :call(@customer(name), :neighbors)
     :repair(name) => :repair(@customer(name))
     :open(name) => :open(@device(name))
     :close(name) => :close(@device(name))
@@ -251,7 +253,7 @@ pub fn Summary.seconds(self) -> Int { @incident_seconds.values().sum() }
 
 spec fn is_known(network: Network, event: Event) -> Bool {
   match event {
-    :call(name) | :repair(name) => any id: CustomerId {
+    :call(name) | :neighbors(name) | :repair(name) => any id: CustomerId {
       network.has_customer(id) and network.customers[id].name == name
     }
     :open(name) | :close(name) | :failed(name) | :sound(name) => any id: DeviceId {
@@ -262,8 +264,10 @@ spec fn is_known(network: Network, event: Event) -> Bool {
 
 spec fn means(network: Network, action: Action, event: Event) -> Bool {
   match (action, event) {
-    (:call(id), :call(name)) | (:repair(id), :repair(name)) =>
-      network.has_customer(id) and network.customers[id].name == name
+    (:call(id, :plain), :call(name))
+      | (:call(id, :neighbors), :neighbors(name))
+      | (:repair(id), :repair(name)) =>
+        network.has_customer(id) and network.customers[id].name == name
     (:open(id), :open(name))
       | (:close(id), :close(name))
       | (:failed(id), :failed(name))

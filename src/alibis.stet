@@ -27,7 +27,7 @@ pub fn Alibis.new(network: Network, reports: [Report]) -> Alibis {
     match action {
       :open(device) | :close(device) | :failed(device) | :sound(device) =>
         visits[device].push(Visit { stamp, is_sound: action is :sound(_) })
-      :call(_) | :repair(_) => {}
+      :call(_, _) | :repair(_) => {}
     }
   }
 

@@ -3,7 +3,7 @@
 part proofs/board
 
 import ./alibis { Alibis }
-import ./evidence { Policy }
+import ./evidence { CallKind, Policy }
 import ./feeds { behind_is_transitive }
 import ./grid { Area, Grid, dark_means_no_power, path_is_in_order }
 import ./incident { Cause, Change, Entry, Incident }
@@ -18,7 +18,7 @@ import ./supply { SectionTimes, is_listed }
 import ./times { Times, covers }
 
 pub type Action =
-  | call(CustomerId)
+  | call(CustomerId, CallKind)
   | repair(CustomerId)
   | open(DeviceId)
   | close(DeviceId)
@@ -87,7 +87,7 @@ pub fn Board.apply(edit self, stamp: Stamp, action: Action) -> Outcome {
 
   // The report takes effect.
   claim match action {
-    :call(customer) => @has_taken_call(old self, customer, result)
+    :call(customer, _) => @has_taken_call(old self, customer, result)
     :repair(customer) => not @has_own_incident(customer)
     :open(device) => @grid.has_switched(old @grid, device, :open)
     :close(device) => @grid.has_switched(old @grid, device, :closed)
@@ -97,7 +97,7 @@ pub fn Board.apply(edit self, stamp: Stamp, action: Action) -> Outcome {
   }
 
   // A call from someone whose time without power has only just ended puts nobody out.
-  claim if action is :call(caller) and (old self).was_out_until(caller, stamp.at) {
+  claim if action is :call(caller, _) and (old self).was_out_until(caller, stamp.at) {
     adds_no_past(old self, self)
       and every customer: CustomerId { @is_out(customer) == (old self).is_out(customer) }
   }
@@ -130,11 +130,11 @@ pub fn Board.apply(edit self, stamp: Stamp, action: Action) -> Outcome {
 
   // No report takes past time from an incident, and only a call or a failure can add any.
   claim keeps_the_past(old self, self)
-  claim action is :call(_) | :failed(_) or adds_no_past(old self, self)
+  claim action is :call(_, _) | :failed(_) or adds_no_past(old self, self)
 
   @now = stamp
   match action {
-    :call(customer) => @call(customer)
+    :call(customer, kind) => @call(customer, kind)
     :repair(customer) => @repair(customer)
     :open(device) => @open(device)
     :close(device) => @close(device)
@@ -158,7 +158,7 @@ pub fn Board.count_up_to(edit self, end: Moment) {
   for edit account in @accounts.items { account.hand_over(end, account.incident) }
 }
 
-fn Board.call(edit self, customer: CustomerId) -> Outcome {
+fn Board.call(edit self, customer: CustomerId, kind: CallKind) -> Outcome {
   proved require @is_sound()
 
   claim @is_sound() and keeps_the_past(old self, self)
@@ -167,16 +167,23 @@ fn Board.call(edit self, customer: CustomerId) -> Outcome {
 
   name = @grid.network.customers[customer].name
   if @accounts[customer].restored_from(@now.at) is some(ended) {
-    @note(ended, :called(name))
+    @note(ended, called(name, kind))
     return :incident(ended)
   }
 
   is_new = @calls[customer] is none
   if is_new { @calls[customer] = @now }
   id = @accounts[customer].incident else @begin_service(customer, name)
-  @note(id, :called(name))
+  @note(id, called(name, kind))
   if is_new and @verdict_on(customer) is some(verdict) { @blame(verdict) }
   :incident(id)
+}
+
+fn called(name: Str, kind: CallKind) -> Change {
+  match kind {
+    :plain => :called(name)
+    :neighbors => :called_with_neighbors(name)
+  }
 }
 
 // Looks for a device that a new caller's call tips the evidence against.

@@ -8,6 +8,9 @@ import ../network { Kind }
 pub type Window = Duration where it >= 0s
 pub type CustomersPerCaller = Int where it >= 1
 
+// Whether a caller said that the houses around them are dark too.
+pub type CallKind = plain | neighbors
+
 pub data Policy {
   // An incident that began longer ago than this is taken to be a separate failure.
   window: Window = 1h,

@@ -23,6 +23,7 @@ pub data Call { customer: Text, at: Moment }
 pub type Change =
   | began(Cause)
   | called(customer: Text)
+  | called_with_neighbors(customer: Text)  // They said that their neighbors are out too.
   | blamed(device: Text, calls: List<Call>)
   | confirmed(device: Text)     // A crew has reported the suspected device open.
   | found_failed(device: Text)  // A crew has found the device blown or tripped, which explains it.

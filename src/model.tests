@@ -149,7 +149,8 @@ fn Model.take_step(edit self, at: Moment, event: Event) -> Outcome {
   now = @steps.size
   @steps.push(Step { at, event, open: @open, out: Map() })
   outcome = match event {
-    :call(name) => @call(name)
+    :call(name) => @call(name, :called(name))
+    :neighbors(name) => @call(name, :called_with_neighbors(name))
     :repair(name) => @repair(name)
     :open(name) => @open_device(name)
     :close(name) => @close_device(name)
@@ -189,13 +190,13 @@ fn Model.end(edit self, id: IncidentId, into: IncidentId?) {
   }
 }
 
-fn Model.call(edit self, name: Text) -> Outcome {
+fn Model.call(edit self, name: Text, line: Change) -> Outcome {
   if not @out().has(name) {
     at = @steps[@now()].at
     just_ended =
       @out_this_moment.get(name) else @spans(name, at).first_where(span => span.to == at)?.incident
     if just_ended is some(ended) {
-      @note(ended, :called(name))
+      @note(ended, line)
       return :incident(ended)
     }
 
@@ -206,7 +207,7 @@ fn Model.call(edit self, name: Text) -> Outcome {
   is_new = not @calls.has(name)
   if is_new { @calls[name] = @now() }
   id = @incident_of(name)
-  @note(id, :called(name))
+  @note(id, line)
   if is_new { @infer(name) }
   :incident(id)
 }
@@ -278,7 +279,8 @@ fn Model.find_failed(edit self, device: Text) -> Outcome {
 }
 
 fn Model.first_caller(self, guess: Guess) -> Text {
-  :call(name) = @steps[guess.since].event else panic("a guess begins with a call")
+  :call(name) | :neighbors(name) =
+    @steps[guess.since].event else panic("a guess begins with a call")
   name
 }
 

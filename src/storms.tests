@@ -190,7 +190,13 @@ fn other_side(id: IncidentId, change: Change) -> (IncidentId, Change)? {
     :split_off(part, device) => (part, :split_from(id, device))
     :merged_into(survivor) => (survivor, :absorbed(id))
     :absorbed(other) => (other, :merged_into(id))
-    :began(_) | :called(_) | :blamed(_, _) | :confirmed(_) | :found_failed(_) | :restored => none
+    :began(_)
+      | :called(_)
+      | :called_with_neighbors(_)
+      | :blamed(_, _)
+      | :confirmed(_)
+      | :found_failed(_)
+      | :restored => none
   }
 }
 
@@ -480,6 +486,12 @@ fn renumbered_change(change: Change, ids: Map<IncidentId, IncidentId>) -> Change
     :split_off(part, device) => :split_off(ids[part], device)
     :merged_into(survivor) => :merged_into(ids[survivor])
     :absorbed(other) => :absorbed(ids[other])
-    :began(_) | :called(_) | :blamed(_, _) | :confirmed(_) | :found_failed(_) | :restored => change
+    :began(_)
+      | :called(_)
+      | :called_with_neighbors(_)
+      | :blamed(_, _)
+      | :confirmed(_)
+      | :found_failed(_)
+      | :restored => change
   }
 }

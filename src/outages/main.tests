@@ -630,3 +630,49 @@ test "a finding that names no device is refused" with scenarios {
     expect run_command("net found") == refusal(1, "found: line 1: there's no device named {name}")
   })
 }
+
+test "a call about the neighbors has its own line in the history" with scenarios {
+  expected = """
+    As of 12:00:00Z: 0 out, 420 min interrupted in all
+
+    Incident 1: F1 open, restored, 420 min
+      08:00:00Z began as service to ann
+      08:00:00Z ann called, neighbors out too
+      11:00:00Z F1 found failed
+      11:30:00Z restored
+
+    Customers
+      ann: 210 min (210 min in 1)
+      abe: 210 min (210 min in 1)
+
+    """
+  with_tool(() => {
+    expect by_noon("08:00 neighbors ann, 11:00 failed F1, 11:30 close F1") == expected
+  })
+}
+
+test "a call about the neighbors at the time of a restoration puts nobody out" with scenarios {
+  expected = """
+    As of 12:00:00Z: 0 out, 60 min interrupted in all
+
+    Incident 1: F1 open, restored, 60 min
+      08:00:00Z began as F1 open
+      08:30:00Z restored
+      08:30:00Z ann called, neighbors out too
+
+    Customers
+      ann: 30 min (30 min in 1)
+      abe: 30 min (30 min in 1)
+
+    """
+  with_tool(() => {
+    expect by_noon("08:00 open F1, 08:30 close F1, 08:30 neighbors ann") == expected
+  })
+}
+
+test "a call about the neighbors that names no customer is refused" with scenarios {
+  with_tool(() => {
+    write_file("fuse", "2027-01-06T08:00:00Z neighbors F1\n")
+    expect run_command("net fuse") == refusal(1, "fuse: line 1: there's no customer named F1")
+  })
+}

@@ -51,6 +51,7 @@ fn describe(change: Change) -> Text {
   match change {
     :began(cause) => "began as {cause}"
     :called(customer) => "{customer} called"
+    :called_with_neighbors(customer) => "{customer} called, neighbors out too"
     :blamed(device, calls) => "{device} blamed for {calls.map(call => call.customer).join(", ")}"
     :confirmed(device) => "{device} confirmed open"
     :found_failed(device) => "{device} found failed"
