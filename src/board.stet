@@ -40,7 +40,7 @@ pub type Board {
   pub readonly incidents: Map<IncidentId, Incident> = Map(),
   pub readonly accounts: SideTable<CustomerId, Account>,
   // Each customer's first call since they last had power.
-  pub readonly calls: SideTable<CustomerId, Stamp?>,
+  pub readonly calls: SideTable<CustomerId, Call?>,
   area_incidents: SideTable<SectionId, IncidentId?>,
   // A customer who has one of these stays in it even while their area is dark too.
   service_incidents: SideTable<CustomerId, IncidentId?>,
@@ -55,6 +55,9 @@ pub type Board {
   // No account runs ahead of the reports, and whoever has an incident of their own has called.
   claim every account in @accounts.items { account.counted_to <= @now.at }
   claim every at, id in @service_incidents.items { id is none or @calls.items[at] is not none }
+  claim every at, call in @calls.items {
+    if call is some(kept) { Int(kept.customer) == at }
+  }
   // From the latest report on, the log has each device as it is now.
   claim every device: DeviceId, time: Stamp {
     if @grid.network.has_device(device) and @now <= time {
@@ -172,7 +175,7 @@ fn Board.call(edit self, customer: CustomerId, kind: CallKind) -> Outcome {
   }
 
   is_new = @calls[customer] is none
-  if is_new { @calls[customer] = @now }
+  if is_new { @calls[customer] = Call { customer, stamp: @now, kind } }
   id = @accounts[customer].incident else @begin_service(customer, name)
   @note(id, called(name, kind))
   if is_new and @verdict_on(customer) is some(verdict) { @blame(verdict) }
@@ -281,12 +284,8 @@ fn Board.guess(self, id: IncidentId, suspect: Suspect, customers: [CustomerId]) 
 
   // An earlier call was about some other outage, whose area has since been switched into this one.
   calls = customers.filter_map(customer => {
-    stamp = try @calls[customer]
-    if @accounts[customer].incident == id and stamp >= since {
-      Call { customer, stamp }
-    } else {
-      none
-    }
+    call = try @calls[customer]
+    if @accounts[customer].incident == id and call.stamp >= since { call } else { none }
   })
 
   Guess { incident: id, since, suspect, calls }
@@ -542,9 +541,13 @@ fn Board.guesses_on(self, area: Area) -> List<Guess> {
   for section in area {
     for customer in @grid.network.sections[section].customers {
       id = @service_incidents[customer] else continue
-      since = @calls[customer] else panic("a lone caller has called")
-      calls: List<Call> = [Call { customer, stamp: since }]
-      guesses.push(Guess { incident: id, since, suspect: :service(customer), calls })
+      call = @calls[customer] else panic("a lone caller has called")
+      guesses.push(Guess {
+        incident: id,
+        since: call.stamp,
+        suspect: :service(customer),
+        calls: [call],
+      })
     }
 
     for device in @grid.network.sections[section].devices {
@@ -553,7 +556,7 @@ fn Board.guesses_on(self, area: Area) -> List<Guess> {
       var guess = @guess(@incident_of(behind), :device(device), @grid.network.customers_on(behind))
 
       // A split may have taken the first caller away, but minutes would still start at their call.
-      guess.calls.push_unique(Call { customer: @first_caller(guess.incident), stamp: guess.since })
+      guess.calls.push_unique(@first_call(guess))
       guesses.push(guess)
     }
   }
@@ -561,10 +564,15 @@ fn Board.guesses_on(self, area: Area) -> List<Guess> {
   guesses
 }
 
-fn Board.first_caller(self, guess: IncidentId) -> CustomerId {
-  :began(:service(name)) =
-    @incidents[guess].history[0].change else panic("a guess begins with a lone caller")
-  @grid.network.find_customer(name) else panic("a caller is in the network")
+fn Board.first_call(self, guess: Guess) -> Call {
+  (name, kind) = match @incidents[guess.incident].history[1].change {
+    :called(name) => (name, CallKind.plain)
+    :called_with_neighbors(name) => (name, CallKind.neighbors)
+    else => panic("a guess begins with a lone caller, whose call comes next")
+  }
+
+  customer = @grid.network.find_customer(name) else panic("a caller is in the network")
+  Call { customer, stamp: guess.since, kind }
 }
 
 // Ends a guess, whose customers go to the incident of the area that it hangs on.
@@ -766,8 +774,8 @@ spec fn Board.has_taken_failure(self, before: Board, device: DeviceId) -> Bool {
 
 spec fn Board.called_from_behind(self, customer: CustomerId, device: DeviceId) -> Bool {
   @grid.network.has_customer(customer)
-    and @calls[customer] is some(stamp)
-    and @grid.log.depended_on(@section_of(customer), device, stamp)
+    and @calls[customer] is some(call)
+    and @grid.log.depended_on(@section_of(customer), device, call.stamp)
 }
 
 // At least two different people have really called, from behind the device as it was switched then.
@@ -788,7 +796,7 @@ spec fn Board.heeds_alibis(self, before: Board) -> Bool {
 
 spec fn Board.were_made(self, calls: [Call]) -> Bool {
   every call in calls {
-    @grid.network.has_customer(call.customer) and @calls[call.customer] == call.stamp
+    @grid.network.has_customer(call.customer) and @calls[call.customer] == call
   }
 }
 

@@ -8,8 +8,14 @@ import ../network { Kind }
 pub type Window = Duration where it >= 0s
 pub type CustomersPerCaller = Int where it >= 1
 
-// Whether a caller said that the houses around them are dark too.
-pub type CallKind = plain | neighbors
+// A caller who says that the houses around them are dark too counts as two.
+pub table CallKind | weight: Size {
+  plain            | 1
+  neighbors        | 2
+}
+
+// How many people have called, and how many callers they count as.
+pub data Tally { people: Size = 0, weight: Size = 0 }
 
 pub data Policy {
   // An incident that began longer ago than this is taken to be a separate failure.
@@ -18,31 +24,36 @@ pub data Policy {
   customers_per_caller: CustomersPerCaller = 100,
 }
 
+// These have to be different people, or one stray call about the neighbors could condemn a feeder.
 table fewest_callers(kind: Kind) -> Int {
   :fuse               => 1
   :switch or :breaker => 2
 }
 
 // `customers` is how many are behind the device, apart from those in areas that are dark already.
-pub fn is_enough(policy: Policy, kind: Kind, customers: Size, callers_by_branch: [Size]) -> Bool {
-  spec callers = callers_by_branch.sum()
+pub fn is_enough(policy: Policy, kind: Kind, customers: Size, branches: [Tally]) -> Bool {
+  spec people = branches.sum(branch => branch.people)
+  spec weight = branches.sum(branch => branch.weight)
   claim result
-    == (not callers_by_branch.is_empty() and every busiest in callers_by_branch {
-      callers - busiest >= (if kind is :fuse { 1 } else { 2 })
-        and (callers - busiest) * policy.customers_per_caller >= customers
+    == (not branches.is_empty() and every busiest in branches {
+      people - busiest.people >= (if kind is :fuse { 1 } else { 2 })
+        and (weight - busiest.weight) * policy.customers_per_caller >= customers
     })
 
   // One caller condemns nothing, and nor do calls that a smaller outage would explain.
   claim if result {
-    callers >= 2 and every branch in callers_by_branch { branch < callers }
+    people >= 2 and every branch in branches { branch.people < people }
   }
 
-  // One stray caller can't turn a smaller outage into a switch's or a breaker's.
+  // One stray caller can't turn a smaller outage into a switch's or a breaker's, whatever they say
+  // of their neighbors.
   claim if result and kind is not :fuse {
-    every branch in callers_by_branch { branch + 1 < callers }
+    every branch in branches { branch.people + 1 < people }
   }
 
-  busiest = callers_by_branch.max() else return false
-  others = callers_by_branch.sum() - busiest
-  others >= fewest_callers(kind) and others >= customers.ceil_div(policy.customers_per_caller)
+  most_people = branches.max_by(branch => branch.people)?.people else return false
+  most_weight = branches.max_by(branch => branch.weight)?.weight else return false
+  branches.sum(branch => branch.people) - most_people >= fewest_callers(kind)
+    and branches.sum(branch => branch.weight) - most_weight
+      >= customers.ceil_div(policy.customers_per_caller)
 }

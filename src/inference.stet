@@ -2,7 +2,7 @@
 part proofs/inference
 
 import ./alibis { Alibis }
-import ./evidence { Policy, is_enough }
+import ./evidence { CallKind, Policy, Tally, is_enough }
 import ./grid { Area, Grid, is_closed, path_is_of_feeds, upstream_is_in_the_feeder }
 import ./ledger { IncidentId }
 import ../network { CustomerId, DeviceId, SectionId }
@@ -12,7 +12,7 @@ import ./supply { SectionTimes, is_listed }
 // What a guess blames.
 pub type Suspect = service(CustomerId) | device(DeviceId)
 
-pub data Call { customer: CustomerId, stamp: Stamp }
+pub data Call { customer: CustomerId, stamp: Stamp, kind: CallKind }
 
 // An incident that rests on calls alone, and so could be part of a larger one.
 pub data Guess { incident: IncidentId, since: Stamp, suspect: Suspect, calls: List<Call> }
@@ -22,8 +22,9 @@ pub data Verdict {
   guesses: List<Guess>,  // Those that it explains, oldest first.
 }
 
-// A guess, with the devices whose failure alone would explain it, from the substation down.
-data Witness { guess: read Guess, path: List<DeviceId> }
+// A guess, with the devices whose failure alone would explain it, from the substation down, and how
+// many callers it counts as.
+data Witness { guess: read Guess, path: List<DeviceId>, weight: Size }
 
 // Returns the farthest device upstream of `section` that there's enough evidence against. `feeder`
 // is the area with power behind the farthest that has no alibi, and `guesses` are the recent ones
@@ -57,7 +58,11 @@ pub fn infer(
 
   looped = grid.looped_devices(feeder)
   var witnesses = guesses.map(guess => {
-    Witness { guess, path: sole_feeds(grid, looped, section_of(grid, guess.suspect)) }
+    Witness {
+      guess,
+      path: sole_feeds(grid, looped, section_of(grid, guess.suspect)),
+      weight: guess.calls.sum(call => call.kind.weight),
+    }
   })
 
   customers = customers_behind(grid, feeder)
@@ -105,8 +110,8 @@ pub fn explain(grid: Grid, policy: Policy, device: DeviceId, guesses: [Guess]) -
 
   claim every guess in result { guesses.has(guess) and can_explain(grid, device, guess) }
 
-  // There's no test of evidence, which is all that the paths are for.
-  admitted = admit(grid, device, guesses.map(guess => Witness { guess, path: [] }))
+  // There's no test of evidence, which is all that the paths and weights are for.
+  admitted = admit(grid, device, guesses.map(guess => Witness { guess, path: [], weight: 0 }))
   newest = admitted.last()?.guess.since else return []
   admitted
     .filter(witness => newest.at - witness.guess.since.at <= policy.window)
@@ -164,17 +169,19 @@ fn customers_behind(grid: Grid, feeder: Area) -> Map<DeviceId, Size> {
 }
 
 // Counts the callers behind each of the devices just past `depth`, and at each service before them.
-fn callers_by_branch(witnesses: [Witness], depth: Size) -> List<Size> {
-  claim result.sum() == witnesses.sum(witness => witness.guess.calls.size)
+fn callers_by_branch(witnesses: [Witness], depth: Size) -> List<Tally> {
+  claim result.sum(tally => tally.people) == witnesses.sum(witness => witness.guess.calls.size)
 
-  var branches = Map<Suspect, Size>()
+  var branches = Map<Suspect, Tally>()
   for witness in witnesses {
     branch: Suspect = match witness.path.get(depth + 1) {
       some(next) => :device(next)
       none => witness.guess.suspect
     }
 
-    branches.get_or_insert(branch, 0) += witness.guess.calls.size
+    edit tally = branches.get_or_insert(branch, Tally {})
+    tally.people += witness.guess.calls.size
+    tally.weight += witness.weight
   }
 
   branches.values()

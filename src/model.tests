@@ -366,20 +366,29 @@ fn Model.infer(edit self, caller: Text) {
     if not area.has(own.section) or @covered.has((device.name, @now())) { continue }
     evidence = guesses.filter(guess => area.has(guess.section) and @may_explain(device.name, guess))
 
-    // The callers whom the best smaller outage would leave unexplained.
-    var explained = evidence.map(guess => guess.callers.size).max() else 0
+    // The callers whom each smaller outage would explain.
+    var explained = evidence.map(guess => guess.callers)
     for (_, smaller) in areas {
       if smaller.size == area.size or not area.has_all(smaller) { continue }
       within = evidence.filter(guess => smaller.has(guess.section))
-      explained = max(explained, within.sum(guess => guess.callers.size))
+      explained.push(within.flat_map(guess => guess.callers))
     }
 
-    others = evidence.sum(guess => guess.callers.size) - explained
+    callers = evidence.flat_map(guess => guess.callers)
+    has_one_stray = explained.any(names => names.size + 1 == callers.size)
+    if has_one_stray and device.kind is not :fuse { continue }
+
+    others = @count_of(callers) - (explained.map(names => @count_of(names)).max() else 0)
     if others >= (if device.kind is :fuse { 1 } else { 2 })
         and others * @policy.customers_per_caller >= @customers_in(area).size {
       return @blame(device.name, evidence)
     }
   }
+}
+
+// A caller counts as two if the call that's kept for them told of their neighbors.
+fn Model.count_of(self, callers: [Text]) -> Int {
+  callers.size + callers.count(name => @steps[@calls[name]].event is :neighbors(_))
 }
 
 fn Model.may_explain(self, device: Text, guess: Guess) -> Bool {

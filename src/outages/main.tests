@@ -175,7 +175,7 @@ const town: [u8] = embed "../../example/town.network"
 // what's printed as of noon.
 fn by_noon(reports: Str) -> Text { printed_at("12:00", reports) }
 
-fn printed_at(as_of: Str, reports: Str, network: [u8] = town) -> Text {
+fn printed_at(as_of: Str, reports: Str, network: [u8] = town, options: Str = "") -> Text {
   lines = reports.split(',').map(report => {
     (clock, event) = report.trim().cut(' ')
     seconds = if clock.count(":") == 1 { ":00" } else { "" }
@@ -184,7 +184,7 @@ fn printed_at(as_of: Str, reports: Str, network: [u8] = town) -> Text {
 
   write_file("town", network)
   write_file("reports", lines.join(""))
-  run = run_command("town reports --as-of 2027-01-06T{as_of}:00Z")
+  run = run_command("town reports --as-of 2027-01-06T{as_of}:00Z {options}")
   expect run.exit_code == 0 and run.stderr == ""
   run.stdout.replace("2027-01-06T", "")
 }
@@ -674,5 +674,113 @@ test "a call about the neighbors that names no customer is refused" with scenari
   with_tool(() => {
     write_file("fuse", "2027-01-06T08:00:00Z neighbors F1\n")
     expect run_command("net fuse") == refusal(1, "fuse: line 1: there's no customer named F1")
+  })
+}
+
+// With one customer for each caller, a fuse in the town takes two beyond its busiest branch.
+fn strictly(reports: Str) -> Text {
+  printed_at("12:00", reports, options: "--customers-per-caller 1")
+}
+
+test "callers who tell of their neighbors count double, even if they're late" with scenarios {
+  with_tool(() => {
+    on_time = strictly("08:00 neighbors ann, 08:10 neighbors abe, 09:00 close F1")
+    expect_lines(on_time, [
+      "As of 12:00:00Z: 0 out, 120 min interrupted in all",
+      "Incident 1: F1 suspected, restored, 120 min",
+      "08:10:00Z F1 blamed for ann, abe",
+      "ann: 60 min (60 min in 1)",
+      "abe: 60 min (60 min in 1)",
+    ])
+    expect_lines(strictly("08:10 neighbors abe, 09:00 close F1, 08:00 neighbors ann"), [
+      "As of 12:00:00Z: 0 out, 120 min interrupted in all",
+      "ann: 60 min (60 min in 3)",
+      "abe: 60 min (60 min in 3)",
+    ])
+  })
+}
+
+test "a caller counts double in the branch that's set aside too" with scenarios {
+  with_tool(() => {
+    output = strictly("08:00 neighbors ann, 08:10 call abe, 09:00 close F1")
+    expect not output.contains("blamed")
+    expect_lines(output, [
+      "ann: 240 min (240 min in 1), still out in 1",
+      "abe: 230 min (230 min in 2), still out in 2",
+    ])
+  })
+}
+
+test "a caller still counts double after merging into a suspect's incident" with scenarios {
+  cedar = "08:00 neighbors cat, 08:02 neighbors cyd"
+  rest = "08:06 neighbors abe, 09:00 close B1"
+  with_tool(() => {
+    feeder = strictly("{cedar}, 08:04 neighbors ann, {rest}")
+    expect_lines(feeder, [
+      "As of 12:00:00Z: 0 out, 360 min interrupted in all",
+      "08:02:00Z F3 blamed for cat, cyd",
+      "08:06:00Z B1 blamed for cat, cyd, ann, abe",
+    ])
+    for name in ["ann", "abe", "bea", "bob", "cat", "cyd"] {
+      expect feeder.contains("{name}: 60 min (")
+    }
+
+    lateral = strictly("{cedar}, 08:04 call ann, {rest}")
+    expect lateral.count("blamed") == 1
+    expect_lines(lateral, [
+      "As of 12:00:00Z: 4 out, 950 min interrupted in all",
+      "08:02:00Z F3 blamed for cat, cyd",
+      "ann: 236 min (236 min in 3), still out in 3",
+      "abe: 234 min (234 min in 4), still out in 4",
+      "cat: 240 min (240 min in 1), still out in 1",
+      "cyd: 240 min (240 min in 1), still out in 1",
+    ])
+  })
+}
+
+test "a repeated call doesn't change what its caller counts for" with scenarios {
+  with_tool(() => {
+    single = strictly("08:00 call ann, 08:05 neighbors ann, 08:10 neighbors abe")
+    expect not single.contains("blamed")
+    expect single.contains("  08:00:00Z ann called\n  08:05:00Z ann called, neighbors out too\n")
+    expect_lines(single, [
+      "ann: 240 min (240 min in 1), still out in 1",
+      "abe: 230 min (230 min in 3), still out in 3",
+    ])
+    expect_lines(strictly("08:00 neighbors ann, 08:05 call ann, 08:10 neighbors abe"), [
+      "Incident 1: F1 suspected, 2 out, 480 min",
+      "ann: 240 min (240 min in 1), still out in 1",
+      "abe: 240 min (240 min in 1), still out in 1",
+    ])
+  })
+}
+
+test "a caller starts afresh after a repair or a restoration" with scenarios {
+  with_tool(() => {
+    output = strictly("08:00 neighbors ann, 08:05 repair ann, 08:06 call ann, 08:10 neighbors abe")
+    expect not output.contains("blamed")
+    expect_lines(output, [
+      "ann: 239 min (5 min in 1, 234 min in 3), still out in 3",
+      "abe: 230 min (230 min in 4), still out in 4",
+    ])
+
+    for (first, next) in [("neighbors", "call"), ("call", "neighbors")] {
+      restored = "07:50 open F1, 08:00 {first} ann, 08:05 close F1"
+      expect strictly("{restored}, 08:06 {next} ann, 08:10 neighbors abe").contains("F1 blamed")
+        == (next == "neighbors")
+    }
+  })
+}
+
+test "one stray call about the neighbors doesn't condemn the feeder" with scenarios {
+  with_tool(() => {
+    cedar = "08:00 call cat, 08:02 call cyd"
+    stray = by_noon("{cedar}, 08:04 neighbors ann")
+    expect stray.ends_with("Not in their normal position\n  F3 suspected\n")
+    expect_lines(stray, ["ann: 236 min (236 min in 3), still out in 3"])
+    expect by_noon("{cedar}, 08:04 neighbors ann, 08:06 call abe").contains("B1 blamed")
+
+    expect not by_noon("08:00 neighbors cat, 08:04 neighbors ann").contains("blamed")
+    expect not by_noon("08:00 neighbors ann, 08:04 neighbors ann").contains("blamed")
   })
 }
