@@ -74,7 +74,7 @@ pub fn infer(
 
     if grid.positions[device] is not :closed { break }  // The caller's own guess blames this one.
     witnesses.retain(witness => witness.path.get(depth) == device)
-    if alibis.covers(device, now) { continue }
+    if alibis.covers(device, now) or share_a_branch(witnesses, depth) { continue }
 
     // Leaving witnesses out never helps a case, so most are dropped without looking at the past.
     kind = grid.network.devices[device].kind
@@ -166,6 +166,13 @@ fn customers_behind(grid: Grid, feeder: Area) -> Map<DeviceId, Size> {
   }
 
   counts
+}
+
+// One device just past `depth` would explain them all. That's usual along a trunk, and is much
+// quicker to see than to count.
+fn share_a_branch(witnesses: [Witness], depth: Size) -> Bool {
+  next = witnesses.first()?.path.get(depth + 1) else return false
+  witnesses.all(witness => witness.path.get(depth + 1) == next)
 }
 
 // Counts the callers behind each of the devices just past `depth`, and at each service before them.
