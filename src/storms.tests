@@ -73,6 +73,26 @@ fn random_storm(seed: u64, has_findings: Bool) -> Storm {
   Storm { plan, policy, events, end: now + tick * rng.below(20) }
 }
 
+// Has half of the callers tell of their neighbors, and asks for so many callers that it matters.
+fn with_neighbors(storm: Storm, seed: u64) -> Storm {
+  var rng = random.new(~seed)
+  policy = Policy { ..storm.policy, customers_per_caller: 1 + rng.below(5) }
+  events = storm.events.map(((at, event)) => {
+    (at, if event is :call(name) and rng.below(2) == 0 { Event.neighbors(name) } else { event })
+  })
+
+  Storm { ..storm, policy, events }
+}
+
+fn any_storm(seed: u64, has_findings: Bool) -> Storm {
+  storm = random_storm(seed, has_findings)
+  if each(false, true) { with_neighbors(storm, seed) } else { storm }
+}
+
+fn caller_of(event: Event) -> Text? {
+  if event is :call(name) | :neighbors(name) { name } else { none }
+}
+
 fn active_causes(summary: Summary) -> List<Cause> {
   summary.incidents.values().filter(each => each.status is :active).map(each => each.cause)
 }
@@ -147,7 +167,7 @@ fn check_blame(storm: Storm, model: Model, summary: Summary) {
       for call in calls {
         steps = List.filled_by(storm.events.size, step => step).filter(step => {
           (at, event) = storm.events[step]
-          at == call.at and event == :call(call.customer)
+          at == call.at and caller_of(event) == call.customer
         })
 
         expect steps.any(step => {
@@ -168,6 +188,7 @@ fn check_histories(storm: Storm, summary: Summary) {
     expect incident.history.map(entry => entry.at).is_sorted()
     for entry in incident.history {
       if entry.change is :called(name) { calls.push((entry.at, :call(name))) }
+      if entry.change is :called_with_neighbors(name) { calls.push((entry.at, :neighbors(name))) }
       (other, change) = other_side(id, entry.change) else continue
       history = summary.incidents[other].history
 
@@ -180,7 +201,7 @@ fn check_histories(storm: Storm, summary: Summary) {
     }
   }
 
-  reported = storm.events.filter(((_, event)) => event is :call(_))
+  reported = storm.events.filter(((_, event)) => caller_of(event) is not none)
   expect calls.map(call => "{call}").sorted() == reported.map(call => "{call}").sorted()
 }
 
@@ -221,7 +242,7 @@ fn check_nothing_is_lost(before: Summary, after: Summary) {
     if earlier.status is not :active {
       expect later == Incident { ..earlier, history: later.history }
       for added in later.history[earlier.history.size..] {
-        expect added.change is :called(_)
+        expect added.change is :called(_) | :called_with_neighbors(_)
           and earlier.history.has(Entry { ..added, change: :restored })
       }
     }
@@ -265,7 +286,7 @@ fn check_storm(storm: Storm) -> Summary {
 }
 
 test "a storm agrees with the model" (seed: u64) {
-  _ = check_storm(random_storm(seed, each(false, true)))
+  _ = check_storm(any_storm(seed, each(false, true)))
 }
 
 test "the same storms every time, which between them do everything" {
@@ -298,8 +319,61 @@ test "the same storms with findings every time" {
   expect outcomes.count(outcome => outcome is :cleared) > 500
 }
 
+test "the same storms with calls about the neighbors every time" {
+  set_time_limit(120s)
+  var changed = 0
+  for seed in 0..300 {
+    storm = with_neighbors(random_storm(u64(seed), has_findings: seed % 2 == 0), u64(seed))
+    summary = check_storm(storm)
+    if summary.customers != summary_of(with_plain_calls(storm)).customers { changed += 1 }
+  }
+
+  expect changed > 30
+}
+
+fn with_plain_calls(storm: Storm) -> Storm {
+  events = storm.events.map(((at, event)) => {
+    (at, if event is :neighbors(name) { Event.call(name) } else { event })
+  })
+
+  Storm { ..storm, events }
+}
+
+fn summary_of(storm: Storm) -> Summary {
+  var tracker = Tracker(Network(storm.plan), storm.policy)
+  for (at, event) in storm.events { _ = tracker.report(at, event) }
+  tracker.summary(storm.end)
+}
+
+test "one stray caller never gets a switch or a breaker blamed" (seed: u64) {
+  Storm { plan, policy, events, .. } = any_storm(seed, each(false, true))
+  var tracker = Tracker(Network(plan), policy)
+  section_of = Map.of(plan.customers, customer => (customer.name, customer.section))
+  for (at, event) in events {
+    before = tracker.summary(at)
+    _ = tracker.report(at, event)
+    if caller_of(event) is none { continue }
+    open = open_devices(plan, before)
+    for id, incident in tracker.summary(at).incidents {
+      for entry in incident.history[(before.incidents.get(id)?.history.size else 0)..] {
+        :blamed(blamed, calls) = entry.change else continue
+        if plan.devices.any(device => device.name == blamed and device.kind is :fuse) { continue }
+
+        // One customer's service is a smaller outage too.
+        expect calls.size >= 3
+        area = supplied_through(plan, open, blamed)
+        for device in plan.devices {
+          smaller = supplied_through(plan, open, device.name)
+          if smaller.size == area.size or not area.has_all(smaller) { continue }
+          expect calls.count(call => not smaller.has(section_of[call.customer])) >= 2
+        }
+      }
+    }
+  }
+}
+
 test "a device found sound is never blamed in the time that the finding covers" (seed: u64) {
-  Storm { plan, policy, events, end } = random_storm(seed, each(false, true))
+  Storm { plan, policy, events, end } = any_storm(seed, each(false, true))
   var tracker = Tracker(Network(plan), policy)
   for (at, event) in events { _ = tracker.report(at, event) }
 
@@ -322,13 +396,13 @@ test "a device found sound is never blamed in the time that the finding covers" 
 }
 
 test "a failure only explains the calls of those whom its device supplied" (seed: u64) {
-  Storm { plan, policy, events, .. } = random_storm(seed, has_findings: true)
+  Storm { plan, policy, events, .. } = any_storm(seed, has_findings: true)
   var tracker = Tracker(Network(plan), policy)
   var called_at = Map<Text, Int>(), open_at = List<Set<Text>>()
   for step, (at, event) in events {
     before = tracker.summary(at)
     open_at.push(open_devices(plan, before))
-    if event is :call(name) and before.customers.get(name)?.has_called != true {
+    if caller_of(event) is some(name) and before.customers.get(name)?.has_called != true {
       called_at[name] = step
     }
 
@@ -360,7 +434,7 @@ fn open_devices(plan: Plan, summary: Summary) -> Set<Text> {
 }
 
 test "the dispatcher is told of every loop, however it came about" (seed: u64) {
-  Storm { plan, policy, events, .. } = random_storm(seed, each(false, true))
+  Storm { plan, policy, events, .. } = any_storm(seed, each(false, true))
   var tracker = Tracker(Network(plan), policy), lines = List<EventLine>()
   for (at, event) in events {
     lines.push(EventLine { line: tracker.report(at, event), at, event })
@@ -372,7 +446,7 @@ test "the dispatcher is told of every loop, however it came about" (seed: u64) {
 }
 
 test "a call at the time of its caller's restoration only adds to a history" (seed: u64) {
-  Storm { plan, policy, events, end } = random_storm(seed, each(false, true))
+  Storm { plan, policy, events, end } = any_storm(seed, each(false, true))
   var tracker = Tracker(Network(plan), policy), last_in = Map<Text, (Moment, IncidentId)>()
   for (at, event) in events {
     for name, customer in tracker.summary(at).customers {
@@ -386,16 +460,22 @@ test "a call at the time of its caller's restoration only adds to a history" (se
     if without_call.outcomes[number] is :cleared { last_in = Map() }
     for name, (until, id) in last_in {
       if until != at or without_call.customers.get(name)?.incident is not none { continue }
-      var with_call = copy tracker, expected = copy without_call
-      expected.outcomes[with_call.report(at, :call(name))] = :incident(id)
-      expected.incidents[id].history.push(Entry { at, change: :called(name) })
-      expect with_call.summary(end) == expected
+      calls: List<(Event, Change)> = [
+        (:call(name), :called(name)),
+        (:neighbors(name), :called_with_neighbors(name)),
+      ]
+      for (call, change) in calls {
+        var with_call = copy tracker, expected = copy without_call
+        expected.outcomes[with_call.report(at, call)] = :incident(id)
+        expected.incidents[id].history.push(Entry { at, change })
+        expect with_call.summary(end) == expected
+      }
     }
   }
 }
 
 test "a device is only blamed for calls since a crew last reported it closed or sound" (seed: u64) {
-  Storm { plan, policy, events, .. } = random_storm(seed, each(false, true))
+  Storm { plan, policy, events, .. } = any_storm(seed, each(false, true))
   var tracker = Tracker(Network(plan), policy)
   for step, (at, event) in events {
     before = tracker.summary(at)
@@ -408,7 +488,9 @@ test "a device is only blamed for calls since a crew last reported it closed or 
         clearing: List<Event> = [:close(device), :sound(device)]
         last_close = events[..step].find_last_where(((_, each)) => clearing.has(each)) else 0
         for call in calls {
-          expect events[last_close..=step].has((call.at, :call(call.customer)))
+          expect events[last_close..=step].any(
+            ((time, each)) => time == call.at and caller_of(each) == call.customer
+          )
         }
 
         expect Int(id) > last_close  // The minutes are backdated to the report that began it.
@@ -418,7 +500,7 @@ test "a device is only blamed for calls since a crew last reported it closed or 
 }
 
 test "the order that reports arrive in doesn't matter" (seed: u64, shuffle: u64) {
-  storm = random_storm(seed, each(false, true))
+  storm = any_storm(seed, each(false, true))
   var on_time = Tracker(Network(storm.plan), storm.policy), late = copy on_time
 
   // The reports of one moment stay in order, since that's all there is to order them by.
