@@ -90,7 +90,7 @@ pub fn Board.apply(edit self, stamp: Stamp, action: Action) -> Outcome {
 
   // The report takes effect.
   claim match action {
-    :call(customer, _) => @has_taken_call(old self, customer, result)
+    :call(customer, kind) => @has_taken_call(old self, customer, kind, result)
     :repair(customer) => not @has_own_incident(customer)
     :open(device) => @grid.has_switched(old @grid, device, :open)
     :close(device) => @grid.has_switched(old @grid, device, :closed)
@@ -165,7 +165,7 @@ fn Board.call(edit self, customer: CustomerId, kind: CallKind) -> Outcome {
   proved require @is_sound()
 
   claim @is_sound() and keeps_the_past(old self, self)
-  claim @has_taken_call(old self, customer, result)
+  claim @has_taken_call(old self, customer, kind, result)
   claim @heeds_alibis(old self)
 
   name = @grid.network.customers[customer].name
@@ -296,9 +296,7 @@ fn Board.blame(edit self, verdict: Verdict) {
   proved require @is_sound() and @may_blame(verdict)
 
   claim @is_sound() and keeps_the_past(old self, self)
-  claim every customer: CustomerId {
-    if (old self).is_out(customer) { @is_out(customer) }
-  }
+  claim keeps_the_calls(old self, self)
 
   claim every device: DeviceId {
     if @grid.is_suspected(device) { device == verdict.device or (old @grid).is_suspected(device) }
@@ -354,6 +352,10 @@ fn Board.blame(edit self, verdict: Verdict) {
   @incidents[id].cause = :suspected(name)
   @note(id, :blamed(name, calls))
   @grid.suspect(verdict.device)
+  prove every device: DeviceId {
+    if @grid.is_suspected(device) { device == verdict.device or before.grid.is_suspected(device) }
+  }
+
   @assign(@grid.area_behind(verdict.device), id)
   prove has_same_past(before, self)
   @backdate_all(
@@ -366,7 +368,7 @@ fn Board.blame(edit self, verdict: Verdict) {
 fn Board.backdate_all(edit self, supplied: SectionTimes, incident: IncidentId) {
   proved require @is_sound()
 
-  claim @is_sound() and keeps_the_past(old self, self)
+  claim @is_sound() and keeps_the_past(old self, self) and keeps_the_calls(old self, self)
   claim every customer: CustomerId, moment: Moment {
     @is_backdated(
       old self,
@@ -378,7 +380,7 @@ fn Board.backdate_all(edit self, supplied: SectionTimes, incident: IncidentId) {
 
   spec before = self
   for section, times in supplied {
-    invariant @is_sound() and keeps_the_past(before, self)
+    invariant @is_sound() and keeps_the_past(before, self) and keeps_the_calls(before, self)
     invariant every each: CustomerId, moment: Moment {
       place = @section_of(each)
       is_added = is_listed(supplied, place, end_of(moment)) and not _rest.has(place)
@@ -387,7 +389,7 @@ fn Board.backdate_all(edit self, supplied: SectionTimes, incident: IncidentId) {
 
     spec earlier = self
     for at, customer in @grid.network.sections[section].customers {
-      invariant @is_sound() and keeps_the_past(before, self)
+      invariant @is_sound() and keeps_the_past(before, self) and keeps_the_calls(before, self)
       invariant every each: CustomerId, moment: Moment {
         is_done = @grid.network.sections[section].customers[..at].has(each)
         @is_backdated(earlier, each, moment, is_done and times.holds(end_of(moment)))
@@ -401,7 +403,7 @@ fn Board.backdate_all(edit self, supplied: SectionTimes, incident: IncidentId) {
 fn Board.backdate(edit self, customer: CustomerId, times: Times, incident: IncidentId) {
   proved require @is_sound()
 
-  claim @is_sound() and keeps_the_past(old self, self)
+  claim @is_sound() and keeps_the_past(old self, self) and keeps_the_calls(old self, self)
   claim every each: CustomerId, moment: Moment {
     @is_backdated(old self, each, moment, each == customer and times.holds(end_of(moment)))
   }
@@ -653,6 +655,7 @@ fn Board.note(edit self, id: IncidentId, take change: Change) {
 // Puts an area in an incident from now on, or with none, gives it power.
 fn Board.assign(edit self, area: Area, id: IncidentId?) {
   claim has_same_past(old self, self)
+  claim id is none or identical(@calls, old @calls)
   claim every section: SectionId {
     @area_incident(section)
       == if area.has(section) { id } else { (old self).area_incident(section) }
@@ -747,13 +750,30 @@ spec fn Board.section_of(self, customer: CustomerId) -> SectionId {
 
 // The caller is out, unless they've just been restored. Then the call belongs to the incident that
 // they were in, changes nobody's time and isn't kept as evidence.
-spec fn Board.has_taken_call(self, before: Board, caller: CustomerId, outcome: Outcome) -> Bool {
+spec fn Board.has_taken_call(
+  self,
+  before: Board,
+  caller: CustomerId,
+  kind: CallKind,
+  outcome: Outcome,
+) -> Bool {
   before.grid.network.has_customer(caller)
     and match before.accounts[caller].restored_from(@now.at) {
       some(ended) => outcome == :incident(ended)
         and identical(@accounts, before.accounts)
         and identical(@calls, before.calls)
-      none => @is_out(caller)
+      none => @is_out(caller) and @has_kept_first_call(before, caller, kind)
+    }
+}
+
+// A first call is kept with its kind. A repeat by someone who is out only adds to a history.
+spec fn Board.has_kept_first_call(self, before: Board, caller: CustomerId, kind: CallKind) -> Bool {
+  before.grid.network.has_customer(caller)
+    and @grid.network.has_customer(caller)
+    and match before.calls[caller] {
+      none => @calls[caller] == Call { customer: caller, stamp: @now, kind }
+      some(_) => not before.is_out(caller)
+        or identical(self, Board { ..before, now: @now, incidents: @incidents })
     }
 }
 
@@ -805,6 +825,15 @@ spec fn keeps_the_past(before: Board, after: Board) -> Bool {
   every customer: CustomerId, moment: Moment, id: IncidentId {
     if moment < after.now.at and before.is_under(customer, moment, id) {
       after.is_under(customer, moment, id)
+    }
+  }
+}
+
+// Whoever was out still is, with the same call.
+spec fn keeps_the_calls(before: Board, after: Board) -> Bool {
+  every customer: CustomerId {
+    if before.is_out(customer) {
+      after.is_out(customer) and after.calls[customer] == before.calls[customer]
     }
   }
 }

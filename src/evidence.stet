@@ -48,7 +48,7 @@ pub fn is_enough(policy: Policy, kind: Kind, customers: Size, branches: [Tally])
   // One stray caller can't turn a smaller outage into a switch's or a breaker's, whatever they say
   // of their neighbors.
   claim if result and kind is not :fuse {
-    every branch in branches { branch.people + 1 < people }
+    people >= 3 and every branch in branches { branch.people + 1 < people }
   }
 
   most_people = branches.max_by(branch => branch.people)?.people else return false

@@ -221,12 +221,17 @@ fn section_of(grid: Grid, suspect: Suspect) -> SectionId {
 }
 
 // The device is blamed for at least two different people, each of whom depended on it as the
-// network was switched when they called, and called after a crew last reported it closed.
+// network was switched when they called, and called after a crew last reported it closed. A switch
+// or a breaker takes three, whatever they say of their neighbors.
 pub spec fn is_justified(grid: Grid, verdict: Verdict) -> Bool {
   calls = calls_of(verdict.guesses)
-  calls.size >= 2 and calls.all_distinct(call => call.customer) and every call in calls {
-    was_behind(grid, verdict.device, call) and is_after_last_close(grid, verdict.device, call.stamp)
-  }
+  grid.network.has_device(verdict.device)
+    and calls.size >= (if grid.network.devices[verdict.device].kind is :fuse { 2 } else { 3 })
+    and calls.all_distinct(call => call.customer)
+    and every call in calls {
+      was_behind(grid, verdict.device, call)
+        and is_after_last_close(grid, verdict.device, call.stamp)
+    }
 }
 
 // The guess began after the device was last switched, or reported closed or sound, and each of its
