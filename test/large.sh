@@ -41,3 +41,9 @@ awk 'BEGIN {
 minutes=$((250 * (500 * 120 + 500 * 60 + 1000 * 30)))
 echo "As of 2027-01-06T10:00:00Z: 0 out, $minutes min interrupted in all" > expected
 head -n 1 out | diff expected -
+
+# The total is the same if every caller tells of their neighbors, which only brings blames forward.
+sed 's/ call / neighbors /' events > doubled
+"$PROGRAM" network doubled > out
+head -n 1 out | diff expected -
+[ "$(grep -c 'neighbors out too' out)" = 62500 ]
