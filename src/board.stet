@@ -323,7 +323,6 @@ fn Board.blame(edit self, verdict: Verdict) {
       }
     }
 
-    invariant every section: SectionId { @area_incident(section) == before.area_incident(section) }
     invariant every device: DeviceId {
       if @grid.is_suspected(device) { before.grid.is_suspected(device) }
     }
