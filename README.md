@@ -33,6 +33,7 @@ An **event file** has reports in the order they arrived, each with the time that
 | Report | When | What it does |
 |-|-|-|
 | `call ann` | She says that her lights are out. | It begins or joins an incident, and may get a device blamed. |
+| `neighbors ann` | She says that her neighbors are out too. | It does what `call` does, and she counts as two callers in the test of evidence. |
 | `repair ann` | A crew mended her own service, or found nothing wrong with it. | It ends her own incident. |
 | `open F1` | A crew opened it. | Its customers are out from now. It confirms a suspect, but explains no other calls. |
 | `failed F1` | A crew found it blown or tripped. | It does what `open` does, and also explains earlier calls, so its customers are counted from the first of them. |
@@ -75,6 +76,10 @@ test "two calls blame a fuse" {
   (`--window`), and only if they began after the device was last reported closed or sound, and it
   supplied their callers when they called. The farthest device upstream that passes is blamed, and
   its customers are counted from the first call, each for as long as it supplied them.
+- **A `neighbors` caller** counts as two toward the one for every 100 customers, and also in the
+  smaller outage that's set aside. She's still one person, so she alone never gets a device blamed,
+  and the two callers that a switch or a breaker takes must be different people. Her first call
+  decides what she counts for, until a repair or a restoration.
 - **A failed device** explains *guesses*, which are the active incidents of lone callers and
   suspects, and one caller is enough. A guess qualifies if it's behind the device with no open or
   suspected device between, it began after the device was last switched or reported closed or sound,
@@ -140,6 +145,9 @@ network and every run of reports, and each is followed by where it stops.
   replayed, a caller is out unless they've just been restored, a repaired customer has no incident
   of their own, a device is left open or closed as the crew said, and `sound` moves none. That a
   summary replays them all in time order, however they arrived, is only tested.
+- **Calls.** A call from someone who has none on record is recorded, as a `call` or a `neighbors`,
+  unless they've just been restored. A repeat from someone who is out changes no recorded call, no
+  minutes and no device. That a repair or a restoration clears the record is only tested.
 - **A call at a restoration.** If a caller has power when their call is replayed, and got it back at
   that very time, the call puts nobody out, adds no time and isn't kept as evidence. Its outcome is
   the incident that they were restored from. That it goes in that history is only tested. So is that
@@ -157,25 +165,27 @@ network and every run of reports, and each is followed by where it stops.
   which a customer depended on the device, and a `failed` adds no others. That a `failed` adds all
   of those, that either goes back to the first call, which incident gets the added time, and turning
   times into seconds are only tested.
-- **Blame.** A device is only blamed on the recorded calls of at least two different people. As the
-  network was switched at each of those calls, the caller had a route to a substation, and had none
-  without that device. That goes by crews' reports, so here a suspected device counts as closed.
-  Each of the calls came after a crew last reported the device closed, or cleared it as sound.
-  Choosing the recent calls is only tested, and so is that a close or a `sound` leaves earlier calls
-  to count against other devices.
+- **Blame.** A device is only blamed on the recorded calls of at least two different people, or
+  three for a switch or a breaker, whatever they say of their neighbors. As the network was switched
+  at each of those calls, the caller had a route to a substation, and had none without that device.
+  That goes by crews' reports, so here a suspected device counts as closed. Each of the calls came
+  after a crew last reported the device closed, or cleared it as sound. Choosing the recent calls is
+  only tested, and so is that a close or a `sound` leaves earlier calls to count against other
+  devices.
 - **Failed.** A `failed` only ends a lone caller's incident if they depended on the device, in the
   same sense, when they called. A suspect only qualifies if that holds of each call that's listed
   for it. Listing those calls is only tested. So is that a `failed` explains all the guesses that it
   should, and no others.
 - **Sound.** A device that's found sound is never a suspect at any point of a replay that the
   finding covers. That the calls are then weighed as usual against other devices is only tested.
-- **Evidence.** Given a device's kind and the counts of its callers and customers, the test of
-  evidence is the one above. It never passes a switch or a breaker for one caller beyond a smaller
-  outage. Working out those counts is only tested. So is that the device which gets blamed has
-  passed, and is the farthest upstream that has.
+- **Evidence.** Given a device's kind, its customers, and how many people called on each branch and
+  what they count for, the test of evidence is the one above. It never passes a switch or a breaker
+  for one person beyond a smaller outage. Working out those counts, with two for a `neighbors`, is
+  only tested. So is that the device which gets blamed has passed, and is the farthest upstream that
+  has.
 
-Recording calls, histories, pointing out loops, the file formats, the output and the exit codes are
-only tested. So is that a network matches its plan, and that a replay finishes without a panic.
+Histories, pointing out loops, the file formats, the output and the exit codes are only tested. So
+is that a network matches its plan, and that a replay finishes without a panic.
 Checked as it runs: that the replay never goes back in time, and that the grid is never told to move
 a device to the position that it's in.
 

@@ -2,7 +2,8 @@
 //
 // The calls behind a device are grouped by branch: those that one device farther downstream would
 // explain, or a single customer's. The busiest branch says nothing against the device, however many
-// calls it has, so only the callers outside it count.
+// calls it has, so only the callers outside it count. The branch with the most people may not be
+// the one with the most weight, so each is set aside in its turn.
 import ../network { Kind }
 
 pub type Window = Duration where it >= 0s
