@@ -138,7 +138,9 @@ and each explains a call from before them all, it takes a minute where `open` ta
 
 Here a section *has power* if some route of closed devices joins it to a substation, and a suspected
 device counts as open. src/routes.stet defines that, apart from any code. The proofs hold for every
-network and every run of reports, and each is followed by where it stops.
+network and every run of reports, and each is followed by where it stops. They all go by the
+library's own record of which devices are open. A crew's report is proved to set that record for its
+device, but that the device then stays as reported is only tested.
 
 - **Reports.** A report is refused just if its name is unknown, and then it changes nothing. Any
   other is kept as it was given, and has an outcome in each summary from its time on. When it's
@@ -147,13 +149,14 @@ network and every run of reports, and each is followed by where it stops.
   summary replays them all in time order, however they arrived, is only tested.
 - **Calls.** A call from someone who has none on record is recorded, as a `call` or a `neighbors`,
   unless they've just been restored. A repeat from someone who is out changes no recorded call, no
-  minutes and no device. That a repair or a restoration clears the record is only tested.
+  minutes and no device. That the record lasts until a repair or a restoration, and is then cleared,
+  is only tested.
 - **A call at a restoration.** If a caller has power when their call is replayed, and got it back at
   that very time, the call puts nobody out, adds no time and isn't kept as evidence. Its outcome is
   the incident that they were restored from. That it goes in that history is only tested. So is that
   an outage of no time is remembered through the other reports of its moment.
-- **Upstream.** However the network is switched, following the feeds from any section leads to a
-  substation, along real devices. Which end of a tie is fed through it is only tested.
+- **Upstream.** However the network is switched, going upstream from any section leads to a
+  substation, along real devices, which may be open. Which end of a tie is upstream is only tested.
 - **Who is out.** In a summary, everyone without power is in an incident, and anyone else who is in
   one has a recorded call. That it's the right incident, and an active one, is only tested. So is
   that a lone caller stays out until a repair, a blame or a failure.
@@ -161,28 +164,30 @@ network and every run of reports, and each is followed by where it stops.
   customers' time. During a replay, the time between two reports goes to the incident that each
   customer was in, and no later report takes it away. A late report or a `sound` changes what the
   next replay counts, and all this holds of that one too. Whoever is still out is counted up to the
-  summary's time. Only a call or a `failed` can add past time. A blame adds just the moments at
-  which a customer depended on the device, and a `failed` adds no others. That a `failed` adds all
-  of those, that either goes back to the first call, which incident gets the added time, and turning
-  times into seconds are only tested.
+  summary's time. Turning times into seconds is only tested.
+- **Backdating.** Only a call or a `failed` can add past time. A blame or a `failed` only adds
+  moments at which the device was the customer's sole supply, and a blame adds all of those since
+  its incident began. The rest is only tested: that a `failed` adds them all too, that a call adds
+  none unless it gets a device blamed, and which incident gets the time. It isn't proved that the
+  count starts at a call that the device supplied, and after a split, a blame can start it too early
+  (see REVIEWS.md).
 - **Blame.** A device is only blamed on the recorded calls of at least two different people, or
   three for a switch or a breaker, whatever they say of their neighbors. As the network was switched
   at each of those calls, the caller had a route to a substation, and had none without that device.
-  That goes by crews' reports, so here a suspected device counts as closed. Each of the calls came
-  after a crew last reported the device closed, or cleared it as sound. Choosing the recent calls is
-  only tested, and so is that a close or a `sound` leaves earlier calls to count against other
-  devices.
-- **Failed.** A `failed` only ends a lone caller's incident if they depended on the device, in the
-  same sense, when they called. A suspect only qualifies if that holds of each call that's listed
-  for it. Listing those calls is only tested. So is that a `failed` explains all the guesses that it
-  should, and no others.
+  Here a suspected device counts as closed, until a crew opens it or feeds around it. Each of the
+  calls came after a crew last reported the device closed, or cleared it as sound. Choosing the
+  recent calls is only tested, and so is that a close or a `sound` leaves earlier calls to count
+  against other devices.
+- **Failed.** A `failed` only ends a lone caller's incident if the device was their sole supply when
+  they called. A suspect only qualifies if that holds of each caller who was found for it. Finding
+  those callers is only tested. So is that a `failed` explains all the guesses that it should, and
+  no others.
 - **Sound.** A device that's found sound is never a suspect at any point of a replay that the
   finding covers. That the calls are then weighed as usual against other devices is only tested.
 - **Evidence.** Given a device's kind, its customers, and how many people called on each branch and
   what they count for, the test of evidence is the one above. It never passes a switch or a breaker
   for one person beyond a smaller outage. Working out those counts, with two for a `neighbors`, is
-  only tested. So is that the device which gets blamed has passed, and is the farthest upstream that
-  has.
+  only tested. So is that the farthest device upstream that passes gets blamed, and no other does.
 
 Histories, pointing out loops, the file formats, the output and the exit codes are only tested. So
 is that a network matches its plan, and that a replay finishes without a panic.
