@@ -166,11 +166,11 @@ device, but that the device then stays as reported is only tested.
   next replay counts, and all this holds of that one too. Whoever is still out is counted up to the
   summary's time. Turning times into seconds is only tested.
 - **Backdating.** Only a call or a `failed` can add past time. A blame or a `failed` only adds
-  moments at which the device was the customer's sole supply, and a blame adds all of those since
-  its incident began. The rest is only tested: that a `failed` adds them all too, that a call adds
-  none unless it gets a device blamed, and which incident gets the time. It isn't proved that the
-  count starts at a call that the device supplied, and after a split, a blame can start it too early
-  (see REVIEWS.md).
+  moments at which the device was the customer's sole supply, and a blame adds all of those from
+  where its count starts. Choosing that start is only tested, and after a split, a blame can start
+  from a call that its device didn't supply (see REVIEWS.md). Also only tested: that a `failed` adds
+  all of those moments, that a call adds none unless it gets a device blamed, and which incident
+  gets the time.
 - **Blame.** A device is only blamed on the recorded calls of at least two different people, or
   three for a switch or a breaker, whatever they say of their neighbors. As the network was switched
   at each of those calls, the caller had a route to a substation, and had none without that device.
