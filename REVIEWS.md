@@ -67,9 +67,9 @@ example/town.network, as of 12:00.
    11:10 `close B1`, six customers have 610 min each, with no warning.
 4. **An old call silences its caller.** After 01:00 `call ann`, 11:00 `neighbors ann` and 11:01
    `neighbors abe`, F1 isn't blamed.
-5. **A wrong guess keeps its minutes.** If cat, cyd, ann and abe get B1 blamed from 08:00, and F1 and
-   F3 are then found failed and replaced, all six are still out. And `close B1` at 09:00 followed by
-   `sound B1` at 09:10 lists B1 as found sound, but leaves bea and bob with 60 min each.
+5. **A wrong guess keeps its minutes.** If cat, cyd, ann and abe get B1 blamed from 08:00, and F1
+   and F3 are then found failed and replaced, all six are still out. And `close B1` at 09:00, then
+   `sound B1` at 09:10, lists B1 as found sound, but leaves bea and bob with 60 min each.
 6. **The order of a tie's ends can change minutes,** once it has joined two dark areas. README.md
    says that ends can be in either order, and only NOTES.md gives this exception. It changed the
    minutes in 1 of the 20,000 storms, and which device stayed suspected in 6 more.
