@@ -78,3 +78,86 @@ example/town.network, as of 12:00.
    0.8 s. With `--customers-per-caller 10` they take 19 s, and with 1 they take 62 s. With 50
    switches on each feeder, those times are 0.3 s, 4 s and 11 s. With 100 of the long feeders, no
    main breaker and 75,000 calls, closing a tie between each pair takes a summary from 21 s to 62 s.
+
+## 2027-01-07, of 86e8d84
+
+One more bug was found. The code is the same as above, so that review's bug is still open too.
+
+Tried where that review didn't look:
+- 76,000 random storms, each with one real fault and callers who are really out, to compare the
+  backdated minutes with the truth. The 30,000 without ties gave none to a lit house. Of the rest,
+  14 did, and the shortest of those led to the bug and to point 1 below. Every history was in time
+  order, and each `merged into` and `split from` was noted in the other incident too.
+- By hand, the orders in which a crew might isolate, transfer and report a failure.
+- The library from another project: the ends of `Moment`'s range, an empty plan, a copied tracker,
+  a customer at a substation, and one name for a device, a section and a customer.
+- Malformed times and options, swapped files, and a network file given twice over.
+- A year of reports, rolling blackouts, a mesh, 100,000 switches in a row, 200,000 customers on one
+  section, and 500,000 calls from one person.
+
+### Bug: after a tie is closed, a breaker is blamed for calls that one smaller outage explains
+
+    substation north
+    breaker B1 north a
+    switch S1 a b
+    switch S2 b c
+    switch T1 c a open
+    fuse F1 a ash
+    fuse F2 b beech
+    fuse F3 c cedar
+    customers ash ann abe
+    customers beech bea bob
+    customers cedar cat cyd
+
+S1 fails at 08:00, and a crew moves section c to the tie. With the default options, as of 12:00:
+
+    2027-01-06T08:00:00Z call cat
+    2027-01-06T08:02:00Z call cyd
+    2027-01-06T08:04:00Z call bea
+    2027-01-06T08:10:00Z open S2
+    2027-01-06T08:11:00Z close T1
+    2027-01-06T08:15:00Z call bob
+
+**The right answer.** B1 isn't blamed, and ann and abe have no minutes. S1 was the sole supply of
+all four callers when each of them called, and it hasn't been switched, so it alone explains every
+call. README.md says that a breaker takes two callers "whom no single smaller outage would explain",
+and here there are none. Without the two switchings, the program blames S1 for the same four calls.
+
+**What it did.** `B1 blamed for cat, cyd, bea, bob`, and the whole feeder is out. ann and abe have
+**240 min** each, though nobody outside S1's area called. Nothing points that out. They're still out
+after 08:30 `failed S1` and 09:00 `close S1`.
+
+Two more ways to see it:
+- **One stray caller condemns the feeder,** which rule 4 in NOTES.md forbids. After the first three
+  calls, give just 08:10 `close T1` and 08:15 `call ann`. That's S1's outage plus one stray caller,
+  and B1 is blamed, with 240 min for all six. Without the `close T1`, only F3 is blamed.
+- **One feeder's outage condemns a substation.** Four feeders of 200 customers share a main breaker.
+  Ten people on one feeder call, nine of them from its far end. That end is moved to the next
+  feeder, and eleven more call from the near end. The main breaker is blamed, and 800 are out.
+  Without the transfer, the feeder's own breaker is blamed, and 200 are out.
+
+### For the owner to decide
+
+These follow from README.md or NOTES.md, but could hurt a user. README.md's Limits only warn of
+counting too many minutes, and 2 to 4 count too few. Cases are on example/town.network, as of 12:00.
+
+1. **A suspect that was fed around can put lit houses out later.** B1 trips, and calls from cat,
+   cyd, bea and bob get S1 blamed. After 08:30 `close T1`, 09:00 `close B1` and 09:05 `open T1`,
+   every device is really back to normal. But those four are out from 09:05 on, for 700 min in all.
+   S1 is listed as `open`, just as if a crew had reported it.
+2. **Restoring first and reporting afterwards loses the outage.** After 08:00 `call ann`, 08:30
+   `close T1` and 08:40 `failed B1`, her five neighbors on the feeder have no minutes, where they
+   lost 30 each, and she stays out. A transfer does the same: after 08:00 `call cat`, 08:20
+   `open S2`, 08:25 `close T1`, 08:30 `failed B1` and 09:00 `close B1`, the four who were left on B1
+   have 30 min each and not 60, cyd has 5 and not 25, and cat is still out.
+3. **One more call can take minutes away.** After 08:00 `call ann`, 10:00 `failed B1` and 10:10
+   `close B1`, all six have 130 min. Add 09:30 `call bea`, and five of them have 40 min, while ann
+   stays out. Calls are far apart at night.
+4. **A sparse line never gets a blame.** Take 50 switches in a row, with one fused customer after
+   each. If all 50 call within a minute, there are 50 lone incidents and no suspect. At each switch,
+   the next is set aside as a smaller outage, though that one can't be blamed either.
+5. **A `#` in a list of customers drops the rest silently.** With `customers ash ann #12 abe`,
+   `open F1` puts only ann out. It's a comment, but meters and flats are often numbered that way.
+6. **Two more slow cases.** 2,000 calls on a 50 by 50 mesh with 25,000 customers take 35 s, and 1 s
+   with its ties open. After 200 rolling blackouts on each of ten feeders of 5,000 customers, 500
+   `failed` fuses that explain calls from before them take 15 s, where `open` takes 2.5 s.
