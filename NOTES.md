@@ -1,13 +1,5 @@
 # Notes
 
-## Open questions
-- May one `neighbors` caller get a switch or a breaker blamed? Counted as two, she would alone be
-  the two callers that it takes beyond a smaller outage. Rule 4 forbids that, and the ticket doesn't
-  lift it, so it's kept: those two must be different people. So with the default options on
-  example/town.network, `call cat`, `call cyd` and `neighbors ann` blame F3 and not B1. A lone
-  caller is a smaller outage too, so `neighbors cat` and `neighbors ann` blame nothing. In all else
-  she counts as two.
-
 ## Rules that must always hold
 1. Every minute that a customer is without power is counted once, under one incident, however
    incidents split and merge, and however late a finding arrives.
@@ -68,7 +60,8 @@
 - `neighbors` is a call wherever these notes speak of one. Its line in the history is
   `ann called, neighbors out too`, and a blame names her once.
 - In the test of evidence, a `neighbors` caller counts as two, within rule 4. That goes for her own
-  branch when the busiest is set aside, and after her incident has merged into a suspect's.
+  branch when the busiest is set aside, and after her incident has merged into a suspect's. But the
+  two callers that a switch or a breaker takes must be different people.
 - The call that's kept as a caller's evidence decides what they count for. A repeated call of either
   kind goes in the history, and changes nothing else. After a repair or a restoration, their next
   call starts afresh.
