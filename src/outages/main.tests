@@ -784,3 +784,59 @@ test "one stray call about the neighbors doesn't condemn the feeder" with scenar
     expect not by_noon("08:00 neighbors ann, 08:04 neighbors ann").contains("blamed")
   })
 }
+
+// Checks everyone's total, given in the network's order as in "ann 240, abe 236".
+fn expect_minutes(output: Str, expected: Str) {
+  customers = output.cut_text("\nCustomers\n").1?.cut_text("\n\n").0 else ""
+  totals = customers.lines().map(line => line.trim().cut_text(" min").0.replace(":", ""))
+  expect totals.join(", ") == expected
+}
+
+fn expect_positions(output: Str, expected: [Str]) {
+  listed = output.cut_text("\nNot in their normal position\n").1?.cut_text("\n\n").0 else ""
+  expect listed.lines().map(line => line.trim()) == expected
+}
+
+const ring = """
+  substation north
+  breaker B1 north a
+  switch S1 a b
+  switch S2 b c
+  switch T1 c a open
+  fuse F1 a ash
+  fuse F2 b beech
+  fuse F3 c cedar
+  customers ash ann abe
+  customers beech bea bob
+  customers cedar cat cyd
+  """
+
+const behind_s1 = "08:00 call cat, 08:02 call cyd, 08:04 call bea"
+
+test "a transfer between the calls of one smaller outage doesn't condemn the feeder"
+    with scenarios {
+  with_tool(() => {
+    between =
+      printed_at("12:00", "{behind_s1}, 08:10 open S2, 08:11 close T1, 08:15 call bob", ring)
+    expect not between.contains("B1 blamed")
+    expect_positions(between, ["S2 open", "T1 closed", "F2 suspected", "F3 suspected"])
+    expect_minutes(between, "bea 236, bob 236, cat 240, cyd 240")
+
+    before = printed_at("12:00", "07:50 close T1, 07:51 open S2, {behind_s1}, 08:15 call bob", ring)
+    expect before.contains("B1 blamed for cat, cyd, bea, bob\n")
+    expect_minutes(before, "ann 240, abe 240, bea 240, bob 240, cat 240, cyd 240")
+  })
+}
+
+test "nor does a closed tie and one stray caller" with scenarios {
+  reports = "{behind_s1}, 08:10 close T1, 08:15 {each("call", "neighbors")} ann"
+  with_tool(() => {
+    one_stray = printed_at("12:00", reports, ring)
+    expect_positions(one_stray, ["T1 closed", "F3 suspected"])
+    expect_minutes(one_stray, "ann 225, bea 236, cat 240, cyd 240")
+
+    two_strays = printed_at("12:00", "{reports}, 08:20 call abe", ring)
+    expect_positions(two_strays, ["B1 suspected", "T1 closed"])
+    expect_minutes(two_strays, "ann 240, abe 240, bea 240, bob 240, cat 240, cyd 240")
+  })
+}
