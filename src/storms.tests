@@ -4,7 +4,7 @@ import ./board
 import ./evidence { Policy }
 import ../formats { EventLine }
 import ./grid { Position }
-import ./incident { Cause, Change, Entry, Incident }
+import ./incident { Call, Cause, Change, Entry, Incident }
 import ./ledger { IncidentId, Span }
 import ./model { Model, count_loops, powered, reach, supplied_through }
 import ../network { Kind, Network, Plan, PlannedCustomer, PlannedDevice }
@@ -71,6 +71,36 @@ fn random_storm(seed: u64, has_findings: Bool) -> Storm {
   }
 
   Storm { plan, policy, events, end: now + tick * rng.below(20) }
+}
+
+// Crews keep moving sections from one supply to another while the calls come in.
+fn storm_of_transfers(seed: u64) -> Storm {
+  var rng = random.new(seed)
+  var plan = random_plan(edit rng)
+  for n in 0..2 {
+    (one, other) = (rng.choice(plan.devices), rng.choice(plan.devices))
+    ends = (one?.ends.0 else continue, other?.ends.1 else continue)
+    if ends.0 == ends.1 { continue }
+    plan.devices.push(PlannedDevice { kind: :switch, name: "T{n}", ends, is_normally_open: true })
+  }
+
+  var open = plan.devices.filter(each => each.is_normally_open).map(each => each.name)
+  var events = List<(Moment, Event)>(), now = Moment.epoch()
+  ties = open.size
+  for _ in 0..30 {
+    now += 1m * rng.below(2)
+    if rng.below(5) < 3 {
+      events.push((now, :call(plan.customers[rng.below(plan.customers.size)].name)))
+    } else if not open.is_empty() and open.size + rng.below(3) > ties + 1 - rng.below(2) {
+      events.push((now, :close(open.remove(rng.below(open.size)))))
+    } else {
+      device = plan.devices[rng.below(plan.devices.size)].name
+      open.push_unique(device)
+      events.push((now, :open(device)))
+    }
+  }
+
+  Storm { plan, policy: Policy {}, events, end: now + 1m }
 }
 
 // Has half of the callers tell of their neighbors, and asks for so many callers that it matters.
@@ -165,18 +195,34 @@ fn check_blame(storm: Storm, model: Model, summary: Summary) {
       :blamed(device, calls) = entry.change else continue
       expect Set.of(calls.map(call => call.customer)).size >= 2
       for call in calls {
-        steps = List.filled_by(storm.events.size, step => step).filter(step => {
-          (at, event) = storm.events[step]
-          at == call.at and caller_of(event) == call.customer
-        })
-
-        expect steps.any(step => {
+        expect steps_of(storm, call).any(step => {
           supplied_through(storm.plan, model.steps[step].open, device)
             .has(model.section_of(call.customer))
         })
       }
+
+      // No smaller outage explains them all, or for a switch or a breaker, all but one.
+      is_fuse = storm.plan.devices.any(each => each.name == device and each.kind is :fuse)
+      for smaller in storm.plan.devices {
+        if smaller.name == device { continue }
+        unexplained = calls.count(call => steps_of(storm, call).any(step => {
+          area = supplied_through(storm.plan, model.steps[step].open, smaller.name)
+          not area.has(model.section_of(call.customer))
+            or not supplied_through(storm.plan, model.steps[step].open, device).has_all(area)
+        }))
+
+        expect unexplained >= if is_fuse { 1 } else { 2 }
+      }
     }
   }
+}
+
+// There are several if the customer called more than once in that moment.
+fn steps_of(storm: Storm, call: Call) -> List<Int> {
+  List.filled_by(storm.events.size, step => step).filter(step => {
+    (at, event) = storm.events[step]
+    at == call.at and caller_of(event) == call.customer
+  })
 }
 
 // Reads the histories as a dispatcher would, without the model. Every call is in one of them, and
@@ -329,6 +375,24 @@ test "the same storms with calls about the neighbors every time" {
   }
 
   expect changed > 30
+}
+
+test "a storm of transfers agrees with the model" (seed: u64) {
+  storm = storm_of_transfers(seed)
+  _ = check_storm(if each(false, true) { with_neighbors(storm, seed) } else { storm })
+}
+
+test "the same storms of transfers every time" {
+  set_time_limit(120s)
+  var changes = List<Change>(), outcomes = List<board.Outcome>()
+  for seed in 0..300 {
+    summary = check_storm(storm_of_transfers(u64(seed)))
+    for _, each in summary.incidents { changes.append(each.history.map(entry => entry.change)) }
+    outcomes.append(summary.outcomes.values())
+  }
+
+  expect changes.count(change => change is :blamed(_, _)) > 300
+  expect outcomes.count(outcome => outcome is :opened_loop) > 300
 }
 
 fn with_plain_calls(storm: Storm) -> Storm {
