@@ -6,6 +6,7 @@
 part proofs/grid
 
 import ./feeds { Feed, Feeds, behind_is_transitive }
+import ./loops { Loops }
 import ../network { Device, DeviceId, Network, SectionId, has_no_repeats }
 import ./routes { Route, has_supply, is_route, other_end }
 import ./stamp { Stamp }
@@ -27,6 +28,7 @@ pub type Grid {
   pub readonly log: SwitchingLog,
   // When a crew last reported each device closed or sound, whether or not that moved it.
   pub readonly last_closed: SideTable<DeviceId, Stamp?>,
+  in_loops: Loops,
 }
   // Following the feeds from any section leads to a substation, however it has been switched.
   claim @network.is_fed_by(@feeds)
@@ -47,7 +49,10 @@ pub fn Grid.new(network: Network) -> Grid {
   prove every section: SectionId { head_of(feeds, positions.items, section) is none }
 
   last_closed = SideTable<DeviceId, Stamp?>.filled(network.devices, none)
-  Grid { network, positions, feeds, log: SwitchingLog(network), last_closed }
+  log = SwitchingLog(network)
+  var grid = Grid { network, positions, feeds, log, last_closed, in_loops: Loops(network) }
+  for spare in grid.spares() { grid.in_loops.add(Set.of(grid.loop_of(spare))) }
+  grid
 }
 
 fn normal_position(device: Device) -> Position {
@@ -149,6 +154,7 @@ pub fn Grid.close(edit self, device: DeviceId, now: Stamp) -> Closing {
   if @positions[device] is :suspected { @take_as_open(device, now) }
   section = @section_fed_by(device) else @feed_through(device, now) else {
     @mark_closed(device, now)
+    @in_loops.add(Set.of(@loop_of(device)))
     return :made_loop
   }
 
@@ -295,21 +301,38 @@ pub fn Grid.area_behind(self, device: DeviceId) -> Area {
   @area_from(@section_fed_by(device) else panic("the device is a feed"))
 }
 
-// Returns the loop that each spare makes, as its devices' names in order along the line.
-pub fn Grid.loops(self) -> List<List<Text>> {
-  var loops = List<List<Text>>()
-  for id: DeviceId, device in @network.devices {
-    if not @is_spare(id) { continue }
-    var near = @feeds.upstream_of(device.ends.0), far = @feeds.upstream_of(device.ends.1)
-    while not near.is_empty() and near.last() == far.last() {
-      _ = near.pop()
-      _ = far.pop()
-    }
+// Returns the devices whose failure alone would cut a section off, from the substation down.
+pub fn Grid.sole_supplies(self, section: SectionId) -> List<DeviceId> {
+  var devices = @feeds.upstream_of(section)
+  devices.retain(device => not @in_loops.has(device))
+  devices.reverse()
+  devices
+}
 
-    loops.push((near.reversed() + [id] + far).map(each => @network.devices[each].name))
+// Returns the loop that each spare makes, as its devices' names.
+pub fn Grid.loops(self) -> List<List<Text>> {
+  @spares().map(spare => @loop_of(spare).map(each => @network.devices[each].name))
+}
+
+fn Grid.spares(self) -> List<DeviceId> {
+  var spares = List<DeviceId>()
+  for id: DeviceId, _ in @network.devices {
+    if @is_spare(id) { spares.push(id) }
   }
 
-  loops
+  spares
+}
+
+// Returns the devices of a spare's loop, in order along the line.
+fn Grid.loop_of(self, spare: DeviceId) -> List<DeviceId> {
+  (first, second) = @network.devices[spare].ends
+  var near = @feeds.upstream_of(first), far = @feeds.upstream_of(second)
+  while not near.is_empty() and near.last() == far.last() {
+    _ = near.pop()
+    _ = far.pop()
+  }
+
+  near.reversed() + [spare] + far
 }
 
 // Returns the feeds of all the loops that pass through a feeder.
@@ -352,6 +375,7 @@ fn Grid.mark_open(edit self, device: DeviceId, now: Stamp) {
   require @positions[device] is not :open
 
   @positions[device] = :open
+  @in_loops.open(device)
   @log.record_move(device, now)
 }
 

@@ -1,3 +1,6 @@
+import random
+import ./model { supplied_through }
+import ./storms { random_plan }
 import ./town { town }
 
 // These tests don't look at the log, so the time doesn't matter.
@@ -76,4 +79,30 @@ test "of two suspects that a tie joins, the one with a substation behind it keep
   _ = grid.cut("B2")
   expect grid.join("S2") == "c cedar from b"
   expect grid.positions[grid.device("S1")] == :suspected
+}
+
+test "a section's sole supplies are right, however loops are made and opened" (seed: u64) {
+  var rng = random.new(seed)
+  plan = random_plan(edit rng)
+  network = Network(plan)
+  var grid = Grid(network)
+  for _ in 0..30 {
+    open = Set.of(plan.devices.map(each => each.name))
+      .filter(name => grid.positions[grid.device(name)] is :open)
+    areas = plan.devices
+      .map(each => (each.name, supplied_through(plan, open, each.name)))
+      .sorted_by(((_, area)) => -area.size)
+    for id: SectionId, section in network.sections {
+      if grid.break_above(id) is not none { continue }
+      expect grid.sole_supplies(id).map(device => network.devices[device].name)
+        == areas.filter(((_, area)) => area.has(section.name)).map(((name, _)) => name)
+    }
+
+    // Closing is likelier, so that loops come to overlap.
+    if rng.choice(open.keys()) is some(name) and rng.below(3) > 0 {
+      _ = grid.join(name)
+    } else if rng.choice(plan.devices) is some(device) and not open.has(device.name) {
+      _ = grid.cut(device.name)
+    }
+  }
 }

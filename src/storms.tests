@@ -20,7 +20,7 @@ const ticks = [1m, 7s, 1s, 300ms, 1us]
 const starts = [0, -3, 1_799_222_400, 200_000_000_000].map(n => Moment.from_seconds(n))
 
 // Makes one or two trees, with a few ties that may be normally closed.
-fn random_plan(edit rng: random.Rng) -> Plan {
+pub fn random_plan(edit rng: random.Rng) -> Plan {
   var plan = Plan { substations: if rng.below(3) == 0 { ["s0"] } else { ["s0", "s1"] } }
   sections = 4 + rng.below(8)
   var links = List<(Int, Int, Bool)>()
