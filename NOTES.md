@@ -8,8 +8,8 @@
 3. A device is only blamed if it supplied each of its callers as the network was switched when they
    called.
 4. One caller never gets a device blamed, however often they call, and a smaller outage plus one
-   stray caller never gets a switch or a breaker blamed. A caller is one person here, whatever they
-   say of their neighbors.
+   stray caller never gets a switch or a breaker blamed, whatever was switched between the calls. A
+   caller is one person here, whatever they say of their neighbors.
 5. A report that arrives late gives the same outages and minutes as if it had come on time, after
    any others of the same moment.
 6. An incident that's split, merged or restored keeps its history and its minutes.
@@ -43,6 +43,8 @@
 - A wrong guess lasts until its device is closed or fed around, or a `failed` explains it, and keeps
   its minutes. Only `sound` or a late report undoes it.
 - One call that a device can't explain keeps its whole incident from counting against that device.
+- When the evidence is tested as the network was switched at each call, the customers behind the
+  device are still counted as it's switched now.
 - Neighbors are counted from the first call that led to a blame, and not from the one that tipped
   it.
 - Opening a suspected device confirms it. One that a crew feeds around is taken to be open until

@@ -76,6 +76,10 @@ test "two calls blame a fuse" {
   (`--window`), and only if they began after the device was last reported closed or sound, and it
   supplied their callers when they called. The farthest device upstream that passes is blamed, and
   its customers are counted from the first call, each for as long as it supplied them.
+- **Switching between calls.** A device has to pass that test as the network is switched now, and
+  also as it was at each call. Any device that lay between it and some of its callers, and was their
+  sole supply when each called, explains them as one smaller outage, whatever has been switched or
+  reported since.
 - **A `neighbors` caller** counts as two toward the one for every 100 customers, and also in the
   smaller outage that's set aside. She's still one person, so she alone never gets a device blamed,
   and the two callers that a switch or a breaker takes must be different people. Her first call

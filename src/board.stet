@@ -3,6 +3,7 @@
 part proofs/board
 
 import ./alibis { Alibis }
+import ./chains { Chains }
 import ./evidence { CallKind, Policy }
 import ./feeds { behind_is_transitive }
 import ./grid { Area, Grid, dark_means_no_power, path_is_in_order }
@@ -41,6 +42,7 @@ pub type Board {
   pub readonly accounts: SideTable<CustomerId, Account>,
   // Each customer's first call since they last had power.
   pub readonly calls: SideTable<CustomerId, Call?>,
+  chains: Chains,  // What supplied each of those calls.
   area_incidents: SideTable<SectionId, IncidentId?>,
   // A customer who has one of these stays in it even while their area is dark too.
   service_incidents: SideTable<CustomerId, IncidentId?>,
@@ -76,6 +78,7 @@ pub fn Board.new(network: Network, policy: Policy, take alibis: Alibis, start: M
     grid: Grid(network),
     accounts: SideTable.filled(network.customers, Account(start)),
     calls: SideTable.filled(network.customers, none),
+    chains: Chains(network),
     area_incidents: SideTable.filled(network.sections, none),
     service_incidents: SideTable.filled(network.customers, none),
     policy,
@@ -178,8 +181,15 @@ fn Board.call(edit self, customer: CustomerId, kind: CallKind) -> Outcome {
   if is_new { @calls[customer] = Call { customer, stamp: @now, kind } }
   id = @accounts[customer].incident else @begin_service(customer, name)
   @note(id, called(name, kind))
+  if is_new { @record_chain(customer, id) }
   if is_new and @verdict_on(customer) is some(verdict) { @blame(verdict) }
   :incident(id)
+}
+
+// Nothing supplies a caller who is behind an open device, so their call can never be evidence.
+fn Board.record_chain(edit self, caller: CustomerId, incident: IncidentId) {
+  if @incidents[incident].cause is :opened(_) { return }
+  @chains.record(caller, @grid.sole_supplies(@grid.network.customers[caller].section))
 }
 
 fn called(name: Str, kind: CallKind) -> Change {
@@ -214,7 +224,7 @@ fn Board.verdict_on(self, caller: CustomerId) -> Verdict? {
   // All the devices above this one are closed, so all behind it has power.
   proof path_is_in_order(@grid, section, at)
   prove @grid.is_feeder(feeder)
-  inference.infer(@grid, @policy, @alibis, feeder, section, @recent_guesses(feeder), @now)
+  inference.infer(@grid, @policy, @alibis, @chains, feeder, section, @recent_guesses(feeder), @now)
 }
 
 fn Board.is_recent_guess(self, id: IncidentId) -> Bool {

@@ -18,6 +18,11 @@ pub table CallKind | weight: Size {
 // How many people have called, and how many callers they count as.
 pub data Tally { people: Size = 0, weight: Size = 0 }
 
+pub fn Tally.add(edit self, more: Tally) {
+  @people += more.people
+  @weight += more.weight
+}
+
 pub data Policy {
   // An incident that began longer ago than this is taken to be a separate failure.
   window: Window = 1h,
@@ -54,7 +59,16 @@ pub fn is_enough(policy: Policy, kind: Kind, customers: Size, branches: [Tally])
 
   most_people = branches.max_by(branch => branch.people)?.people else return false
   most_weight = branches.max_by(branch => branch.weight)?.weight else return false
-  branches.sum(branch => branch.people) - most_people >= fewest_callers(kind)
-    and branches.sum(branch => branch.weight) - most_weight
-      >= customers.ceil_div(policy.customers_per_caller)
+  all = Tally {
+    people: branches.sum(branch => branch.people),
+    weight: branches.sum(branch => branch.weight),
+  }
+
+  outweighs(policy, kind, customers, all, Tally { people: most_people, weight: most_weight })
+}
+
+// Enough of a device's callers are left once those of a smaller outage are set aside.
+pub fn outweighs(policy: Policy, kind: Kind, customers: Size, all: Tally, smaller: Tally) -> Bool {
+  all.people - smaller.people >= fewest_callers(kind)
+    and all.weight - smaller.weight >= customers.ceil_div(policy.customers_per_caller)
 }

@@ -2,7 +2,8 @@
 part proofs/inference
 
 import ./alibis { Alibis }
-import ./evidence { CallKind, Policy, Tally, is_enough }
+import ./chains { Chains }
+import ./evidence { CallKind, Policy, Tally, is_enough, outweighs }
 import ./grid { Area, Grid, is_closed, path_is_of_feeds, upstream_is_in_the_feeder }
 import ./ledger { IncidentId }
 import ../network { CustomerId, DeviceId, SectionId }
@@ -33,6 +34,7 @@ pub fn infer(
   grid: Grid,
   policy: Policy,
   alibis: Alibis,
+  chains: Chains,
   feeder: Area,
   section: SectionId,
   guesses: [Guess],
@@ -83,7 +85,13 @@ pub fn infer(
     }
 
     admitted = admit(grid, device, witnesses)
-    if is_enough(policy, kind, customers[device], callers_by_branch(admitted, depth)) {
+    if not is_enough(policy, kind, customers[device], callers_by_branch(admitted, depth)) {
+      continue
+    }
+
+    // Switching can part callers whom one smaller outage explained, or put its device in a loop.
+    (all, smaller) = callers_when_they_called(chains, device, admitted)
+    if smaller.all(each => outweighs(policy, kind, customers[device], all, each)) {
       prove every witness in admitted {
         is_explained(grid, feeder, looped, device, witness.guess.suspect)
       } by {
@@ -192,6 +200,25 @@ fn callers_by_branch(witnesses: [Witness], depth: Size) -> List<Tally> {
   }
 
   branches.values()
+}
+
+// Counts all the callers, and those behind each device that lay between them and this one when they
+// called. Those groups may overlap.
+fn callers_when_they_called(
+  chains: Chains,
+  device: DeviceId,
+  admitted: [Witness],
+) -> (Tally, List<Tally>) {
+  var all = Tally {}, callers = List<(CustomerId, Tally)>()
+  for witness in admitted {
+    for call in witness.guess.calls {
+      tally = Tally { people: 1, weight: call.kind.weight }
+      all.add(tally)
+      callers.push((call.customer, tally))
+    }
+  }
+
+  (all, chains.callers_behind(device, callers).values())
 }
 
 fn was_supplied(grid: Grid, supplied: SectionTimes, call: Call) -> Bool {

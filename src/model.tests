@@ -375,6 +375,10 @@ fn Model.infer(edit self, caller: Text) {
     }
 
     callers = evidence.flat_map(guess => guess.callers)
+    for smaller in @plan.devices {
+      explained.push(callers.filter(name => @lay_between(smaller.name, device.name, name)))
+    }
+
     has_one_stray = explained.any(names => names.size + 1 == callers.size)
     if has_one_stray and device.kind is not :fuse { continue }
 
@@ -384,6 +388,14 @@ fn Model.infer(edit self, caller: Text) {
       return @blame(device.name, evidence)
     }
   }
+}
+
+// When the customer called, one device was their sole supply, and the other was that one's.
+fn Model.lay_between(self, smaller: Text, larger: Text, customer: Text) -> Bool {
+  open = @steps[@calls[customer]].open
+  (first, second) = @ends_of(smaller)
+  @supplied(smaller, customer, @calls[customer])
+    and supplied_through(@plan, open, larger).has_all(Set.of([first, second]))
 }
 
 // A caller counts as two if the call that's kept for them told of their neighbors.
