@@ -840,3 +840,45 @@ test "nor does a closed tie and one stray caller" with scenarios {
     expect_minutes(two_strays, "ann 240, abe 240, bea 240, bob 240, cat 240, cyd 240")
   })
 }
+
+const two_supplies = """
+  substation north
+  substation south
+  breaker B1 north a
+  switch S1 a m open
+  switch T1 south m
+  fuse F1 m b
+  fuse F2 b c
+  customers a amy ann abe al
+  customers b bea
+  customers c cat
+  """
+
+// Opening F2 takes cat out of the incident that she began.
+const after_a_split =
+  "08:40 call bea, 08:45 open F2, 08:50 call amy, 08:51 call ann, 09:00 close B1"
+
+test "a blame doesn't count from a call that another feeder supplied" with scenarios {
+  reports = "08:00 call cat, 08:30 close S1, 08:31 open T1, {after_a_split}"
+  with_tool(() => {
+    unblamed = printed_at("12:00", reports, two_supplies)
+    expect not unblamed.contains("B1 blamed") and unblamed.starts_with("As of 12:00:00Z: 4 out")
+    expect_lines(unblamed, ["F1 suspected", "line 8 found B1 already closed"])
+    expect_minutes(unblamed, "amy 190, ann 189, bea 240, cat 240")
+
+    blamed = printed_at("12:00", "{reports}, 08:52 call abe", two_supplies)
+    expect blamed.starts_with("As of 12:00:00Z: 2 out")
+    expect_lines(blamed, ["08:52:00Z B1 blamed for amy, ann, abe", "F1 suspected"])
+    expect_minutes(blamed, "amy 10, ann 10, abe 10, al 10, bea 240, cat 240")
+  })
+}
+
+test "a blame counts from a call that its device supplied, even after a split" with scenarios {
+  reports = "08:00 call cat, 07:50 close S1, 07:51 open T1, {after_a_split}"
+  with_tool(() => {
+    output = printed_at("12:00", reports, two_supplies)
+    expect output.starts_with("As of 12:00:00Z: 1 out")
+    expect_lines(output, ["08:51:00Z B1 blamed for bea, amy, ann"])
+    expect_minutes(output, "amy 60, ann 60, abe 60, al 60, bea 60, cat 240")
+  })
+}
