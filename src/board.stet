@@ -298,7 +298,14 @@ fn Board.guess(self, id: IncidentId, suspect: Suspect, customers: [CustomerId]) 
     if @accounts[customer].incident == id and call.stamp >= since { call } else { none }
   })
 
-  Guess { incident: id, since, suspect, calls }
+  first_caller = if suspect is :service(caller) { caller } else { @first_caller(id) }
+  Guess { incident: id, since, first_caller, suspect, calls }
+}
+
+fn Board.first_caller(self, guess: IncidentId) -> CustomerId {
+  :began(:service(name)) =
+    @incidents[guess].history[0].change else panic("a guess begins with a lone caller")
+  @grid.network.find_customer(name) else panic("a caller is in the network")
 }
 
 // Moves the oldest guess upstream to the verdict's device, and merges the others into it.
@@ -311,6 +318,9 @@ fn Board.blame(edit self, verdict: Verdict) {
   claim every device: DeviceId {
     if @grid.is_suspected(device) { device == verdict.device or (old @grid).is_suspected(device) }
   }
+
+  // The minutes start from a call that the device supplied.
+  claim inference.began_behind(old @grid, verdict.device, verdict.guesses[0])
 
   // Just those who have depended on the device since the first call are backdated, and for just as
   // long.
@@ -556,6 +566,7 @@ fn Board.guesses_on(self, area: Area) -> List<Guess> {
       guesses.push(Guess {
         incident: id,
         since: call.stamp,
+        first_caller: customer,
         suspect: :service(customer),
         calls: [call],
       })

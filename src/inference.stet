@@ -16,7 +16,13 @@ pub type Suspect = service(CustomerId) | device(DeviceId)
 pub data Call { customer: CustomerId, stamp: Stamp, kind: CallKind }
 
 // An incident that rests on calls alone, and so could be part of a larger one.
-pub data Guess { incident: IncidentId, since: Stamp, suspect: Suspect, calls: List<Call> }
+pub data Guess {
+  incident: IncidentId,
+  since: Stamp,
+  first_caller: CustomerId,  // Their call began it. A split may have taken it out of `calls`.
+  suspect: Suspect,
+  calls: List<Call>,
+}
 
 pub data Verdict {
   device: DeviceId,
@@ -249,12 +255,14 @@ fn section_of(grid: Grid, suspect: Suspect) -> SectionId {
 
 // The device is blamed for at least two different people, each of whom depended on it as the
 // network was switched when they called, and called after a crew last reported it closed. A switch
-// or a breaker takes three, whatever they say of their neighbors.
+// or a breaker takes three, whatever they say of their neighbors. It also supplied the call that
+// began each guess.
 pub spec fn is_justified(grid: Grid, verdict: Verdict) -> Bool {
   calls = calls_of(verdict.guesses)
   grid.network.has_device(verdict.device)
     and calls.size >= (if grid.network.devices[verdict.device].kind is :fuse { 2 } else { 3 })
     and calls.all_distinct(call => call.customer)
+    and (every guess in verdict.guesses { began_behind(grid, verdict.device, guess) })
     and every call in calls {
       was_behind(grid, verdict.device, call)
         and is_after_last_close(grid, verdict.device, call.stamp)
@@ -281,6 +289,11 @@ pub spec fn calls_of(guesses: [Guess]) -> [Call] { guesses.flat_map(guess => gue
 pub spec fn was_behind(grid: Grid, device: DeviceId, call: Call) -> Bool {
   grid.network.has_customer(call.customer)
     and grid.log.depended_on(grid.network.customers[call.customer].section, device, call.stamp)
+}
+
+pub spec fn began_behind(grid: Grid, device: DeviceId, guess: Guess) -> Bool {
+  grid.network.has_customer(guess.first_caller)
+    and grid.log.depended_on(place_of(grid, :service(guess.first_caller)), device, guess.since)
 }
 
 // Nobody has two calls among these guesses.

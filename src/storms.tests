@@ -10,6 +10,7 @@ import ./model { Model, count_loops, powered, reach, supplied_through }
 import ../network { Kind, Network, Plan, PlannedCustomer, PlannedDevice }
 import ../outages { Event, Interrupted, Summary, Tracker }
 import ./outages/render { render }
+import ./town
 
 data Storm { plan: Plan, policy: Policy, events: List<(Moment, Event)>, end: Moment }
 
@@ -103,6 +104,32 @@ fn storm_of_transfers(seed: u64) -> Storm {
   Storm { plan, policy: Policy {}, events, end: now + 1m }
 }
 
+// Someone near the end of a line calls while a tie is closed, and may later be split off from the
+// incident that they began.
+fn storm_with_a_split(seed: u64) -> Storm {
+  var rng = random.new(seed)
+  var plan = Plan { substations: ["s0", "south"] }
+  for n in 1..=5 {
+    plan.devices.push(town.device(Kind.all[rng.below(3)], "D{n}", "s{n - 1}", "s{n}"))
+    for c in 0..3 {
+      plan.customers.push(PlannedCustomer { name: "c{n}.{c}", section: "s{n}" })
+    }
+  }
+
+  tie = town.device(:switch, "T", "south", "s{1 + rng.below(4)}")
+  plan.devices.push(PlannedDevice { ..tie, is_normally_open: true })
+
+  var events: List<Event> = [:close("T"), :call("c{4 + rng.below(2)}.0"), :open("T")]
+  for n in 0..10 {
+    events.push(:call("c{1 + rng.below(5 - n / 3)}.{rng.below(3)}"))
+  }
+
+  events.insert(4 + rng.below(5), :open("D{4 + rng.below(2)}"))
+
+  timed = List.filled_by(events.size, step => (Moment.epoch() + 1m * step, events[step]))
+  Storm { plan, policy: Policy {}, events: timed, end: Moment.epoch() + 1h }
+}
+
 // Has half of the callers tell of their neighbors, and asks for so many callers that it matters.
 fn with_neighbors(storm: Storm, seed: u64) -> Storm {
   var rng = random.new(~seed)
@@ -190,9 +217,18 @@ fn check_incidents(model: Model, summary: Summary) {
 
 // Looks only at what the history says of each blame, and not at the model's reasons for it.
 fn check_blame(storm: Storm, model: Model, summary: Summary) {
-  for _, incident in summary.incidents {
+  for id, incident in summary.incidents {
     for entry in incident.history {
       :blamed(device, calls) = entry.change else continue
+
+      // The minutes start at the call that began the incident, whether or not it's named.
+      began = model.steps[Int(id) - 1]
+      expect caller_of(began.event) is some(first)
+        and supplied_through(storm.plan, began.open, device).has(model.section_of(first))
+      for _, customer in summary.customers {
+        expect customer.spans.all(span => span.incident != id or span.from >= began.at)
+      }
+
       expect Set.of(calls.map(call => call.customer)).size >= 2
       for call in calls {
         expect steps_of(storm, call).any(step => {
@@ -393,6 +429,11 @@ test "the same storms of transfers every time" {
 
   expect changes.count(change => change is :blamed(_, _)) > 300
   expect outcomes.count(outcome => outcome is :opened_loop) > 300
+}
+
+test "the same storms that split a first caller off every time" {
+  set_time_limit(120s)
+  for seed in 0..300 { _ = check_storm(storm_with_a_split(u64(seed))) }
 }
 
 fn with_plain_calls(storm: Storm) -> Storm {
