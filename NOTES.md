@@ -18,6 +18,7 @@
 8. A device is never blamed for a call from before a crew last reported it closed or sound.
 9. A device found sound is never blamed during the time that the finding covers.
 10. A failed device explains a call only if it supplied the caller at that time.
+11. A blame's minutes always start from a call that its device supplied.
 
 ## Other rules
 - A report after `as_of` is left out.
@@ -31,8 +32,9 @@
   stays out when the device upstream is closed.
 - A `failed` with no guess that qualifies is just an `open`. If it explains several, the others
   merge into the oldest, and then its history gains `F1 found failed`.
-- For `failed`, a guess's callers are those who are still in it, and also the one whose call began
-  it. So a suspect can be explained even if a split has left it no callers.
+- For a blame or a `failed`, the device must have supplied the callers who are still in a guess, and
+  also the one whose call began it. Once she's split off, she adds nothing to the count of callers.
+  A `failed` can explain a suspect even if a split has left it no callers.
 - If `failed` explains a guess in an area that was dark already, the incident that had the area
   notes the split. The one that goes on has only `F1 found failed`.
 - A `sound` reaches back no farther than the device's last `open`, `failed` or `close` report, even

@@ -74,8 +74,9 @@ test "two calls blame a fuse" {
   switch or a breaker two. It also takes one for every 100 customers behind it who aren't in a dark
   area already (`--customers-per-caller`). Only incidents that began in the last hour count
   (`--window`), and only if they began after the device was last reported closed or sound, and it
-  supplied their callers when they called. The farthest device upstream that passes is blamed, and
-  its customers are counted from the first call, each for as long as it supplied them.
+  supplied their callers when they called. That goes for the caller who began one too, even if she
+  has since been split off and no longer counts. The farthest device upstream that passes is blamed,
+  and its customers are counted from the first call, each for as long as it supplied them.
 - **Switching between calls.** A device has to pass that test as the network is switched now, and
   also as it was at each call. Any device that lay between it and some of its callers, and was their
   sole supply when each called, explains them as one smaller outage, whatever has been switched or
@@ -171,10 +172,10 @@ device, but that the device then stays as reported is only tested.
   summary's time. Turning times into seconds is only tested.
 - **Backdating.** Only a call or a `failed` can add past time. A blame or a `failed` only adds
   moments at which the device was the customer's sole supply, and a blame adds all of those from
-  where its count starts. Choosing that start is only tested, and after a split, a blame can start
-  from a call that its device didn't supply (see REVIEWS.md). Also only tested: that a `failed` adds
-  all of those moments, that a call adds none unless it gets a device blamed, and which incident
-  gets the time.
+  where its count starts. At that start, the device was the sole supply of the first caller who was
+  found for the incident. Finding that caller and her call's time is only tested. Also only tested:
+  that the oldest incident gives the start, that a `failed` adds all of those moments, that a call
+  adds none unless it gets a device blamed, and which incident gets the time.
 - **Blame.** A device is only blamed on the recorded calls of at least two different people, or
   three for a switch or a breaker, whatever they say of their neighbors. As the network was switched
   at each of those calls, the caller had a route to a substation, and had none without that device.

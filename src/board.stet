@@ -575,26 +575,12 @@ fn Board.guesses_on(self, area: Area) -> List<Guess> {
     for device in @grid.network.sections[section].devices {
       if @grid.positions[device] is not :suspected { continue }
       behind = @grid.area_behind(device)
-      var guess = @guess(@incident_of(behind), :device(device), @grid.network.customers_on(behind))
-
-      // A split may have taken the first caller away, but minutes would still start at their call.
-      guess.calls.push_unique(@first_call(guess))
-      guesses.push(guess)
+      customers = @grid.network.customers_on(behind)
+      guesses.push(@guess(@incident_of(behind), :device(device), customers))
     }
   }
 
   guesses
-}
-
-fn Board.first_call(self, guess: Guess) -> Call {
-  (name, kind) = match @incidents[guess.incident].history[1].change {
-    :called(name) => (name, CallKind.plain)
-    :called_with_neighbors(name) => (name, CallKind.neighbors)
-    else => panic("a guess begins with a lone caller, whose call comes next")
-  }
-
-  customer = @grid.network.find_customer(name) else panic("a caller is in the network")
-  Call { customer, stamp: guess.since, kind }
 }
 
 // Ends a guess, whose customers go to the incident of the area that it hangs on.

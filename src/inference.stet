@@ -133,6 +133,7 @@ pub fn explain(grid: Grid, policy: Policy, device: DeviceId, guesses: [Guess]) -
 }
 
 // Returns the witnesses whose callers all depended on the device when they called, oldest first.
+// That goes for a first caller who has been split off too, since minutes would start at their call.
 fn admit(grid: Grid, device: DeviceId, witnesses: [Witness]) -> List<Witness> {
   proved require is_closed(grid.positions.items, device)
 
@@ -145,6 +146,7 @@ fn admit(grid: Grid, device: DeviceId, witnesses: [Witness]) -> List<Witness> {
   }
 
   claim every witness in result, call in witness.guess.calls { was_behind(grid, device, call) }
+  claim every witness in result { began_behind(grid, device, witness.guess) }
   claim every witness in result { is_after_last_close(grid, device, witness.guess.since) }
 
   // A crew that has switched the device since a guess began, or found it sound, has dealt with it.
@@ -160,10 +162,15 @@ fn admit(grid: Grid, device: DeviceId, witnesses: [Witness]) -> List<Witness> {
   proof permutation_distinct(admitted, unsorted, witness => witness.guess.suspect)
   prove every witness in admitted { stayed_closed(grid, device, witness.guess.since) }
   stamps = admitted.flat_map(witness => witness.guess.calls.map(call => call.stamp))
-  last_call = stamps.max() else panic("a witness has a call")
+  newest = admitted[admitted.size - 1].guess.since
+  last_call = max(newest, stamps.max() else newest)
   supplied =
     grid.log.dependents(device, admitted[0].guess.since, last_call.just_after(), grid.feeds)
-  admitted.retain(witness => witness.guess.calls.all(call => was_supplied(grid, supplied, call)))
+  admitted.retain(witness => {
+    was_supplied(grid, supplied, witness.guess.first_caller, witness.guess.since)
+      and witness.guess.calls.all(call => was_supplied(grid, supplied, call.customer, call.stamp))
+  })
+
   admitted
 }
 
@@ -227,12 +234,12 @@ fn callers_when_they_called(
   (all, chains.callers_behind(device, callers).values())
 }
 
-fn was_supplied(grid: Grid, supplied: SectionTimes, call: Call) -> Bool {
-  claim grid.network.has_customer(call.customer)
-    and result == is_listed(supplied, grid.network.customers[call.customer].section, call.stamp)
+fn was_supplied(grid: Grid, supplied: SectionTimes, caller: CustomerId, time: Stamp) -> Bool {
+  claim grid.network.has_customer(caller)
+    and result == is_listed(supplied, grid.network.customers[caller].section, time)
 
-  section = grid.network.customers[call.customer].section
-  supplied.get(section) is some(times) and times.has(call.stamp)
+  section = grid.network.customers[caller].section
+  supplied.get(section) is some(times) and times.has(time)
 }
 
 // A device in a loop is left out, since power would go around it if it failed.
@@ -270,10 +277,11 @@ pub spec fn is_justified(grid: Grid, verdict: Verdict) -> Bool {
 }
 
 // The guess began after the device was last switched, or reported closed or sound, and each of its
-// callers depended on the device when they called.
+// callers depended on the device when they called, as did the one who began it.
 pub spec fn can_explain(grid: Grid, device: DeviceId, guess: Guess) -> Bool {
   stayed_closed(grid, device, guess.since)
     and is_after_last_close(grid, device, guess.since)
+    and began_behind(grid, device, guess)
     and every call in guess.calls { was_behind(grid, device, call) }
 }
 

@@ -261,12 +261,7 @@ fn Model.find_failed(edit self, device: Text) -> Outcome {
   if opened.open_device(device) is :opened_loop { return @open_device(device) }
   outage = opened.outage_of(device)
   behind = reach(@plan, [outage.inside], opened.breaks())
-  qualified = @guesses().filter(guess => {
-    behind.has(guess.section)
-      and @may_explain(device, guess)
-      and @supplied(device, @first_caller(guess), guess.since)
-  })
-
+  qualified = @guesses().filter(guess => behind.has(guess.section) and @may_explain(device, guess))
   newest = qualified.map(guess => @steps[guess.since].at).max() else return @open_device(device)
   explained = qualified.filter(guess => @steps[guess.since].at + @policy.window >= newest)
   id = begun_at(@combine(device, explained))
@@ -405,6 +400,7 @@ fn Model.count_of(self, callers: [Text]) -> Int {
 
 fn Model.may_explain(self, device: Text, guess: Guess) -> Bool {
   guess.since > (@last_attended.get(device) else -1)
+    and @supplied(device, @first_caller(guess), guess.since)
     and guess.callers.all(name => @supplied(device, name, @calls[name]))
 }
 
