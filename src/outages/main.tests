@@ -882,3 +882,35 @@ test "a blame counts from a call that its device supplied, even after a split" w
     expect_minutes(output, "amy 60, ann 60, abe 60, al 60, bea 60, cat 240")
   })
 }
+
+test "a suspect that was fed around is presumed open, until a crew reports on it" with scenarios {
+  reports = "{behind_s1}, 08:06 call bob, 08:30 close T1, 09:00 close B1, 09:05 open T1"
+  with_tool(() => {
+    presumed = by_noon(reports)
+    expect presumed.starts_with("As of 12:00:00Z: 4 out")
+    expect_positions(presumed, ["S1 presumed open"])
+    expect_minutes(presumed, "bea 205, bob 205, cat 205, cyd 205")
+
+    // Only the position changes, and not an incident, an outcome or a minute.
+    for report in ["open", "failed"] {
+      expect by_noon("{reports}, 09:10 {report} S1")
+        == presumed.replace("S1 presumed open", "S1 open") + "  line 8 changed nothing\n"
+    }
+
+    closed = by_noon("{reports}, 09:10 close S1")
+    expect closed.starts_with("As of 12:00:00Z: 0 out")
+    expect_positions(closed, [])
+    expect_minutes(closed, "bea 35, bob 35, cat 35, cyd 35")
+  })
+}
+
+test "a device is listed as presumed open even if it's normally open" with scenarios {
+  reports = "07:00 close T1, 07:01 open S1, {behind_s1}, 08:06 call bob, 08:30 close S1"
+  with_tool(() => {
+    output = by_noon(reports)
+    expect output.starts_with("As of 12:00:00Z: 0 out") and output.contains("T1 blamed")
+    expect_positions(output, ["T1 presumed open"])
+    expect_minutes(output, "bea 30, bob 30, cat 30, cyd 30")
+    expect_positions(by_noon("{reports}, 09:00 open T1"), [])
+  })
+}
