@@ -121,6 +121,13 @@ pub fn Board.apply(edit self, stamp: Stamp, action: Action) -> Outcome {
     }
   }
 
+  // Only a crew's report of a device makes it an open one.
+  claim every device: DeviceId {
+    if @grid.is_known_open(device) and not (old @grid).is_known_open(device) {
+      action is :open(reported) | :failed(reported) and reported == device
+    }
+  }
+
   // No device becomes a suspect while it has an alibi.
   claim @heeds_alibis(old self)
 

@@ -622,6 +622,10 @@ pub spec fn Grid.is_suspected(self, device: DeviceId) -> Bool {
   @network.has_device(device) and @positions[device] is :suspected
 }
 
+pub spec fn Grid.is_known_open(self, device: DeviceId) -> Bool {
+  @network.has_device(device) and @positions[device] is :open
+}
+
 pub spec fn Grid.is_same_unless_suspected(self, before: Grid, device: DeviceId) -> Bool {
   was = before.positions.items.get(Int(device))
   was is some(:suspected) or @positions.items.get(Int(device)) == was

@@ -135,7 +135,7 @@ fn Model.last_switching(self, device: Text) -> Int? {
 }
 
 // The device is open by a crew's report or in its normal position, and wasn't just fed around.
-fn Model.is_left_open(self, device: Text) -> Bool {
+pub fn Model.is_left_open(self, device: Text) -> Bool {
   step = @last_switching(device) else return Model(@plan, @policy).open.has(device)
   @steps[step].event is not :close(_)
 }

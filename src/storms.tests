@@ -315,6 +315,16 @@ fn check_off_normal(model: Model, summary: Summary) {
   }
 
   expect summary.off_normal == expected
+
+  // Whatever the model makes of it, a device is shown as open just if a crew last said that it is.
+  for device in model.plan.devices {
+    is_shown_open = match summary.off_normal.get(device.name) {
+      some(position) => position is :open
+      none => device.is_normally_open
+    }
+
+    expect is_shown_open == model.is_left_open(device.name)
+  }
 }
 
 fn check_nothing_is_lost(before: Summary, after: Summary) {
