@@ -49,8 +49,10 @@
   device are still counted as it's switched now.
 - Neighbors are counted from the first call that led to a blame, and not from the one that tipped
   it.
-- Opening a suspected device confirms it. One that a crew feeds around is taken to be open until
-  it's closed.
+- Opening a suspected device confirms it. One that a crew feeds around is presumed open, and acts as
+  an open one in every rule but that of `sound`.
+- An `open` or a `failed` of a device that's presumed open changes only how it's listed. Its outcome
+  is `no_change`, and it's pointed out as any needless `open` is.
 - If a caller has power, and was restored at exactly the time of the call, the call goes at the end
   of the history of the incident that they were last in, which is its outcome. It begins no
   incident, adds no minutes and isn't evidence. That holds after a close, a tie or a repair, and

@@ -43,6 +43,14 @@ An **event file** has reports in the order they arrived, each with the time that
 So a blown fuse is `failed` when it's found, and `close` when it's replaced. Don't `close` a suspect
 that never tripped, since a later `sound` doesn't reach back past that.
 
+Under `Not in their normal position`, `open` and `closed` are what crews have reported, and
+`suspected` is a device that's blamed for calls. `presumed open` is a suspect that a crew fed around
+by closing another device, or that lost the blame when a tie joined two dark areas. Nobody has
+looked at it, but it's taken to be open, so those behind it show as out if they lose the other
+supply. It's listed even if it's normally open. A report on the device settles it: `open` or
+`failed` makes it an ordinary open device, `close` closes it from then on, and `sound` undoes its
+blame. In the library's `Summary.off_normal`, it's `:presumed_open`.
+
 ## The library
 
 Add this folder to your project with `stet add FOLDER utility/outages`, and start at outages.stet.

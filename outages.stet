@@ -66,7 +66,7 @@ pub data Summary {
   customers: Map<Text, Interrupted>,
   // Each incident's share of the customers' time. One that has none is left out.
   incident_seconds: Map<IncidentId, Int>,
-  // The devices that aren't in their normal position.
+  // The devices that aren't in their normal position, and any that's only presumed to be.
   off_normal: Map<Text, Position>,
   // The devices of each loop that's there before any report. Often one should be normally open.
   normal_loops: List<List<Text>>,

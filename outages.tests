@@ -179,7 +179,7 @@ test "a crew can confirm a suspected device, close it or feed around it" {
   expect replay(blamed + [(10, :close("S1"))]).active().is_empty()
   expect replay(blamed + [(10, :close("T1"))]).active().is_empty()
   expect replay(blamed + [(10, :close("T1"))]).off_normal
-    == Map.of_pairs([("S1", :open), ("T1", :closed)])
+    == Map.of_pairs([("S1", :presumed_open), ("T1", :closed)])
   expect replay(blamed).off_normal == Map.of_pairs([("S1", :suspected)])
   expect replay(blamed + [(10, :close("T1")), (20, :open("T1"))]).active() == ["6: T1 open, 6 out"]
 }

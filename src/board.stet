@@ -33,8 +33,10 @@ pub type Outcome =
   | incident(IncidentId)  // It began, joined, changed or ended this incident.
   | made_loop
   | opened_loop
-  | cleared    // Its device was found sound, and isn't blamed in the time that this covers.
-  | no_change  // No device or incident changed. A close still clears the device of earlier calls.
+  | cleared  // Its device was found sound, and isn't blamed in the time that this covers.
+  // No device moved, and no incident changed. A close still clears the device of earlier calls, and
+  // an open or a failure settles one that was presumed open.
+  | no_change
 
 pub type Board {
   pub readonly grid: Grid,
@@ -63,7 +65,7 @@ pub type Board {
   // From the latest report on, the log has each device as it is now.
   claim every device: DeviceId, time: Stamp {
     if @grid.network.has_device(device) and @now <= time {
-      @grid.log.was_closed(device, time) == (@grid.positions[device] is not :open)
+      @grid.log.was_closed(device, time) == not @grid.positions[device].is_open()
     }
   }
   // A board starts out sound, and every report leaves it so.
@@ -483,7 +485,11 @@ fn Board.open(edit self, device: DeviceId) -> Outcome {
   claim @grid.log.has_moved_only_at(old @grid.log, @now)
 
   position = @grid.positions[device]
-  if position is :open { return :no_change }
+  if position.is_open() {
+    @grid.confirm_open(device)
+    return :no_change
+  }
+
   area = @grid.open(device, @now) else return :opened_loop
 
   name = @grid.network.devices[device].name
@@ -616,7 +622,7 @@ fn Board.withdraw(edit self, suspect: Suspect) {
 
 // There's no blame to undo, since the device's alibi has kept it from becoming a suspect.
 fn Board.find_sound(edit self, device: DeviceId) -> Outcome {
-  if @grid.positions[device] is :open { return :no_change }
+  if @grid.positions[device].is_open() { return :no_change }
   @grid.record_close(device, @now)
   :cleared
 }

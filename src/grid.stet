@@ -12,8 +12,25 @@ import ./routes { Route, has_supply, is_route, other_end }
 import ./stamp { Stamp }
 import ./supply { SwitchingLog }
 
-// A suspected device was last known to be closed, but is blamed for calls and so carries no power.
-pub type Position = closed | open | suspected
+pub type Position =
+  | closed
+  | open           // A crew has reported it open, or it's normally so.
+  | suspected      // It was last known to be closed, but is blamed for calls and carries no power.
+  | presumed_open  // It was a suspect until a crew fed around it, and nobody has reported on it.
+
+pub Position is Shown {
+  fn text(self) -> Text {
+    match self {
+      :closed => "closed"
+      :open => "open"
+      :suspected => "suspected"
+      :presumed_open => "presumed open"
+    }
+  }
+}
+
+// A device that's presumed open acts just as an open one does.
+pub fn Position.is_open(self) -> Bool { self is :open | :presumed_open }
 
 // Sections that are joined by closed devices, each after the one that feeds it.
 pub type Area = List<SectionId>
@@ -37,7 +54,7 @@ pub type Grid {
   // The log has every move: it ends with just those devices open that are open now.
   claim identical(@log.network, @network)
   claim every device: DeviceId {
-    if @network.has_device(device) { @log.is_open(device) == (@positions[device] is :open) }
+    if @network.has_device(device) { @log.is_open(device) == @positions[device].is_open() }
   }
 
 pub fn Grid.new(network: Network) -> Grid {
@@ -84,7 +101,7 @@ pub fn Grid.off_normal(self) -> Map<Text, Position> {
 
 // Opens a device, and returns the area that this cuts off, if there is one.
 pub fn Grid.open(edit self, device: DeviceId, now: Stamp) -> Area? {
-  require @positions[device] is not :open
+  require not @positions[device].is_open()
   proved require @is_settled()
 
   claim @is_settled() and @has_switched(old self, device, :open)
@@ -95,7 +112,7 @@ pub fn Grid.open(edit self, device: DeviceId, now: Stamp) -> Area? {
   }
 
   spec before = self
-  @mark_open(device, now)
+  @mark_open(device, :open, now)
 
   // Opening undoes a closing, unless the device was a suspect, and then it darkens nothing more.
   prove every section: SectionId {
@@ -128,6 +145,21 @@ pub fn Grid.open(edit self, device: DeviceId, now: Stamp) -> Area? {
   @reroute(section, spare, device)
   prove every each: SectionId { @head(each) == before.head(each) }
   none
+}
+
+// A crew has reported a device open that was taken to be, so nothing moves.
+pub fn Grid.confirm_open(edit self, device: DeviceId) {
+  require @positions[device].is_open()
+  proved require @is_settled()
+
+  claim @is_settled() and @has_switched(old self, device, :open)
+  claim every section: SectionId { @head(section) == (old self).head(section) }
+
+  spec before = self
+  @positions[device] = :open
+  prove every section: SectionId { @head(section) == before.head(section) } by {
+    heads_go_by_closed_devices(self, before, section)
+  }
 }
 
 pub fn Grid.record_close(edit self, device: DeviceId, now: Stamp) { @last_closed[device] = now }
@@ -166,9 +198,9 @@ pub fn Grid.close(edit self, device: DeviceId, now: Stamp) -> Closing {
 // Makes an open tie the feed of the dark area at one of its ends, and returns that end. Returns
 // none if the two ends are joined already.
 fn Grid.feed_through(edit self, tie: DeviceId, now: Stamp) -> SectionId? {
-  proved require @is_settled() and @network.has_device(tie) and @positions[tie] is :open
+  proved require @is_settled() and @network.has_device(tie) and @positions[tie].is_open()
 
-  claim @is_settled() and @has_switched(old self, tie, :open)
+  claim @is_settled() and @has_switched(old self, tie, old @positions[tie])
   claim @log.has_moved_only_at(old @log, now)
   claim every section: SectionId { @is_dark(section) == (old self).is_dark(section) }
   claim if result is some(end) {
@@ -371,10 +403,10 @@ pub fn Grid.looped_devices(self, feeder: Area) -> Set<DeviceId> {
   looped
 }
 
-fn Grid.mark_open(edit self, device: DeviceId, now: Stamp) {
-  require @positions[device] is not :open
+fn Grid.mark_open(edit self, device: DeviceId, position: Position, now: Stamp) {
+  require position.is_open() and not @positions[device].is_open()
 
-  @positions[device] = :open
+  @positions[device] = position
   @in_loops.open(device)
   @log.record_move(device, now)
 }
@@ -382,7 +414,7 @@ fn Grid.mark_open(edit self, device: DeviceId, now: Stamp) {
 fn Grid.take_as_open(edit self, device: DeviceId, now: Stamp) {
   proved require not is_closed(@positions.items, device)
 
-  claim identical(@feeds, old @feeds) and @has_switched(old self, device, :open)
+  claim identical(@feeds, old @feeds) and @has_switched(old self, device, :presumed_open)
   claim @log.has_moved_only_at(old @log, now)
   claim every each: DeviceId {
     is_closed(@positions.items, each) == is_closed(old @positions.items, each)
@@ -390,11 +422,11 @@ fn Grid.take_as_open(edit self, device: DeviceId, now: Stamp) {
 
   claim every section: SectionId { @head(section) == (old self).head(section) }
 
-  @mark_open(device, now)
+  @mark_open(device, :presumed_open, now)
 }
 
 fn Grid.mark_closed(edit self, device: DeviceId, now: Stamp) {
-  require @positions[device] is :open
+  require @positions[device].is_open()
   proved require @is_settled()
   proved require @is_feed_of(device, @fed_by(device)) or @has_joined_ends(device)
 
@@ -485,9 +517,9 @@ fn Grid.end_to_reroute(self, tie: DeviceId) -> (SectionId, DeviceId)? {
 // When two dark areas are joined, the break that ranks higher keeps the blame. One that was left
 // closed beats one that's open, and one that's also switched through to a substation beats both.
 fn Grid.rank_of_break(self, device: DeviceId) -> Int {
-  if @positions[device] is :open { return 0 }
+  if @positions[device].is_open() { return 0 }
   section = @section_fed_by(device) else panic("a break is a feed")
-  if @feeds.upstream_of(section).any(above => @positions[above] is :open) { 1 } else { 2 }
+  if @feeds.upstream_of(section).any(above => @positions[above].is_open()) { 1 } else { 2 }
 }
 
 // Feeds `start` through `new_feed`, by turning around the feeds between it and `old_feed`.
@@ -608,12 +640,12 @@ pub proof fn dark_means_no_power(grid: Grid, section: SectionId) {
   }
 }
 
-// The device is in this position, and no other has changed, but for a suspect that's now open.
+// The device is in this position, and no other has changed, but for a suspect now presumed open.
 pub spec fn Grid.has_switched(self, before: Grid, device: DeviceId, position: Position) -> Bool {
   @network.has_device(device) and @positions[device] == position and every other: DeviceId {
     if other != device and @network.has_device(other) and before.network.has_device(other) {
       @positions[other] == before.positions[other]
-        or (before.positions[other] is :suspected and @positions[other] is :open)
+        or (before.positions[other] is :suspected and @positions[other] is :presumed_open)
     }
   }
 }

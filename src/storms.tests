@@ -311,6 +311,7 @@ fn check_off_normal(model: Model, summary: Summary) {
       expected[device.name] = if is_open { :open } else { :closed }
     }
 
+    if is_open and not model.is_left_open(device.name) { expected[device.name] = :presumed_open }
     if model.suspects.has(device.name) { expected[device.name] = :suspected }
   }
 
@@ -541,7 +542,7 @@ test "a failure only explains the calls of those whom its device supplied" (seed
 
 fn open_devices(plan: Plan, summary: Summary) -> Set<Text> {
   open = plan.devices.filter(device => match summary.off_normal.get(device.name) {
-    some(position) => position is :open
+    some(position) => position is :open | :presumed_open
     none => device.is_normally_open
   })
 
