@@ -914,3 +914,17 @@ test "a device is listed as presumed open even if it's normally open" with scena
     expect_positions(by_noon("{reports}, 09:00 open T1"), [])
   })
 }
+
+test "a customer's name that begins with # isn't taken for a comment" with scenarios {
+  with_tool(() => {
+    write_file("flats", "substation north\nfuse F1 north ash\ncustomers ash ann #12 abe\n")
+    write_file("trip", "2027-01-06T08:00:00Z open F1\n")
+    expect run_command("flats trip") == refusal(
+      1,
+      "flats: line 3: expected a name, or a # on its own to begin a comment, but found #12",
+    )
+
+    network = "substation north\nfuse F1 north ash #old\ncustomers ash ann flat#12 abe # see #7\n"
+    expect_minutes(printed_at("12:00", "08:00 open F1", network), "ann 240, flat#12 240, abe 240")
+  })
+}
