@@ -69,6 +69,19 @@ test "how each line ends doesn't change the events, or their lines" {
   expect parse_events(with_any_endings(lines)) == parse_events(lines.join("\n"))
 }
 
+test "every name on a customers line is kept, or else the line is refused" {
+  words = List.filled_by(each(1..=4), _ => each("ann", "flat#12", "#", "#12", "##"))
+  listed = words[..words.find("#") else words.size]
+  plan = parse_plan("substation ash\ncustomers ash {words.join(" ")}") catch e {
+    odd = listed.first_where(word => word.starts_with("#"))
+    expect e.line == 2 and if odd is some(word) { "{e}".ends_with(word) } else { listed.is_empty() }
+    return
+  }
+
+  expect plan.customers.map(customer => customer.name[..]) == listed
+  expect not listed.any(word => word.starts_with("#"))
+}
+
 test "any text is either read or refused" (text: Text) {
   lines = text.replace("\r\n", "\n").replace("\r", "\n").lines().size
   _ = parse_plan(text) catch e { expect e.line <= lines }
