@@ -22,6 +22,10 @@ A **network file** joins sections of line by devices, whose ends can be in eithe
     switch T1 ash north open   # normally open
     customers ash ann bo cy
 
+In both kinds of file, a word that starts with `#` begins a comment. But on a `customers` line, that
+`#` must stand alone. So `customers ash ann #12 abe` is refused, since `#12` may be meant as a name.
+A name can have a `#` inside it, as `flat#12` does.
+
 An **event file** has reports in the order they arrived, each with the time that it happened:
 
     2027-01-06T08:00:00Z call ann

@@ -1,31 +1,45 @@
 // Reads network files and event files. In both, a line is a list of words, and a word that begins
-// with # starts a comment.
+// with # starts a comment. On a `customers` line, that # has to stand alone.
 pub module
 
 import time
 import ./network { Kind, Plan, PlannedCustomer, PlannedDevice }
 import ./outages { Event }
 
-pub table Mistake | expected: Str {
-  keyword         | "substation, breaker, switch, fuse or customers"
-  substation      | "substation NAME"
-  device          | "KIND NAME SECTION SECTION, and then open if it's normally open"
-  customers       | "customers SECTION NAME..."
-  time            | "a time such as 2027-01-06T08:30:00Z"
-  event           | "TIME, and then call, neighbors or repair CUSTOMER, or open, close, failed or sound DEVICE"
+pub type Mistake = keyword | substation | device | customers | comment(word: Text) | time | event
+
+pub fn Mistake.expected(self) -> Text {
+  match self {
+    :keyword => "substation, breaker, switch, fuse or customers"
+    :substation => "substation NAME"
+    :device => "KIND NAME SECTION SECTION, and then open if it's normally open"
+    :customers => "customers SECTION NAME..."
+    :comment(word) => "a name, or a # on its own to begin a comment, but found {word}"
+    :time => "a time such as 2027-01-06T08:30:00Z"
+    :event =>
+      "TIME, and then call, neighbors or repair CUSTOMER, or open, close, failed or sound DEVICE"
+  }
 }
 
 pub data BadLine { line: Int, mistake: Mistake }
 
 pub BadLine is Shown {
-  fn text(self) -> Text { "line {@line}: expected {@mistake.expected}" }
+  fn text(self) -> Text { "line {@line}: expected {@mistake.expected()}" }
 }
 
 pub data EventLine { line: Int, at: Moment, event: Event }
 
+// `comment` is the first word of the line's comment.
+data Line { line: Int, words: List<Str>, comment: Str? }
+
 pub fn parse_plan(text: Str) -> Plan fails BadLine {
   var plan = Plan {}
-  for (line, words) in numbered_lines(text) {
+  for Line { line, words, comment } in numbered_lines(text) {
+    // Flats and meters have names such as #12, and taking one for a comment would lose customers.
+    if words[0] == "customers" and comment is some(word) and word != "#" {
+      fail BadLine { line, mistake: :comment(word) }
+    }
+
     add_to_plan(edit plan, words) catch mistake { fail BadLine { line, mistake } }
   }
 
@@ -33,7 +47,7 @@ pub fn parse_plan(text: Str) -> Plan fails BadLine {
 }
 
 pub fn parse_events(text: Str) -> List<EventLine> fails BadLine {
-  numbered_lines(text).map(((line, words)) => {
+  numbered_lines(text).map((Line { line, words, .. }) => {
     at = time.parse(words[0]) else fail BadLine { line, mistake: :time }
     event = parse_event(words[1..]) else fail BadLine { line, mistake: :event }
     EventLine { line, at, event }
@@ -80,12 +94,14 @@ fn parse_event(words: [Str]) -> Event? {
 }
 
 // Returns the lines that have any words, each with its number. A line ends in LF, CR LF or CR.
-fn numbered_lines(text: Str) -> List<(Int, List<Str>)> {
-  var lines = List<(Int, List<Str>)>()
+fn numbered_lines(text: Str) -> List<Line> {
+  var lines = List<Line>()
   for index, line in text.lines().flat_map(each => each.split('\r').list()) {
     var words = line.words().list()
-    if words.find_where(word => word.starts_with("#")) is some(comment) { words.truncate(comment) }
-    if not words.is_empty() { lines.push((index + 1, words)) }
+    comment = words.split_off(words.find_where(word => word.starts_with("#")) else words.size)
+    if not words.is_empty() {
+      lines.push(Line { line: index + 1, words, comment: comment.first() })
+    }
   }
 
   lines

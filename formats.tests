@@ -69,6 +69,13 @@ test "how each line ends doesn't change the events, or their lines" {
   expect parse_events(with_any_endings(lines)) == parse_events(lines.join("\n"))
 }
 
+test "only a customers line needs its # to stand alone" {
+  expect parse_plan("#customers ash #12\nsubstation customers #old\ncustomers ash ann # see #7")
+    == parse_plan("substation customers\ncustomers ash ann")
+  expect parse_plan("customers #12 ann") fails BadLine { line: 1, mistake: :comment("#12") }
+  expect parse_events("1970-01-01T00:01:00Z call ann #12")[0].event == :call("ann")
+}
+
 test "every name on a customers line is kept, or else the line is refused" {
   words = List.filled_by(each(1..=4), _ => each("ann", "flat#12", "#", "#12", "##"))
   listed = words[..words.find("#") else words.size]
