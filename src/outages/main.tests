@@ -928,3 +928,45 @@ test "a customer's name that begins with # isn't taken for a comment" with scena
     expect_minutes(printed_at("12:00", "08:00 open F1", network), "ann 240, flat#12 240, abe 240")
   })
 }
+
+test "of two suspects that a tie joins, the older goes on, whichever end is first" with scenarios {
+  reports = "08:00 call ann, 08:01 call abe, 08:10 call eve, 08:11 call eli, 08:20 close T1"
+  network = """
+    substation north
+    fuse F1 north ash
+    fuse F2 north elm
+    switch T1 elm ash open
+    customers ash ann abe
+    customers elm eve eli
+    """
+  with_tool(() => {
+    output = printed_at("12:00", reports, network)
+    expect output == printed_at("12:00", reports, network.replace("elm ash", "ash elm"))
+    expect_positions(output, ["F1 suspected", "F2 presumed open", "T1 closed"])
+    expect_lines(output, [
+      "Incident 1: F1 suspected, 4 out, 920 min",
+      "Incident 3: F2 suspected, merged into 1, 20 min",
+    ])
+  })
+}
+
+test "so does the older of two open devices, or else the first to be reported" with scenarios {
+  network = town.utf8_lossy().replace("T1 c d", each("T1 c d", "T1 d c"))
+  with_tool(() => {
+    expect_lines(printed_at("12:00", "08:00 open B2, 08:10 open S2, 08:20 close T1", network), [
+      "Incident 1: B2 open, 4 out, 920 min",
+      "Incident 2: S2 open, merged into 1, 20 min",
+    ])
+    expect_lines(printed_at("12:00", "08:10 open S2, 08:00 open B2, 08:20 close T1", network), [
+      "Incident 2: B2 open, 4 out, 920 min",
+      "Incident 1: S2 open, merged into 2, 20 min",
+    ])
+
+    for (first, next) in [("B2", "S2"), ("S2", "B2")] {
+      reports = "08:00 open {first}, 08:00 open {next}, 08:20 close T1"
+      expect_lines(printed_at("12:00", reports, network), [
+        "Incident 1: {first} open, 4 out, 920 min",
+      ])
+    }
+  })
+}
