@@ -643,6 +643,26 @@ test "the order that reports arrive in doesn't matter" (seed: u64, shuffle: u64)
   }
 }
 
+test "the order of a device's ends doesn't matter" (seed: u64, flips: u64) {
+  storm = if each(false, true) {
+    storm_of_transfers(seed)
+  } else {
+    any_storm(seed, has_findings: true)
+  }
+
+  var rng = random.new(flips), flipped = copy storm
+  for edit device in flipped.plan.devices {
+    if rng.below(4) > 0 { device.ends = (device.ends.1, device.ends.0) }
+  }
+
+  // A loop is told of from one end or the other.
+  expected = summary_of(storm)
+  actual = summary_of(flipped)
+  expect Summary { ..actual, normal_loops: expected.normal_loops } == expected
+  expect actual.normal_loops.map(names => names.sorted())
+    == expected.normal_loops.map(names => names.sorted())
+}
+
 // Returns the summary as it would be if the reports had other numbers.
 fn renumbered(summary: Summary, numbers: Map<Int, Int>) -> Summary {
   ids = Map.of_pairs(numbers.map((from, to) => (IncidentId(from), IncidentId(to))))
