@@ -19,6 +19,7 @@
 9. A device found sound is never blamed during the time that the finding covers.
 10. A failed device explains a call only if it supplied the caller at that time.
 11. A blame's minutes always start from a call that its device supplied.
+12. The order of a device's ends never changes an incident, a position or anyone's minutes.
 
 ## Other rules
 - A report after `as_of` is left out.
@@ -26,8 +27,9 @@
   that one away, and `Summary.outcomes` then gives the incident that it belongs to.
 - When the blame moves upstream, the oldest incident goes on. When switching joins two dark areas,
   the one upstream does. Across a tie, a suspected device keeps the blame over an open one, and a
-  suspect with no open device upstream over one that has. If that doesn't decide it, the area at
-  the tie's first end does.
+  suspect with no open device upstream over one that has. If that doesn't decide it, the incident
+  that began first goes on. Two that began at the same moment go by the order in which their reports
+  arrived. One that was split off began at the split.
 - A customer who is out for two reasons is counted under the one nearest to them. An open device
   stays out when the device upstream is closed.
 - A `failed` with no guess that qualifies is just an `open`. If it explains several, the others

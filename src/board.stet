@@ -299,7 +299,7 @@ fn Board.guess(self, id: IncidentId, suspect: Suspect, customers: [CustomerId]) 
     and has_its_own_callers(@grid, result)
     and @were_made(result.calls)
 
-  since = Stamp { at: @incidents[id].since, report: Int(id) }
+  since = @start_of(id)
 
   // An earlier call was about some other outage, whose area has since been switched into this one.
   calls = customers.filter_map(customer => {
@@ -636,13 +636,26 @@ fn Board.close(edit self, device: DeviceId) -> Outcome {
 
   @grid.record_close(device, @now)
   if @grid.positions[device] is :closed { return :no_change }
-  :joined(area, upstream) = @grid.close(device, @now) else return :made_loop
+  :joined(area, upstream) = @grid.close(device, @older_end(device), @now) else return :made_loop
 
   id = @incident_of(area)
   survivor = @area_incidents[upstream]
   if survivor is some(into) { @merge(id, into) } else { @restore(id) }
   @assign(area, survivor)
   :incident(id)
+}
+
+// Returns the end of a device whose area's incident began first. An end with power has none.
+fn Board.older_end(self, device: DeviceId) -> SectionId {
+  (first, second) = @grid.network.devices[device].ends
+  at_first = @area_incidents[first] else return second
+  at_second = @area_incidents[second] else return first
+  if @start_of(at_first) < @start_of(at_second) { first } else { second }
+}
+
+// Returns the stamp of the report that began an incident.
+fn Board.start_of(self, id: IncidentId) -> Stamp {
+  Stamp { at: @incidents[id].since, report: Int(id) }
 }
 
 fn Board.incident_of(self, dark: Area) -> IncidentId {

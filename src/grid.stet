@@ -168,7 +168,8 @@ pub fn Grid.was_reported_closed_since(self, device: DeviceId, since: Stamp) -> B
   @last_closed[device] is some(last) and last >= since
 }
 
-pub fn Grid.close(edit self, device: DeviceId, now: Stamp) -> Closing {
+// If it's a tie between two dark areas, `older_end` is the one whose incident began first.
+pub fn Grid.close(edit self, device: DeviceId, older_end: SectionId, now: Stamp) -> Closing {
   require @positions[device] is not :closed
   proved require @is_settled()
 
@@ -184,7 +185,7 @@ pub fn Grid.close(edit self, device: DeviceId, now: Stamp) -> Closing {
   }
 
   if @positions[device] is :suspected { @take_as_open(device, now) }
-  section = @section_fed_by(device) else @feed_through(device, now) else {
+  section = @section_fed_by(device) else @feed_through(device, older_end, now) else {
     @mark_closed(device, now)
     @in_loops.add(Set.of(@loop_of(device)))
     return :made_loop
@@ -197,7 +198,7 @@ pub fn Grid.close(edit self, device: DeviceId, now: Stamp) -> Closing {
 
 // Makes an open tie the feed of the dark area at one of its ends, and returns that end. Returns
 // none if the two ends are joined already.
-fn Grid.feed_through(edit self, tie: DeviceId, now: Stamp) -> SectionId? {
+fn Grid.feed_through(edit self, tie: DeviceId, older_end: SectionId, now: Stamp) -> SectionId? {
   proved require @is_settled() and @network.has_device(tie) and @positions[tie].is_open()
 
   claim @is_settled() and @has_switched(old self, tie, old @positions[tie])
@@ -209,7 +210,7 @@ fn Grid.feed_through(edit self, tie: DeviceId, now: Stamp) -> SectionId? {
     identical(self, old self) and @has_joined_ends(tie)
   }
 
-  (section, old_break) = try @end_to_reroute(tie)
+  (section, old_break) = try @end_to_reroute(tie, older_end)
   @reroute(section, tie, old_break)
 
   // A crew that feeds around a suspected device is taking it to be open, so from here on it is.
@@ -490,7 +491,7 @@ fn Grid.break_above(self, section: SectionId) -> DeviceId? {
 
 // Chooses the end of a tie that will be fed through it, and returns that end and its break. Returns
 // none if the two ends are joined already.
-fn Grid.end_to_reroute(self, tie: DeviceId) -> (SectionId, DeviceId)? {
+fn Grid.end_to_reroute(self, tie: DeviceId, older_end: SectionId) -> (SectionId, DeviceId)? {
   claim (result is none) == @has_joined_ends(tie)
   claim if result is some((end, old_break)) { @can_reroute(end, tie, old_break) }
 
@@ -508,8 +509,9 @@ fn Grid.end_to_reroute(self, tie: DeviceId) -> (SectionId, DeviceId)? {
       if @feeds.upstream_of(first).has(above_second) { return (first, above_first) }
       if @feeds.upstream_of(second).has(above_first) { return (second, above_second) }
 
-      if @rank_of_break(above_second) > @rank_of_break(above_first) { return (first, above_first) }
-      (second, above_second)
+      first_rank = (@rank_of_break(above_first), first == older_end)
+      second_rank = (@rank_of_break(above_second), second == older_end)
+      if second_rank > first_rank { (first, above_first) } else { (second, above_second) }
     }
   }
 }

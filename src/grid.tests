@@ -15,8 +15,10 @@ fn Grid.names(self, area: Area) -> Text {
 // Returns the sections that opening a device cuts off.
 fn Grid.cut(edit self, name: Str) -> Text { @names(@open(@device(name), now) else []) }
 
+// The area at the first end is taken to be the older.
 fn Grid.join(edit self, name: Str) -> Text {
-  match @close(@device(name), now) {
+  device = @device(name)
+  match @close(device, @network.devices[device].ends.0, now) {
     :made_loop => "a loop"
     :joined(area, upstream) => "{@names(area)} from {@names([upstream])}"
   }

@@ -307,6 +307,10 @@ fn Model.outage_ended_by(self, device: Text, at_first: Outage?, at_second: Outag
   second = at_second else return first
   if first.device == device or @outages_above(first).has(second) { return first }
   if second.device == device or @outages_above(second).has(first) { return second }
+  if @claim_to_blame(first) == @claim_to_blame(second) {
+    return if Int(first.incident) < Int(second.incident) { second } else { first }
+  }
+
   if @claim_to_blame(second) > @claim_to_blame(first) { first } else { second }
 }
 
