@@ -124,10 +124,9 @@ pub fn Board.apply(edit self, stamp: Stamp, action: Action) -> Outcome {
   }
 
   // Only a crew's report of a device makes it an open one.
-  claim every device: DeviceId {
-    if @grid.is_known_open(device) and not (old @grid).is_known_open(device) {
-      action is :open(reported) | :failed(reported) and reported == device
-    }
+  claim match action {
+    :open(device) | :failed(device) => @grid.has_opened_only(old @grid, device)
+    :call(_, _) | :repair(_) | :close(_) | :sound(_) => @grid.has_opened_only(old @grid, none)
   }
 
   // No device becomes a suspect while it has an alibi.
@@ -178,7 +177,7 @@ fn Board.call(edit self, customer: CustomerId, kind: CallKind) -> Outcome {
 
   claim @is_sound() and keeps_the_past(old self, self)
   claim @has_taken_call(old self, customer, kind, result)
-  claim @heeds_alibis(old self)
+  claim @heeds_alibis(old self) and @grid.has_opened_only(old @grid, none)
 
   name = @grid.network.customers[customer].name
   if @accounts[customer].restored_from(@now.at) is some(ended) {
@@ -322,7 +321,7 @@ fn Board.blame(edit self, verdict: Verdict) {
   proved require @is_sound() and @may_blame(verdict)
 
   claim @is_sound() and keeps_the_past(old self, self)
-  claim keeps_the_calls(old self, self)
+  claim keeps_the_calls(old self, self) and @grid.has_opened_only(old @grid, none)
 
   claim every device: DeviceId {
     if @grid.is_suspected(device) { device == verdict.device or (old @grid).is_suspected(device) }
@@ -345,7 +344,7 @@ fn Board.blame(edit self, verdict: Verdict) {
   spec top = @grid.fed_by(verdict.device)
   id = verdict.guesses[0].incident
   for guess in verdict.guesses {
-    invariant @is_sound_outside(before.grid, top)
+    invariant @is_sound_outside(before.grid, top) and @grid.has_opened_only(before.grid, none)
     invariant every customer: CustomerId {
       if before.has_own_incident(customer) {
         @has_own_incident(customer) or before.grid.is_in_area(@section_of(customer), top)
@@ -517,7 +516,7 @@ fn Board.find_failed(edit self, device: DeviceId) -> Outcome {
   proved require @is_sound()
 
   claim @is_sound() and keeps_the_past(old self, self)
-  claim @has_taken_failure(old self, device)
+  claim @has_taken_failure(old self, device) and @grid.has_opened_only(old @grid, device)
   claim @grid.log.has_moved_only_at(old @grid.log, @now)
 
   // Nobody is given past time, except while they depended on the device.
@@ -540,6 +539,7 @@ fn Board.find_failed(edit self, device: DeviceId) -> Outcome {
   @assign(area, id)
   for guess in guesses {
     invariant @is_sound() and has_same_past(before, self) and @has_taken_failure(before, device)
+    invariant @grid.has_opened_only(before.grid, device)
 
     @withdraw(guess.suspect)
     if guess.incident != id { @merge(guess.incident, id) }
@@ -606,6 +606,7 @@ fn Board.withdraw(edit self, suspect: Suspect) {
   }
 
   claim every each: DeviceId { @grid.is_same_unless_suspected(old @grid, each) }
+  claim @grid.has_opened_only(old @grid, none)
 
   match suspect {
     :service(customer) => {

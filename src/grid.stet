@@ -60,6 +60,7 @@ pub type Grid {
 pub fn Grid.new(network: Network) -> Grid {
   claim identical(result.network, network) and result.is_settled()
   claim every section: SectionId { result.head(section) is none }
+  claim every device: DeviceId { not result.is_suspected(device) }
 
   positions = SideTable<DeviceId, Position>.filled_by(network.devices, normal_position)
   feeds = network.normal_feeds() catch _ { panic("Network.new has checked its feeds") }
@@ -658,6 +659,13 @@ pub spec fn Grid.is_suspected(self, device: DeviceId) -> Bool {
 
 pub spec fn Grid.is_known_open(self, device: DeviceId) -> Bool {
   @network.has_device(device) and @positions[device] is :open
+}
+
+// No device has become a known open one, unless it's this one.
+pub spec fn Grid.has_opened_only(self, before: Grid, reported: DeviceId?) -> Bool {
+  every device: DeviceId {
+    if @is_known_open(device) { before.is_known_open(device) or reported == device }
+  }
 }
 
 pub spec fn Grid.is_same_unless_suspected(self, before: Grid, device: DeviceId) -> Bool {
