@@ -109,8 +109,9 @@ test "two calls blame a fuse" {
   take effect on that corrected picture. The command lists these devices last, under `Found sound`.
   The report changes nothing if the device is open by a crew's report or in its normal position.
 - **Switching.** Each dark area is one incident. Opening a device inside it splits it, closing one
-  between two merges them, and closing one to a live section restores it. An incident keeps the
-  minutes that passed while customers were in it.
+  between two merges them, and closing one to a live section restores it. When a tie joins two that
+  are otherwise alike, the incident that began first goes on. An incident keeps the minutes that
+  passed while customers were in it.
 - **Loops** are accepted and pointed out, so a crew can close a tie before opening the old supply.
   A loop in the network file is pointed out too, since it may be a tie that lacks the word `open`.
   A device in a loop isn't blamed, since its failure alone would cut nobody off.
@@ -144,6 +145,10 @@ substation. With half a million customers and 75,000 reports, a summary takes ab
 has 1,000 customers, 9 s if it has 5,000, and 45 s if 50,000 share one main breaker. So unless you
 need a main breaker to be blamed or switched, call the bus behind it the substation.
 
+Weighing the calls as the network was switched at each usually adds a few percent. With 200
+switchings on each such feeder of 5,000 customers while the calls come in, a summary can take two or
+three times as long.
+
 Findings need no extra replay, so a storm with thousands of them usually takes about as long as one
 with `open` and `close`. But a `failed` looks back over its feeder's switching since the call that
 it explains. With 5,000 failures on feeders of 5,000 customers, 100 switchings on each feeder in
@@ -153,16 +158,17 @@ and each explains a call from before them all, it takes a minute where `open` ta
 
 ## What's proved, and what's tested
 
-Here a section *has power* if some route of closed devices joins it to a substation, and a suspected
-device counts as open. src/routes.stet defines that, apart from any code. The proofs hold for every
-network and every run of reports, and each is followed by where it stops. They all go by the
-library's own record of which devices are open. A crew's report is proved to set that record for its
-device, but that the device then stays as reported is only tested.
+Here a section *has power* if some route of closed devices joins it to a substation, and a device
+that's suspected or presumed open counts as open. src/routes.stet defines that, apart from any code.
+The proofs hold for every network and every run of reports, and each is followed by where it stops.
+They all go by the library's own record of which devices are open. A crew's report is proved to set
+that record for its device, but that the device then stays as reported is only tested.
 
 - **Reports.** A report is refused just if its name is unknown, and then it changes nothing. Any
   other is kept as it was given, and has an outcome in each summary from its time on. When it's
   replayed, a caller is out unless they've just been restored, a repaired customer has no incident
-  of their own, a device is left open or closed as the crew said, and `sound` moves none. That a
+  of their own, a device is left open or closed as the crew said, and `sound` moves none. No report
+  makes a device `open`, as against `presumed open`, but an `open` or a `failed` of it. That a
   summary replays them all in time order, however they arrived, is only tested.
 - **Calls.** A call from someone who has none on record is recorded, as a `call` or a `neighbors`,
   unless they've just been restored. A repeat from someone who is out changes no recorded call, no
@@ -204,7 +210,8 @@ device, but that the device then stays as reported is only tested.
 - **Evidence.** Given a device's kind, its customers, and how many people called on each branch and
   what they count for, the test of evidence is the one above. It never passes a switch or a breaker
   for one person beyond a smaller outage. Working out those counts, with two for a `neighbors`, is
-  only tested. So is that the farthest device upstream that passes gets blamed, and no other does.
+  only tested. So is the second test, as the network was switched at each call, and that the
+  farthest device upstream that passes gets blamed, and no other does.
 
 Histories, pointing out loops, the file formats, the output and the exit codes are only tested. So
 is that a network matches its plan, and that a replay finishes without a panic.
@@ -213,4 +220,6 @@ a device to the position that it's in.
 
 Besides examples, the tests run random storms on random networks, with clocks that tick by anything
 from a minute to a microsecond. After every report, they compare each history, span, outcome and
-position with a slow model's. They also shuffle the reports, and compare whole summaries.
+position with a slow model's. They check each blame against every smaller outage, as the network was
+switched at each call. They also shuffle the reports, swap the devices' ends, and compare whole
+summaries.

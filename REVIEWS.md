@@ -1,5 +1,9 @@
 # Reviews
 
+Both bugs below have since been mended. So have the first review's point 6 and the second's point 5,
+and the device in the second's point 1 is now listed as `presumed open`. The first's point 1 is
+settled as it stands.
+
 ## 2027-01-07, of 978cf12
 
 One bug was found.
