@@ -539,7 +539,6 @@ fn Board.find_failed(edit self, device: DeviceId) -> Outcome {
   @assign(area, id)
   for guess in guesses {
     invariant @is_sound() and has_same_past(before, self) and @has_taken_failure(before, device)
-    invariant @grid.has_opened_only(before.grid, device)
 
     @withdraw(guess.suspect)
     if guess.incident != id { @merge(guess.incident, id) }

@@ -158,9 +158,7 @@ pub fn Grid.confirm_open(edit self, device: DeviceId) {
 
   spec before = self
   @positions[device] = :open
-  prove every section: SectionId { @head(section) == before.head(section) } by {
-    heads_go_by_closed_devices(self, before, section)
-  }
+  prove every section: SectionId { @head(section) == before.head(section) }
 }
 
 pub fn Grid.record_close(edit self, device: DeviceId, now: Stamp) { @last_closed[device] = now }
