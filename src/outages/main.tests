@@ -1,12 +1,11 @@
 // These tests run the real main on a simulated machine.
 import server/scenarios { CommandResult, run_command, write_file }
-
-const one_fuse =
-  "substation north\nfuse F1 north ash\nswitch T1 north ash open\ncustomers ash ann bo cy\n"
+import ./helpers { by_noon, expect_lines, expect_minutes, expect_positions, printed_at, strictly }
+import ./networks
 
 fn with_tool(scene: fn()) {
   files = [
-    ("net", one_fuse),
+    ("net", networks.one_fuse),
     ("calls", "2027-01-06T08:00:00Z call ann\n2027-01-06T08:10:30Z call bo\n"),
     ("empty", ""),
   ]
@@ -49,7 +48,6 @@ test "a replay prints the incidents, the customers and the devices" with scenari
 }
 
 test "every kind of change is printed in its own words" with scenarios {
-  network = "substation north\nfuse F1 north ash\nswitch S1 ash elm\nswitch T1 north elm open\ncustomers ash ann\ncustomers elm bo\n"
   events = """
     2027-01-06T08:00:00Z call ann
     2027-01-06T08:01:00Z call bo
@@ -100,7 +98,7 @@ test "every kind of change is printed in its own words" with scenarios {
 
     """
   with_tool(() => {
-    write_file("ring", network)
+    write_file("ring", networks.short_ring)
     write_file("storm", events)
     expect run_command("ring storm") == CommandResult { stdout: expected }
   })
@@ -117,7 +115,6 @@ test "a loop and a report that changes nothing are pointed out" with scenarios {
 }
 
 test "a tie that the network file leaves closed is pointed out" with scenarios {
-  network = "substation north\nbreaker B1 north a\nbreaker B2 north b\nswitch T1 a b\nfuse F1 a ash\ncustomers ash ann\n"
   expected = """
     As of 2027-01-06T08:00:00Z: 0 out, 0 min interrupted in all
 
@@ -129,7 +126,7 @@ test "a tie that the network file leaves closed is pointed out" with scenarios {
 
     """
   with_tool(() => {
-    write_file("ring", network)
+    write_file("ring", networks.closed_tie)
     write_file("trip", "2027-01-06T08:00:00Z open B1\n")
     expect run_command("ring trip") == CommandResult { stdout: expected }
 
@@ -167,26 +164,6 @@ test "a mistake in a file stops the replay" with scenarios {
     expect run_command("net no_fuse") == refusal(1, "no_fuse: line 1: there's no device named F9")
     expect run_command("net missing") == refusal(2, "\"missing\": no such file or folder")
   })
-}
-
-const town: [u8] = embed "../../example/town.network"
-
-// Replays reports such as "08:00 call ann, 08:00:30 open F1" on the example network, and returns
-// what's printed as of noon.
-fn by_noon(reports: Str) -> Text { printed_at("12:00", reports) }
-
-fn printed_at(as_of: Str, reports: Str, network: [u8] = town, options: Str = "") -> Text {
-  lines = reports.split(',').map(report => {
-    (clock, event) = report.trim().cut(' ')
-    seconds = if clock.count(":") == 1 { ":00" } else { "" }
-    "2027-01-06T{clock}{seconds}Z {event else panic("a report has an event")}\n"
-  })
-
-  write_file("town", network)
-  write_file("reports", lines.join(""))
-  run = run_command("town reports --as-of 2027-01-06T{as_of}:00Z {options}")
-  expect run.exit_code == 0 and run.stderr == ""
-  run.stdout.replace("2027-01-06T", "")
 }
 
 test "a call at the time of a restoration belongs to the outage that ended" with scenarios {
@@ -353,11 +330,6 @@ test "a call from before a fuse was found closed still counts against the breake
   })
 }
 
-// Checks that the output has each of these as a whole line.
-fn expect_lines(output: Str, lines: [Str]) {
-  for line in lines { expect output.lines().map(each => each.trim()).has(line) }
-}
-
 test "a fuse that's found blown explains a lone call" with scenarios {
   expected = """
     As of 12:00:00Z: 0 out, 420 min interrupted in all
@@ -450,21 +422,11 @@ test "a failure doesn't explain a caller whom the device didn't supply" with sce
 }
 
 test "a failure must have supplied a guess's first caller, even after a split" with scenarios {
-  network = """
-    substation north
-    breaker B1 north a
-    switch T1 north a open
-    fuse F1 a b
-    fuse F2 b c
-    customers b bea
-    customers c cat
-    """
-
   // B1 is in a loop when cat calls, and opening F2 leaves only bea in the guess that she began.
   reports = "07:50 close T1, 08:00 call cat, 08:02 open T1, 08:04 call bea, 08:10 open F2, "
     + "08:20 failed B1, 08:30 close B1"
   with_tool(() => {
-    expect_lines(printed_at("12:00", reports, network), [
+    expect_lines(by_noon(reports, networks.bypassed_breaker), [
       "Incident 2: F1 suspected, 1 out, 250 min",
       "Incident 6: B1 open, restored, 0 min",
       "bea: 240 min (240 min in 2), still out in 2",
@@ -677,11 +639,6 @@ test "a call about the neighbors that names no customer is refused" with scenari
   })
 }
 
-// With one customer for each caller, a fuse in the town takes two beyond its busiest branch.
-fn strictly(reports: Str) -> Text {
-  printed_at("12:00", reports, options: "--customers-per-caller 1")
-}
-
 test "callers who tell of their neighbors count double, even if they're late" with scenarios {
   with_tool(() => {
     on_time = strictly("08:00 neighbors ann, 08:10 neighbors abe, 09:00 close F1")
@@ -785,74 +742,38 @@ test "one stray call about the neighbors doesn't condemn the feeder" with scenar
   })
 }
 
-// Checks everyone's total, given in the network's order as in "ann 240, abe 236".
-fn expect_minutes(output: Str, expected: Str) {
-  customers = output.cut_text("\nCustomers\n").1?.cut_text("\n\n").0 else ""
-  totals = customers.lines().map(line => line.trim().cut_text(" min").0.replace(":", ""))
-  expect totals.join(", ") == expected
-}
-
-fn expect_positions(output: Str, expected: [Str]) {
-  listed = output.cut_text("\nNot in their normal position\n").1?.cut_text("\n\n").0 else ""
-  expect listed.lines().map(line => line.trim()) == expected
-}
-
-const ring = """
-  substation north
-  breaker B1 north a
-  switch S1 a b
-  switch S2 b c
-  switch T1 c a open
-  fuse F1 a ash
-  fuse F2 b beech
-  fuse F3 c cedar
-  customers ash ann abe
-  customers beech bea bob
-  customers cedar cat cyd
-  """
-
-const behind_s1 = "08:00 call cat, 08:02 call cyd, 08:04 call bea"
-
 test "a transfer between the calls of one smaller outage doesn't condemn the feeder"
     with scenarios {
   with_tool(() => {
-    between =
-      printed_at("12:00", "{behind_s1}, 08:10 open S2, 08:11 close T1, 08:15 call bob", ring)
+    between = by_noon(
+      "{networks.calls_behind_s1}, 08:10 open S2, 08:11 close T1, 08:15 call bob",
+      networks.ring,
+    )
     expect not between.contains("B1 blamed")
     expect_positions(between, ["S2 open", "T1 closed", "F2 suspected", "F3 suspected"])
     expect_minutes(between, "bea 236, bob 236, cat 240, cyd 240")
 
-    before = printed_at("12:00", "07:50 close T1, 07:51 open S2, {behind_s1}, 08:15 call bob", ring)
+    before = by_noon(
+      "07:50 close T1, 07:51 open S2, {networks.calls_behind_s1}, 08:15 call bob",
+      networks.ring,
+    )
     expect before.contains("B1 blamed for cat, cyd, bea, bob\n")
     expect_minutes(before, "ann 240, abe 240, bea 240, bob 240, cat 240, cyd 240")
   })
 }
 
 test "nor does a closed tie and one stray caller" with scenarios {
-  reports = "{behind_s1}, 08:10 close T1, 08:15 {each("call", "neighbors")} ann"
+  reports = "{networks.calls_behind_s1}, 08:10 close T1, 08:15 {each("call", "neighbors")} ann"
   with_tool(() => {
-    one_stray = printed_at("12:00", reports, ring)
+    one_stray = by_noon(reports, networks.ring)
     expect_positions(one_stray, ["T1 closed", "F3 suspected"])
     expect_minutes(one_stray, "ann 225, bea 236, cat 240, cyd 240")
 
-    two_strays = printed_at("12:00", "{reports}, 08:20 call abe", ring)
+    two_strays = by_noon("{reports}, 08:20 call abe", networks.ring)
     expect_positions(two_strays, ["B1 suspected", "T1 closed"])
     expect_minutes(two_strays, "ann 240, abe 240, bea 240, bob 240, cat 240, cyd 240")
   })
 }
-
-const two_supplies = """
-  substation north
-  substation south
-  breaker B1 north a
-  switch S1 a m open
-  switch T1 south m
-  fuse F1 m b
-  fuse F2 b c
-  customers a amy ann abe al
-  customers b bea
-  customers c cat
-  """
 
 // Opening F2 takes cat out of the incident that she began.
 const after_a_split =
@@ -861,12 +782,12 @@ const after_a_split =
 test "a blame doesn't count from a call that another feeder supplied" with scenarios {
   reports = "08:00 call cat, 08:30 close S1, 08:31 open T1, {after_a_split}"
   with_tool(() => {
-    unblamed = printed_at("12:00", reports, two_supplies)
+    unblamed = by_noon(reports, networks.two_supplies)
     expect not unblamed.contains("B1 blamed") and unblamed.starts_with("As of 12:00:00Z: 4 out")
     expect_lines(unblamed, ["F1 suspected", "line 8 found B1 already closed"])
     expect_minutes(unblamed, "amy 190, ann 189, bea 240, cat 240")
 
-    blamed = printed_at("12:00", "{reports}, 08:52 call abe", two_supplies)
+    blamed = by_noon("{reports}, 08:52 call abe", networks.two_supplies)
     expect blamed.starts_with("As of 12:00:00Z: 2 out")
     expect_lines(blamed, ["08:52:00Z B1 blamed for amy, ann, abe", "F1 suspected"])
     expect_minutes(blamed, "amy 10, ann 10, abe 10, al 10, bea 240, cat 240")
@@ -876,7 +797,7 @@ test "a blame doesn't count from a call that another feeder supplied" with scena
 test "a blame counts from a call that its device supplied, even after a split" with scenarios {
   reports = "08:00 call cat, 07:50 close S1, 07:51 open T1, {after_a_split}"
   with_tool(() => {
-    output = printed_at("12:00", reports, two_supplies)
+    output = by_noon(reports, networks.two_supplies)
     expect output.starts_with("As of 12:00:00Z: 1 out")
     expect_lines(output, ["08:51:00Z B1 blamed for bea, amy, ann"])
     expect_minutes(output, "amy 60, ann 60, abe 60, al 60, bea 60, cat 240")
@@ -884,7 +805,8 @@ test "a blame counts from a call that its device supplied, even after a split" w
 }
 
 test "a suspect that was fed around is presumed open, until a crew reports on it" with scenarios {
-  reports = "{behind_s1}, 08:06 call bob, 08:30 close T1, 09:00 close B1, 09:05 open T1"
+  reports =
+    "{networks.calls_behind_s1}, 08:06 call bob, 08:30 close T1, 09:00 close B1, 09:05 open T1"
   with_tool(() => {
     presumed = by_noon(reports)
     expect presumed.starts_with("As of 12:00:00Z: 4 out")
@@ -905,7 +827,8 @@ test "a suspect that was fed around is presumed open, until a crew reports on it
 }
 
 test "a device is listed as presumed open even if it's normally open" with scenarios {
-  reports = "07:00 close T1, 07:01 open S1, {behind_s1}, 08:06 call bob, 08:30 close S1"
+  reports =
+    "07:00 close T1, 07:01 open S1, {networks.calls_behind_s1}, 08:06 call bob, 08:30 close S1"
   with_tool(() => {
     output = by_noon(reports)
     expect output.starts_with("As of 12:00:00Z: 0 out") and output.contains("T1 blamed")
@@ -925,23 +848,15 @@ test "a customer's name that begins with # isn't taken for a comment" with scena
     )
 
     network = "substation north\nfuse F1 north ash #old\ncustomers ash ann flat#12 abe # see #7\n"
-    expect_minutes(printed_at("12:00", "08:00 open F1", network), "ann 240, flat#12 240, abe 240")
+    expect_minutes(by_noon("08:00 open F1", network), "ann 240, flat#12 240, abe 240")
   })
 }
 
 test "of two suspects that a tie joins, the older goes on, whichever end is first" with scenarios {
   reports = "08:00 call ann, 08:01 call abe, 08:10 call eve, 08:11 call eli, 08:20 close T1"
-  network = """
-    substation north
-    fuse F1 north ash
-    fuse F2 north elm
-    switch T1 elm ash open
-    customers ash ann abe
-    customers elm eve eli
-    """
   with_tool(() => {
-    output = printed_at("12:00", reports, network)
-    expect output == printed_at("12:00", reports, network.replace("elm ash", "ash elm"))
+    output = by_noon(reports, networks.tied_fuses)
+    expect output == by_noon(reports, networks.tied_fuses.replace("elm ash", "ash elm"))
     expect_positions(output, ["F1 suspected", "F2 presumed open", "T1 closed"])
     expect_lines(output, [
       "Incident 1: F1 suspected, 4 out, 920 min",
@@ -951,22 +866,20 @@ test "of two suspects that a tie joins, the older goes on, whichever end is firs
 }
 
 test "so does the older of two open devices, or else the first to be reported" with scenarios {
-  network = town.utf8_lossy().replace("T1 c d", each("T1 c d", "T1 d c"))
+  network = networks.example_town.utf8_lossy().replace("T1 c d", each("T1 c d", "T1 d c"))
   with_tool(() => {
-    expect_lines(printed_at("12:00", "08:00 open B2, 08:10 open S2, 08:20 close T1", network), [
+    expect_lines(by_noon("08:00 open B2, 08:10 open S2, 08:20 close T1", network), [
       "Incident 1: B2 open, 4 out, 920 min",
       "Incident 2: S2 open, merged into 1, 20 min",
     ])
-    expect_lines(printed_at("12:00", "08:10 open S2, 08:00 open B2, 08:20 close T1", network), [
+    expect_lines(by_noon("08:10 open S2, 08:00 open B2, 08:20 close T1", network), [
       "Incident 2: B2 open, 4 out, 920 min",
       "Incident 1: S2 open, merged into 2, 20 min",
     ])
 
     for (first, next) in [("B2", "S2"), ("S2", "B2")] {
       reports = "08:00 open {first}, 08:00 open {next}, 08:20 close T1"
-      expect_lines(printed_at("12:00", reports, network), [
-        "Incident 1: {first} open, 4 out, 920 min",
-      ])
+      expect_lines(by_noon(reports, network), ["Incident 1: {first} open, 4 out, 920 min"])
     }
   })
 }
