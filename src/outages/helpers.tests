@@ -37,10 +37,15 @@ pub fn expect_lines(output: Str, lines: [Str]) {
   for line in lines { expect output.lines().map(each => each.trim()).has(line) }
 }
 
-// Checks everyone's total, given in the network's order as in "ann 240, abe 236".
-pub fn expect_minutes(output: Str, expected: Str) {
-  totals = lines_under("Customers", output).map(line => line.cut_text(" min").0.replace(":", ""))
-  expect totals.join(", ") == expected
+// Checks all the lines under `Customers`. Those in a row that differ only in the name can be given
+// as one, as in "ann, abe: 60 min (60 min in 1)".
+pub fn expect_customers(output: Str, expected: [Str]) {
+  lines = expected.flat_map(group => {
+    (names, minutes) = group.cut_text(": ")
+    names.split(',').map(name => "{name.trim()}: {minutes else panic("a line has minutes")}")
+  })
+
+  expect lines_under("Customers", output).join("\n") == lines.join("\n")
 }
 
 pub fn expect_positions(output: Str, expected: [Str]) {

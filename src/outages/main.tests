@@ -1,7 +1,7 @@
 // These tests run the real main on a simulated machine.
 import server/scenarios { CommandResult, run_command, write_file }
-import ./helpers { by_noon, expect_lines, expect_minutes, expect_positions, printed_at, strictly }
-import ./networks
+import ./helpers { by_noon, expect_customers, expect_lines, expect_positions, printed_at, strictly }
+import ./networks { calls_behind_s1 }
 
 fn with_tool(scene: fn()) {
   files = [
@@ -182,8 +182,10 @@ test "a call at the time of a restoration belongs to the outage that ended" with
     """
   with_tool(() => {
     expect by_noon("08:00 open F1, 09:00 close F1, 09:00 call ann") == expected
-    expect by_noon("08:00 open F1, 09:00 close F1, 09:00:01 call ann")
-      .contains("ann: 239 min 59 s (60 min in 1, 179 min 59 s in 3), still out in 3\n")
+    expect_customers(by_noon("08:00 open F1, 09:00 close F1, 09:00:01 call ann"), [
+      "ann: 239 min 59 s (60 min in 1, 179 min 59 s in 3), still out in 3",
+      "abe: 60 min (60 min in 1)",
+    ])
   })
 }
 
@@ -309,11 +311,14 @@ test "a fuse that was found closed isn't blamed for an earlier call" with scenar
     expect by_noon("08:00 call ann, 08:10 close F1, 08:50 call abe") == expected
 
     late = by_noon("08:00 call ann, 08:50 call abe, 08:10 close F1")
-    expect late.contains("ann: 240 min (") and late.contains("abe: 190 min (")
+    expect_customers(late, [
+      "ann: 240 min (240 min in 1), still out in 1",
+      "abe: 190 min (190 min in 2), still out in 2",
+    ])
     expect not late.contains("suspected")
 
     early = by_noon("08:00 call ann, 07:50 close F1, 08:50 call abe")
-    expect early.contains("ann: 240 min (") and early.contains("abe: 240 min (")
+    expect_customers(early, ["ann, abe: 240 min (240 min in 1), still out in 1"])
     expect early.contains("Incident 1: F1 suspected, 2 out")
   })
 }
@@ -324,9 +329,12 @@ test "a call from before a fuse was found closed still counts against the breake
       by_noon("08:00 call ann, 08:10 close F1, 08:50 call abe, 08:55 call bea, 08:56 call cat")
     expect output.starts_with("As of 12:00:00Z: 6 out, 1440 min interrupted in all\n")
     expect output.contains("B1 blamed for ann, abe, bea, cat\n")
-    for name in ["ann", "abe", "bea", "bob", "cat", "cyd"] {
-      expect output.contains("{name}: 240 min (")
-    }
+    expect_customers(output, [
+      "ann: 240 min (240 min in 1), still out in 1",
+      "abe: 240 min (234 min in 1, 6 min in 3), still out in 1",
+      "bea: 240 min (239 min in 1, 1 min in 4), still out in 1",
+      "bob, cat, cyd: 240 min (240 min in 1), still out in 1",
+    ])
   })
 }
 
@@ -348,7 +356,7 @@ test "a fuse that's found blown explains a lone call" with scenarios {
   with_tool(() => {
     expect by_noon("08:00 call ann, 11:00 failed F1, 11:30 close F1") == expected
     expect by_noon("08:00 call ann, 11:30 close F1, 11:00 failed F1") == expected
-    expect_lines(by_noon("08:00 call ann, 11:00 open F1, 11:30 close F1"), [
+    expect_customers(by_noon("08:00 call ann, 11:00 open F1, 11:30 close F1"), [
       "ann: 240 min (240 min in 1), still out in 1",
       "abe: 30 min (30 min in 2)",
     ])
@@ -399,20 +407,24 @@ test "a failure explains the guesses within a window of the newest" with scenari
     rest = "09:30 call cat, 10:00 failed B1, 10:30 close B1"
     both = by_noon("08:30 call ann, {rest}")
     expect both.starts_with("As of 12:00:00Z: 0 out, 720 min")
-    newest = by_noon("08:29:59 call ann, {rest}")
-    expect_lines(newest, ["ann: 210 min 1 s (210 min 1 s in 1), still out in 1"])
-    for name in ["abe", "bea", "bob", "cat", "cyd"] {
-      expect both.contains("{name}: 120 min (")
-      expect_lines(newest, ["{name}: 60 min (60 min in 2)"])
-    }
+    expect_customers(both, [
+      "ann, abe, bea, bob: 120 min (120 min in 1)",
+      "cat: 120 min (90 min in 1, 30 min in 2)",
+      "cyd: 120 min (120 min in 1)",
+    ])
+    expect_customers(by_noon("08:29:59 call ann, {rest}"), [
+      "ann: 210 min 1 s (210 min 1 s in 1), still out in 1",
+      "abe, bea, bob, cat, cyd: 60 min (60 min in 2)",
+    ])
   })
 }
 
 test "a failure doesn't explain a caller whom the device didn't supply" with scenarios {
   with_tool(() => {
     transfer = "08:00 call cat, 08:05 call dan, 08:10 close T1, 08:15 open S2"
-    expect_lines(by_noon("{transfer}, 08:30 failed B2, 09:00 close B2"), [
-      "Incident 2: B2 open, restored, 150 min",
+    output = by_noon("{transfer}, 08:30 failed B2, 09:00 close B2")
+    expect_lines(output, ["Incident 2: B2 open, restored, 150 min"])
+    expect_customers(output, [
       "cat: 240 min (240 min in 1), still out in 1",
       "cyd: 45 min (45 min in 2)",
       "dan: 55 min (55 min in 2)",
@@ -426,9 +438,12 @@ test "a failure must have supplied a guess's first caller, even after a split" w
   reports = "07:50 close T1, 08:00 call cat, 08:02 open T1, 08:04 call bea, 08:10 open F2, "
     + "08:20 failed B1, 08:30 close B1"
   with_tool(() => {
-    expect_lines(by_noon(reports, networks.bypassed_breaker), [
+    output = by_noon(reports, networks.bypassed_breaker)
+    expect_lines(output, [
       "Incident 2: F1 suspected, 1 out, 250 min",
       "Incident 6: B1 open, restored, 0 min",
+    ])
+    expect_customers(output, [
       "bea: 240 min (240 min in 2), still out in 2",
       "cat: 240 min (10 min in 2, 230 min in 5), still out in 5",
     ])
@@ -508,7 +523,7 @@ test "a fuse that's found sound leaves lone callers" with scenarios {
   with_tool(() => {
     output = by_noon("08:00 call ann, 08:10 call abe, 08:30 sound F1, 09:00 repair ann")
     expect not output.contains("suspected")
-    expect_lines(output, [
+    expect_customers(output, [
       "ann: 60 min (60 min in 1)",
       "abe: 230 min (230 min in 2), still out in 2",
     ])
@@ -517,11 +532,9 @@ test "a fuse that's found sound leaves lone callers" with scenarios {
 
 test "a finding doesn't reach back past a close" with scenarios {
   with_tool(() => {
-    expect_lines(by_noon("08:00 call ann, 08:10 call abe, 08:20 close F1, 08:30 sound F1"), [
-      "Incident 1: F1 suspected, restored, 40 min",
-      "ann: 20 min (20 min in 1)",
-      "abe: 20 min (20 min in 1)",
-    ])
+    output = by_noon("08:00 call ann, 08:10 call abe, 08:20 close F1, 08:30 sound F1")
+    expect_lines(output, ["Incident 1: F1 suspected, restored, 40 min"])
+    expect_customers(output, ["ann, abe: 20 min (20 min in 1)"])
   })
 }
 
@@ -646,14 +659,12 @@ test "callers who tell of their neighbors count double, even if they're late" wi
       "As of 12:00:00Z: 0 out, 120 min interrupted in all",
       "Incident 1: F1 suspected, restored, 120 min",
       "08:10:00Z F1 blamed for ann, abe",
-      "ann: 60 min (60 min in 1)",
-      "abe: 60 min (60 min in 1)",
     ])
-    expect_lines(strictly("08:10 neighbors abe, 09:00 close F1, 08:00 neighbors ann"), [
-      "As of 12:00:00Z: 0 out, 120 min interrupted in all",
-      "ann: 60 min (60 min in 3)",
-      "abe: 60 min (60 min in 3)",
-    ])
+    expect_customers(on_time, ["ann, abe: 60 min (60 min in 1)"])
+
+    late = strictly("08:10 neighbors abe, 09:00 close F1, 08:00 neighbors ann")
+    expect_lines(late, ["As of 12:00:00Z: 0 out, 120 min interrupted in all"])
+    expect_customers(late, ["ann, abe: 60 min (60 min in 3)"])
   })
 }
 
@@ -661,7 +672,7 @@ test "a caller counts double in the branch that's set aside too" with scenarios 
   with_tool(() => {
     output = strictly("08:00 neighbors ann, 08:10 call abe, 09:00 close F1")
     expect not output.contains("blamed")
-    expect_lines(output, [
+    expect_customers(output, [
       "ann: 240 min (240 min in 1), still out in 1",
       "abe: 230 min (230 min in 2), still out in 2",
     ])
@@ -678,19 +689,21 @@ test "a caller still counts double after merging into a suspect's incident" with
       "08:02:00Z F3 blamed for cat, cyd",
       "08:06:00Z B1 blamed for cat, cyd, ann, abe",
     ])
-    for name in ["ann", "abe", "bea", "bob", "cat", "cyd"] {
-      expect feeder.contains("{name}: 60 min (")
-    }
+    expect_customers(feeder, [
+      "ann: 60 min (58 min in 1, 2 min in 3)",
+      "abe, bea, bob, cat, cyd: 60 min (60 min in 1)",
+    ])
 
     lateral = strictly("{cedar}, 08:04 call ann, {rest}")
     expect lateral.count("blamed") == 1
     expect_lines(lateral, [
       "As of 12:00:00Z: 4 out, 950 min interrupted in all",
       "08:02:00Z F3 blamed for cat, cyd",
+    ])
+    expect_customers(lateral, [
       "ann: 236 min (236 min in 3), still out in 3",
       "abe: 234 min (234 min in 4), still out in 4",
-      "cat: 240 min (240 min in 1), still out in 1",
-      "cyd: 240 min (240 min in 1), still out in 1",
+      "cat, cyd: 240 min (240 min in 1), still out in 1",
     ])
   })
 }
@@ -700,15 +713,14 @@ test "a repeated call doesn't change what its caller counts for" with scenarios 
     single = strictly("08:00 call ann, 08:05 neighbors ann, 08:10 neighbors abe")
     expect not single.contains("blamed")
     expect single.contains("  08:00:00Z ann called\n  08:05:00Z ann called, neighbors out too\n")
-    expect_lines(single, [
+    expect_customers(single, [
       "ann: 240 min (240 min in 1), still out in 1",
       "abe: 230 min (230 min in 3), still out in 3",
     ])
-    expect_lines(strictly("08:00 neighbors ann, 08:05 call ann, 08:10 neighbors abe"), [
-      "Incident 1: F1 suspected, 2 out, 480 min",
-      "ann: 240 min (240 min in 1), still out in 1",
-      "abe: 240 min (240 min in 1), still out in 1",
-    ])
+
+    double = strictly("08:00 neighbors ann, 08:05 call ann, 08:10 neighbors abe")
+    expect_lines(double, ["Incident 1: F1 suspected, 2 out, 480 min"])
+    expect_customers(double, ["ann, abe: 240 min (240 min in 1), still out in 1"])
   })
 }
 
@@ -716,7 +728,7 @@ test "a caller starts afresh after a repair or a restoration" with scenarios {
   with_tool(() => {
     output = strictly("08:00 neighbors ann, 08:05 repair ann, 08:06 call ann, 08:10 neighbors abe")
     expect not output.contains("blamed")
-    expect_lines(output, [
+    expect_customers(output, [
       "ann: 239 min (5 min in 1, 234 min in 3), still out in 3",
       "abe: 230 min (230 min in 4), still out in 4",
     ])
@@ -734,7 +746,10 @@ test "one stray call about the neighbors doesn't condemn the feeder" with scenar
     cedar = "08:00 call cat, 08:02 call cyd"
     stray = by_noon("{cedar}, 08:04 neighbors ann")
     expect stray.ends_with("Not in their normal position\n  F3 suspected\n")
-    expect_lines(stray, ["ann: 236 min (236 min in 3), still out in 3"])
+    expect_customers(stray, [
+      "ann: 236 min (236 min in 3), still out in 3",
+      "cat, cyd: 240 min (240 min in 1), still out in 1",
+    ])
     expect by_noon("{cedar}, 08:04 neighbors ann, 08:06 call abe").contains("B1 blamed")
 
     expect not by_noon("08:00 neighbors cat, 08:04 neighbors ann").contains("blamed")
@@ -745,33 +760,45 @@ test "one stray call about the neighbors doesn't condemn the feeder" with scenar
 test "a transfer between the calls of one smaller outage doesn't condemn the feeder"
     with scenarios {
   with_tool(() => {
-    between = by_noon(
-      "{networks.calls_behind_s1}, 08:10 open S2, 08:11 close T1, 08:15 call bob",
-      networks.ring,
-    )
+    between =
+      by_noon("{calls_behind_s1}, 08:10 open S2, 08:11 close T1, 08:15 call bob", networks.ring)
     expect not between.contains("B1 blamed")
     expect_positions(between, ["S2 open", "T1 closed", "F2 suspected", "F3 suspected"])
-    expect_minutes(between, "bea 236, bob 236, cat 240, cyd 240")
+    expect_customers(between, [
+      "bea, bob: 236 min (236 min in 3), still out in 3",
+      "cat, cyd: 240 min (240 min in 1), still out in 1",
+    ])
 
-    before = by_noon(
-      "07:50 close T1, 07:51 open S2, {networks.calls_behind_s1}, 08:15 call bob",
-      networks.ring,
-    )
+    before =
+      by_noon("07:50 close T1, 07:51 open S2, {calls_behind_s1}, 08:15 call bob", networks.ring)
     expect before.contains("B1 blamed for cat, cyd, bea, bob\n")
-    expect_minutes(before, "ann 240, abe 240, bea 240, bob 240, cat 240, cyd 240")
+    expect_customers(before, [
+      "ann, abe: 240 min (240 min in 3), still out in 3",
+      "bea: 240 min (229 min in 3, 11 min in 5), still out in 3",
+      "bob, cat, cyd: 240 min (240 min in 3), still out in 3",
+    ])
   })
 }
 
 test "nor does a closed tie and one stray caller" with scenarios {
-  reports = "{networks.calls_behind_s1}, 08:10 close T1, 08:15 {each("call", "neighbors")} ann"
+  reports = "{calls_behind_s1}, 08:10 close T1, 08:15 {each("call", "neighbors")} ann"
   with_tool(() => {
     one_stray = by_noon(reports, networks.ring)
     expect_positions(one_stray, ["T1 closed", "F3 suspected"])
-    expect_minutes(one_stray, "ann 225, bea 236, cat 240, cyd 240")
+    expect_customers(one_stray, [
+      "ann: 225 min (225 min in 5), still out in 5",
+      "bea: 236 min (236 min in 3), still out in 3",
+      "cat, cyd: 240 min (240 min in 1), still out in 1",
+    ])
 
     two_strays = by_noon("{reports}, 08:20 call abe", networks.ring)
     expect_positions(two_strays, ["B1 suspected", "T1 closed"])
-    expect_minutes(two_strays, "ann 240, abe 240, bea 240, bob 240, cat 240, cyd 240")
+    expect_customers(two_strays, [
+      "ann: 240 min (235 min in 1, 5 min in 5), still out in 1",
+      "abe: 240 min (240 min in 1), still out in 1",
+      "bea: 240 min (224 min in 1, 16 min in 3), still out in 1",
+      "bob, cat, cyd: 240 min (240 min in 1), still out in 1",
+    ])
   })
 }
 
@@ -785,12 +812,23 @@ test "a blame doesn't count from a call that another feeder supplied" with scena
     unblamed = by_noon(reports, networks.two_supplies)
     expect not unblamed.contains("B1 blamed") and unblamed.starts_with("As of 12:00:00Z: 4 out")
     expect_lines(unblamed, ["F1 suspected", "line 8 found B1 already closed"])
-    expect_minutes(unblamed, "amy 190, ann 189, bea 240, cat 240")
+    expect_customers(unblamed, [
+      "amy: 190 min (190 min in 6), still out in 6",
+      "ann: 189 min (189 min in 7), still out in 7",
+      "bea: 240 min (240 min in 1), still out in 1",
+      "cat: 240 min (45 min in 1, 195 min in 5), still out in 5",
+    ])
 
     blamed = by_noon("{reports}, 08:52 call abe", networks.two_supplies)
     expect blamed.starts_with("As of 12:00:00Z: 2 out")
     expect_lines(blamed, ["08:52:00Z B1 blamed for amy, ann, abe", "F1 suspected"])
-    expect_minutes(blamed, "amy 10, ann 10, abe 10, al 10, bea 240, cat 240")
+    expect_customers(blamed, [
+      "amy: 10 min (10 min in 6)",
+      "ann: 10 min (9 min in 6, 1 min in 7)",
+      "abe, al: 10 min (10 min in 6)",
+      "bea: 240 min (240 min in 1), still out in 1",
+      "cat: 240 min (45 min in 1, 195 min in 5), still out in 5",
+    ])
   })
 }
 
@@ -800,18 +838,24 @@ test "a blame counts from a call that its device supplied, even after a split" w
     output = by_noon(reports, networks.two_supplies)
     expect output.starts_with("As of 12:00:00Z: 1 out")
     expect_lines(output, ["08:51:00Z B1 blamed for bea, amy, ann"])
-    expect_minutes(output, "amy 60, ann 60, abe 60, al 60, bea 60, cat 240")
+    expect_customers(output, [
+      "amy: 60 min (59 min in 1, 1 min in 6)",
+      "ann, abe, al, bea: 60 min (60 min in 1)",
+      "cat: 240 min (45 min in 1, 195 min in 5), still out in 5",
+    ])
   })
 }
 
 test "a suspect that was fed around is presumed open, until a crew reports on it" with scenarios {
-  reports =
-    "{networks.calls_behind_s1}, 08:06 call bob, 08:30 close T1, 09:00 close B1, 09:05 open T1"
+  reports = "{calls_behind_s1}, 08:06 call bob, 08:30 close T1, 09:00 close B1, 09:05 open T1"
   with_tool(() => {
     presumed = by_noon(reports)
     expect presumed.starts_with("As of 12:00:00Z: 4 out")
     expect_positions(presumed, ["S1 presumed open"])
-    expect_minutes(presumed, "bea 205, bob 205, cat 205, cyd 205")
+    expect_customers(presumed, [
+      "bea: 205 min (28 min in 1, 2 min in 3, 175 min in 7), still out in 7",
+      "bob, cat, cyd: 205 min (30 min in 1, 175 min in 7), still out in 7",
+    ])
 
     // Only the position changes, and not an incident, an outcome or a minute.
     for report in ["open", "failed"] {
@@ -822,18 +866,23 @@ test "a suspect that was fed around is presumed open, until a crew reports on it
     closed = by_noon("{reports}, 09:10 close S1")
     expect closed.starts_with("As of 12:00:00Z: 0 out")
     expect_positions(closed, [])
-    expect_minutes(closed, "bea 35, bob 35, cat 35, cyd 35")
+    expect_customers(closed, [
+      "bea: 35 min (28 min in 1, 2 min in 3, 5 min in 7)",
+      "bob, cat, cyd: 35 min (30 min in 1, 5 min in 7)",
+    ])
   })
 }
 
 test "a device is listed as presumed open even if it's normally open" with scenarios {
-  reports =
-    "07:00 close T1, 07:01 open S1, {networks.calls_behind_s1}, 08:06 call bob, 08:30 close S1"
+  reports = "07:00 close T1, 07:01 open S1, {calls_behind_s1}, 08:06 call bob, 08:30 close S1"
   with_tool(() => {
     output = by_noon(reports)
     expect output.starts_with("As of 12:00:00Z: 0 out") and output.contains("T1 blamed")
     expect_positions(output, ["T1 presumed open"])
-    expect_minutes(output, "bea 30, bob 30, cat 30, cyd 30")
+    expect_customers(output, [
+      "bea: 30 min (28 min in 3, 2 min in 5)",
+      "bob, cat, cyd: 30 min (30 min in 3)",
+    ])
     expect_positions(by_noon("{reports}, 09:00 open T1"), [])
   })
 }
@@ -848,7 +897,9 @@ test "a customer's name that begins with # isn't taken for a comment" with scena
     )
 
     network = "substation north\nfuse F1 north ash #old\ncustomers ash ann flat#12 abe # see #7\n"
-    expect_minutes(by_noon("08:00 open F1", network), "ann 240, flat#12 240, abe 240")
+    expect_customers(by_noon("08:00 open F1", network), [
+      "ann, flat#12, abe: 240 min (240 min in 1), still out in 1",
+    ])
   })
 }
 
