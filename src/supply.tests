@@ -72,7 +72,7 @@ test "switching away from a device's supply doesn't cut its time into periods" (
 }
 
 // A failure can explain a call of any age, so a whole storm's work may lie in between.
-test "nor does switching beside a section's own route" {
+test "switching beside a section's own route doesn't cut its time into periods" {
   network = town()
   dependents = dependents_of(network, each("B1", "F3"), ["F1", "F2", "F1", "F2"])
   cedar = network.customers[network.find_customer("cedar1") else panic("no cedar1")].section

@@ -530,7 +530,7 @@ test "a fuse that's found sound leaves lone callers" with scenarios {
   })
 }
 
-test "a finding doesn't reach back past a close" with scenarios {
+test "a sound report doesn't reach back past a close" with scenarios {
   with_tool(() => {
     output = by_noon("08:00 call ann, 08:10 call abe, 08:20 close F1, 08:30 sound F1")
     expect_lines(output, ["Incident 1: F1 suspected, restored, 40 min"])
@@ -580,7 +580,7 @@ test "devices that were found sound are listed in time order" with scenarios {
   })
 }
 
-test "a finding on an open device changes nothing" with scenarios {
+test "finding an open device failed or sound changes nothing" with scenarios {
   ending = """
     Customers
       ann: 60 min (60 min in 1)
@@ -668,7 +668,7 @@ test "callers who tell of their neighbors count double, even if they're late" wi
   })
 }
 
-test "a caller counts double in the branch that's set aside too" with scenarios {
+test "a call about the neighbors counts double in the branch that's set aside" with scenarios {
   with_tool(() => {
     output = strictly("08:00 neighbors ann, 08:10 call abe, 09:00 close F1")
     expect not output.contains("blamed")
@@ -679,7 +679,8 @@ test "a caller counts double in the branch that's set aside too" with scenarios 
   })
 }
 
-test "a caller still counts double after merging into a suspect's incident" with scenarios {
+test "a call about the neighbors counts double after merging into a suspect's incident"
+    with scenarios {
   cedar = "08:00 neighbors cat, 08:02 neighbors cyd"
   rest = "08:06 neighbors abe, 09:00 close B1"
   with_tool(() => {
@@ -724,7 +725,7 @@ test "a repeated call doesn't change what its caller counts for" with scenarios 
   })
 }
 
-test "a caller starts afresh after a repair or a restoration" with scenarios {
+test "what a caller counts for starts afresh after a repair or a restoration" with scenarios {
   with_tool(() => {
     output = strictly("08:00 neighbors ann, 08:05 repair ann, 08:06 call ann, 08:10 neighbors abe")
     expect not output.contains("blamed")
@@ -780,7 +781,7 @@ test "a transfer between the calls of one smaller outage doesn't condemn the fee
   })
 }
 
-test "nor does a closed tie and one stray caller" with scenarios {
+test "a closed tie and one stray caller don't condemn the feeder" with scenarios {
   reports = "{calls_behind_s1}, 08:10 close T1, 08:15 {each("call", "neighbors")} ann"
   with_tool(() => {
     one_stray = by_noon(reports, networks.ring)
@@ -916,7 +917,8 @@ test "of two suspects that a tie joins, the older goes on, whichever end is firs
   })
 }
 
-test "so does the older of two open devices, or else the first to be reported" with scenarios {
+test "of two open devices that a tie joins, the older goes on, or else the first reported"
+    with scenarios {
   network = networks.example_town.utf8_lossy().replace("T1 c d", each("T1 c d", "T1 d c"))
   with_tool(() => {
     expect_lines(by_noon("08:00 open B2, 08:10 open S2, 08:20 close T1", network), [
