@@ -1,9 +1,9 @@
 // These tests run the real main on a simulated machine.
 import server/scenarios { CommandResult, run_command, write_file }
-import ./helpers { by_noon, expect_customers, expect_lines, expect_positions, printed_at, strictly }
+import ./helpers { by_noon, expect_customers, expect_lines, expect_positions, printed_at }
 import ./networks { calls_behind_s1 }
 
-fn with_tool(scene: fn()) {
+pub fn with_tool(scene: fn()) {
   files = [
     ("net", networks.one_fuse),
     ("calls", "2027-01-06T08:00:00Z call ann\n2027-01-06T08:10:30Z call bo\n"),
@@ -163,127 +163,6 @@ test "a mistake in a file stops the replay" with scenarios {
       == refusal(1, "stranger: line 2: there's no customer named zed")
     expect run_command("net no_fuse") == refusal(1, "no_fuse: line 1: there's no device named F9")
     expect run_command("net missing") == refusal(2, "\"missing\": no such file or folder")
-  })
-}
-
-test "a call at the time of a restoration belongs to the outage that ended" with scenarios {
-  expected = """
-    As of 12:00:00Z: 0 out, 120 min interrupted in all
-
-    Incident 1: F1 open, restored, 120 min
-      08:00:00Z began as F1 open
-      09:00:00Z restored
-      09:00:00Z ann called
-
-    Customers
-      ann: 60 min (60 min in 1)
-      abe: 60 min (60 min in 1)
-
-    """
-  with_tool(() => {
-    expect by_noon("08:00 open F1, 09:00 close F1, 09:00 call ann") == expected
-    expect_customers(by_noon("08:00 open F1, 09:00 close F1, 09:00:01 call ann"), [
-      "ann: 239 min 59 s (60 min in 1, 179 min 59 s in 3), still out in 3",
-      "abe: 60 min (60 min in 1)",
-    ])
-  })
-}
-
-test "a call at the time of a restoration through a tie isn't evidence" with scenarios {
-  expected = """
-    As of 12:00:00Z: 1 out, 250 min interrupted in all
-
-    Incident 1: S2 open, restored, 40 min
-      08:00:00Z began as S2 open
-      08:20:00Z restored
-      08:20:00Z cat called
-
-    Incident 4: service to cyd, 1 out, 210 min
-      08:30:00Z began as service to cyd
-      08:30:00Z cyd called
-
-    Customers
-      cat: 20 min (20 min in 1)
-      cyd: 230 min (20 min in 1, 210 min in 4), still out in 4
-
-    Not in their normal position
-      S2 open
-      T1 closed
-
-    """
-  with_tool(() => {
-    expect by_noon("08:00 open S2, 08:20 close T1, 08:20 call cat, 08:30 call cyd") == expected
-  })
-}
-
-test "a call at the time of a repair belongs to the incident that was repaired" with scenarios {
-  expected = """
-    As of 12:00:00Z: 0 out, 60 min interrupted in all
-
-    Incident 1: service to ann, restored, 60 min
-      08:00:00Z began as service to ann
-      08:00:00Z ann called
-      09:00:00Z restored
-      09:00:00Z ann called
-
-    Customers
-      ann: 60 min (60 min in 1)
-
-    """
-  with_tool(() => {
-    expect by_noon("08:00 call ann, 09:00 repair ann, 09:00 call ann") == expected
-  })
-}
-
-test "an outage that lasted no time takes the calls of just those who were in it" with scenarios {
-  expected = """
-    As of 12:00:00Z: 1 out, 180 min interrupted in all
-
-    Incident 1: F1 open, restored, 0 min
-      09:00:00Z began as F1 open
-      09:00:00Z restored
-      09:00:00Z ann called
-      09:00:00Z abe called
-
-    Incident 5: service to bea, 1 out, 180 min
-      09:00:00Z began as service to bea
-      09:00:00Z bea called
-
-    Customers
-      bea: 180 min (180 min in 5), still out in 5
-
-    """
-  with_tool(() => {
-    expect by_noon("09:00 open F1, 09:00 close F1, 09:00 call ann, 09:00 call abe, 09:00 call bea")
-      == expected
-  })
-}
-
-test "a call from someone who was restored and is out again is an ordinary one" with scenarios {
-  expected = """
-    As of 12:00:00Z: 0 out, 480 min interrupted in all
-
-    Incident 1: B1 open, restored, 360 min
-      08:00:00Z began as B1 open
-      09:00:00Z restored
-
-    Incident 3: F1 open, restored, 120 min
-      09:00:00Z began as F1 open
-      09:00:00Z ann called
-      10:00:00Z restored
-
-    Customers
-      ann: 120 min (60 min in 1, 60 min in 3)
-      abe: 120 min (60 min in 1, 60 min in 3)
-      bea: 60 min (60 min in 1)
-      bob: 60 min (60 min in 1)
-      cat: 60 min (60 min in 1)
-      cyd: 60 min (60 min in 1)
-
-    """
-  with_tool(() => {
-    expect by_noon("08:00 open B1, 09:00 close B1, 09:00 open F1, 09:00 call ann, 10:00 close F1")
-      == expected
   })
 }
 
@@ -606,155 +485,10 @@ test "a finding that names no device is refused" with scenarios {
   })
 }
 
-test "a call about the neighbors has its own line in the history" with scenarios {
-  expected = """
-    As of 12:00:00Z: 0 out, 420 min interrupted in all
-
-    Incident 1: F1 open, restored, 420 min
-      08:00:00Z began as service to ann
-      08:00:00Z ann called, neighbors out too
-      11:00:00Z F1 found failed
-      11:30:00Z restored
-
-    Customers
-      ann: 210 min (210 min in 1)
-      abe: 210 min (210 min in 1)
-
-    """
-  with_tool(() => {
-    expect by_noon("08:00 neighbors ann, 11:00 failed F1, 11:30 close F1") == expected
-  })
-}
-
-test "a call about the neighbors at the time of a restoration puts nobody out" with scenarios {
-  expected = """
-    As of 12:00:00Z: 0 out, 60 min interrupted in all
-
-    Incident 1: F1 open, restored, 60 min
-      08:00:00Z began as F1 open
-      08:30:00Z restored
-      08:30:00Z ann called, neighbors out too
-
-    Customers
-      ann: 30 min (30 min in 1)
-      abe: 30 min (30 min in 1)
-
-    """
-  with_tool(() => {
-    expect by_noon("08:00 open F1, 08:30 close F1, 08:30 neighbors ann") == expected
-  })
-}
-
 test "a call about the neighbors that names no customer is refused" with scenarios {
   with_tool(() => {
     write_file("fuse", "2027-01-06T08:00:00Z neighbors F1\n")
     expect run_command("net fuse") == refusal(1, "fuse: line 1: there's no customer named F1")
-  })
-}
-
-test "callers who tell of their neighbors count double, even if they're late" with scenarios {
-  with_tool(() => {
-    on_time = strictly("08:00 neighbors ann, 08:10 neighbors abe, 09:00 close F1")
-    expect_lines(on_time, [
-      "As of 12:00:00Z: 0 out, 120 min interrupted in all",
-      "Incident 1: F1 suspected, restored, 120 min",
-      "08:10:00Z F1 blamed for ann, abe",
-    ])
-    expect_customers(on_time, ["ann, abe: 60 min (60 min in 1)"])
-
-    late = strictly("08:10 neighbors abe, 09:00 close F1, 08:00 neighbors ann")
-    expect_lines(late, ["As of 12:00:00Z: 0 out, 120 min interrupted in all"])
-    expect_customers(late, ["ann, abe: 60 min (60 min in 3)"])
-  })
-}
-
-test "a call about the neighbors counts double in the branch that's set aside" with scenarios {
-  with_tool(() => {
-    output = strictly("08:00 neighbors ann, 08:10 call abe, 09:00 close F1")
-    expect not output.contains("blamed")
-    expect_customers(output, [
-      "ann: 240 min (240 min in 1), still out in 1",
-      "abe: 230 min (230 min in 2), still out in 2",
-    ])
-  })
-}
-
-test "a call about the neighbors counts double after merging into a suspect's incident"
-    with scenarios {
-  cedar = "08:00 neighbors cat, 08:02 neighbors cyd"
-  rest = "08:06 neighbors abe, 09:00 close B1"
-  with_tool(() => {
-    feeder = strictly("{cedar}, 08:04 neighbors ann, {rest}")
-    expect_lines(feeder, [
-      "As of 12:00:00Z: 0 out, 360 min interrupted in all",
-      "08:02:00Z F3 blamed for cat, cyd",
-      "08:06:00Z B1 blamed for cat, cyd, ann, abe",
-    ])
-    expect_customers(feeder, [
-      "ann: 60 min (58 min in 1, 2 min in 3)",
-      "abe, bea, bob, cat, cyd: 60 min (60 min in 1)",
-    ])
-
-    lateral = strictly("{cedar}, 08:04 call ann, {rest}")
-    expect lateral.count("blamed") == 1
-    expect_lines(lateral, [
-      "As of 12:00:00Z: 4 out, 950 min interrupted in all",
-      "08:02:00Z F3 blamed for cat, cyd",
-    ])
-    expect_customers(lateral, [
-      "ann: 236 min (236 min in 3), still out in 3",
-      "abe: 234 min (234 min in 4), still out in 4",
-      "cat, cyd: 240 min (240 min in 1), still out in 1",
-    ])
-  })
-}
-
-test "a repeated call doesn't change what its caller counts for" with scenarios {
-  with_tool(() => {
-    single = strictly("08:00 call ann, 08:05 neighbors ann, 08:10 neighbors abe")
-    expect not single.contains("blamed")
-    expect single.contains("  08:00:00Z ann called\n  08:05:00Z ann called, neighbors out too\n")
-    expect_customers(single, [
-      "ann: 240 min (240 min in 1), still out in 1",
-      "abe: 230 min (230 min in 3), still out in 3",
-    ])
-
-    double = strictly("08:00 neighbors ann, 08:05 call ann, 08:10 neighbors abe")
-    expect_lines(double, ["Incident 1: F1 suspected, 2 out, 480 min"])
-    expect_customers(double, ["ann, abe: 240 min (240 min in 1), still out in 1"])
-  })
-}
-
-test "what a caller counts for starts afresh after a repair or a restoration" with scenarios {
-  with_tool(() => {
-    output = strictly("08:00 neighbors ann, 08:05 repair ann, 08:06 call ann, 08:10 neighbors abe")
-    expect not output.contains("blamed")
-    expect_customers(output, [
-      "ann: 239 min (5 min in 1, 234 min in 3), still out in 3",
-      "abe: 230 min (230 min in 4), still out in 4",
-    ])
-
-    for (first, next) in [("neighbors", "call"), ("call", "neighbors")] {
-      restored = "07:50 open F1, 08:00 {first} ann, 08:05 close F1"
-      expect strictly("{restored}, 08:06 {next} ann, 08:10 neighbors abe").contains("F1 blamed")
-        == (next == "neighbors")
-    }
-  })
-}
-
-test "one stray call about the neighbors doesn't condemn the feeder" with scenarios {
-  with_tool(() => {
-    cedar = "08:00 call cat, 08:02 call cyd"
-    stray = by_noon("{cedar}, 08:04 neighbors ann")
-    expect stray.ends_with("Not in their normal position\n  F3 suspected\n")
-    expect_customers(stray, [
-      "ann: 236 min (236 min in 3), still out in 3",
-      "cat, cyd: 240 min (240 min in 1), still out in 1",
-    ])
-    expect by_noon("{cedar}, 08:04 neighbors ann, 08:06 call abe").contains("B1 blamed")
-
-    expect not by_noon("08:00 neighbors cat, 08:04 neighbors ann").contains("blamed")
-    expect not by_noon("08:00 neighbors ann, 08:04 neighbors ann").contains("blamed")
   })
 }
 
