@@ -1,8 +1,10 @@
-// These tests run the real main on a simulated machine.
+// These tests run the real main on a simulated machine. Those here are of what it prints, its
+// options and its refusals, and the files beside this one each have the tests of one kind of rule.
 import server/scenarios { CommandResult, run_command, write_file }
-import ./helpers { by_noon, expect_customers, expect_lines, expect_positions }
-import ./networks { calls_behind_s1 }
+import ./helpers { by_noon, expect_customers }
+import ./networks
 
+// Installs the command on a machine that has these three files, and runs the scene there.
 pub fn with_tool(scene: fn()) {
   files = [
     ("net", networks.one_fuse),
@@ -114,6 +116,13 @@ test "a loop and a report that changes nothing are pointed out" with scenarios {
   })
 }
 
+test "devices that were found sound are listed in time order" with scenarios {
+  with_tool(() => {
+    expect by_noon("09:00 sound F2, 08:00 sound B1, 13:00 sound F3, 09:00 sound B1")
+      .ends_with("\nFound sound\n  08:00:00Z B1\n  09:00:00Z F2\n  09:00:00Z B1\n")
+  })
+}
+
 test "a tie that the network file leaves closed is pointed out" with scenarios {
   expected = """
     As of 2027-01-06T08:00:00Z: 0 out, 0 min interrupted in all
@@ -166,64 +175,6 @@ test "a mistake in a file stops the replay" with scenarios {
   })
 }
 
-test "a fuse that was found closed isn't blamed for an earlier call" with scenarios {
-  expected = """
-    As of 12:00:00Z: 2 out, 430 min interrupted in all
-
-    Incident 1: service to ann, 1 out, 240 min
-      08:00:00Z began as service to ann
-      08:00:00Z ann called
-
-    Incident 3: service to abe, 1 out, 190 min
-      08:50:00Z began as service to abe
-      08:50:00Z abe called
-
-    Customers
-      ann: 240 min (240 min in 1), still out in 1
-      abe: 190 min (190 min in 3), still out in 3
-
-    Reports to check
-      line 2 found F1 already closed
-
-    """
-  with_tool(() => {
-    expect by_noon("08:00 call ann, 08:10 close F1, 08:50 call abe") == expected
-
-    late = by_noon("08:00 call ann, 08:50 call abe, 08:10 close F1")
-    expect_customers(late, [
-      "ann: 240 min (240 min in 1), still out in 1",
-      "abe: 190 min (190 min in 2), still out in 2",
-    ])
-    expect not late.contains("suspected")
-
-    early = by_noon("08:00 call ann, 07:50 close F1, 08:50 call abe")
-    expect_customers(early, ["ann, abe: 240 min (240 min in 1), still out in 1"])
-    expect early.contains("Incident 1: F1 suspected, 2 out")
-  })
-}
-
-test "a call from before a fuse was found closed still counts against the breaker" with scenarios {
-  with_tool(() => {
-    output =
-      by_noon("08:00 call ann, 08:10 close F1, 08:50 call abe, 08:55 call bea, 08:56 call cat")
-    expect output.starts_with("As of 12:00:00Z: 6 out, 1440 min interrupted in all\n")
-    expect output.contains("B1 blamed for ann, abe, bea, cat\n")
-    expect_customers(output, [
-      "ann: 240 min (240 min in 1), still out in 1",
-      "abe: 240 min (234 min in 1, 6 min in 3), still out in 1",
-      "bea: 240 min (239 min in 1, 1 min in 4), still out in 1",
-      "bob, cat, cyd: 240 min (240 min in 1), still out in 1",
-    ])
-  })
-}
-
-test "devices that were found sound are listed in time order" with scenarios {
-  with_tool(() => {
-    expect by_noon("09:00 sound F2, 08:00 sound B1, 13:00 sound F3, 09:00 sound B1")
-      .ends_with("\nFound sound\n  08:00:00Z B1\n  09:00:00Z F2\n  09:00:00Z B1\n")
-  })
-}
-
 test "a finding that names no device is refused" with scenarios {
   (finding, name) = each(("failed", "ann"), ("sound", "F9"))
   with_tool(() => {
@@ -236,136 +187,6 @@ test "a call about the neighbors that names no customer is refused" with scenari
   with_tool(() => {
     write_file("fuse", "2027-01-06T08:00:00Z neighbors F1\n")
     expect run_command("net fuse") == refusal(1, "fuse: line 1: there's no customer named F1")
-  })
-}
-
-test "a transfer between the calls of one smaller outage doesn't condemn the feeder"
-    with scenarios {
-  with_tool(() => {
-    between =
-      by_noon("{calls_behind_s1}, 08:10 open S2, 08:11 close T1, 08:15 call bob", networks.ring)
-    expect not between.contains("B1 blamed")
-    expect_positions(between, ["S2 open", "T1 closed", "F2 suspected", "F3 suspected"])
-    expect_customers(between, [
-      "bea, bob: 236 min (236 min in 3), still out in 3",
-      "cat, cyd: 240 min (240 min in 1), still out in 1",
-    ])
-
-    before =
-      by_noon("07:50 close T1, 07:51 open S2, {calls_behind_s1}, 08:15 call bob", networks.ring)
-    expect before.contains("B1 blamed for cat, cyd, bea, bob\n")
-    expect_customers(before, [
-      "ann, abe: 240 min (240 min in 3), still out in 3",
-      "bea: 240 min (229 min in 3, 11 min in 5), still out in 3",
-      "bob, cat, cyd: 240 min (240 min in 3), still out in 3",
-    ])
-  })
-}
-
-test "a closed tie and one stray caller don't condemn the feeder" with scenarios {
-  reports = "{calls_behind_s1}, 08:10 close T1, 08:15 {each("call", "neighbors")} ann"
-  with_tool(() => {
-    one_stray = by_noon(reports, networks.ring)
-    expect_positions(one_stray, ["T1 closed", "F3 suspected"])
-    expect_customers(one_stray, [
-      "ann: 225 min (225 min in 5), still out in 5",
-      "bea: 236 min (236 min in 3), still out in 3",
-      "cat, cyd: 240 min (240 min in 1), still out in 1",
-    ])
-
-    two_strays = by_noon("{reports}, 08:20 call abe", networks.ring)
-    expect_positions(two_strays, ["B1 suspected", "T1 closed"])
-    expect_customers(two_strays, [
-      "ann: 240 min (235 min in 1, 5 min in 5), still out in 1",
-      "abe: 240 min (240 min in 1), still out in 1",
-      "bea: 240 min (224 min in 1, 16 min in 3), still out in 1",
-      "bob, cat, cyd: 240 min (240 min in 1), still out in 1",
-    ])
-  })
-}
-
-// Opening F2 takes cat out of the incident that she began.
-const after_a_split =
-  "08:40 call bea, 08:45 open F2, 08:50 call amy, 08:51 call ann, 09:00 close B1"
-
-test "a blame doesn't count from a call that another feeder supplied" with scenarios {
-  reports = "08:00 call cat, 08:30 close S1, 08:31 open T1, {after_a_split}"
-  with_tool(() => {
-    unblamed = by_noon(reports, networks.two_supplies)
-    expect not unblamed.contains("B1 blamed") and unblamed.starts_with("As of 12:00:00Z: 4 out")
-    expect_lines(unblamed, ["F1 suspected", "line 8 found B1 already closed"])
-    expect_customers(unblamed, [
-      "amy: 190 min (190 min in 6), still out in 6",
-      "ann: 189 min (189 min in 7), still out in 7",
-      "bea: 240 min (240 min in 1), still out in 1",
-      "cat: 240 min (45 min in 1, 195 min in 5), still out in 5",
-    ])
-
-    blamed = by_noon("{reports}, 08:52 call abe", networks.two_supplies)
-    expect blamed.starts_with("As of 12:00:00Z: 2 out")
-    expect_lines(blamed, ["08:52:00Z B1 blamed for amy, ann, abe", "F1 suspected"])
-    expect_customers(blamed, [
-      "amy: 10 min (10 min in 6)",
-      "ann: 10 min (9 min in 6, 1 min in 7)",
-      "abe, al: 10 min (10 min in 6)",
-      "bea: 240 min (240 min in 1), still out in 1",
-      "cat: 240 min (45 min in 1, 195 min in 5), still out in 5",
-    ])
-  })
-}
-
-test "a blame counts from a call that its device supplied, even after a split" with scenarios {
-  reports = "08:00 call cat, 07:50 close S1, 07:51 open T1, {after_a_split}"
-  with_tool(() => {
-    output = by_noon(reports, networks.two_supplies)
-    expect output.starts_with("As of 12:00:00Z: 1 out")
-    expect_lines(output, ["08:51:00Z B1 blamed for bea, amy, ann"])
-    expect_customers(output, [
-      "amy: 60 min (59 min in 1, 1 min in 6)",
-      "ann, abe, al, bea: 60 min (60 min in 1)",
-      "cat: 240 min (45 min in 1, 195 min in 5), still out in 5",
-    ])
-  })
-}
-
-test "a suspect that was fed around is presumed open, until a crew reports on it" with scenarios {
-  reports = "{calls_behind_s1}, 08:06 call bob, 08:30 close T1, 09:00 close B1, 09:05 open T1"
-  with_tool(() => {
-    presumed = by_noon(reports)
-    expect presumed.starts_with("As of 12:00:00Z: 4 out")
-    expect_positions(presumed, ["S1 presumed open"])
-    expect_customers(presumed, [
-      "bea: 205 min (28 min in 1, 2 min in 3, 175 min in 7), still out in 7",
-      "bob, cat, cyd: 205 min (30 min in 1, 175 min in 7), still out in 7",
-    ])
-
-    // Only the position changes, and not an incident, an outcome or a minute.
-    for report in ["open", "failed"] {
-      expect by_noon("{reports}, 09:10 {report} S1")
-        == presumed.replace("S1 presumed open", "S1 open") + "  line 8 changed nothing\n"
-    }
-
-    closed = by_noon("{reports}, 09:10 close S1")
-    expect closed.starts_with("As of 12:00:00Z: 0 out")
-    expect_positions(closed, [])
-    expect_customers(closed, [
-      "bea: 35 min (28 min in 1, 2 min in 3, 5 min in 7)",
-      "bob, cat, cyd: 35 min (30 min in 1, 5 min in 7)",
-    ])
-  })
-}
-
-test "a device is listed as presumed open even if it's normally open" with scenarios {
-  reports = "07:00 close T1, 07:01 open S1, {calls_behind_s1}, 08:06 call bob, 08:30 close S1"
-  with_tool(() => {
-    output = by_noon(reports)
-    expect output.starts_with("As of 12:00:00Z: 0 out") and output.contains("T1 blamed")
-    expect_positions(output, ["T1 presumed open"])
-    expect_customers(output, [
-      "bea: 30 min (28 min in 3, 2 min in 5)",
-      "bob, cat, cyd: 30 min (30 min in 3)",
-    ])
-    expect_positions(by_noon("{reports}, 09:00 open T1"), [])
   })
 }
 
@@ -382,38 +203,5 @@ test "a customer's name that begins with # isn't taken for a comment" with scena
     expect_customers(by_noon("08:00 open F1", network), [
       "ann, flat#12, abe: 240 min (240 min in 1), still out in 1",
     ])
-  })
-}
-
-test "of two suspects that a tie joins, the older goes on, whichever end is first" with scenarios {
-  reports = "08:00 call ann, 08:01 call abe, 08:10 call eve, 08:11 call eli, 08:20 close T1"
-  with_tool(() => {
-    output = by_noon(reports, networks.tied_fuses)
-    expect output == by_noon(reports, networks.tied_fuses.replace("elm ash", "ash elm"))
-    expect_positions(output, ["F1 suspected", "F2 presumed open", "T1 closed"])
-    expect_lines(output, [
-      "Incident 1: F1 suspected, 4 out, 920 min",
-      "Incident 3: F2 suspected, merged into 1, 20 min",
-    ])
-  })
-}
-
-test "of two open devices that a tie joins, the older goes on, or else the first reported"
-    with scenarios {
-  network = networks.example_town.utf8_lossy().replace("T1 c d", each("T1 c d", "T1 d c"))
-  with_tool(() => {
-    expect_lines(by_noon("08:00 open B2, 08:10 open S2, 08:20 close T1", network), [
-      "Incident 1: B2 open, 4 out, 920 min",
-      "Incident 2: S2 open, merged into 1, 20 min",
-    ])
-    expect_lines(by_noon("08:10 open S2, 08:00 open B2, 08:20 close T1", network), [
-      "Incident 2: B2 open, 4 out, 920 min",
-      "Incident 1: S2 open, merged into 2, 20 min",
-    ])
-
-    for (first, next) in [("B2", "S2"), ("S2", "B2")] {
-      reports = "08:00 open {first}, 08:00 open {next}, 08:20 close T1"
-      expect_lines(by_noon(reports, network), ["Incident 1: {first} open, 4 out, 920 min"])
-    }
   })
 }
