@@ -1,4 +1,4 @@
-// Which calls count against a device, when crews close or switch things between them.
+// Which calls count against a device, and when they get it blamed.
 import server/scenarios
 import ./helpers { by_noon, expect_customers, expect_lines, expect_positions }
 import ./main { with_tool }
@@ -140,6 +140,51 @@ test "a blame counts from a call that its device supplied, even after a split" w
       "amy: 60 min (59 min in 1, 1 min in 6)",
       "ann, abe, al, bea: 60 min (60 min in 1)",
       "cat: 240 min (45 min in 1, 195 min in 5), still out in 5",
+    ])
+  })
+}
+
+// B1 supplied bea at 08:00, so it would be blamed if she were taken for the first caller.
+test "a guess's first caller is the one who began it, and not one who's left in it" with scenarios {
+  reports = "08:00 call cat, 08:30 close S1, 08:31 open T1, 08:32 close T2, 08:33 open S2, "
+    + "08:40 call bea, 08:45 open F2, 08:50 call amy, 08:51 call ann"
+  with_tool(() => {
+    output = by_noon(reports, networks.crossed_supplies)
+    expect not output.contains("B1 blamed")
+    expect_lines(output, ["08:40:00Z F1 blamed for cat, bea", "F1 suspected"])
+    expect_customers(output, [
+      "amy: 190 min (190 min in 8), still out in 8",
+      "ann: 189 min (189 min in 9), still out in 9",
+      "bea: 207 min (207 min in 1), still out in 1",
+      "cat: 240 min (45 min in 1, 195 min in 7), still out in 7",
+    ])
+  })
+}
+
+test "a fuse is blamed for callers of whom one is behind a loop" with scenarios {
+  with_tool(() => {
+    output = by_noon("07:00 close S2, 08:00 call bea, 08:02 call cat", networks.parallel_switches)
+    expect_lines(output, ["08:02:00Z F1 blamed for bea, cat", "line 1 made a loop"])
+    expect_customers(output, ["bea, cat: 240 min (240 min in 2), still out in 2"])
+  })
+}
+
+test "one caller after each switch gets no blame, but a failure explains them all" with scenarios {
+  calls = "08:00 call ann, 08:01 call bea, 08:02 call cat, 08:03 call dan"
+  with_tool(() => {
+    alone = by_noon(calls, networks.sparse_line)
+    expect not alone.contains("blamed") and alone.count(": service to ") == 4
+    expect_customers(alone, [
+      "ann: 240 min (240 min in 1), still out in 1",
+      "bea: 239 min (239 min in 2), still out in 2",
+      "cat: 238 min (238 min in 3), still out in 3",
+      "dan: 237 min (237 min in 4), still out in 4",
+    ])
+    expect_customers(by_noon("{calls}, 08:30 failed B1, 09:00 close B1", networks.sparse_line), [
+      "ann: 60 min (60 min in 1)",
+      "bea: 60 min (31 min in 1, 29 min in 2)",
+      "cat: 60 min (32 min in 1, 28 min in 3)",
+      "dan: 60 min (33 min in 1, 27 min in 4)",
     ])
   })
 }

@@ -156,3 +156,29 @@ test "a failure is just an open if its device is open, suspected or in a loop" w
     expect by_noon("{before}, 08:30 failed S1") == by_noon("{before}, 08:30 open S1")
   })
 }
+
+test "a failure explains a caller who was moved only if its time is earlier" with scenarios {
+  transfer = "08:00 call cat, 08:20 open S2, 08:25 close T1"
+  with_tool(() => {
+    expect_customers(by_noon("{transfer}, 08:30 failed B1, 09:00 close B1"), [
+      "ann, abe, bea, bob: 30 min (30 min in 4)",
+      "cat: 240 min (240 min in 1), still out in 1",
+      "cyd: 5 min (5 min in 2)",
+    ])
+    expect_customers(by_noon("{transfer}, 08:19 failed B1, 09:00 close B1"), [
+      "ann, abe, bea, bob: 60 min (60 min in 1)",
+      "cat, cyd: 25 min (20 min in 1, 5 min in 2)",
+    ])
+  })
+}
+
+test "a newer call can make a failure pass over an older one" with scenarios {
+  reports = "08:00 call ann, 10:00 failed B1, 10:10 close B1"
+  with_tool(() => {
+    expect_customers(by_noon(reports), ["ann, abe, bea, bob, cat, cyd: 130 min (130 min in 1)"])
+    expect_customers(by_noon("{reports}, 09:30 call bea"), [
+      "ann: 240 min (240 min in 1), still out in 1",
+      "abe, bea, bob, cat, cyd: 40 min (40 min in 4)",
+    ])
+  })
+}

@@ -75,6 +75,45 @@ pub const two_supplies = """
   customers c cat
   """
 
+// cat is fed from south and bea from B1, and each can be moved to the other's supply.
+pub const crossed_supplies = """
+  substation north
+  substation south
+  breaker B1 north a
+  switch S1 a m open
+  switch T1 south m
+  fuse F1 m k
+  fuse F2 k c
+  switch S2 a b
+  switch T2 k b open
+  customers a amy ann abe
+  customers b bea
+  customers c cat
+  """
+
+// Closing S2 makes a loop behind F1.
+pub const parallel_switches = """
+  substation north
+  fuse F1 north a
+  fuse F2 a b
+  switch S1 a c
+  switch S2 a c open
+  customers b bea
+  customers c cat
+  """
+
+pub const sparse_line = """
+  substation north
+  breaker B1 north a
+  switch S1 a b
+  switch S2 b c
+  switch S3 c d
+  customers a ann
+  customers b bea
+  customers c cat
+  customers d dan
+  """
+
 pub const tied_fuses = """
   substation north
   fuse F1 north ash

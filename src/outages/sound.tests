@@ -1,7 +1,8 @@
 // What a crew's report that a device is sound undoes.
 import server/scenarios
-import ./helpers { by_noon, expect_customers, expect_lines, printed_at }
+import ./helpers { by_noon, expect_customers, expect_lines, expect_positions, printed_at }
 import ./main { with_tool }
+import ./networks
 
 test "a breaker that's found sound loses its blame, and lit houses their minutes" with scenarios {
   reports = "08:00 call cat, 08:02 call cyd, 08:04 call ann, 08:06 call abe, 08:30 failed F1, "
@@ -100,5 +101,24 @@ test "finding an open device failed or sound changes nothing" with scenarios {
   with_tool(() => {
     expect by_noon("08:00 open F1, 08:10 failed F1, 08:20 sound F1, 08:30 sound T1, 09:00 close F1")
       .ends_with(ending)
+  })
+}
+
+test "a tie from behind a fuse that's later found sound feeds around a suspect" with scenarios {
+  reports = "08:00 call ann, 08:01 call abe, 08:10 call eve, 08:11 call eli, 08:20 close T1, "
+    + "09:00 sound F2"
+  with_tool(() => {
+    output = by_noon(reports, networks.tied_fuses)
+    expect not output.contains("F2 blamed") and output.ends_with("\nFound sound\n  09:00:00Z F2\n")
+    expect_positions(output, ["F1 presumed open", "T1 closed"])
+    expect_lines(output, [
+      "Incident 3: service to eve, 1 out, 230 min",
+      "Incident 4: service to eli, 1 out, 229 min",
+    ])
+    expect_customers(output, [
+      "ann, abe: 20 min (20 min in 1)",
+      "eve: 230 min (230 min in 3), still out in 3",
+      "eli: 229 min (229 min in 4), still out in 4",
+    ])
   })
 }

@@ -77,3 +77,13 @@ test "of two open devices that a tie joins, the older goes on, or else the first
     }
   })
 }
+
+test "when a tie joins two dark areas, one that was split off began at the split" with scenarios {
+  with_tool(() => {
+    expect_lines(by_noon("08:00 open B1, 08:05 open B2, 08:10 open S2, 08:20 close T1"), [
+      "Incident 1: B1 open, 4 out, 980 min",
+      "Incident 2: B2 open, 4 out, 910 min",
+      "Incident 3: S2 open, merged into 2, 20 min",
+    ])
+  })
+}
