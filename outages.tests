@@ -1,10 +1,10 @@
 import ./network { Plan, PlannedCustomer }
-import ./src/town { device, town }
+import ./src/town { device, two_tie_town }
 
 fn minute(n: Int) -> Moment { Moment.from_seconds(n * 60) }
 fn id(n: Int) -> IncidentId { IncidentId(n) }
 
-fn replay(events: [(Int, Event)]) -> Summary { replay_in(Tracker(town()), events) }
+fn replay(events: [(Int, Event)]) -> Summary { replay_in(Tracker(two_tie_town()), events) }
 
 // Reports events at the given minutes, and returns how things stand at minute 100.
 fn replay_in(take tracker: Tracker, events: [(Int, Event)]) -> Summary {
@@ -243,7 +243,7 @@ test "calls that all came before a device was closed aren't held against it by a
 }
 
 test "a backdate of less than a second is kept" {
-  var tracker = Tracker(town())
+  var tracker = Tracker(two_tie_town())
   _ = tracker.report(minute(0) + 900ms, :call("ash1"))
   _ = tracker.report(minute(0) + 1100ms, :call("ash2"))
   summary = tracker.summary(minute(1))

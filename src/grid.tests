@@ -1,7 +1,7 @@
 import random
 import ./model { supplied_through }
 import ./storms { random_plan }
-import ./town { town }
+import ./town { two_tie_town }
 
 // These tests don't look at the log, so the time doesn't matter.
 const now = Stamp { at: Moment.epoch(), report: 1 }
@@ -30,7 +30,7 @@ fn Grid.path_from(self, fuse: Str) -> Text {
 }
 
 test "opening a device cuts off all behind it, as far as the next open one" {
-  network = town()
+  network = two_tie_town()
   var grid = Grid(network)
   expect grid.cut("S2") == "c cedar"
   expect grid.cut("B1") == "a ash b beech"
@@ -39,7 +39,7 @@ test "opening a device cuts off all behind it, as far as the next open one" {
 }
 
 test "a tie feeds a dark area from its other end" {
-  network = town()
+  network = two_tie_town()
   var grid = Grid(network)
   expect grid.cut("S1") == "b beech c cedar"
   expect grid.path_from("F2") == "F2 S1 B1"
@@ -48,7 +48,7 @@ test "a tie feeds a dark area from its other end" {
 }
 
 test "opening a loop cuts nobody off" {
-  network = town()
+  network = two_tie_town()
   var grid = Grid(network)
   expect grid.join("T1") == "a loop"
   expect grid.cut("S1") == ""
@@ -57,7 +57,7 @@ test "opening a loop cuts nobody off" {
 }
 
 test "a loop has just the devices that power could go around" {
-  network = town()
+  network = two_tie_town()
   var grid = Grid(network)
   expect grid.loops().is_empty()
   for tie in ["T1", "T2"] { _ = grid.join(tie) }
@@ -65,7 +65,7 @@ test "a loop has just the devices that power could go around" {
 }
 
 test "of two dark areas that a tie joins, the one upstream keeps its feed" {
-  network = town()
+  network = two_tie_town()
   var grid = Grid(network)
   for name in ["B1", "S1", "S2"] { _ = grid.cut(name) }
   expect grid.join("T2") == "c cedar from a"
@@ -73,7 +73,7 @@ test "of two dark areas that a tie joins, the one upstream keeps its feed" {
 }
 
 test "of two suspects that a tie joins, the one with a substation behind it keeps the blame" {
-  network = town()
+  network = two_tie_town()
   var grid = Grid(network)
   _ = grid.cut("S2")
   _ = grid.join("T1")

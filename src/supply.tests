@@ -1,6 +1,6 @@
 import random
 import ../network { Plan }
-import ./town { device, town }
+import ./town { device, two_tie_town }
 
 fn stamp(n: Int) -> Stamp { Stamp { at: Moment.from_seconds(n), report: n } }
 
@@ -17,7 +17,7 @@ fn dependents_of(network: Network, name: Str, moved: [Str]) -> SectionTimes {
 
 // Lists the sections that `name` supplied at each time.
 fn supplied(name: Str, moved: [Str]) -> List<Text> {
-  network = town()
+  network = two_tie_town()
   dependents = dependents_of(network, name, moved)
   List.filled_by(moved.size + 1, time => {
     sections = dependents.keys().filter(section => dependents[section].has(stamp(time)))
@@ -73,7 +73,7 @@ test "switching away from a device's supply doesn't cut its time into periods" (
 
 // A failure can explain a call of any age, so a whole storm's work may lie in between.
 test "switching beside a section's own route doesn't cut its time into periods" {
-  network = town()
+  network = two_tie_town()
   dependents = dependents_of(network, each("B1", "F3"), ["F1", "F2", "F1", "F2"])
   cedar = network.customers[network.find_customer("cedar1") else panic("no cedar1")].section
   expect dependents[cedar].periods == [Period { from: stamp(0), until: stamp(5) }]
