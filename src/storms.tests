@@ -378,19 +378,26 @@ fn check_storm(storm: Storm) -> Summary {
   summary
 }
 
-test "a storm agrees with the model" (seed: u64) {
-  _ = check_storm(any_storm(seed, each(false, true)))
-}
-
-test "the same storms every time, which between them do everything" {
-  set_time_limit(120s)
+// Checks the same 300 storms on every run, and returns all that happened in them, so that a test
+// can tell that they reached the rules that it's about.
+fn check_fixed_storms(storm_for: fn(u64) -> Storm) -> (List<Change>, List<board.Outcome>) {
   var changes = List<Change>(), outcomes = List<board.Outcome>()
   for seed in 0..300 {
-    summary = check_storm(random_storm(u64(seed), has_findings: false))
+    summary = check_storm(storm_for(u64(seed)))
     for _, each in summary.incidents { changes.append(each.history.map(entry => entry.change)) }
     outcomes.append(summary.outcomes.values())
   }
 
+  (changes, outcomes)
+}
+
+test "a storm agrees with the model" (seed: u64) {
+  _ = check_storm(any_storm(seed, each(false, true)))
+}
+
+test "fixed storms agree with the model, and between them blame, split and merge" {
+  set_time_limit(120s)
+  (changes, outcomes) = check_fixed_storms(seed => random_storm(seed, has_findings: false))
   expect changes.count(change => change is :blamed(_, _)) > 300
   expect changes.count(change => change is :split_off(_, _)) > 100
   expect changes.count(change => change is :absorbed(_)) > 300
@@ -398,21 +405,15 @@ test "the same storms every time, which between them do everything" {
   expect outcomes.count(outcome => outcome is :opened_loop) > 100
 }
 
-test "the same storms with findings every time" {
+test "fixed storms with findings agree with the model" {
   set_time_limit(120s)
-  var changes = List<Change>(), outcomes = List<board.Outcome>()
-  for seed in 0..300 {
-    summary = check_storm(random_storm(u64(seed), has_findings: true))
-    for _, each in summary.incidents { changes.append(each.history.map(entry => entry.change)) }
-    outcomes.append(summary.outcomes.values())
-  }
-
+  (changes, outcomes) = check_fixed_storms(seed => random_storm(seed, has_findings: true))
   expect changes.count(change => change is :found_failed(_)) > 200
   expect changes.count(change => change is :blamed(_, _)) > 100
   expect outcomes.count(outcome => outcome is :cleared) > 500
 }
 
-test "the same storms with calls about the neighbors every time" {
+test "fixed storms agree with the model when calls about the neighbors change the minutes" {
   set_time_limit(120s)
   var changed = 0
   for seed in 0..300 {
@@ -429,22 +430,16 @@ test "a storm of transfers agrees with the model" (seed: u64) {
   _ = check_storm(if each(false, true) { with_neighbors(storm, seed) } else { storm })
 }
 
-test "the same storms of transfers every time" {
+test "fixed storms of transfers agree with the model" {
   set_time_limit(120s)
-  var changes = List<Change>(), outcomes = List<board.Outcome>()
-  for seed in 0..300 {
-    summary = check_storm(storm_of_transfers(u64(seed)))
-    for _, each in summary.incidents { changes.append(each.history.map(entry => entry.change)) }
-    outcomes.append(summary.outcomes.values())
-  }
-
+  (changes, outcomes) = check_fixed_storms(storm_of_transfers)
   expect changes.count(change => change is :blamed(_, _)) > 300
   expect outcomes.count(outcome => outcome is :opened_loop) > 300
 }
 
-test "the same storms that split a first caller off every time" {
+test "fixed storms that split a first caller off agree with the model" {
   set_time_limit(120s)
-  for seed in 0..300 { _ = check_storm(storm_with_a_split(u64(seed))) }
+  _ = check_fixed_storms(storm_with_a_split)
 }
 
 fn with_plain_calls(storm: Storm) -> Storm {
