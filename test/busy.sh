@@ -2,24 +2,16 @@
 # Replays a busy hour at a substation whose 10 feeders and 50,000 customers share a main breaker.
 # That takes under a second, and the limit is loose enough for a slow machine.
 set -eu
+. test/support/feeder.sh
 work=$(mktemp -d)
 trap 'rm -rf "$work"' EXIT
 cd "$work"
 
-awk 'BEGIN {
-  print "substation north"
-  print "breaker M north bus"
-  for (f = 0; f < 10; f++) {
-    print "breaker B" f, "bus", "t" f ".0"
-    for (l = 0; l < 500; l++) {
-      if (l) print "switch S" f "." l, "t" f "." (l - 1), "t" f "." l
-      print "fuse F" f "." l, "t" f "." l, "l" f "." l
-      line = "customers l" f "." l
-      for (c = 0; c < 10; c++) line = line " c" f "." l "." c
-      print line
-    }
-  }
-}' > network
+{
+  echo "substation north"
+  echo "breaker M north bus"
+  for f in $(seq 0 9); do feeder "$f" bus 500 10; done
+} > network
 
 # On each feeder, crews open 100 fuses at 08:20 and close them at 08:30. Ten others blew at 08:00,
 # and each is blamed when its second customer calls at 08:50.

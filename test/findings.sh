@@ -2,23 +2,15 @@
 # Replays a storm with 10,000 findings on 10 feeders, each with 500 laterals of 10 customers, and
 # checks the total. That takes a few seconds, and the limit is loose enough for a slow machine.
 set -eu
+. test/support/feeder.sh
 work=$(mktemp -d)
 trap 'rm -rf "$work"' EXIT
 cd "$work"
 
-awk 'BEGIN {
-  print "substation north"
-  for (f = 0; f < 10; f++) {
-    print "breaker B" f, "north", "t" f ".0"
-    for (l = 0; l < 500; l++) {
-      if (l) print "switch S" f "." l, "t" f "." (l - 1), "t" f "." l
-      print "fuse F" f "." l, "t" f "." l, "l" f "." l
-      line = "customers l" f "." l
-      for (c = 0; c < 10; c++) line = line " c" f "." l "." c
-      print line
-    }
-  }
-}' > network
+{
+  echo "substation north"
+  for f in $(seq 0 9); do feeder "$f" north 500 10; done
+} > network
 
 # Every fuse blows at 08:00, and one of its customers calls. Crews find them one by one from 10:00,
 # and replace them at 11:00. The calls would get the switches and breakers blamed, but all are found

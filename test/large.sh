@@ -2,24 +2,16 @@
 # Replays a storm across a large utility, with its reports in reverse order, and checks the total.
 # There are 500 feeders, each with 50 laterals of 20 customers: half a million in all.
 set -eu
+. test/support/feeder.sh
 work=$(mktemp -d)
 trap 'rm -rf "$work"' EXIT
 cd "$work"
 
-awk 'BEGIN {
-  for (f = 0; f < 500; f++) {
-    print "substation s" f
-    print "breaker B" f, "s" f, "t" f ".0"
-    if (f % 2) print "switch T" f, "t" f ".49", "t" (f - 1) ".49", "open"
-    for (l = 0; l < 50; l++) {
-      if (l) print "switch S" f "." l, "t" f "." (l - 1), "t" f "." l
-      print "fuse F" f "." l, "t" f "." l, "l" f "." l
-      line = "customers l" f "." l
-      for (c = 0; c < 20; c++) line = line " c" f "." l "." c
-      print line
-    }
-  }
-}' > network
+for f in $(seq 0 499); do
+  echo "substation s$f"
+  feeder "$f" "s$f" 50 20
+  if [ $((f % 2)) = 1 ]; then echo "switch T$f t$f.49 t$((f - 1)).49 open"; fi
+done > network
 
 # Each even feeder trips at 08:00, and 200 of its customers call. Its far half is moved to the next
 # feeder at 09:00, and the rest is restored at 10:00. Each odd one loses every fuse until 08:30.

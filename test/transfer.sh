@@ -3,24 +3,18 @@
 # later call has the breaker weighed and passed over. That takes a few seconds, and the limit is
 # loose enough for a slow machine.
 set -eu
+. test/support/feeder.sh
 work=$(mktemp -d)
 trap 'rm -rf "$work"' EXIT
 cd "$work"
 
-awk 'BEGIN {
-  print "substation north"
-  for (f = 0; f < 2; f++) {
-    print "breaker B" f, "north", "t" f ".0"
-    print "switch T" f, "t" f ".499", "t" f ".0", "open"
-    for (l = 0; l < 500; l++) {
-      if (l) print "switch S" f "." l, "t" f "." (l - 1), "t" f "." l
-      print "fuse F" f "." l, "t" f "." l, "l" f "." l
-      line = "customers l" f "." l
-      for (c = 0; c < 10; c++) line = line " c" f "." l "." c
-      print line
-    }
-  }
-}' > network
+{
+  echo "substation north"
+  for f in 0 1; do
+    feeder "$f" north 500 10
+    echo "switch T$f t$f.499 t$f.0 open"
+  done
+} > network
 
 # Every fuse but the first blows, and all the switches are found sound. The first switch was still
 # the sole supply of every caller, so the calls say nothing against the breaker.
