@@ -36,7 +36,7 @@ pub type Outcome = board.Outcome
 pub type Event =
   | call(customer: Text)       // The customer says that their lights are out.
   | neighbors(customer: Text)  // They call, and say that their neighbors are out too.
-  | repair(customer: Text)     // A crew has mended the customer's own service, or found it sound.
+  | repair(customer: Text)     // A crew has mended the customer's own service, or found no fault.
   | open(device: Text)         // A crew has opened the device.
   | close(device: Text)        // A crew has closed or replaced the device.
   | failed(device: Text)       // A crew has found the device blown or tripped.
@@ -150,7 +150,7 @@ pub fn Tracker.summary(self, as_of: Moment) -> Summary {
     invariant if done > 0 { board.now == reports[done - 1].stamp }
 
     // This is what lets the board's claims reach the summary.
-    invariant board.is_sound() and identical(board.grid.network, @network)
+    invariant board.is_consistent() and identical(board.grid.network, @network)
 
     // A device found sound is never a suspect during the time that the finding covers.
     invariant every device: DeviceId {

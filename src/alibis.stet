@@ -5,7 +5,7 @@ import ../network { DeviceId, Network }
 import ./stamp { Stamp }
 
 // A crew's report on a device.
-data Visit { stamp: Stamp, is_sound: Bool }
+data Visit { stamp: Stamp, was_found_sound: Bool }
 
 pub type Alibis { visits: SideTable<DeviceId, List<Visit>> }
   claim every visits in @visits.items { is_in_order(visits) }
@@ -26,7 +26,7 @@ pub fn Alibis.new(network: Network, reports: [Report]) -> Alibis {
 
     match action {
       :open(device) | :close(device) | :failed(device) | :sound(device) =>
-        visits[device].push(Visit { stamp, is_sound: action is :sound(_) })
+        visits[device].push(Visit { stamp, was_found_sound: action is :sound(_) })
       :call(_, _) | :repair(_) => {}
     }
   }
@@ -47,7 +47,8 @@ pub fn Alibis.covers(self, device: DeviceId, time: Stamp) -> Bool {
   claim result == @has(device, time)
 
   visits = @visits[device]
-  visits.get(visits.partition_point(visit => visit.stamp < time)) is some(next) and next.is_sound
+  visits.get(visits.partition_point(visit => visit.stamp < time)) is some(next)
+    and next.was_found_sound
 }
 
 // The device is found sound at or after `time`, with no open, failed or close of it in between.
@@ -68,9 +69,9 @@ pub spec fn Alibis.has(self, device: DeviceId, time: Stamp) -> Bool {
 
   visits = visits_to(@visits.items, device)
   any finding in visits {
-    finding.is_sound
-      and time <= finding.stamp
-      and every visit in visits { visit.is_sound or not (time <= visit.stamp < finding.stamp) }
+    finding.was_found_sound and time <= finding.stamp and every visit in visits {
+      visit.was_found_sound or not (time <= visit.stamp < finding.stamp)
+    }
   }
 }
 
@@ -95,7 +96,11 @@ spec fn are_visits(visits: [Visit], reports: [Report], device: DeviceId) -> Bool
 
 spec fn tells_of(report: Report, device: DeviceId, visit: Visit) -> Bool {
   report.stamp == visit.stamp
-    and if visit.is_sound { report.action == :sound(device) } else { switches(report, device) }
+    and if visit.was_found_sound {
+      report.action == :sound(device)
+    } else {
+      switches(report, device)
+    }
 }
 
 proof fn visits_say_what_is_covered(

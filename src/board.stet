@@ -10,7 +10,7 @@ import ./grid { Area, Grid, dark_means_no_power, path_is_in_order }
 import ./incident { Cause, Change, Entry, Incident }
 import ./inference {
   Call, Guess, Suspect, Verdict, are_apart, can_be_acted_on, hangs_on, has_its_own_callers,
-  is_justified, is_suspect_for, is_under, place_of,
+  is_justified, is_suspect_for, lies_behind, place_of,
 }
 import ./ledger { Account, IncidentId, Span, is_charged }
 import ../network { CustomerId, DeviceId, Network, SectionId, has_no_repeats }
@@ -68,13 +68,13 @@ pub type Board {
       @grid.log.was_closed(device, time) == not @grid.positions[device].is_open()
     }
   }
-  // A board starts out sound, and every report leaves it so.
+  // A board starts out consistent, and every report leaves it so.
   claim every pub method {
-    if (old self).is_sound() { @is_sound() }
+    if (old self).is_consistent() { @is_consistent() }
   }
 
 pub fn Board.new(network: Network, policy: Policy, take alibis: Alibis, start: Moment) -> Board {
-  claim result.is_sound() and identical(result.grid.network, network)
+  claim result.is_consistent() and identical(result.grid.network, network)
 
   Board {
     grid: Grid(network),
@@ -91,7 +91,7 @@ pub fn Board.new(network: Network, policy: Policy, take alibis: Alibis, start: M
 
 pub fn Board.apply(edit self, stamp: Stamp, action: Action) -> Outcome {
   require @now < stamp
-  proved require @is_sound()
+  proved require @is_consistent()
 
   // The report takes effect.
   claim match action {
@@ -114,11 +114,11 @@ pub fn Board.apply(edit self, stamp: Stamp, action: Action) -> Outcome {
   // finding that clears it.
   claim every device: DeviceId {
     if @grid.network.has_device(device) {
-      @grid.last_closed[device]
+      @grid.last_seen_working[device]
         == if action == :close(device) or (action == :sound(device) and result is :cleared) {
           stamp
         } else {
-          old @grid.last_closed[device]
+          old @grid.last_seen_working[device]
         }
     }
   }
@@ -152,8 +152,8 @@ pub fn Board.apply(edit self, stamp: Stamp, action: Action) -> Outcome {
     :repair(customer) => @repair(customer)
     :open(device) => @open(device)
     :close(device) => @close(device)
-    :failed(device) => @find_failed(device)
-    :sound(device) => @find_sound(device)
+    :failed(device) => @apply_failed(device)
+    :sound(device) => @apply_sound(device)
   }
 }
 
@@ -173,9 +173,9 @@ pub fn Board.count_up_to(edit self, end: Moment) {
 }
 
 fn Board.call(edit self, customer: CustomerId, kind: CallKind) -> Outcome {
-  proved require @is_sound()
+  proved require @is_consistent()
 
-  claim @is_sound() and keeps_the_past(old self, self)
+  claim @is_consistent() and keeps_the_past(old self, self)
   claim @has_taken_call(old self, customer, kind, result)
   claim @heeds_alibis(old self) and @grid.has_opened_only(old @grid, none)
 
@@ -243,17 +243,17 @@ fn Board.is_recent_guess(self, id: IncidentId) -> Bool {
 fn Board.recent_guesses(self, feeder: Area) -> List<Guess> {
   proved require @grid.is_feeder(feeder)
 
-  claim @are_sound(result, feeder)
+  claim @are_well_formed(result, feeder)
 
   var guesses = List<Guess>()
   for done, section in feeder {
     // Each suspect is met once, at its edge, so nobody's call is in two guesses.
-    invariant @are_sound(guesses, feeder)
+    invariant @are_well_formed(guesses, feeder)
     invariant every guess in guesses { feeder[..done].has(@edge_of(guess.suspect)) }
 
     prove not feeder[..done].has(section) and not @grid.is_dark(section)
     for at, customer in @grid.network.sections[section].customers {
-      invariant @are_sound(guesses, feeder)
+      invariant @are_well_formed(guesses, feeder)
       invariant every guess in guesses {
         feeder[..done].has(@edge_of(guess.suspect))
           or (guess.suspect is :service(seen)
@@ -266,7 +266,7 @@ fn Board.recent_guesses(self, feeder: Area) -> List<Guess> {
     }
 
     for at, device in @grid.network.sections[section].devices {
-      invariant @are_sound(guesses, feeder)
+      invariant @are_well_formed(guesses, feeder)
       invariant every guess in guesses {
         feeder[..done].has(@edge_of(guess.suspect))
           or (@edge_of(guess.suspect) == section
@@ -318,9 +318,9 @@ fn Board.first_caller(self, guess: IncidentId) -> CustomerId {
 
 // Moves the oldest guess upstream to the verdict's device, and merges the others into it.
 fn Board.blame(edit self, verdict: Verdict) {
-  proved require @is_sound() and @may_blame(verdict)
+  proved require @is_consistent() and @may_blame(verdict)
 
-  claim @is_sound() and keeps_the_past(old self, self)
+  claim @is_consistent() and keeps_the_past(old self, self)
   claim keeps_the_calls(old self, self) and @grid.has_opened_only(old @grid, none)
 
   claim every device: DeviceId {
@@ -344,7 +344,7 @@ fn Board.blame(edit self, verdict: Verdict) {
   spec top = @grid.fed_by(verdict.device)
   id = verdict.guesses[0].incident
   for guess in verdict.guesses {
-    invariant @is_sound_outside(before.grid, top) and @grid.has_opened_only(before.grid, none)
+    invariant @is_consistent_outside(before.grid, top) and @grid.has_opened_only(before.grid, none)
     invariant every customer: CustomerId {
       if before.has_own_incident(customer) {
         @has_own_incident(customer) or before.grid.is_in_area(@section_of(customer), top)
@@ -393,9 +393,9 @@ fn Board.blame(edit self, verdict: Verdict) {
 
 // A device that explains some calls had failed by the first, so all it has supplied since were out.
 fn Board.backdate_all(edit self, supplied: SectionTimes, incident: IncidentId) {
-  proved require @is_sound()
+  proved require @is_consistent()
 
-  claim @is_sound() and keeps_the_past(old self, self) and keeps_the_calls(old self, self)
+  claim @is_consistent() and keeps_the_past(old self, self) and keeps_the_calls(old self, self)
   claim every customer: CustomerId, moment: Moment {
     @is_backdated(
       old self,
@@ -407,7 +407,7 @@ fn Board.backdate_all(edit self, supplied: SectionTimes, incident: IncidentId) {
 
   spec before = self
   for section, times in supplied {
-    invariant @is_sound() and keeps_the_past(before, self) and keeps_the_calls(before, self)
+    invariant @is_consistent() and keeps_the_past(before, self) and keeps_the_calls(before, self)
     invariant every each: CustomerId, moment: Moment {
       place = @section_of(each)
       is_added = is_listed(supplied, place, end_of(moment)) and not _rest.has(place)
@@ -416,7 +416,7 @@ fn Board.backdate_all(edit self, supplied: SectionTimes, incident: IncidentId) {
 
     spec earlier = self
     for at, customer in @grid.network.sections[section].customers {
-      invariant @is_sound() and keeps_the_past(before, self) and keeps_the_calls(before, self)
+      invariant @is_consistent() and keeps_the_past(before, self) and keeps_the_calls(before, self)
       invariant every each: CustomerId, moment: Moment {
         is_done = @grid.network.sections[section].customers[..at].has(each)
         @is_backdated(earlier, each, moment, is_done and times.holds(end_of(moment)))
@@ -428,9 +428,9 @@ fn Board.backdate_all(edit self, supplied: SectionTimes, incident: IncidentId) {
 }
 
 fn Board.backdate(edit self, customer: CustomerId, times: Times, incident: IncidentId) {
-  proved require @is_sound()
+  proved require @is_consistent()
 
-  claim @is_sound() and keeps_the_past(old self, self) and keeps_the_calls(old self, self)
+  claim @is_consistent() and keeps_the_past(old self, self) and keeps_the_calls(old self, self)
   claim every each: CustomerId, moment: Moment {
     @is_backdated(old self, each, moment, each == customer and times.holds(end_of(moment)))
   }
@@ -449,11 +449,11 @@ fn Board.backdate(edit self, customer: CustomerId, times: Times, incident: Incid
 }
 
 fn Board.begin_service(edit self, customer: CustomerId, name: Str) -> IncidentId {
-  proved require @is_sound()
+  proved require @is_consistent()
     and @grid.network.has_customer(customer)
     and @calls[customer] is not none
 
-  claim @is_sound() and has_same_past(old self, self)
+  claim @is_consistent() and has_same_past(old self, self)
   claim @is_out(customer)
 
   id = @begin(:service(name))
@@ -464,9 +464,9 @@ fn Board.begin_service(edit self, customer: CustomerId, name: Str) -> IncidentId
 }
 
 fn Board.repair(edit self, customer: CustomerId) -> Outcome {
-  proved require @is_sound()
+  proved require @is_consistent()
 
-  claim @is_sound() and has_same_past(old self, self)
+  claim @is_consistent() and has_same_past(old self, self)
   claim not @has_own_incident(customer)
 
   id = @service_incidents[customer].take() else return :no_change
@@ -477,9 +477,9 @@ fn Board.repair(edit self, customer: CustomerId) -> Outcome {
 }
 
 fn Board.open(edit self, device: DeviceId) -> Outcome {
-  proved require @is_sound()
+  proved require @is_consistent()
 
-  claim @is_sound() and has_same_past(old self, self)
+  claim @is_consistent() and has_same_past(old self, self)
   claim @grid.has_switched(old @grid, device, :open)
   claim @grid.log.has_moved_only_at(old @grid.log, @now)
 
@@ -512,10 +512,10 @@ fn Board.open(edit self, device: DeviceId) -> Outcome {
 }
 
 // Opens a device. If that explains any guesses, the oldest goes on as its incident.
-fn Board.find_failed(edit self, device: DeviceId) -> Outcome {
-  proved require @is_sound()
+fn Board.apply_failed(edit self, device: DeviceId) -> Outcome {
+  proved require @is_consistent()
 
-  claim @is_sound() and keeps_the_past(old self, self)
+  claim @is_consistent() and keeps_the_past(old self, self)
   claim @has_taken_failure(old self, device) and @grid.has_opened_only(old @grid, device)
   claim @grid.log.has_moved_only_at(old @grid.log, @now)
 
@@ -538,7 +538,9 @@ fn Board.find_failed(edit self, device: DeviceId) -> Outcome {
   if @area_incidents[area[0]] is some(parent) { @note(parent, :split_off(id, name)) }
   @assign(area, id)
   for guess in guesses {
-    invariant @is_sound() and has_same_past(before, self) and @has_taken_failure(before, device)
+    invariant @is_consistent()
+      and has_same_past(before, self)
+      and @has_taken_failure(before, device)
 
     @withdraw(guess.suspect)
     if guess.incident != id { @merge(guess.incident, id) }
@@ -597,9 +599,9 @@ fn Board.guesses_on(self, area: Area) -> List<Guess> {
 
 // Ends a guess, whose customers go to the incident of the area that it hangs on.
 fn Board.withdraw(edit self, suspect: Suspect) {
-  proved require @is_sound()
+  proved require @is_consistent()
 
-  claim @is_sound() and has_same_past(old self, self)
+  claim @is_consistent() and has_same_past(old self, self)
   claim every each: CustomerId {
     @has_own_incident(each) == ((old self).has_own_incident(each) and suspect != :service(each))
   }
@@ -621,20 +623,20 @@ fn Board.withdraw(edit self, suspect: Suspect) {
 }
 
 // There's no blame to undo, since the device's alibi has kept it from becoming a suspect.
-fn Board.find_sound(edit self, device: DeviceId) -> Outcome {
+fn Board.apply_sound(edit self, device: DeviceId) -> Outcome {
   if @grid.positions[device].is_open() { return :no_change }
-  @grid.record_close(device, @now)
+  @grid.record_working(device, @now)
   :cleared
 }
 
 fn Board.close(edit self, device: DeviceId) -> Outcome {
-  proved require @is_sound()
+  proved require @is_consistent()
 
-  claim @is_sound() and has_same_past(old self, self)
+  claim @is_consistent() and has_same_past(old self, self)
   claim @grid.has_switched(old @grid, device, :closed)
   claim @grid.log.has_moved_only_at(old @grid.log, @now)
 
-  @grid.record_close(device, @now)
+  @grid.record_working(device, @now)
   if @grid.positions[device] is :closed { return :no_change }
   :joined(area, upstream) = @grid.close(device, @older_end(device), @now) else return :made_loop
 
@@ -738,10 +740,10 @@ fn Board.update_account(edit self, customer: CustomerId) {
   if id is none { @calls[customer] = none }
 }
 
-// On a sound board, time is being counted for everyone without power, and for nobody else but those
-// who have an incident on their own service.
+// On a consistent board, time is being counted for everyone without power, and for nobody else but
+// those who have an incident on their own service.
 pub proof fn counts_just_those_who_are_out(board: Board, customer: CustomerId) {
-  require board.is_sound(), board.grid.network.has_customer(customer)
+  require board.is_consistent(), board.grid.network.has_customer(customer)
 
   spec section = board.grid.network.customers[customer].section
   claim (board.accounts[customer].incident is not none)
@@ -754,7 +756,8 @@ pub spec fn Board.has_own_incident(self, customer: CustomerId) -> Bool {
   @grid.network.has_customer(customer) and @service_incidents[customer] is not none
 }
 
-pub spec fn Board.is_sound(self) -> Bool {
+// The incidents and the accounts agree with how the network is switched.
+pub spec fn Board.is_consistent(self) -> Bool {
   @grid.is_settled()
     and (every section: SectionId { @is_marked(section) })
     and every customer: CustomerId { @is_up_to_date(customer) }

@@ -43,14 +43,15 @@ pub type Grid {
   pub readonly positions: SideTable<DeviceId, Position>,
   pub readonly feeds: Feeds,
   pub readonly log: SwitchingLog,
-  // When a crew last reported each device closed or sound, whether or not that moved it.
-  pub readonly last_closed: SideTable<DeviceId, Stamp?>,
+  // A crew has seen a device working if it reports it closed or sound, whether or not that moves
+  // it.
+  pub readonly last_seen_working: SideTable<DeviceId, Stamp?>,
   in_loops: Loops,
 }
   // Following the feeds from any section leads to a substation, however it has been switched.
   claim @network.is_fed_by(@feeds)
   claim @positions.items.size == @network.devices.size
-  claim @last_closed.items.size == @network.devices.size
+  claim @last_seen_working.items.size == @network.devices.size
   // The log has every move: it ends with just those devices open that are open now.
   claim identical(@log.network, @network)
   claim every device: DeviceId {
@@ -66,9 +67,9 @@ pub fn Grid.new(network: Network) -> Grid {
   feeds = network.normal_feeds() catch _ { panic("Network.new has checked its feeds") }
   prove every section: SectionId { head_of(feeds, positions.items, section) is none }
 
-  last_closed = SideTable<DeviceId, Stamp?>.filled(network.devices, none)
+  last_seen_working = SideTable<DeviceId, Stamp?>.filled(network.devices, none)
   log = SwitchingLog(network)
-  var grid = Grid { network, positions, feeds, log, last_closed, in_loops: Loops(network) }
+  var grid = Grid { network, positions, feeds, log, last_seen_working, in_loops: Loops(network) }
   for spare in grid.spares() { grid.in_loops.add(Set.of(grid.loop_of(spare))) }
   grid
 }
@@ -161,10 +162,12 @@ pub fn Grid.confirm_open(edit self, device: DeviceId) {
   prove every section: SectionId { @head(section) == before.head(section) }
 }
 
-pub fn Grid.record_close(edit self, device: DeviceId, now: Stamp) { @last_closed[device] = now }
+pub fn Grid.record_working(edit self, device: DeviceId, now: Stamp) {
+  @last_seen_working[device] = now
+}
 
-pub fn Grid.was_reported_closed_since(self, device: DeviceId, since: Stamp) -> Bool {
-  @last_closed[device] is some(last) and last >= since
+pub fn Grid.was_seen_working_since(self, device: DeviceId, since: Stamp) -> Bool {
+  @last_seen_working[device] is some(last) and last >= since
 }
 
 // If it's a tie between two dark areas, `older_end` is the one whose incident began first.

@@ -147,12 +147,14 @@ fn admit(grid: Grid, device: DeviceId, witnesses: [Witness]) -> List<Witness> {
 
   claim every witness in result, call in witness.guess.calls { was_behind(grid, device, call) }
   claim every witness in result { began_behind(grid, device, witness.guess) }
-  claim every witness in result { is_after_last_close(grid, device, witness.guess.since) }
+  claim every witness in result {
+    is_after_last_seen_working(grid, device, witness.guess.since)
+  }
 
   // A crew that has switched the device since a guess began, or found it sound, has dealt with it.
   var admitted = witnesses.filter(witness => {
     not grid.log.has_moved_since(device, witness.guess.since)
-      and not grid.was_reported_closed_since(device, witness.guess.since)
+      and not grid.was_seen_working_since(device, witness.guess.since)
   })
 
   if admitted.is_empty() { return [] }
@@ -272,7 +274,7 @@ pub spec fn is_justified(grid: Grid, verdict: Verdict) -> Bool {
     and (every guess in verdict.guesses { began_behind(grid, verdict.device, guess) })
     and every call in calls {
       was_behind(grid, verdict.device, call)
-        and is_after_last_close(grid, verdict.device, call.stamp)
+        and is_after_last_seen_working(grid, verdict.device, call.stamp)
     }
 }
 
@@ -280,13 +282,13 @@ pub spec fn is_justified(grid: Grid, verdict: Verdict) -> Bool {
 // callers depended on the device when they called, as did the one who began it.
 pub spec fn can_explain(grid: Grid, device: DeviceId, guess: Guess) -> Bool {
   stayed_closed(grid, device, guess.since)
-    and is_after_last_close(grid, device, guess.since)
+    and is_after_last_seen_working(grid, device, guess.since)
     and began_behind(grid, device, guess)
     and every call in guess.calls { was_behind(grid, device, call) }
 }
 
-spec fn is_after_last_close(grid: Grid, device: DeviceId, time: Stamp) -> Bool {
-  grid.network.has_device(device) and match grid.last_closed[device] {
+spec fn is_after_last_seen_working(grid: Grid, device: DeviceId, time: Stamp) -> Bool {
+  grid.network.has_device(device) and match grid.last_seen_working[device] {
     some(closed) => closed < time
     none => true
   }
@@ -334,7 +336,7 @@ pub spec fn can_be_acted_on(grid: Grid, verdict: Verdict) -> Bool {
     and not grid.is_dark(top)
     and grid.has_one_way_in(top)
     and every guess in verdict.guesses {
-      is_under(grid, top, guess.suspect) and stayed_closed(grid, verdict.device, guess.since)
+      lies_behind(grid, top, guess.suspect) and stayed_closed(grid, verdict.device, guess.since)
     }
 }
 
@@ -344,7 +346,7 @@ pub spec fn stayed_closed(grid: Grid, device: DeviceId, since: Stamp) -> Bool {
   }
 }
 
-pub spec fn is_under(grid: Grid, top: SectionId, suspect: Suspect) -> Bool {
+pub spec fn lies_behind(grid: Grid, top: SectionId, suspect: Suspect) -> Bool {
   match suspect {
     :service(customer) =>
       grid.network.has_customer(customer) and grid.is_in_area(place_of(grid, suspect), top)

@@ -154,8 +154,8 @@ fn Model.take_step(edit self, at: Moment, event: Event) -> Outcome {
     :repair(name) => @repair(name)
     :open(name) => @open_device(name)
     :close(name) => @close_device(name)
-    :failed(name) => @find_failed(name)
-    :sound(name) => @find_sound(name)
+    :failed(name) => @apply_failed(name)
+    :sound(name) => @apply_sound(name)
   }
 
   out = @out()
@@ -251,7 +251,7 @@ fn Model.open_device(edit self, device: Text) -> Outcome {
   :opened_loop
 }
 
-fn Model.find_failed(edit self, device: Text) -> Outcome {
+fn Model.apply_failed(edit self, device: Text) -> Outcome {
   if @breaks().has(device) { return @open_device(device) }
   (first, second) = @ends_of(device)
   parent = @outage_at(first)?.incident
@@ -279,7 +279,7 @@ fn Model.first_caller(self, guess: Guess) -> Text {
   name
 }
 
-fn Model.find_sound(edit self, device: Text) -> Outcome {
+fn Model.apply_sound(edit self, device: Text) -> Outcome {
   if @is_left_open(device) { return :no_change }
   @last_attended[device] = @now()
   :cleared

@@ -1,6 +1,6 @@
 part of board
 
-spec fn Board.are_sound(self, guesses: [Guess], feeder: [SectionId]) -> Bool {
+spec fn Board.are_well_formed(self, guesses: [Guess], feeder: [SectionId]) -> Bool {
   are_apart(@grid, guesses) and every guess in guesses {
     hangs_on(@grid, feeder, guess.suspect) and @were_made(guess.calls)
   }
@@ -13,7 +13,7 @@ spec fn Board.edge_of(self, suspect: Suspect) -> SectionId {
 }
 
 // While the blame moves up to the feed of `top`, only what that's about to darken is out of date.
-spec fn Board.is_sound_outside(self, before: Grid, top: SectionId) -> Bool {
+spec fn Board.is_consistent_outside(self, before: Grid, top: SectionId) -> Bool {
   identical(@grid.network, before.network)
     and identical(@grid.feeds, before.feeds)
     and @grid.is_settled()

@@ -18,7 +18,7 @@ spec fn is_explained(
     and feeder.has(top)
     and not grid.is_dark(top)
     and not looped.has(device)
-    and is_under(grid, top, suspect)
+    and lies_behind(grid, top, suspect)
 }
 
 proof fn a_device_on_the_path_explains(
