@@ -43,8 +43,7 @@ pub type Grid {
   pub readonly positions: SideTable<DeviceId, Position>,
   pub readonly feeds: Feeds,
   pub readonly log: SwitchingLog,
-  // A crew has seen a device working if it reports it closed or sound, whether or not that moves
-  // it.
+  // When a crew last reported each device closed or sound, whether or not that moved it.
   pub readonly last_seen_working: SideTable<DeviceId, Stamp?>,
   in_loops: Loops,
 }
@@ -336,12 +335,76 @@ pub fn Grid.area_behind(self, device: DeviceId) -> Area {
   @area_from(@section_fed_by(device) else panic("the device is a feed"))
 }
 
-// Returns the devices whose failure alone would cut a section off, from the substation down.
+// A section's sole supplies are the devices whose failure alone would cut it off, from the
+// substation down. A device in a loop isn't one, since power would go around it.
 pub fn Grid.sole_supplies(self, section: SectionId) -> List<DeviceId> {
+  @path_down_to(section, leaving_out: device => @in_loops.has(device))
+}
+
+// Returns the same, going by what `walk_loops` found. Above its feeder, it may keep a device that's
+// in a loop.
+pub fn Grid.sole_supplies_given(
+  self,
+  in_loops: Set<DeviceId>,
+  section: SectionId,
+) -> List<DeviceId> {
+  claim every device in result {
+    @feeds.path(section).has(device) and not in_loops.has(device)
+  }
+
+  @path_down_to(section, leaving_out: device => in_loops.has(device))
+}
+
+fn Grid.path_down_to(
+  self,
+  section: SectionId,
+  leaving_out: pure fn(DeviceId) -> Bool,
+) -> List<DeviceId> {
   var devices = @feeds.upstream_of(section)
-  devices.retain(device => not @in_loops.has(device))
+  devices.retain(device => not leaving_out(device))
   devices.reverse()
   devices
+}
+
+// Returns the feeds that are in the loops that pass through a feeder. Within the feeder, it's meant
+// to agree with `@in_loops`, and grid.tests checks that it does.
+//
+// Both are needed. A blame rests on the proof that its device is in no loop, and only this walk is
+// proved. But the sole supplies of every new caller are recorded, even of one whose call needs no
+// search, and a walk for each of those would be slower than asking `@in_loops`.
+pub fn Grid.walk_loops(self, feeder: Area) -> Set<DeviceId> {
+  proved require @is_settled() and @is_feeder(feeder)
+
+  claim every top in feeder {
+    @feeds.feed(top) is some(feed) and (result.has(feed.device) or @has_one_way_in(top))
+  }
+
+  var in_loops = Set<DeviceId>()
+  for done, section in feeder {
+    for at, device in @network.sections[section].devices {
+      invariant every each in feeder[..done], spare in @network.sections[each].devices {
+        @has_loop_of(in_loops, each, spare)
+      }
+
+      invariant every spare in @network.sections[section].devices[..at] {
+        @has_loop_of(in_loops, section, spare)
+      }
+
+      if not @is_spare(device) { continue }
+      near = Set.of(@feeds.upstream_of(section))
+      far = Set.of(@feeds.upstream_of(@network.across(device, section)))
+      in_loops.add_all(near.difference(far))
+      in_loops.add_all(far.difference(near))
+    }
+  }
+
+  prove every top in feeder {
+    @feeds.feed(top) is some(feed) and (in_loops.has(feed.device) or @has_one_way_in(top))
+  } by {
+    outside_the_loops(self, feeder, in_loops, top)
+  }
+
+  in_loops
 }
 
 // Returns the loop that each spare makes, as its devices' names.
@@ -368,42 +431,6 @@ fn Grid.loop_of(self, spare: DeviceId) -> List<DeviceId> {
   }
 
   near.reversed() + [spare] + far
-}
-
-// Returns the feeds of all the loops that pass through a feeder.
-pub fn Grid.looped_devices(self, feeder: Area) -> Set<DeviceId> {
-  proved require @is_settled() and @is_feeder(feeder)
-
-  claim every top in feeder {
-    @feeds.feed(top) is some(feed) and (result.has(feed.device) or @has_one_way_in(top))
-  }
-
-  var looped = Set<DeviceId>()
-  for done, section in feeder {
-    for at, device in @network.sections[section].devices {
-      invariant every each in feeder[..done], spare in @network.sections[each].devices {
-        @has_loop_of(looped, each, spare)
-      }
-
-      invariant every spare in @network.sections[section].devices[..at] {
-        @has_loop_of(looped, section, spare)
-      }
-
-      if not @is_spare(device) { continue }
-      near = Set.of(@feeds.upstream_of(section))
-      far = Set.of(@feeds.upstream_of(@network.across(device, section)))
-      looped.add_all(near.difference(far))
-      looped.add_all(far.difference(near))
-    }
-  }
-
-  prove every top in feeder {
-    @feeds.feed(top) is some(feed) and (looped.has(feed.device) or @has_one_way_in(top))
-  } by {
-    outside_the_loops(self, feeder, looped, top)
-  }
-
-  looped
 }
 
 fn Grid.mark_open(edit self, device: DeviceId, position: Position, now: Stamp) {

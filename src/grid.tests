@@ -98,6 +98,14 @@ test "a section's sole supplies are right, however loops are made and opened" (s
       if grid.break_above(id) is not none { continue }
       expect grid.sole_supplies(id).map(device => network.devices[device].name)
         == areas.filter(((_, area)) => area.has(section.name)).map(((name, _)) => name)
+
+      // The walk agrees, for a feeder that begins at any of them.
+      supplies = grid.sole_supplies(id)
+      for at, top in supplies {
+        in_loops = grid.walk_loops(grid.area_behind(top))
+        expect grid.sole_supplies_given(in_loops, id).last_items(supplies.size - at)
+          == supplies[at..]
+      }
     }
 
     // Closing is likelier, so that loops come to overlap.

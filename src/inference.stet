@@ -29,8 +29,7 @@ pub data Verdict {
   guesses: List<Guess>,  // Those that it explains, oldest first.
 }
 
-// A guess, with the devices whose failure alone would explain it, from the substation down, and how
-// many callers it counts as.
+// A guess, with the sole supplies of what it blames, and how many callers it counts as.
 data Witness { guess: read Guess, path: List<DeviceId>, weight: Size }
 
 // Returns the farthest device upstream of `section` that there's enough evidence against. `feeder`
@@ -64,20 +63,20 @@ pub fn infer(
     every guess in verdict.guesses { guesses.has(guess) }
   }
 
-  looped = grid.looped_devices(feeder)
+  in_loops = grid.walk_loops(feeder)
   var witnesses = guesses.map(guess => {
     Witness {
       guess,
-      path: sole_feeds(grid, looped, section_of(grid, guess.suspect)),
+      path: grid.sole_supplies_given(in_loops, section_of(grid, guess.suspect)),
       weight: guess.calls.sum(call => call.kind.weight),
     }
   })
 
   customers = customers_behind(grid, feeder)
-  for depth, device in sole_feeds(grid, looped, section) {
+  for depth, device in grid.sole_supplies_given(in_loops, section) {
     invariant witnesses.all_distinct(witness => witness.guess.suspect)
     invariant every witness in witnesses {
-      guesses.has(witness.guess) and is_path_to(grid, looped, witness.guess.suspect, witness.path)
+      guesses.has(witness.guess) and is_path_to(grid, in_loops, witness.guess.suspect, witness.path)
     }
 
     if grid.positions[device] is not :closed { break }  // The caller's own guess blames this one.
@@ -99,14 +98,14 @@ pub fn infer(
     (all, smaller) = callers_when_they_called(chains, device, admitted)
     if smaller.all(each => outweighs(policy, kind, customers[device], all, each)) {
       prove every witness in admitted {
-        is_explained(grid, feeder, looped, device, witness.guess.suspect)
+        is_explained(grid, feeder, in_loops, device, witness.guess.suspect)
       } by {
         a_device_on_the_path_explains(
-          grid, feeder, looped, device, witness.guess.suspect, witness.path,
+          grid, feeder, in_loops, device, witness.guess.suspect, witness.path,
         )
       }
 
-      prove is_explained(grid, feeder, looped, device, admitted[0].guess.suspect)
+      prove is_explained(grid, feeder, in_loops, device, admitted[0].guess.suspect)
 
       explained: List<Guess> = admitted.map(witness => witness.guess)
       proof calls_are_by_different_people(grid, explained)
@@ -242,15 +241,6 @@ fn was_supplied(grid: Grid, supplied: SectionTimes, caller: CustomerId, time: St
 
   section = grid.network.customers[caller].section
   supplied.get(section) is some(times) and times.has(time)
-}
-
-// A device in a loop is left out, since power would go around it if it failed.
-fn sole_feeds(grid: Grid, looped: Set<DeviceId>, section: SectionId) -> List<DeviceId> {
-  claim every device in result {
-    grid.feeds.path(section).has(device) and not looped.has(device)
-  }
-
-  grid.feeds.upstream_of(section).filter(device => not looped.has(device)).reversed()
 }
 
 fn section_of(grid: Grid, suspect: Suspect) -> SectionId {

@@ -270,22 +270,28 @@ pub proof fn path_is_in_order(grid: Grid, section: SectionId, at: Int) {
   }
 }
 
-// If the device is a spare, `looped` has the feeds that are upstream of this end alone.
-spec fn Grid.has_loop_of(self, looped: Set<DeviceId>, end: SectionId, spare: DeviceId) -> Bool {
+// If the device is a spare, `in_loops` has the feeds that are upstream of this end alone.
+spec fn Grid.has_loop_of(self, in_loops: Set<DeviceId>, end: SectionId, spare: DeviceId) -> Bool {
   not @is_a_spare(spare) or every device in @feeds.path(end) {
-    looped.has(device) or @feeds.path(other_end(@network, spare, end)).has(device)
+    in_loops.has(device) or @feeds.path(other_end(@network, spare, end)).has(device)
   }
 }
 
-proof fn outside_the_loops(grid: Grid, feeder: [SectionId], looped: Set<DeviceId>, top: SectionId) {
+proof fn outside_the_loops(
+  grid: Grid,
+  feeder: [SectionId],
+  in_loops: Set<DeviceId>,
+  top: SectionId,
+) {
   require grid.is_settled(), grid.is_feeder(feeder), feeder.has(top)
   require every end in feeder, spare in grid.network.sections[end].devices {
-    grid.has_loop_of(looped, end, spare)
+    grid.has_loop_of(in_loops, end, spare)
   }
 
-  claim grid.feeds.feed(top) is some(feed) and (looped.has(feed.device) or grid.has_one_way_in(top))
+  claim grid.feeds.feed(top) is some(feed)
+    and (in_loops.has(feed.device) or grid.has_one_way_in(top))
 
-  if grid.feeds.feed(top) is some(feed) and not looped.has(feed.device) {
+  if grid.feeds.feed(top) is some(feed) and not in_loops.has(feed.device) {
     prove every spare: DeviceId {
       if grid.is_a_spare(spare) {
         grid.feeds.is_behind(grid.network.devices[spare].ends.0, top)
@@ -298,8 +304,8 @@ proof fn outside_the_loops(grid: Grid, feeder: [SectionId], looped: Set<DeviceId
       only_the_feeder_has_loops(grid, feeder, top, second, first)
       path_has_feeds(grid, first, feed.device, top)
       path_has_feeds(grid, second, feed.device, top)
-      prove if feeder.has(first) { grid.has_loop_of(looped, first, spare) }
-      prove if feeder.has(second) { grid.has_loop_of(looped, second, spare) }
+      prove if feeder.has(first) { grid.has_loop_of(in_loops, first, spare) }
+      prove if feeder.has(second) { grid.has_loop_of(in_loops, second, spare) }
     }
   }
 }

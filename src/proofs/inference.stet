@@ -1,15 +1,20 @@
 part of inference
 
-spec fn is_path_to(grid: Grid, looped: Set<DeviceId>, suspect: Suspect, path: [DeviceId]) -> Bool {
+spec fn is_path_to(
+  grid: Grid,
+  in_loops: Set<DeviceId>,
+  suspect: Suspect,
+  path: [DeviceId],
+) -> Bool {
   every device in path {
-    grid.feeds.path(place_of(grid, suspect)).has(device) and not looped.has(device)
+    grid.feeds.path(place_of(grid, suspect)).has(device) and not in_loops.has(device)
   }
 }
 
 spec fn is_explained(
   grid: Grid,
   feeder: [SectionId],
-  looped: Set<DeviceId>,
+  in_loops: Set<DeviceId>,
   device: DeviceId,
   suspect: Suspect,
 ) -> Bool {
@@ -17,14 +22,14 @@ spec fn is_explained(
   grid.is_feed_of(device, top)
     and feeder.has(top)
     and not grid.is_dark(top)
-    and not looped.has(device)
+    and not in_loops.has(device)
     and lies_behind(grid, top, suspect)
 }
 
 proof fn a_device_on_the_path_explains(
   grid: Grid,
   feeder: [SectionId],
-  looped: Set<DeviceId>,
+  in_loops: Set<DeviceId>,
   device: DeviceId,
   suspect: Suspect,
   path: [DeviceId],
@@ -32,10 +37,10 @@ proof fn a_device_on_the_path_explains(
   require grid.is_feeder(feeder),
     hangs_on(grid, feeder, suspect),
     is_closed(grid.positions.items, device)
-  require is_path_to(grid, looped, suspect, path), path.has(device)
+  require is_path_to(grid, in_loops, suspect, path), path.has(device)
   require grid.feeds.is_behind(grid.fed_by(device), feeder[0])
 
-  claim is_explained(grid, feeder, looped, device, suspect)
+  claim is_explained(grid, feeder, in_loops, device, suspect)
 
   place = place_of(grid, suspect)
   path_is_of_feeds(grid, place)
