@@ -1,9 +1,8 @@
 // How many calls it takes to blame a device.
 //
-// The calls behind a device are grouped by branch: those that one device farther downstream would
-// explain, or a single customer's. The busiest branch says nothing against the device, however many
-// calls it has, so only the callers outside it count. The branch with the most people may not be
-// the one with the most weight, so each is set aside in its turn.
+// The callers whom one smaller outage would explain say nothing against a device, however many they
+// are, so only the callers outside it count. The smaller outage with the most people may not be the
+// one with the most weight, so each is set aside in its turn.
 import ../network { Kind }
 
 pub type Window = Duration where it >= 0s
@@ -23,6 +22,14 @@ pub fn Tally.add(edit self, more: Tally) {
   @weight += more.weight
 }
 
+// The callers behind a device.
+pub data Evidence {
+  all: Tally = Tally {},
+  // Those whom each smaller outage would explain: that of one device farther downstream, or of a
+  // single customer's service. These groups may overlap.
+  smaller_outages: List<Tally> = [],
+}
+
 pub data Policy {
   // An incident that began longer ago than this is taken to be a separate failure.
   window: Window = 1h,
@@ -36,39 +43,35 @@ table fewest_callers(kind: Kind) -> Int {
   :switch or :breaker => 2
 }
 
-// `customers` is how many are behind the device, apart from those in areas that are dark already.
-pub fn is_enough(policy: Policy, kind: Kind, customers: Size, branches: [Tally]) -> Bool {
-  spec people = branches.sum(branch => branch.people)
-  spec weight = branches.sum(branch => branch.weight)
+// Enough callers are left, whichever smaller outage is set aside. `customers` is how many are
+// behind the device, apart from those in areas that are dark already.
+pub fn is_enough(policy: Policy, kind: Kind, customers: Size, evidence: Evidence) -> Bool {
+  spec people = evidence.all.people
+  spec weight = evidence.all.weight
+  spec outages = evidence.smaller_outages
+  spec fewest = if kind is :fuse { 1 } else { 2 }
   claim result
-    == (not branches.is_empty() and every busiest in branches {
-      people - busiest.people >= (if kind is :fuse { 1 } else { 2 })
-        and (weight - busiest.weight) * policy.customers_per_caller >= customers
-    })
+    == (people >= fewest
+      and weight * policy.customers_per_caller >= customers
+      and every outage in outages {
+        people - outage.people >= fewest
+          and (weight - outage.weight) * policy.customers_per_caller >= customers
+      })
 
   // One caller condemns nothing, and nor do calls that a smaller outage would explain.
+  spec is_anyone_in_one = outages.sum(outage => outage.people) > 0
   claim if result {
-    people >= 2 and every branch in branches { branch.people < people }
+    (people >= 2 or not is_anyone_in_one) and every outage in outages { outage.people < people }
   }
 
   // One stray caller can't turn a smaller outage into a switch's or a breaker's, whatever they say
   // of their neighbors.
   claim if result and kind is not :fuse {
-    people >= 3 and every branch in branches { branch.people + 1 < people }
+    (people >= 3 or not is_anyone_in_one) and every outage in outages { outage.people + 1 < people }
   }
 
-  most_people = branches.max_by(branch => branch.people)?.people else return false
-  most_weight = branches.max_by(branch => branch.weight)?.weight else return false
-  all = Tally {
-    people: branches.sum(branch => branch.people),
-    weight: branches.sum(branch => branch.weight),
-  }
-
-  outweighs(policy, kind, customers, all, Tally { people: most_people, weight: most_weight })
-}
-
-// Enough of a device's callers are left once those of a smaller outage are set aside.
-pub fn outweighs(policy: Policy, kind: Kind, customers: Size, all: Tally, smaller: Tally) -> Bool {
-  all.people - smaller.people >= fewest_callers(kind)
-    and all.weight - smaller.weight >= customers.ceil_div(policy.customers_per_caller)
+  most_people = evidence.smaller_outages.max_by(outage => outage.people)?.people else 0
+  most_weight = evidence.smaller_outages.max_by(outage => outage.weight)?.weight else 0
+  evidence.all.people - most_people >= fewest_callers(kind)
+    and evidence.all.weight - most_weight >= customers.ceil_div(policy.customers_per_caller)
 }

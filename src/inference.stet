@@ -3,7 +3,7 @@ part proofs/inference
 
 import ./alibis { Alibis }
 import ./chains { Chains }
-import ./evidence { CallKind, Policy, Tally, is_enough, outweighs }
+import ./evidence { CallKind, Evidence, Policy, Tally, is_enough }
 import ./grid { Area, Grid, is_closed, path_is_of_feeds, upstream_is_in_the_feeder }
 import ./ledger { IncidentId }
 import ../network { CustomerId, DeviceId, SectionId }
@@ -29,8 +29,8 @@ pub data Verdict {
   guesses: List<Guess>,  // Those that it explains, oldest first.
 }
 
-// A guess, with the sole supplies of what it blames, and how many callers it counts as.
-data Witness { guess: read Guess, path: List<DeviceId>, weight: Size }
+// A guess, with the sole supplies of what it blames, and its callers added up.
+data Witness { guess: read Guess, path: List<DeviceId>, callers: Tally }
 
 // Returns the farthest device upstream of `section` that there's enough evidence against. `feeder`
 // is the area with power behind the farthest that has no alibi, and `guesses` are the recent ones
@@ -68,7 +68,7 @@ pub fn infer(
     Witness {
       guess,
       path: grid.sole_supplies_given(in_loops, section_of(grid, guess.suspect)),
-      weight: guess.calls.sum(call => call.kind.weight),
+      callers: tally_of(guess.calls),
     }
   })
 
@@ -76,7 +76,9 @@ pub fn infer(
   for depth, device in grid.sole_supplies_given(in_loops, section) {
     invariant witnesses.all_distinct(witness => witness.guess.suspect)
     invariant every witness in witnesses {
-      guesses.has(witness.guess) and is_path_to(grid, in_loops, witness.guess.suspect, witness.path)
+      guesses.has(witness.guess)
+        and is_path_to(grid, in_loops, witness.guess.suspect, witness.path)
+        and witness.callers.people == witness.guess.calls.size
     }
 
     if grid.positions[device] is not :closed { break }  // The caller's own guess blames this one.
@@ -85,18 +87,15 @@ pub fn infer(
 
     // Leaving witnesses out never helps a case, so most are dropped without looking at the past.
     kind = grid.network.devices[device].kind
-    if not is_enough(policy, kind, customers[device], callers_by_branch(witnesses, depth)) {
+    if not is_enough(policy, kind, customers[device], as_switched_now(witnesses, depth)) {
       continue
     }
 
     admitted = admit(grid, device, witnesses)
-    if not is_enough(policy, kind, customers[device], callers_by_branch(admitted, depth)) {
-      continue
-    }
+    if not is_enough(policy, kind, customers[device], as_switched_now(admitted, depth)) { continue }
 
     // Switching can part callers whom one smaller outage explained, or put its device in a loop.
-    (all, smaller) = callers_when_they_called(chains, device, admitted)
-    if smaller.all(each => outweighs(policy, kind, customers[device], all, each)) {
+    if is_enough(policy, kind, customers[device], as_switched_then(chains, device, admitted)) {
       prove every witness in admitted {
         is_explained(grid, feeder, in_loops, device, witness.guess.suspect)
       } by {
@@ -123,8 +122,9 @@ pub fn explain(grid: Grid, policy: Policy, device: DeviceId, guesses: [Guess]) -
 
   claim every guess in result { guesses.has(guess) and can_explain(grid, device, guess) }
 
-  // There's no test of evidence, which is all that the paths and weights are for.
-  admitted = admit(grid, device, guesses.map(guess => Witness { guess, path: [], weight: 0 }))
+  // There's no test of evidence, which is all that the paths and tallies are for.
+  admitted =
+    admit(grid, device, guesses.map(guess => Witness { guess, path: [], callers: Tally {} }))
   newest = admitted.last()?.guess.since else return []
   admitted
     .filter(witness => newest.at - witness.guess.since.at <= policy.window)
@@ -197,42 +197,39 @@ fn share_a_branch(witnesses: [Witness], depth: Size) -> Bool {
   witnesses.all(witness => witness.path.get(depth + 1) == next)
 }
 
-// Counts the callers behind each of the devices just past `depth`, and at each service before them.
-fn callers_by_branch(witnesses: [Witness], depth: Size) -> List<Tally> {
-  claim result.sum(tally => tally.people) == witnesses.sum(witness => witness.guess.calls.size)
+fn tally_of(calls: [Call]) -> Tally {
+  Tally { people: calls.size, weight: calls.sum(call => call.kind.weight) }
+}
 
-  var branches = Map<Suspect, Tally>()
+// The smaller outages are those of the devices just past `depth`, and of each service before them.
+fn as_switched_now(witnesses: [Witness], depth: Size) -> Evidence {
+  claim result.all.people == witnesses.sum(witness => witness.callers.people)
+  claim result.smaller_outages.sum(outage => outage.people) == result.all.people
+
+  var all = Tally {}, branches = Map<Suspect, Tally>()
   for witness in witnesses {
     branch: Suspect = match witness.path.get(depth + 1) {
       some(next) => :device(next)
       none => witness.guess.suspect
     }
 
-    edit tally = branches.get_or_insert(branch, Tally {})
-    tally.people += witness.guess.calls.size
-    tally.weight += witness.weight
+    all.add(witness.callers)
+    branches.get_or_insert(branch, Tally {}).add(witness.callers)
   }
 
-  branches.values()
+  Evidence { all, smaller_outages: branches.values() }
 }
 
-// Counts all the callers, and those behind each device that lay between them and this one when they
-// called. Those groups may overlap.
-fn callers_when_they_called(
-  chains: Chains,
-  device: DeviceId,
-  admitted: [Witness],
-) -> (Tally, List<Tally>) {
+// The smaller outages are those of the devices that lay between the callers and this one when they
+// called.
+fn as_switched_then(chains: Chains, device: DeviceId, witnesses: [Witness]) -> Evidence {
   var all = Tally {}, callers = List<(CustomerId, Tally)>()
-  for witness in admitted {
-    for call in witness.guess.calls {
-      tally = Tally { people: 1, weight: call.kind.weight }
-      all.add(tally)
-      callers.push((call.customer, tally))
-    }
+  for witness in witnesses {
+    all.add(witness.callers)
+    for call in witness.guess.calls { callers.push((call.customer, tally_of([call]))) }
   }
 
-  (all, chains.callers_behind(device, callers).values())
+  Evidence { all, smaller_outages: chains.callers_behind(device, callers).values() }
 }
 
 fn was_supplied(grid: Grid, supplied: SectionTimes, caller: CustomerId, time: Stamp) -> Bool {
