@@ -9,6 +9,7 @@ import ./ledger { IncidentId }
 import ../network { CustomerId, DeviceId, SectionId }
 import ./stamp { Stamp }
 import ./supply { SectionTimes, is_listed }
+import ./times { Period }
 
 // What a guess blames.
 pub type Suspect = service(CustomerId) | device(DeviceId)
@@ -91,7 +92,8 @@ pub fn infer(
       continue
     }
 
-    admitted = admit(grid, device, witnesses)
+    supplied = supplied_during(grid, device, witnesses.map(witness => period_of(witness.guess)))
+    admitted = witnesses.filter(witness => admits(grid, device, supplied, witness.guess))
     if not is_enough(policy, kind, customers[device], as_switched_now(admitted, depth)) { continue }
 
     // Switching can part callers whom one smaller outage explained, or put its device in a loop.
@@ -106,7 +108,8 @@ pub fn infer(
 
       prove is_explained(grid, feeder, in_loops, device, admitted[0].guess.suspect)
 
-      explained: List<Guess> = admitted.map(witness => witness.guess)
+      var explained: List<Guess> = admitted.map(witness => witness.guess)
+      explained.sort_by(guess => guess.since)
       proof calls_are_by_different_people(grid, explained)
       return Verdict { device, guesses: explained }
     }
@@ -122,57 +125,47 @@ pub fn explain(grid: Grid, policy: Policy, device: DeviceId, guesses: [Guess]) -
 
   claim every guess in result { guesses.has(guess) and can_explain(grid, device, guess) }
 
-  // There's no test of evidence, which is all that the paths and tallies are for.
-  admitted =
-    admit(grid, device, guesses.map(guess => Witness { guess, path: [], callers: Tally {} }))
-  newest = admitted.last()?.guess.since else return []
+  supplied = supplied_during(grid, device, guesses.map(period_of))
+  var admitted = guesses.filter(guess => admits(grid, device, supplied, guess))
+  admitted.sort_by(guess => guess.since)
+  newest = admitted.last()?.since else return []
+  admitted.retain(guess => newest.at - guess.since.at <= policy.window)
   admitted
-    .filter(witness => newest.at - witness.guess.since.at <= policy.window)
-    .map(witness => witness.guess)
 }
 
-// Returns the witnesses whose callers all depended on the device when they called, oldest first.
+// A guess counts against a device only if its callers all depended on the device when they called.
 // That goes for a first caller who has been split off too, since minutes would start at their call.
-fn admit(grid: Grid, device: DeviceId, witnesses: [Witness]) -> List<Witness> {
+fn admits(grid: Grid, device: DeviceId, supplied: SectionTimes, guess: Guess) -> Bool {
+  proved require is_closed(grid.positions.items, device) and are_dependents(grid, device, supplied)
+
+  claim if result { can_explain(grid, device, guess) }
+
+  not was_attended_since(grid, device, guess.since)
+    and was_supplied(grid, supplied, guess.first_caller, guess.since)
+    and guess.calls.all(call => was_supplied(grid, supplied, call.customer, call.stamp))
+}
+
+// A crew that has switched the device since a guess began, or seen it working, has dealt with it.
+fn was_attended_since(grid: Grid, device: DeviceId, since: Stamp) -> Bool {
+  grid.log.has_moved_since(device, since) or grid.was_seen_working_since(device, since)
+}
+
+// Returns who depended on a device during some guesses' periods, for `admits` to go by.
+fn supplied_during(grid: Grid, device: DeviceId, periods: [Period]) -> SectionTimes {
   proved require is_closed(grid.positions.items, device)
 
-  claim if witnesses.all_distinct(witness => witness.guess.suspect) {
-    result.all_distinct(witness => witness.guess.suspect)
-  }
+  claim are_dependents(grid, device, result)
 
-  claim every witness in result {
-    witnesses.has(witness) and stayed_closed(grid, device, witness.guess.since)
-  }
+  unattended = periods.filter(period => not was_attended_since(grid, device, period.from))
+  first = unattended.min_by(period => period.from) else return SectionTimes()
+  last = unattended.max_by(period => period.until) else first
+  grid.log.dependents(device, first.from, last.until, grid.feeds)
+}
 
-  claim every witness in result, call in witness.guess.calls { was_behind(grid, device, call) }
-  claim every witness in result { began_behind(grid, device, witness.guess) }
-  claim every witness in result {
-    is_after_last_seen_working(grid, device, witness.guess.since)
-  }
-
-  // A crew that has switched the device since a guess began, or found it sound, has dealt with it.
-  var admitted = witnesses.filter(witness => {
-    not grid.log.has_moved_since(device, witness.guess.since)
-      and not grid.was_seen_working_since(device, witness.guess.since)
-  })
-
-  if admitted.is_empty() { return [] }
-
-  spec unsorted = admitted
-  admitted.sort_by(witness => witness.guess.since)
-  proof permutation_distinct(admitted, unsorted, witness => witness.guess.suspect)
-  prove every witness in admitted { stayed_closed(grid, device, witness.guess.since) }
-  stamps = admitted.flat_map(witness => witness.guess.calls.map(call => call.stamp))
-  newest = admitted[admitted.size - 1].guess.since
-  last_call = max(newest, stamps.max() else newest)
-  supplied =
-    grid.log.dependents(device, admitted[0].guess.since, last_call.just_after(), grid.feeds)
-  admitted.retain(witness => {
-    was_supplied(grid, supplied, witness.guess.first_caller, witness.guess.since)
-      and witness.guess.calls.all(call => was_supplied(grid, supplied, call.customer, call.stamp))
-  })
-
-  admitted
+// Returns the time from a guess's start to its latest call.
+fn period_of(guess: Guess) -> Period {
+  latest = guess.calls.max_by(call => call.stamp)?.stamp else guess.since
+  Period { from: guess.since, until: latest.just_after() }
 }
 
 // Counts the customers of a feeder's area who are behind each of its feeds.

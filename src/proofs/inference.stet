@@ -11,6 +11,13 @@ spec fn is_path_to(
   }
 }
 
+// Whoever is listed depended on the device at those times.
+spec fn are_dependents(grid: Grid, device: DeviceId, supplied: SectionTimes) -> Bool {
+  every section: SectionId, time: Stamp {
+    if is_listed(supplied, section, time) { grid.log.depended_on(section, device, time) }
+  }
+}
+
 spec fn is_explained(
   grid: Grid,
   feeder: [SectionId],
