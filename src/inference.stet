@@ -6,7 +6,7 @@ import ./chains { Chains }
 import ./evidence { CallKind, Evidence, Policy, Tally, is_enough }
 import ./grid { Area, Grid, is_closed, path_is_of_feeds, upstream_is_in_the_feeder }
 import ./ledger { IncidentId }
-import ../network { CustomerId, DeviceId, SectionId }
+import ../network { CustomerId, DeviceId, Kind, SectionId }
 import ./stamp { Stamp }
 import ./supply { SectionTimes, is_listed }
 import ./times { Period }
@@ -32,6 +32,9 @@ pub data Verdict {
 
 // A guess, with the sole supplies of what it blames, and its callers added up.
 data Witness { guess: read Guess, path: List<DeviceId>, callers: Tally }
+
+// A device that might be blamed. `depth` is its place in the paths that go through it.
+data Candidate { device: DeviceId, kind: Kind, depth: Size, customers: Size }
 
 // Returns the farthest device upstream of `section` that there's enough evidence against. `feeder`
 // is the area with power behind the farthest that has no alibi, and `guesses` are the recent ones
@@ -75,47 +78,100 @@ pub fn infer(
 
   customers = customers_behind(grid, feeder)
   for depth, device in grid.sole_supplies_given(in_loops, section) {
-    invariant witnesses.all_distinct(witness => witness.guess.suspect)
-    invariant every witness in witnesses {
-      guesses.has(witness.guess)
-        and is_path_to(grid, in_loops, witness.guess.suspect, witness.path)
-        and witness.callers.people == witness.guess.calls.size
-    }
+    invariant are_witnesses(grid, in_loops, guesses, witnesses)
 
     if grid.positions[device] is not :closed { break }  // The caller's own guess blames this one.
     witnesses.retain(witness => witness.path.get(depth) == device)
     if alibis.covers(device, now) or share_a_branch(witnesses, depth) { continue }
 
-    // Leaving witnesses out never helps a case, so most are dropped without looking at the past.
     kind = grid.network.devices[device].kind
-    if not is_enough(policy, kind, customers[device], as_switched_now(witnesses, depth)) {
-      continue
-    }
-
-    supplied = supplied_during(grid, device, witnesses.map(witness => period_of(witness.guess)))
-    admitted = witnesses.filter(witness => admits(grid, device, supplied, witness.guess))
-    if not is_enough(policy, kind, customers[device], as_switched_now(admitted, depth)) { continue }
-
-    // Switching can part callers whom one smaller outage explained, or put its device in a loop.
-    if is_enough(policy, kind, customers[device], as_switched_then(chains, device, admitted)) {
-      prove every witness in admitted {
-        is_explained(grid, feeder, in_loops, device, witness.guess.suspect)
-      } by {
-        a_device_on_the_path_explains(
-          grid, feeder, in_loops, device, witness.guess.suspect, witness.path,
-        )
-      }
-
-      prove is_explained(grid, feeder, in_loops, device, admitted[0].guess.suspect)
-
-      var explained: List<Guess> = admitted.map(witness => witness.guess)
-      explained.sort_by(guess => guess.since)
-      proof calls_are_by_different_people(grid, explained)
-      return Verdict { device, guesses: explained }
-    }
+    candidate = Candidate { device, kind, depth, customers: customers[device] }
+    verdict = weigh(grid, policy, chains, candidate, witnesses) else continue
+    proof verdict_can_be_acted_on(grid, feeder, in_loops, witnesses, verdict)
+    return verdict
   }
 
   none
+}
+
+// Blames a device if the witnesses that it admits are enough, both as the network is switched now
+// and as it was at each call. Switching can part callers whom one smaller outage explained, or put
+// that outage's device in a loop.
+fn weigh(
+  grid: Grid,
+  policy: Policy,
+  chains: Chains,
+  candidate: Candidate,
+  witnesses: [Witness],
+) -> Verdict? {
+  proved require is_closed(grid.positions.items, candidate.device)
+    and candidate.kind == grid.network.devices[candidate.device].kind
+  proved require can_be_counted(grid, witnesses)
+
+  claim if result is some(verdict) {
+    verdict.device == candidate.device
+      and is_justified(grid, verdict)
+      and every guess in verdict.guesses {
+        can_explain(grid, verdict.device, guess)
+          and any witness in witnesses { witness.guess == guess }
+      }
+  }
+
+  Candidate { device, kind, depth, customers } = candidate
+
+  // Leaving witnesses out never helps a case, so most are dropped without looking at the past.
+  if not is_enough(policy, kind, customers, as_switched_now(witnesses, depth)) { return none }
+
+  admitted = admit(grid, device, witnesses)
+  is_blamed = is_enough(policy, kind, customers, as_switched_now(admitted, depth))
+    and is_enough(policy, kind, customers, as_switched_then(chains, device, admitted))
+  if not is_blamed { return none }
+
+  guesses = oldest_first(admitted)
+  prove admitted.sum(witness => witness.callers.people) == guesses.sum(guess => guess.calls.size)
+  proof calls_are_by_different_people(grid, guesses)
+  Verdict { device, guesses }
+}
+
+fn admit(grid: Grid, device: DeviceId, witnesses: [Witness]) -> List<Witness> {
+  proved require is_closed(grid.positions.items, device)
+
+  claim every witness in result {
+    witnesses.has(witness) and can_explain(grid, device, witness.guess)
+  }
+
+  claim if witnesses.all_distinct(witness => witness.guess.suspect) {
+    result.all_distinct(witness => witness.guess.suspect)
+  }
+
+  supplied = supplied_during(grid, device, witnesses.map(witness => period_of(witness.guess)))
+  var admitted = List<Witness>()
+  for at, witness in witnesses {
+    invariant every each in admitted {
+      witnesses[..at].has(each) and can_explain(grid, device, each.guess)
+    }
+
+    if is_admissible(grid, device, supplied, witness.guess) { admitted.push(witness) }
+  }
+
+  admitted
+}
+
+fn oldest_first(witnesses: [Witness]) -> List<Guess> {
+  claim every guess in result {
+    any witness in witnesses { witness.guess == guess }
+  }
+
+  claim result.sum(guess => guess.calls.size) == witnesses.sum(witness => witness.guess.calls.size)
+  claim if witnesses.all_distinct(witness => witness.guess.suspect) {
+    result.all_distinct(guess => guess.suspect)
+  }
+
+  var guesses: List<Guess> = witnesses.map(witness => witness.guess)
+  spec unsorted = guesses
+  guesses.sort_by(guess => guess.since)
+  proof permutation_distinct(guesses, unsorted, guess => guess.suspect)
+  guesses
 }
 
 // Returns the guesses that a crew explains by finding a device failed, oldest first. `guesses` are
@@ -126,7 +182,7 @@ pub fn explain(grid: Grid, policy: Policy, device: DeviceId, guesses: [Guess]) -
   claim every guess in result { guesses.has(guess) and can_explain(grid, device, guess) }
 
   supplied = supplied_during(grid, device, guesses.map(period_of))
-  var admitted = guesses.filter(guess => admits(grid, device, supplied, guess))
+  var admitted = guesses.filter(guess => is_admissible(grid, device, supplied, guess))
   admitted.sort_by(guess => guess.since)
   newest = admitted.last()?.since else return []
   admitted.retain(guess => newest.at - guess.since.at <= policy.window)
@@ -135,7 +191,7 @@ pub fn explain(grid: Grid, policy: Policy, device: DeviceId, guesses: [Guess]) -
 
 // A guess counts against a device only if its callers all depended on the device when they called.
 // That goes for a first caller who has been split off too, since minutes would start at their call.
-fn admits(grid: Grid, device: DeviceId, supplied: SectionTimes, guess: Guess) -> Bool {
+fn is_admissible(grid: Grid, device: DeviceId, supplied: SectionTimes, guess: Guess) -> Bool {
   proved require is_closed(grid.positions.items, device) and are_dependents(grid, device, supplied)
 
   claim if result { can_explain(grid, device, guess) }
@@ -150,7 +206,7 @@ fn was_attended_since(grid: Grid, device: DeviceId, since: Stamp) -> Bool {
   grid.log.has_moved_since(device, since) or grid.was_seen_working_since(device, since)
 }
 
-// Returns who depended on a device during some guesses' periods, for `admits` to go by.
+// Returns who depended on a device during some guesses' periods, for `is_admissible` to go by.
 fn supplied_during(grid: Grid, device: DeviceId, periods: [Period]) -> SectionTimes {
   proved require is_closed(grid.positions.items, device)
 

@@ -1,5 +1,23 @@
 part of inference
 
+spec fn are_witnesses(
+  grid: Grid,
+  in_loops: Set<DeviceId>,
+  guesses: [Guess],
+  witnesses: [Witness],
+) -> Bool {
+  can_be_counted(grid, witnesses) and every witness in witnesses {
+    guesses.has(witness.guess) and is_path_to(grid, in_loops, witness.guess.suspect, witness.path)
+  }
+}
+
+// Adding up the witnesses' callers counts each person once.
+spec fn can_be_counted(grid: Grid, witnesses: [Witness]) -> Bool {
+  witnesses.all_distinct(witness => witness.guess.suspect) and every witness in witnesses {
+    has_its_own_callers(grid, witness.guess) and witness.callers.people == witness.guess.calls.size
+  }
+}
+
 spec fn is_path_to(
   grid: Grid,
   in_loops: Set<DeviceId>,
@@ -31,6 +49,43 @@ spec fn is_explained(
     and not grid.is_dark(top)
     and not in_loops.has(device)
     and lies_behind(grid, top, suspect)
+}
+
+proof fn verdict_can_be_acted_on(
+  grid: Grid,
+  feeder: [SectionId],
+  in_loops: Set<DeviceId>,
+  witnesses: [Witness],
+  verdict: Verdict,
+) {
+  require grid.is_feeder(feeder), is_closed(grid.positions.items, verdict.device)
+  require grid.feeds.is_behind(grid.fed_by(verdict.device), feeder[0])
+  require every top in feeder {
+    grid.feeds.feed(top) is some(feed) and (in_loops.has(feed.device) or grid.has_one_way_in(top))
+  }
+
+  require every witness in witnesses {
+    hangs_on(grid, feeder, witness.guess.suspect)
+      and is_path_to(grid, in_loops, witness.guess.suspect, witness.path)
+      and witness.path.has(verdict.device)
+  }
+
+  require verdict.guesses.size > 0
+  require every guess in verdict.guesses {
+    can_explain(grid, verdict.device, guess) and any witness in witnesses { witness.guess == guess }
+  }
+
+  claim can_be_acted_on(grid, verdict)
+
+  prove every witness in witnesses {
+    is_explained(grid, feeder, in_loops, verdict.device, witness.guess.suspect)
+  } by {
+    a_device_on_the_path_explains(
+      grid, feeder, in_loops, verdict.device, witness.guess.suspect, witness.path,
+    )
+  }
+
+  prove is_explained(grid, feeder, in_loops, verdict.device, verdict.guesses[0].suspect)
 }
 
 proof fn a_device_on_the_path_explains(
