@@ -48,6 +48,8 @@ pub type Board {
   area_incidents: SideTable<SectionId, IncidentId?>,
   // A customer who has one of these stays in it even while their area is dark too.
   service_incidents: SideTable<CustomerId, IncidentId?>,
+  // For each suspected device, the caller whose call began its incident.
+  first_callers: Map<DeviceId, CustomerId> = Map(),
   policy: Policy,
   pub readonly alibis: Alibis,
   pub readonly now: Stamp,
@@ -306,14 +308,12 @@ fn Board.guess(self, id: IncidentId, suspect: Suspect, customers: [CustomerId]) 
     if @accounts[customer].incident == id and call.stamp >= since { call } else { none }
   })
 
-  first_caller = if suspect is :service(caller) { caller } else { @first_caller(id) }
-  Guess { incident: id, since, first_caller, suspect, calls }
-}
+  first_caller = match suspect {
+    :service(caller) => caller
+    :device(device) => @first_callers[device]
+  }
 
-fn Board.first_caller(self, guess: IncidentId) -> CustomerId {
-  :began(:service(name)) =
-    @incidents[guess].history[0].change else panic("a guess begins with a lone caller")
-  @grid.network.find_customer(name) else panic("a caller is in the network")
+  Guess { incident: id, since, first_caller, suspect, calls }
 }
 
 // Moves the oldest guess upstream to the verdict's device, and merges the others into it.
@@ -379,6 +379,7 @@ fn Board.blame(edit self, verdict: Verdict) {
   @incidents[id].cause = :suspected(name)
   @note(id, :blamed(name, calls))
   @grid.suspect(verdict.device)
+  @first_callers[verdict.device] = verdict.guesses[0].first_caller
   prove every device: DeviceId {
     if @grid.is_suspected(device) { device == verdict.device or before.grid.is_suspected(device) }
   }
