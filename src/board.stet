@@ -247,73 +247,98 @@ fn Board.recent_guesses(self, feeder: Area) -> List<Guess> {
 
   claim @are_well_formed(result, feeder)
 
-  var guesses = List<Guess>()
-  for done, section in feeder {
-    // Each suspect is met once, at its edge, so nobody's call is in two guesses.
-    invariant @are_well_formed(guesses, feeder)
-    invariant every guess in guesses { feeder[..done].has(@edge_of(guess.suspect)) }
-
-    prove not feeder[..done].has(section) and not @grid.is_dark(section)
-    for at, customer in @grid.network.sections[section].customers {
-      invariant @are_well_formed(guesses, feeder)
-      invariant every guess in guesses {
-        feeder[..done].has(@edge_of(guess.suspect))
-          or (guess.suspect is :service(seen)
-            and @grid.network.sections[section].customers[..at].has(seen))
-      }
-
-      if @service_incidents[customer] is some(id) and @is_recent_guess(id) {
-        guesses.push(@guess(id, :service(customer), [customer]))
-      }
-    }
-
-    for at, device in @grid.network.sections[section].devices {
-      invariant @are_well_formed(guesses, feeder)
-      invariant every guess in guesses {
-        feeder[..done].has(@edge_of(guess.suspect))
-          or (@edge_of(guess.suspect) == section
-            and (guess.suspect is not :device(_)
-              or (guess.suspect is :device(seen)
-                and @grid.network.sections[section].devices[..at].has(seen))))
-      }
-
-      if @grid.positions[device] is not :suspected { continue }
-      area = @grid.area_behind(device)
-      id = @incident_of(area)
-      if not @is_recent_guess(id) { continue }
-      prove @grid.head(area[0]) == area[0] and @edge_of(:device(device)) == section
-      prove hangs_on(@grid, feeder, :device(device))
-      guesses.push(@guess(id, :device(device), @grid.network.customers_on(area)))
-    }
-  }
+  var suspects = @suspects_on(feeder)
+  suspects.retain(suspect => @is_recent_guess(@incident_for(suspect)))
+  var guesses = suspects.map(suspect => @guess_of(suspect))
 
   // A split can take all of a guess's callers away, and then it's evidence of nothing.
   guesses.retain(guess => not guess.calls.is_empty())
   guesses
 }
 
-fn Board.guess(self, id: IncidentId, suspect: Suspect, customers: [CustomerId]) -> Guess {
-  proved require has_no_repeats(customers)
-    and every customer in customers { is_suspect_for(@grid, customer, suspect) }
+// Returns the lone callers in an area, and the suspected devices at its edge. It may be dark.
+fn Board.suspects_on(self, area: Area) -> List<Suspect> {
+  claim if @grid.is_feeder(area) { @hang_on_once(result, area) }
 
-  claim result.suspect == suspect
-    and has_its_own_callers(@grid, result)
-    and @were_made(result.calls)
+  var suspects = List<Suspect>()
+  for done, section in area {
+    // Each suspect is met once, at its edge, so nobody's call is in two guesses.
+    invariant if @grid.is_feeder(area) {
+      @hang_on_once(suspects, area)
+        and every suspect in suspects { area[..done].has(@edge_of(suspect)) }
+    }
 
-  since = @start_of(id)
+    prove if @grid.is_feeder(area) { not area[..done].has(section) and not @grid.is_dark(section) }
+    for at, customer in @grid.network.sections[section].customers {
+      invariant if @grid.is_feeder(area) {
+        @hang_on_once(suspects, area) and every suspect in suspects {
+          area[..done].has(@edge_of(suspect))
+            or (suspect is :service(seen)
+              and @grid.network.sections[section].customers[..at].has(seen))
+        }
+      }
 
-  // An earlier call was about some other outage, whose area has since been switched into this one.
-  calls = customers.filter_map(customer => {
-    call = try @calls[customer]
-    if @accounts[customer].incident == id and call.stamp >= since { call } else { none }
-  })
+      if @service_incidents[customer] is not none { suspects.push(:service(customer)) }
+    }
 
-  first_caller = match suspect {
-    :service(caller) => caller
-    :device(device) => @first_callers[device]
+    for at, device in @grid.network.sections[section].devices {
+      invariant if @grid.is_feeder(area) {
+        @hang_on_once(suspects, area) and every suspect in suspects {
+          area[..done].has(@edge_of(suspect))
+            or (@edge_of(suspect) == section
+              and (suspect is not :device(_)
+                or (suspect is :device(seen)
+                  and @grid.network.sections[section].devices[..at].has(seen))))
+        }
+      }
+
+      if @grid.positions[device] is not :suspected { continue }
+      top = @grid.section_fed_by(device) else panic("a suspected device is a feed")
+      prove @grid.head(top) == top
+      prove if @grid.is_feeder(area) {
+        @edge_of(:device(device)) == section and hangs_on(@grid, area, :device(device))
+      }
+
+      suspects.push(:device(device))
+    }
   }
 
-  Guess { incident: id, since, first_caller, suspect, calls }
+  suspects
+}
+
+fn Board.incident_for(self, suspect: Suspect) -> IncidentId {
+  id = match suspect {
+    :service(caller) => @service_incidents[caller]
+    :device(_) => @area_incidents[inference.section_of(@grid, suspect)]
+  }
+
+  id else panic("a suspect has an incident")
+}
+
+fn Board.guess_of(self, suspect: Suspect) -> Guess {
+  claim result.suspect == suspect and @were_made(result.calls)
+  claim if suspect is :service(caller) { result.calls.first()?.customer == caller }
+  claim if @is_first_fault(suspect) { has_its_own_callers(@grid, result) }
+
+  id = @incident_for(suspect)
+  match suspect {
+    :service(caller) => {
+      call = @calls[caller] else panic("a lone caller has called")
+      Guess { incident: id, since: call.stamp, first_caller: caller, suspect, calls: [call] }
+    }
+    :device(device) => {
+      since = @start_of(id)
+
+      // An earlier call was about some other outage, whose area has since been switched into this
+      // one.
+      calls = @grid.network.customers_on(@grid.area_behind(device)).filter_map(customer => {
+        call = try @calls[customer]
+        if @accounts[customer].incident == id and call.stamp >= since { call } else { none }
+      })
+
+      Guess { incident: id, since, first_caller: @first_callers[device], suspect, calls }
+    }
+  }
 }
 
 // Moves the oldest guess upstream to the verdict's device, and merges the others into it.
@@ -562,40 +587,8 @@ fn Board.explained_by(self, device: DeviceId) -> List<Guess> {
 
   if @grid.positions[device] is not :closed { return [] }
   top = @grid.section_fed_by(device) else return []
-  inference.explain(@grid, @policy, device, @guesses_on(@grid.area_from(top)))
-}
-
-// Returns the guesses of any age that are in an area, or just behind its edge. It may be dark.
-fn Board.guesses_on(self, area: Area) -> List<Guess> {
-  claim every guess in result {
-    if guess.suspect is :service(caller) {
-      @were_made(guess.calls) and guess.calls.first()?.customer == caller
-    }
-  }
-
-  var guesses = List<Guess>()
-  for section in area {
-    for customer in @grid.network.sections[section].customers {
-      id = @service_incidents[customer] else continue
-      call = @calls[customer] else panic("a lone caller has called")
-      guesses.push(Guess {
-        incident: id,
-        since: call.stamp,
-        first_caller: customer,
-        suspect: :service(customer),
-        calls: [call],
-      })
-    }
-
-    for device in @grid.network.sections[section].devices {
-      if @grid.positions[device] is not :suspected { continue }
-      behind = @grid.area_behind(device)
-      customers = @grid.network.customers_on(behind)
-      guesses.push(@guess(@incident_of(behind), :device(device), customers))
-    }
-  }
-
-  guesses
+  guesses = @suspects_on(@grid.area_from(top)).map(suspect => @guess_of(suspect))
+  inference.explain(@grid, @policy, device, guesses)
 }
 
 // Ends a guess, whose customers go to the incident of the area that it hangs on.

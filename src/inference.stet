@@ -289,7 +289,7 @@ fn was_supplied(grid: Grid, supplied: SectionTimes, caller: CustomerId, time: St
   supplied.get(section) is some(times) and times.has(time)
 }
 
-fn section_of(grid: Grid, suspect: Suspect) -> SectionId {
+pub fn section_of(grid: Grid, suspect: Suspect) -> SectionId {
   claim result == place_of(grid, suspect)
 
   match suspect {

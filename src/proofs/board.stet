@@ -6,6 +6,19 @@ spec fn Board.are_well_formed(self, guesses: [Guess], feeder: [SectionId]) -> Bo
   }
 }
 
+spec fn Board.hang_on_once(self, suspects: [Suspect], feeder: [SectionId]) -> Bool {
+  suspects.all_distinct(suspect => suspect)
+    and every suspect in suspects { hangs_on(@grid, feeder, suspect) }
+}
+
+// A lone caller is on a section with power, and a suspected device carries none.
+spec fn Board.is_first_fault(self, suspect: Suspect) -> Bool {
+  match suspect {
+    :service(_) => not @grid.is_dark(place_of(@grid, suspect))
+    :device(device) => not grid.is_closed(@grid.positions.items, device)
+  }
+}
+
 // Returns the section with power that a suspect is on, or is next to.
 spec fn Board.edge_of(self, suspect: Suspect) -> SectionId {
   place = place_of(@grid, suspect)
