@@ -366,35 +366,11 @@ fn Board.blame(edit self, verdict: Verdict) {
   }
 
   spec before = self
-  spec top = @grid.fed_by(verdict.device)
   id = verdict.guesses[0].incident
-  for guess in verdict.guesses {
-    invariant @is_consistent_outside(before.grid, top) and @grid.has_opened_only(before.grid, none)
-    invariant every customer: CustomerId {
-      if before.has_own_incident(customer) {
-        @has_own_incident(customer) or before.grid.is_in_area(@section_of(customer), top)
-      }
-    }
-
-    invariant every device: DeviceId {
-      if @grid.is_suspected(device) { before.grid.is_suspected(device) }
-    }
-
-    spec earlier = self
-    match guess.suspect {
-      :service(customer) => @service_incidents[customer] = none
-      :device(device) => {
-        @grid.clear_suspicion(device)
-        prove every section: SectionId {
-          @grid.head(section) == earlier.grid.head(section) or @grid.feeds.is_behind(section, top)
-        } by {
-          behind_is_transitive(@grid.feeds, section, before.grid.fed_by(device), top)
-        }
-      }
-    }
-
-    if guess.incident != id { @merge(guess.incident, id) }
-  }
+  @grid.suspect(verdict.device)
+  @first_callers[verdict.device] = verdict.guesses[0].first_caller
+  @assign(@grid.area_behind(verdict.device), id)
+  @combine(verdict.guesses, id)
 
   name = @grid.network.devices[verdict.device].name
   calls = verdict.guesses.flat_map(guess => guess.calls).sorted_by(call => call.stamp).map(call => {
@@ -403,13 +379,6 @@ fn Board.blame(edit self, verdict: Verdict) {
 
   @incidents[id].cause = :suspected(name)
   @note(id, :blamed(name, calls))
-  @grid.suspect(verdict.device)
-  @first_callers[verdict.device] = verdict.guesses[0].first_caller
-  prove every device: DeviceId {
-    if @grid.is_suspected(device) { device == verdict.device or before.grid.is_suspected(device) }
-  }
-
-  @assign(@grid.area_behind(verdict.device), id)
   prove has_same_past(before, self)
   @backdate_all(
     @grid.log.dependents(verdict.device, verdict.guesses[0].since, @now, @grid.feeds),
@@ -563,15 +532,7 @@ fn Board.apply_failed(edit self, device: DeviceId) -> Outcome {
   name = @grid.network.devices[device].name
   if @area_incidents[area[0]] is some(parent) { @note(parent, :split_off(id, name)) }
   @assign(area, id)
-  for guess in guesses {
-    invariant @is_consistent()
-      and has_same_past(before, self)
-      and @has_taken_failure(before, device)
-
-    @withdraw(guess.suspect)
-    if guess.incident != id { @merge(guess.incident, id) }
-  }
-
+  @combine(guesses, id)
   @incidents[id].cause = :opened(name)
   @note(id, :found_failed(name))
   @backdate_all(supplied, id)
@@ -591,6 +552,34 @@ fn Board.explained_by(self, device: DeviceId) -> List<Guess> {
   inference.explain(@grid, @policy, device, guesses)
 }
 
+// Ends the guesses that a device explains, once its area has been put in the incident that goes on.
+// The others merge into that one.
+fn Board.combine(edit self, guesses: [Guess], into: IncidentId) {
+  proved require @is_consistent()
+
+  claim @is_consistent() and has_same_past(old self, self)
+  claim @has_withdrawn(old self, guesses)
+
+  // Inside a dark area, that gives nobody power.
+  claim every top: SectionId {
+    if (old self).are_cut_off_at(top, guesses) { keeps_the_calls(old self, self) }
+  }
+
+  spec before = self
+  for done, guess in guesses {
+    invariant @is_consistent() and has_same_past(before, self)
+    invariant @has_withdrawn(before, guesses[..done])
+    invariant every top: SectionId {
+      if before.are_cut_off_at(top, guesses) {
+        @are_cut_off_at(top, guesses) and keeps_the_calls(before, self)
+      }
+    }
+
+    @withdraw(guess.suspect)
+    if guess.incident != into { @merge(guess.incident, into) }
+  }
+}
+
 // Ends a guess, whose customers go to the incident of the area that it hangs on.
 fn Board.withdraw(edit self, suspect: Suspect) {
   proved require @is_consistent()
@@ -602,6 +591,15 @@ fn Board.withdraw(edit self, suspect: Suspect) {
 
   claim every each: DeviceId { @grid.is_same_unless_suspected(old @grid, each) }
   claim @grid.has_opened_only(old @grid, none)
+  claim every each: DeviceId {
+    if @grid.is_suspected(each) { (old @grid).is_suspected(each) }
+  }
+
+  claim every top: SectionId {
+    if (old self).is_cut_off_at(top, suspect) {
+      @grid.head(top) == top and keeps_the_calls(old self, self)
+    }
+  }
 
   match suspect {
     :service(customer) => {

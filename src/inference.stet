@@ -388,6 +388,7 @@ pub spec fn lies_behind(grid: Grid, top: SectionId, suspect: Suspect) -> Bool {
       grid.network.has_customer(customer) and grid.is_in_area(place_of(grid, suspect), top)
     :device(device) => grid.is_feed_of(device, grid.fed_by(device))
       and grid.feeds.is_behind(grid.fed_by(device), top)
+      and grid.fed_by(device) != top
   }
 }
 

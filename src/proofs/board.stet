@@ -25,17 +25,29 @@ spec fn Board.edge_of(self, suspect: Suspect) -> SectionId {
   if suspect is :device(_) and @grid.feeds.feed(place) is some(feed) { feed.from } else { place }
 }
 
-// While the blame moves up to the feed of `top`, only what that's about to darken is out of date.
-spec fn Board.is_consistent_outside(self, before: Grid, top: SectionId) -> Bool {
-  identical(@grid.network, before.network)
-    and identical(@grid.feeds, before.feeds)
-    and @grid.is_settled()
-    and @grid.has_one_way_in(top)
-    and (every section: SectionId { before.is_dark(section) or not @grid.is_dark(section) })
-    and (every section: SectionId { @is_marked(section) or @grid.is_in_area(section, top) })
+// No lone caller's incident has ended but for these guesses', and only suspects have moved.
+spec fn Board.has_withdrawn(self, before: Board, guesses: [Guess]) -> Bool {
+  @grid.has_opened_only(before.grid, none)
+    and (every device: DeviceId {
+      @grid.is_same_unless_suspected(before.grid, device)
+        and (before.grid.is_suspected(device) or not @grid.is_suspected(device))
+    })
     and every customer: CustomerId {
-      @is_up_to_date(customer) or before.is_in_area(@section_of(customer), top)
+      if before.has_own_incident(customer) and not @has_own_incident(customer) {
+        any guess in guesses { guess.suspect == :service(customer) }
+      }
     }
+}
+
+spec fn Board.are_cut_off_at(self, top: SectionId, guesses: [Guess]) -> Bool {
+  every guess in guesses { @is_cut_off_at(top, guess.suspect) }
+}
+
+// A dark area begins at `top`, and the suspect is downstream of the device that heads it.
+spec fn Board.is_cut_off_at(self, top: SectionId, suspect: Suspect) -> Bool {
+  @grid.head(top) == top
+    and @grid.feeds.is_behind(place_of(@grid, suspect), top)
+    and (suspect is :service(_) or place_of(@grid, suspect) != top)
 }
 
 // The customer is out at a past moment just if they were before, or it `is_added`.
