@@ -6,7 +6,7 @@ import ./alibis { Alibis }
 import ./chains { Chains }
 import ./evidence { CallKind, Policy }
 import ./feeds { behind_is_transitive }
-import ./grid { Area, Grid, dark_means_no_power, path_is_in_order }
+import ./grid { Area, Grid, all_behind_a_head_is_dark, dark_means_no_power, path_is_in_order }
 import ./incident { Cause, Change, Entry, Incident }
 import ./inference {
   Call, Guess, Suspect, Verdict, are_apart, can_be_acted_on, hangs_on, has_its_own_callers,
@@ -318,7 +318,7 @@ fn Board.incident_for(self, suspect: Suspect) -> IncidentId {
 fn Board.guess_of(self, suspect: Suspect) -> Guess {
   claim result.suspect == suspect and @were_made(result.calls)
   claim if suspect is :service(caller) { result.calls.first()?.customer == caller }
-  claim if @is_first_fault(suspect) { has_its_own_callers(@grid, result) }
+  claim if @fits_the_grid(suspect) { has_its_own_callers(@grid, result) }
 
   id = @incident_for(suspect)
   match suspect {
@@ -329,8 +329,7 @@ fn Board.guess_of(self, suspect: Suspect) -> Guess {
     :device(device) => {
       since = @start_of(id)
 
-      // An earlier call was about some other outage, whose area has since been switched into this
-      // one.
+      // An earlier call was about another outage, whose area has since been switched into this one.
       calls = @grid.network.customers_on(@grid.area_behind(device)).filter_map(customer => {
         call = try @calls[customer]
         if @accounts[customer].incident == id and call.stamp >= since { call } else { none }
@@ -341,7 +340,8 @@ fn Board.guess_of(self, suspect: Suspect) -> Guess {
   }
 }
 
-// Moves the oldest guess upstream to the verdict's device, and merges the others into it.
+// Moves the oldest guess upstream to the verdict's device, and merges the others into it. The area
+// is darkened first, or ending the guesses would count as restoring their callers.
 fn Board.blame(edit self, verdict: Verdict) {
   proved require @is_consistent() and @may_blame(verdict)
 
@@ -368,9 +368,11 @@ fn Board.blame(edit self, verdict: Verdict) {
   spec before = self
   id = verdict.guesses[0].incident
   @grid.suspect(verdict.device)
+  prove @grid.has_opened_only(before.grid, none)
   @first_callers[verdict.device] = verdict.guesses[0].first_caller
   @assign(@grid.area_behind(verdict.device), id)
   @combine(verdict.guesses, id)
+  prove @grid.has_opened_only(before.grid, none)
 
   name = @grid.network.devices[verdict.device].name
   calls = verdict.guesses.flat_map(guess => guess.calls).sorted_by(call => call.stamp).map(call => {
@@ -599,6 +601,12 @@ fn Board.withdraw(edit self, suspect: Suspect) {
     if (old self).is_cut_off_at(top, suspect) {
       @grid.head(top) == top and keeps_the_calls(old self, self)
     }
+  }
+
+  prove every top: SectionId {
+    if @is_cut_off_at(top, suspect) { @grid.is_dark(@edge_of(suspect)) }
+  } by {
+    all_behind_a_head_is_dark(@grid, @edge_of(suspect), top)
   }
 
   match suspect {

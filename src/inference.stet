@@ -183,7 +183,9 @@ pub fn explain(grid: Grid, policy: Policy, device: DeviceId, guesses: [Guess]) -
 
   supplied = supplied_during(grid, device, guesses.map(period_of))
   var admitted = guesses.filter(guess => is_admissible(grid, device, supplied, guess))
+  prove every guess in admitted { guesses.has(guess) and can_explain(grid, device, guess) }
   admitted.sort_by(guess => guess.since)
+  prove every guess in admitted { guesses.has(guess) and can_explain(grid, device, guess) }
   newest = admitted.last()?.since else return []
   admitted.retain(guess => newest.at - guess.since.at <= policy.window)
   admitted

@@ -12,7 +12,7 @@ spec fn Board.hang_on_once(self, suspects: [Suspect], feeder: [SectionId]) -> Bo
 }
 
 // A lone caller is on a section with power, and a suspected device carries none.
-spec fn Board.is_first_fault(self, suspect: Suspect) -> Bool {
+spec fn Board.fits_the_grid(self, suspect: Suspect) -> Bool {
   match suspect {
     :service(_) => not @grid.is_dark(place_of(@grid, suspect))
     :device(device) => not grid.is_closed(@grid.positions.items, device)

@@ -85,6 +85,12 @@ proof fn head_is_nearest(grid: Grid, section: SectionId, top: SectionId) {
   if grid.feeds.feed(section) is some(feed) { head_is_nearest(grid, feed.from, top) }
 }
 
+pub proof fn all_behind_a_head_is_dark(grid: Grid, section: SectionId, top: SectionId) {
+  claim if grid.head(top) == top and grid.feeds.is_behind(section, top) { grid.is_dark(section) }
+
+  head_is_nearest(grid, section, top)
+}
+
 proof fn head_is_first_break(grid: Grid, section: SectionId) {
   decreases grid.feeds.depth(section)
 
