@@ -340,8 +340,7 @@ fn Board.guess_of(self, suspect: Suspect) -> Guess {
   }
 }
 
-// Moves the oldest guess upstream to the verdict's device, and merges the others into it. The area
-// is darkened first, or ending the guesses would count as restoring their callers.
+// Moves the oldest guess upstream to the verdict's device, and merges the others into it.
 fn Board.blame(edit self, verdict: Verdict) {
   proved require @is_consistent() and @may_blame(verdict)
 
@@ -371,8 +370,14 @@ fn Board.blame(edit self, verdict: Verdict) {
   prove @grid.has_opened_only(before.grid, none)
   @first_callers[verdict.device] = verdict.guesses[0].first_caller
   @assign(@grid.area_behind(verdict.device), id)
+
+  // The area has to be dark first, or ending a guess would restore its callers.
+  prove @are_cut_off_at(before.grid.fed_by(verdict.device), verdict.guesses)
+    and keeps_the_calls(before, self)
   @combine(verdict.guesses, id)
-  prove @grid.has_opened_only(before.grid, none)
+  prove keeps_the_calls(before, self)
+    and has_same_past(before, self)
+    and @grid.has_opened_only(before.grid, none)
 
   name = @grid.network.devices[verdict.device].name
   calls = verdict.guesses.flat_map(guess => guess.calls).sorted_by(call => call.stamp).map(call => {
@@ -381,7 +386,6 @@ fn Board.blame(edit self, verdict: Verdict) {
 
   @incidents[id].cause = :suspected(name)
   @note(id, :blamed(name, calls))
-  prove has_same_past(before, self)
   @backdate_all(
     @grid.log.dependents(verdict.device, verdict.guesses[0].since, @now, @grid.feeds),
     id,
@@ -568,9 +572,7 @@ fn Board.combine(edit self, guesses: [Guess], into: IncidentId) {
   }
 
   spec before = self
-  for done, guess in guesses {
-    invariant @is_consistent() and has_same_past(before, self)
-    invariant @has_withdrawn(before, guesses[..done])
+  for guess in guesses {
     invariant every top: SectionId {
       if before.are_cut_off_at(top, guesses) {
         @are_cut_off_at(top, guesses) and keeps_the_calls(before, self)

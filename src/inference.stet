@@ -168,9 +168,7 @@ fn oldest_first(witnesses: [Witness]) -> List<Guess> {
   }
 
   var guesses: List<Guess> = witnesses.map(witness => witness.guess)
-  spec unsorted = guesses
   guesses.sort_by(guess => guess.since)
-  proof permutation_distinct(guesses, unsorted, guess => guess.suspect)
   guesses
 }
 
@@ -182,10 +180,14 @@ pub fn explain(grid: Grid, policy: Policy, device: DeviceId, guesses: [Guess]) -
   claim every guess in result { guesses.has(guess) and can_explain(grid, device, guess) }
 
   supplied = supplied_during(grid, device, guesses.map(period_of))
-  var admitted = guesses.filter(guess => is_admissible(grid, device, supplied, guess))
-  prove every guess in admitted { guesses.has(guess) and can_explain(grid, device, guess) }
+  var admitted = List<Guess>()
+  for guess in guesses {
+    invariant every each in admitted { guesses.has(each) and can_explain(grid, device, each) }
+
+    if is_admissible(grid, device, supplied, guess) { admitted.push(guess) }
+  }
+
   admitted.sort_by(guess => guess.since)
-  prove every guess in admitted { guesses.has(guess) and can_explain(grid, device, guess) }
   newest = admitted.last()?.since else return []
   admitted.retain(guess => newest.at - guess.since.at <= policy.window)
   admitted

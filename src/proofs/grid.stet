@@ -87,8 +87,6 @@ proof fn head_is_nearest(grid: Grid, section: SectionId, top: SectionId) {
 
 pub proof fn all_behind_a_head_is_dark(grid: Grid, section: SectionId, top: SectionId) {
   claim if grid.head(top) == top and grid.feeds.is_behind(section, top) { grid.is_dark(section) }
-
-  head_is_nearest(grid, section, top)
 }
 
 proof fn head_is_first_break(grid: Grid, section: SectionId) {
