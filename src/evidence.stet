@@ -30,6 +30,16 @@ pub data Evidence {
   smaller_outages: List<Tally> = [],
 }
 
+// Each caller is on just one of these branches, so they add up to all the callers.
+pub fn Evidence.of_branches(take branches: List<Tally>) -> Evidence {
+  claim result.smaller_outages == branches
+    and result.all.people == branches.sum(branch => branch.people)
+
+  var all = Tally {}
+  for branch in branches { all.add(branch) }
+  Evidence { all, smaller_outages: branches }
+}
+
 pub data Policy {
   // An incident that began longer ago than this is taken to be a separate failure.
   window: Window = 1h,

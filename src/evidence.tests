@@ -8,9 +8,7 @@ fn with_neighbors(callers_by_branch: [Size]) -> List<Tally> {
 
 // Tests callers who are each on just one branch.
 fn passes(policy: Policy, kind: Kind, customers: Size, branches: [Tally]) -> Bool {
-  var all = Tally {}
-  for branch in branches { all.add(branch) }
-  is_enough(policy, kind, customers, Evidence { all, smaller_outages: branches })
+  is_enough(policy, kind, customers, Evidence.of_branches(branches))
 }
 
 test "a fuse takes two callers, and a breaker three" {

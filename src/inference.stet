@@ -259,18 +259,20 @@ fn as_switched_now(witnesses: [Witness], depth: Size) -> Evidence {
   claim result.all.people == witnesses.sum(witness => witness.callers.people)
   claim result.smaller_outages.sum(outage => outage.people) == result.all.people
 
-  var all = Tally {}, branches = Map<Suspect, Tally>()
-  for witness in witnesses {
+  var branches = Map<Suspect, Tally>()
+  for at, witness in witnesses {
+    invariant branches.values().sum(tally => tally.people)
+      == witnesses[..at].sum(each => each.callers.people)
+
     branch: Suspect = match witness.path.get(depth + 1) {
       some(next) => :device(next)
       none => witness.guess.suspect
     }
 
-    all.add(witness.callers)
     branches.get_or_insert(branch, Tally {}).add(witness.callers)
   }
 
-  Evidence { all, smaller_outages: branches.values() }
+  Evidence.of_branches(branches.values())
 }
 
 // The smaller outages are those of the devices that lay between the callers and this one when they
