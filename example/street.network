@@ -1,0 +1,3 @@
+substation north
+fuse F1 north ash
+customers ash ann bo cy
