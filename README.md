@@ -178,11 +178,11 @@ and the two callers that a switch or a breaker takes must be different people. H
 decides what she counts for, until a repair or a restoration.
 
 **A failed device** explains guesses, and one caller is enough. A guess qualifies if it's behind the
-device with no open or suspected device between, and would count against the device but for its age.
-The newest is explained, and so are those that began at most the window before it. The oldest of
-them goes on as the device's incident, and its customers are counted from when that began, each for
-as long as it supplied them. If the device is open, suspected or in a loop, `failed` is just an
-`open`.
+device with no open or suspected device between, and meets the conditions under *Which calls count*,
+though it can be of any age. The newest is explained, and so are those that began at most the window
+before it. The oldest of them goes on as the device's incident, and its customers are counted from
+when that began, each for as long as it supplied them. If the device is open, suspected or in a
+loop, `failed` is just an `open`.
 
 **A sound device** can't be blamed at any time since its last `open`, `failed` or `close` report, or
 since the start. The calls are weighed as usual against every other device, and other reports take
@@ -199,8 +199,8 @@ loop in the network file is pointed out too, since it may be a tie that lacks th
 device in a loop isn't blamed, since its failure alone would cut nobody off.
 
 **Late reports** take effect at their own time, and reports of the same moment take effect in the
-order that they arrived. A call that has the very time at which its caller got power back only goes
-in the history of the incident that they were last in.
+order that they arrived. But if a caller has power, and got it back at the very time of the call,
+the call only goes in the history of the incident that they were last in.
 
 ## Limits
 
@@ -289,6 +289,7 @@ any code. The proofs go by the library's own record of which devices are open.
   time.
 - The time between two reports goes to the incident that each customer was in, and nothing later in
   the same replay takes it away. Whoever is still out is counted up to the summary's time.
+- A late report or a `sound` changes what the next replay counts, and these hold of that one too.
 - Only a call or a `failed` can add past time. A blame or a `failed` only adds moments at which its
   device was the customer's sole supply.
 - A blame adds all of those moments from where its count starts. At that start, its device was the
