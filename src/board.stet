@@ -367,6 +367,7 @@ fn Board.blame(edit self, verdict: Verdict) {
   spec before = self
   id = verdict.guesses[0].incident
   @grid.suspect(verdict.device)
+  prove @grid.has_opened_only(before.grid, none)  // A suspect isn't a known open device.
   @first_callers[verdict.device] = verdict.guesses[0].first_caller
   @assign(@grid.area_behind(verdict.device), id)
 
